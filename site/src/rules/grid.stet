@@ -1,0 +1,45 @@
+// The map is a grid of square cells, each a kilometer across.
+
+pub const columns = 32
+pub const rows = 22
+pub const cell_count = columns * rows
+
+// Cells are numbered in reading order, from the north-west corner.
+pub type Cell = Int where 0 <= it < cell_count
+
+pub fn column_of(cell: Cell) -> Int { cell % columns }
+pub fn row_of(cell: Cell) -> Int { cell / columns }
+
+// Returns none for a place that's off the map.
+pub fn cell_at(column: Int, row: Int) -> Cell? {
+  if 0 <= column < columns and 0 <= row < rows { row * columns + column } else { none }
+}
+
+pub fn all_cells() -> List<Cell> { List.filled_by(cell_count, index => Cell(index)) }
+
+// The rim is the outermost ring of cells.
+pub fn is_on_rim(cell: Cell) -> Bool {
+  (column, row) = (column_of(cell), row_of(cell))
+  column == 0 or column == columns - 1 or row == 0 or row == rows - 1
+}
+
+// Returns the cells on a straight line, from one end to the other. Each shares a side with the
+// one before it, so neither a road nor a stroke of paint can slip through a corner.
+pub fn line_between(from: Cell, to: Cell) -> List<Cell> {
+  (across, down) = (column_of(to) - column_of(from), row_of(to) - row_of(from))
+  var line: List<Cell> = [from]
+  var cell = from, gone_across = 0, gone_down = 0
+  while cell != to {
+    if (2 * gone_across + 1) * down.abs() < (2 * gone_down + 1) * across.abs() {
+      cell += if across > 0 { 1 } else { -1 }
+      gone_across += 1
+    } else {
+      cell += if down > 0 { columns } else { -columns }
+      gone_down += 1
+    }
+
+    line.push(cell)
+  }
+
+  line
+}
