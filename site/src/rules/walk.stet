@@ -1,0 +1,145 @@
+// Turns a painted border into straight legs that can be walked.
+import ./edges { Corner, Edge, Heading, border_edges, is_border }
+import ./grid { column_of, row_of }
+import ./territory { Territory }
+
+pub type Leg {
+  pub readonly from: Corner,
+  pub readonly heading: Heading,
+  pub readonly length: Int,
+  pub readonly to: Corner,
+}
+  // Going that far on that heading does lead to the leg's end.
+  claim @length > 0
+  claim @to.x == @from.x + @heading.dx * @length and @to.y == @from.y + @heading.dy * @length
+
+// One unbroken line of border.
+pub type Section { pub readonly legs: List<Leg> }
+  claim @legs.size > 0 and meet_at_turns(@legs)
+
+// Each leg starts where the one before it ended, at a right angle to it.
+spec fn meet_at_turns(legs: [Leg]) -> Bool {
+  every i in 1..legs.size {
+    legs[i].from == legs[i - 1].to and (legs[i].heading.dx == 0) != (legs[i - 1].heading.dx == 0)
+  }
+}
+
+pub fn Section.start(self) -> Corner { @legs[0].from }
+pub fn Section.end(self) -> Corner { @legs[@legs.size - 1].to }
+pub fn Section.is_loop(self) -> Bool { @start() == @end() }
+pub fn Section.length(self) -> Int { @legs.sum(leg => leg.length) }
+
+// Whether the straight line between two corners runs along this edge.
+spec fn runs_along(a: Corner, b: Corner, edge: Edge) -> Bool {
+  match edge {
+    :north_of(cell) =>
+      a.y == b.y == row_of(cell) and min(a.x, b.x) <= column_of(cell) < max(a.x, b.x)
+    :west_of(cell) =>
+      a.x == b.x == column_of(cell) and min(a.y, b.y) <= row_of(cell) < max(a.y, b.y)
+  }
+}
+
+spec fn times_walked(legs: [Leg], edge: Edge) -> Int {
+  legs.count(leg => runs_along(leg.from, leg.to, edge))
+}
+
+// The lines that cross the map come first, and then the loops, from north to south.
+pub fn trace_border(owners: Territory) -> List<Section> {
+  // The legs retrace every border edge exactly once, and no other edge.
+  claim every edge: Edge {
+    result.sum(section => times_walked(section.legs, edge)) == Int(is_border(owners, edge))
+  }
+
+  var unwalked = border_edges(owners), sections = List<Section>()
+  starts = in_starting_order(owners, unwalked)
+  for at, first in starts {
+    invariant every edge: Edge {
+      sections.sum(section => times_walked(section.legs, edge)) + Int(unwalked.has(edge))
+        == Int(is_border(owners, edge))
+    }
+
+    invariant every edge in starts[..at] { not unwalked.has(edge) }
+
+    if walk_leg(owners, edit unwalked, first.start(owners), first.heading(owners)) is some(leg) {
+      sections.push(walk_section(owners, edit unwalked, leg))
+    }
+  }
+
+  sections
+}
+
+// In this order, a line is first met at the frame, and a loop at a turn. So none is cut in two.
+fn in_starting_order(owners: Territory, border: Set<Edge>) -> List<Edge> {
+  claim every edge in border { result.has(edge) }
+
+  border.keys().sorted_by(edge => {
+    start = edge.start(owners)
+    (not start.is_on_frame(), start.y, start.x)
+  })
+}
+
+fn walk_section(owners: Territory, edit unwalked: Set<Edge>, first: Leg) -> Section {
+  claim every edge: Edge {
+    times_walked(result.legs, edge) + Int(unwalked.has(edge))
+      == Int(runs_along(first.from, first.to, edge)) + Int((old unwalked).has(edge))
+  }
+
+  claim every edge in unwalked { (old unwalked).has(edge) }
+
+  var legs: List<Leg> = [first]
+  loop {
+    invariant legs.size > 0 and meet_at_turns(legs)
+    invariant every edge in unwalked { (old unwalked).has(edge) }
+    invariant every edge: Edge {
+      times_walked(legs, edge) + Int(unwalked.has(edge))
+        == Int(runs_along(first.from, first.to, edge)) + Int((old unwalked).has(edge))
+    }
+
+    last = legs[legs.size - 1]
+    (turn, other_turn) = turns_after(last.heading)
+    var next = walk_leg(owners, edit unwalked, last.to, turn)
+    if next is none { next = walk_leg(owners, edit unwalked, last.to, other_turn) }
+    leg = next else return Section { legs }
+    legs.push(leg)
+  }
+}
+
+// Both turns are open only where four cells meet as on a chessboard. The first keeps the north-west
+// cell joined to the south-east one, as it is in a piece.
+table turns_after(heading: Heading) -> (Heading, Heading) {
+  :north => (:west, :east)
+  :east  => (:south, :north)
+  :south => (:east, :west)
+  :west  => (:north, :south)
+}
+
+// Goes straight on for as long as the border does, and crosses off each edge on the way.
+fn walk_leg(owners: Territory, edit unwalked: Set<Edge>, from: Corner, heading: Heading) -> Leg? {
+  claim if result is some(leg) { leg.from == from and leg.heading == heading }
+  claim every edge: Edge {
+    Int(result is some(leg) and runs_along(leg.from, leg.to, edge)) + Int(unwalked.has(edge))
+      == Int((old unwalked).has(edge))
+  }
+
+  claim if from.edge_ahead(heading) is some(edge) and edge.heading(owners) == heading {
+    not unwalked.has(edge)
+  }
+
+  var to = from, length = 0
+  while to.edge_ahead(heading) is some(ahead)
+      and ahead.heading(owners) == heading
+      and unwalked.has(ahead) {
+    invariant length >= 0
+      and to.x == from.x + heading.dx * length
+      and to.y == from.y + heading.dy * length
+    invariant every edge: Edge {
+      Int(runs_along(from, to, edge)) + Int(unwalked.has(edge)) == Int((old unwalked).has(edge))
+    }
+
+    unwalked.swap_remove(ahead)
+    to = to.moved(heading, 1)
+    length += 1
+  }
+
+  if length > 0 { Leg { from, heading, length, to } } else { none }
+}
