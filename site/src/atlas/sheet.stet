@@ -1,0 +1,58 @@
+// A sheet is the map of one stretch of the frontier, as the commission finds it.
+import ../rules/grid { Cell, all_cells, cell_at, cell_count }
+import ../rules/ledger { Census, Plot }
+import ../rules/roads { Road }
+import ../rules/territory { Territory }
+
+pub const residents_per_farm = 6
+
+pub table Ground | title: Str  | symbol: u8 {
+  open           | "Open land" | '.'
+  farm           | "A farm"    | 'f'
+  woods          | "Woods"     | 'T'
+  hills          | "Hills"     | '^'
+}
+
+pub data Village { name: Text, key cell: Cell, residents: u16 }
+
+pub data Sheet {
+  title: Text,
+  story: Text,
+  old_owners: Territory,
+  ground: List<Ground>,
+  villages: List<Village>,
+  roads: List<Road>,
+  river: List<Cell>,
+} where ground.size == cell_count
+
+pub fn Sheet.village_at(self, cell: Cell) -> Village? {
+  @villages.first_where(it => it.cell == cell)
+}
+
+pub fn Sheet.census(self) -> Census {
+  all_cells().map(cell => {
+    farms = if @ground[cell] == :farm { 1 } else { 0 }
+    villagers = Int(@village_at(cell)?.residents else 0)
+    Plot { farms: u8(farms), residents: u16(villagers + farms * residents_per_farm) }
+  })
+}
+
+// The rest of this file is for writing sheets down. They're constants, so a slip stops the build.
+
+pub fn read_owners(drawing: Str) -> Territory {
+  territory.read(drawing) else panic("a sheet needs an owner for each cell")
+}
+
+pub fn read_ground(drawing: Str) -> List<Ground> {
+  drawing.bytes.filter_map(symbol => Ground.all.first_where(it => it.symbol == symbol))
+}
+
+pub fn village(name: Str, place: (Int, Int), residents: u16) -> Village {
+  Village { name, cell: cells_at([place])[0], residents }
+}
+
+pub fn road(name: Str, stops: [(Int, Int)]) -> Road { Road.through(name, cells_at(stops)) }
+
+pub fn cells_at(places: [(Int, Int)]) -> List<Cell> {
+  places.map(((column, row)) => cell_at(column, row) else panic("that's off the sheet"))
+}
