@@ -1,0 +1,28 @@
+.desk { display: flex; flex-direction: column; min-height: 100dvh; }
+
+.masthead {
+  display: flex;
+  flex-wrap: wrap;
+  align-items: center;
+  gap: 0.5rem 1rem;
+  padding: 0.5rem 1rem;
+  border-bottom: 3px double var(--border);
+}
+h1 { margin: 0; font-size: 1.45rem; }
+
+main { display: grid; grid-template-columns: minmax(0, 1fr); gap: 1rem; padding: 0.75rem 1rem; }
+.chart, .papers { display: flex; flex-direction: column; gap: 0.6rem; min-width: 0; }
+h2 { margin: 0; font-size: 1.3rem; }
+hgroup p { margin: 0; font: italic 0.95rem/1.3 var(--font-heading); }
+
+/* On a wide screen the map stays in view, as large as fits, and only the papers scroll. */
+@media screen and (min-width: 62rem) and (min-height: 36rem) {
+  .desk { height: 100dvh; }
+  main {
+    flex: 1;
+    min-height: 0;
+    grid-template-columns: minmax(40rem, calc((100dvh - 12.5rem) * 1340 / 940)) minmax(19rem, 25rem);
+    grid-template-rows: minmax(0, 1fr);
+    justify-content: center;
+  }
+}

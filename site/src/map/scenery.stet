@@ -1,0 +1,58 @@
+// The parts of the map that no treaty changes.
+import ../atlas/sheet { Ground, Sheet, Village }
+import ../rules/grid { all_cells, columns, rows }
+import ./shapes { cell_size, land_height, land_width, middle_of }
+
+const trees = "m-7-15l7 15h-6v4h-2v-4h-6zm15 9l6 14h-5v4h-2v-4h-5z"
+const hills = "m-17 8q11-27 22 0m-5-9q8-12 16 9m-20-9l2 7m-6-5l1 6"
+const farmhouse = "m-7 5v-8l7-7l7 7v8z"
+const furrows = "m-12 9h24m-20 4h16"
+const town_size = 500
+
+pub view Frame() {
+  <g class="frame">
+    for x in 1..columns { <path class="grid" d="M{x * cell_size} 0v{land_height}"/> }
+    for y in 1..rows { <path class="grid" d="M0 {y * cell_size}h{land_width}"/> }
+    <rect width={land_width} height={land_height}/>
+    for east in 0..=columns by 2 {
+      <text x={east * cell_size} y="-14">{east}</text>
+      <text x={east * cell_size} y={land_height + 15}>{east}</text>
+    }
+    for north in 0..=rows by 2 {
+      <text x="-15" y={land_height - north * cell_size}>{north}</text>
+      <text x={land_width + 15} y={land_height - north * cell_size}>{north}</text>
+    }
+  </g>
+}
+
+fn stamped(sheet: Sheet, ground: Ground, drawing: Str) -> Text {
+  shapes.stamps(all_cells().filter(cell => sheet.ground[cell] == ground), drawing)
+}
+
+pub view Countryside(sheet: Sheet) {
+  live river = shapes.river_line(sheet.river)
+  live roads = sheet.roads.map(road => shapes.road_line(road.cells)).join("")
+
+  <path class="river-banks" d={@river}/>
+  <path class="river" d={@river}/>
+  <path class="woods" d={stamped(sheet, :woods, trees)}/>
+  <path class="hills" d={stamped(sheet, :hills, hills)}/>
+  <path class="farms" d={stamped(sheet, :farm, farmhouse)}/>
+  <path class="furrows" d={stamped(sheet, :farm, furrows)}/>
+  <path class="road-sides" d={@roads}/>
+  <path class="road" d={@roads}/>
+}
+
+pub view Villages(villages: [Village]) {
+  for village in villages {
+    at = middle_of(village.cell)
+    is_town = village.residents >= town_size
+    <g class="village" class.town={is_town} transform="translate({at.x} {at.y})">
+      <circle r={if is_town { 11 } else { 7 }}/>
+      <circle class="core" r={if is_town { 6 } else { 3 }}/>
+      <text y={if is_town { 33 } else { 27 }}>
+        {village.name}
+      </text>
+    </g>
+  }
+}
