@@ -17,3 +17,13 @@ body { background: light-dark(#f1ead9, #1c1915); }
 /* Anything that belongs to a country takes its colors from one of these. */
 .of-aldory { --wash: #f6dccb; --band: #e59a7d; --deep: light-dark(#a8432a, #f0a488); }
 .of-brevia { --wash: #d3e6de; --band: #74b3a8; --deep: light-dark(#1b6a64, #84cabd); }
+
+.swatch {
+  display: inline-block;
+  flex: none;
+  width: 0.95em;
+  height: 0.95em;
+  border: 3px solid var(--band);
+  border-radius: 2px;
+  background: var(--wash);
+}

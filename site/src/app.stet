@@ -1,3 +1,5 @@
+import widgets/tooltips
+import ./toolbar { Toolbar }
 import ./map/map { FrontierMap }
 import ./state/proposal
 
@@ -8,6 +10,7 @@ view Page() {
     </header>
     <main>
       <section class="chart" aria-label="The frontier">
+        <Toolbar/>
         <FrontierMap/>
       </section>
       <aside class="papers">
@@ -17,5 +20,6 @@ view Page() {
         </hgroup>
       </aside>
     </main>
+    <tooltips.Tooltips/>
   </div>
 }

@@ -7,3 +7,8 @@ path { fill: none; stroke-linejoin: round; stroke-linecap: round; }
 .band.faint { stroke-width: 28; stroke-opacity: 0.35; }
 .neck { fill: var(--band); }
 .border { stroke: var(--ink); stroke-width: 3; }
+
+.old-border { stroke: var(--ink); stroke-opacity: 0.55; stroke-width: 2.5; stroke-dasharray: 0.1 6.5; }
+.stripe { stroke: var(--band); stroke-opacity: 0.7; stroke-width: 1.6; }
+.of-aldory .ceded { fill: url(#stripes-of-aldory); }
+.of-brevia .ceded { fill: url(#stripes-of-brevia); }

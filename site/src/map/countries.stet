@@ -1,7 +1,7 @@
 // The two countries' colors, and the border between them.
 import ../rules/grid { all_cells }
 import ../rules/survey { Survey }
-import ../rules/territory { Country }
+import ../rules/territory { Country, Territory }
 import ./shapes
 
 // As in an old atlas, each country's wash is deeper along its border.
@@ -26,4 +26,20 @@ pub view Washes(survey: Survey) {
 
 pub view Border(survey: Survey) {
   <path class="border" d={shapes.border_line(survey)}/>
+}
+
+// Land that changes hands is striped in its old owner's color, and the old border is dotted.
+pub view Changes(before: Territory, after: Territory) {
+  live old_border = shapes.border_line(Survey(before))
+
+  for country in Country.all {
+    ceded = all_cells().filter(cell => before[cell] == country and after[cell] != country)
+    <g class="of-{country.name}">
+      <pattern id="stripes-of-{country.name}" width="10" height="10" patternUnits="userSpaceOnUse">
+        <path class="stripe" d="M-5 5l10-10M0 10l10-10M5 15l10-10"/>
+      </pattern>
+      <path class="ceded" d={shapes.squares(ceded)}/>
+    </g>
+  }
+  <path class="old-border" d={@old_border}/>
 }

@@ -3,5 +3,12 @@ svg {
   width: 100%;
   background: var(--paper);
   font-family: var(--font-heading);
+  cursor: crosshair;
+  touch-action: none;
   user-select: none;
 }
+
+/* Shapes come and go during a stroke, so the pointer has to be held by the map itself. */
+svg :global(*) { pointer-events: none; }
+
+.reach { fill: white; fill-opacity: 0.4; stroke: var(--ink); stroke-opacity: 0.5; stroke-width: 1.5; }

@@ -1,6 +1,65 @@
-// The proposal that's on the table.
+// The proposal that's on the table, and its history.
+import extra/undo
 import ../atlas/merrow
+import ../rules/brush { Brush }
+import ../rules/grid { Cell }
 import ../rules/survey { Survey }
+import ../rules/territory { Territory }
+
+// Where a pointer is. Beyond the frame, `cell` is the nearest one.
+pub data Spot { cell: Cell, is_on_map: Bool = true }
+
+// A stroke paints its own copy of the proposal, so it can be kept or dropped as a whole.
+data Stroke { brush: Brush, last: Spot, owners: Territory }
+
+var settled: Territory = merrow.map.old_owners
+var stroke: Stroke? = none
+var history = undo.History<Territory>.new()
 
 pub live sheet = merrow.map
-pub live survey = Survey(@sheet.old_owners)
+pub live owners: Territory = @stroke?.owners else @settled
+pub live survey = Survey(@owners)
+pub live is_changed = @owners != @sheet.old_owners
+pub live can_undo = @history.can_undo()
+pub live can_redo = @history.can_redo()
+
+pub fn begin_stroke(chosen: Brush, at: Spot) {
+  @stroke = Stroke { brush: chosen, last: at, owners: @settled }
+  extend_stroke(at)
+}
+
+pub fn extend_stroke(to: Spot) {
+  old_owners = @sheet.old_owners
+  if edit @stroke is some(stroke) {
+    if stroke.last.is_on_map or to.is_on_map {
+      stroke.brush.drag(edit stroke.owners, old_owners, stroke.last.cell, to.cell)
+    }
+
+    stroke.last = to
+  }
+}
+
+pub fn end_stroke() { propose(@owners) }
+pub fn cancel_stroke() { @stroke = none }
+
+pub fn hand_over(member: Cell) { propose(brush.hand_over(@survey.pieces, member)) }
+pub fn start_over() { propose(@sheet.old_owners) }
+
+// Makes one step that can be undone, unless nothing would change.
+pub fn propose(take next: Territory) {
+  cancel_stroke()
+  if next == @settled { return }
+  @history.record(@settled)
+  @settled = next
+}
+
+// In the middle of a stroke, this takes back just the stroke.
+pub fn step_back() {
+  if @stroke is not none { return cancel_stroke() }
+  @history.undo(edit @settled)
+}
+
+pub fn step_forward() {
+  cancel_stroke()
+  @history.redo(edit @settled)
+}

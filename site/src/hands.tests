@@ -1,0 +1,28 @@
+// What a person does to the map, and sees on it.
+import test_tabs { BrowserTab, css }
+
+pub fn point(tab: BrowserTab, column: Int, row: Int) {
+  tab.point_at(css("#map"), F64(column * 40 + 20), F64(row * 40 + 20))
+}
+
+pub fn stroke(tab: BrowserTab, cells: [(Int, Int)]) {
+  for i, (column, row) in cells {
+    point(tab, column, row)
+    if i == 0 { tab.pointer_down() }
+  }
+
+  tab.pointer_up()
+}
+
+// The column and row of each square in a path.
+pub fn cells_in(tab: BrowserTab, selector: Str) -> List<(Int, Int)> {
+  path = tab.attribute(css(selector), "d") else panic("that isn't a path")
+  path.split('M').list().filter_map(square => {
+    (x, y) = square.cut('h').0.cut(' ')
+    ((try x.to_int()) / 40, (try y?.to_int()) / 40)
+  })
+}
+
+pub fn ceded_by(tab: BrowserTab, country: Str) -> List<(Int, Int)> {
+  cells_in(tab, ".of-{country} .ceded")
+}

@@ -1,0 +1,67 @@
+import test_tabs { css, open_tab }
+import ./hands { ceded_by, cells_in, point, stroke }
+
+with test_tabs
+
+test "a quick stroke paints every cell on its way, and is undone as one step" {
+  tab = open_tab("/")
+  stroke(tab, [(13, 0), (17, 0)])
+  expect ceded_by(tab, "brevia") == [(15, 0), (16, 0), (17, 0)] and ceded_by(tab, "aldory") == []
+  expect cells_in(tab, ".of-aldory .land").has((16, 0))
+  tab.click("Undo")
+  expect ceded_by(tab, "brevia") == [] and tab.is_disabled("Undo")
+  tab.click("Redo")
+  expect ceded_by(tab, "brevia").size == 3 and tab.is_disabled("Redo")
+}
+
+test "a stroke that changes nothing, or a right click, leaves nothing to undo" {
+  tab = open_tab("/")
+  stroke(tab, [(0, 0), (5, 0)])
+  point(tab, 20, 0)
+  tab.right_click(css("#map"))
+  point(tab, 22, 0)
+  expect tab.is_disabled("Undo") and tab.is_disabled("Start over")
+}
+
+test "a wide brush paints nine cells, Restore gives some back, and Start over can be undone" {
+  tab = open_tab("/")
+  tab.click("Brevia")
+  tab.click("Wide brush")
+  stroke(tab, [(2, 7)])
+  expect ceded_by(tab, "aldory").size == 9
+  tab.click("Restore")
+  stroke(tab, [(1, 7)])
+  expect ceded_by(tab, "aldory") == [(3, 6), (3, 7), (3, 8)]
+  tab.click("Start over")
+  expect ceded_by(tab, "aldory") == []
+  tab.click("Undo")
+  expect ceded_by(tab, "aldory").size == 3
+}
+
+test "Hand over shows a piece, and then gives just that away" {
+  tab = open_tab("/")
+  nook: List<(Int, Int)> = [(5, 16), (6, 16), (5, 17), (6, 17)]
+  tab.click("Hand over")
+  point(tab, 6, 17)
+  expect cells_in(tab, ".reach") == nook
+  stroke(tab, [(6, 17), (8, 17)])
+  expect ceded_by(tab, "aldory") == nook and ceded_by(tab, "brevia") == []
+}
+
+test "a stroke paints up to the frame, and not while it's outside" {
+  tab = open_tab("/")
+  stroke(tab, [(17, 1), (17, -1), (20, -1), (20, 1)])
+  expect ceded_by(tab, "brevia") == [(17, 0), (20, 0), (17, 1), (20, 1)]
+}
+
+test "a second finger doesn't paint, and an interrupted stroke is dropped" {
+  tab = open_tab("/")
+  tab.finger_down(css("#map"), 700.0, 20.0)
+  tab.finger_down(css("#map"), 900.0, 20.0, finger: 2)
+  tab.finger_move(css("#map"), 1000.0, 20.0, finger: 2)
+  tab.finger_up(finger: 2)
+  tab.finger_move(css("#map"), 740.0, 20.0)
+  expect ceded_by(tab, "brevia") == [(17, 0), (18, 0)]
+  tab.cancel_touch()
+  expect ceded_by(tab, "brevia") == [] and tab.is_disabled("Undo")
+}
