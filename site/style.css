@@ -5,6 +5,9 @@
 :root {
   --font-heading: "Iowan Old Style", "Palatino Linotype", Palatino, Georgia, "Liberation Serif", serif;
   --radius: 6px;
+  --leaf: light-dark(#fffcf4, #26221c);
+  --rule: light-dark(#d9cdb2, #463e32);
+  --highlight: light-dark(#fbefc6, #453a1c);
 
   /* The map is ink on paper, even when the rest of the page is dark. */
   --paper: #fbf6e9;

@@ -12,7 +12,7 @@ h1 { margin: 0; font-size: 1.45rem; }
 
 main { display: grid; grid-template-columns: minmax(0, 1fr); gap: 1rem; padding: 0.75rem 1rem; }
 .chart, .papers { display: flex; flex-direction: column; gap: 0.6rem; min-width: 0; }
-h2 { margin: 0; font-size: 1.3rem; }
+h2 { margin: 0; font: 700 1.4rem var(--font-heading); }
 hgroup p { margin: 0; font: italic 0.95rem/1.3 var(--font-heading); }
 
 /* On a wide screen the map stays in view, as large as fits, and only the papers scroll. */

@@ -1,6 +1,7 @@
 import widgets/tooltips
 import ./toolbar { Toolbar }
 import ./map/map { FrontierMap }
+import ./panels/papers { Papers }
 import ./state/proposal
 
 view Page() {
@@ -18,6 +19,7 @@ view Page() {
           <h2>{proposal.sheet.title}</h2>
           <p>{proposal.sheet.story}</p>
         </hgroup>
+        <Papers/>
       </aside>
     </main>
     <tooltips.Tooltips/>

@@ -26,3 +26,8 @@ pub fn cells_in(tab: BrowserTab, selector: Str) -> List<(Int, Int)> {
 pub fn ceded_by(tab: BrowserTab, country: Str) -> List<(Int, Int)> {
   cells_in(tab, ".of-{country} .ceded")
 }
+
+pub fn hand_over(tab: BrowserTab, cells: [(Int, Int)]) {
+  tab.click("Hand over")
+  for cell in cells { stroke(tab, [cell]) }
+}

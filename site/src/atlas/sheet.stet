@@ -2,7 +2,7 @@
 import ../rules/grid { Cell, all_cells, cell_at, cell_count }
 import ../rules/ledger { Census, Plot }
 import ../rules/roads { Road }
-import ../rules/territory { Territory }
+import ../rules/territory { Country, Territory }
 
 pub const residents_per_farm = 6
 
@@ -27,6 +27,11 @@ pub data Sheet {
 
 pub fn Sheet.village_at(self, cell: Cell) -> Village? {
   @villages.first_where(it => it.cell == cell)
+}
+
+pub fn Sheet.villages_passing_to(self, country: Country, owners: Territory) -> List<Text> {
+  passing = @villages.filter(it => owners[it.cell] == country and @old_owners[it.cell] != country)
+  passing.map(it => it.name)
 }
 
 pub fn Sheet.census(self) -> Census {

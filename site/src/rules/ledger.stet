@@ -29,10 +29,32 @@ pub type Exchange { pub readonly aldory: Account, pub readonly brevia: Account }
   claim @aldory.after == @aldory.before + @aldory.gains - @aldory.gives_up
   claim @aldory.after + @brevia.after == @aldory.before + @brevia.before
 
+pub fn Exchange.side(self, country: Country) -> Account {
+  if country == :aldory { @aldory } else { @brevia }
+}
+
 // How much changes hands, counting both ways.
 pub fn Exchange.moved(self) -> Int { @aldory.gains + @brevia.gains }
 
-pub fn exchange(census: Census, before: Territory, after: Territory, measure: Measure) -> Exchange {
+pub data Ledger { land: Exchange, farms: Exchange, residents: Exchange }
+
+pub fn Ledger.new(census: Census, before: Territory, after: Territory) -> Ledger {
+  Ledger {
+    land: exchange(census, before, after, :land),
+    farms: exchange(census, before, after, :farms),
+    residents: exchange(census, before, after, :residents),
+  }
+}
+
+pub fn Ledger.of(self, measure: Measure) -> Exchange {
+  match measure {
+    :land => @land
+    :farms => @farms
+    :residents => @residents
+  }
+}
+
+fn exchange(census: Census, before: Territory, after: Territory, measure: Measure) -> Exchange {
   settle(list_parcels(census, before, after, measure))
 }
 

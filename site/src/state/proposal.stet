@@ -3,6 +3,7 @@ import extra/undo
 import ../atlas/merrow
 import ../rules/brush { Brush }
 import ../rules/grid { Cell }
+import ../rules/ledger { Ledger }
 import ../rules/survey { Survey }
 import ../rules/territory { Territory }
 
@@ -19,6 +20,8 @@ var history = undo.History<Territory>.new()
 pub live sheet = merrow.map
 pub live owners: Territory = @stroke?.owners else @settled
 pub live survey = Survey(@owners)
+pub live census = @sheet.census()
+pub live accounts = Ledger(@census, @sheet.old_owners, @owners)
 pub live is_changed = @owners != @sheet.old_owners
 pub live can_undo = @history.can_undo()
 pub live can_redo = @history.can_redo()

@@ -1,0 +1,23 @@
+// The commission's papers, which lie beside the map.
+import widgets/tabs
+import ../state/reading { Paper }
+import ./exchange { ExchangePanel }
+
+pub view Papers() {
+  <div class="folder">
+    <tabs.Tabs
+      id="papers"
+      aria-label="Papers"
+      items={Paper.all}
+      selected={reading.paper}
+      on.select={reading.turn_to(value)}
+    >
+      view label(paper) { {paper.title} }
+    </tabs.Tabs>
+    <tabs.Panel id="papers" class="paper" key={reading.paper}>
+      match reading.paper {
+        :exchange => <ExchangePanel/>
+      }
+    </tabs.Panel>
+  </div>
+}

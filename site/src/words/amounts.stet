@@ -1,0 +1,20 @@
+import ../rules/ledger { Exchange, Measure }
+
+pub table measure_title(measure: Measure) -> Str {
+  :land      => "Land, km²"
+  :farms     => "Farms"
+  :residents => "Residents"
+}
+
+pub fn balance(exchange: Exchange) -> Text {
+  net = exchange.aldory.net()
+  if net == 0 { return "Even" }
+  "{if net > 0 { "Aldory" } else { "Brevia" }} +{net.abs().with_commas()}"
+}
+
+pub fn listed(names: [Text]) -> Text {
+  if names.size < 2 { return names.join("") }
+  "{names[..names.size - 1].join(", ")} and {names[names.size - 1]}"
+}
+
+expect listed(["Nook"]) == "Nook" and listed(["Nook", "Sorel", "Lunel"]) == "Nook, Sorel and Lunel"
