@@ -7,6 +7,8 @@
   --radius: 6px;
   --leaf: light-dark(#fffcf4, #26221c);
   --rule: light-dark(#d9cdb2, #463e32);
+  --background: var(--leaf);
+  --border: var(--rule);
   --highlight: light-dark(#fbefc6, #453a1c);
 
   /* The map is ink on paper, even when the rest of the page is dark. */

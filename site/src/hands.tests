@@ -31,3 +31,10 @@ pub fn hand_over(tab: BrowserTab, cells: [(Int, Int)]) {
   tab.click("Hand over")
   for cell in cells { stroke(tab, [cell]) }
 }
+
+// Clears the Vale of Merrow, from the innermost enclaves outward.
+pub fn hand_over_enclaves(tab: BrowserTab) {
+  hand_over(tab, [
+    (24, 7), (26, 5), (24, 2), (5, 16), (7, 14), (5, 3), (12, 19), (24, 17), (29, 18),
+  ])
+}

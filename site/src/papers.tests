@@ -17,3 +17,50 @@ test "the exchange totals what passes each way" {
   expect tab.texts(css(".outcome.of-brevia dd")) == ["346 → 349", "32 → 31", "3,402 → 3,456"]
   expect tab.texts(css(".outcome p")) == ["Gains Sorel.", "Gains Nook and Farthing."]
 }
+
+test "every enclave is listed under the piece that surrounds it" {
+  tab = open_tab("/")
+  tab.click(role(:tab, "Enclaves"))
+  expect tab.has_text(css(".summary"), "9 enclaves, 3 of them inside another.")
+  expect tab.texts(css(".piece")) == [
+    "Mainland Aldory 284 km²",
+    "Sorel 9 km² of Brevia, inside Mainland Aldory",
+    "Lunel 29 km² of Brevia, inside Mainland Aldory",
+    "Nook 4 km² of Aldory, inside Lunel",
+    "Parcel 12 E, 2 N 1 km² of Brevia, inside Mainland Aldory",
+    "Mainland Brevia 274 km²",
+    "Merrow 56 km² of Aldory, inside Mainland Brevia",
+    "Bellac 33 km² of Brevia, inside Merrow",
+    "Thimble 5 km² of Aldory, inside Bellac",
+    "Farthing 8 km² of Aldory, inside Mainland Brevia",
+    "Parcel 29 E, 3 N 1 km² of Aldory, inside Mainland Brevia",
+  ]
+  expect tab.texts(css(`[aria-level="4"] b`)) == ["Thimble"]
+}
+
+test "a corridor frees an enclave, and those inside it move up" {
+  tab = open_tab("/")
+  tab.click(role(:tab, "Enclaves"))
+  tab.click(css(".piece b", text: "Thimble"))
+  expect cells_in(tab, ".spotlight") == [(23, 6), (24, 6), (23, 7), (24, 7), (25, 7)]
+  stroke(tab, [(16, 4), (19, 4)])
+  expect tab.count(css(".spotlight")) == 0
+  expect tab.has_text(css(".summary"), "8 enclaves, 2 of them inside another.")
+  expect tab.texts(css(".piece")).has("Bellac 33 km² of Brevia, inside Mainland Aldory")
+}
+
+test "a new enclave shows at once, even inside one that held none" {
+  tab = open_tab("/")
+  tab.click(role(:tab, "Enclaves"))
+  stroke(tab, [(25, 18), (26, 18)])
+  tab.click("Brevia")
+  stroke(tab, [(25, 17)])
+  expect tab.texts(css(".piece")).has("Parcel 25 E, 4 N 1 km² of Brevia, inside Farthing")
+}
+
+test "with no enclaves, the list says so" {
+  tab = open_tab("/")
+  tab.click(role(:tab, "Enclaves"))
+  hands.hand_over_enclaves(tab)
+  expect tab.texts(css(".summary")) == ["No enclaves are left."] and tab.count(css(".piece")) == 0
+}

@@ -9,6 +9,6 @@ path { fill: none; stroke-linejoin: round; stroke-linecap: round; }
 .border { stroke: var(--ink); stroke-width: 3; }
 
 .old-border { stroke: var(--ink); stroke-opacity: 0.55; stroke-width: 2.5; stroke-dasharray: 0.1 6.5; }
-.stripe { stroke: var(--band); stroke-opacity: 0.7; stroke-width: 1.6; }
+.stripe { stroke: var(--band); stroke-width: 2.4; }
 .of-aldory .ceded { fill: url(#stripes-of-aldory); }
 .of-brevia .ceded { fill: url(#stripes-of-brevia); }

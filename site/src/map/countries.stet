@@ -35,8 +35,8 @@ pub view Changes(before: Territory, after: Territory) {
   for country in Country.all {
     ceded = all_cells().filter(cell => before[cell] == country and after[cell] != country)
     <g class="of-{country.name}">
-      <pattern id="stripes-of-{country.name}" width="10" height="10" patternUnits="userSpaceOnUse">
-        <path class="stripe" d="M-5 5l10-10M0 10l10-10M5 15l10-10"/>
+      <pattern id="stripes-of-{country.name}" width="20" height="20" patternUnits="userSpaceOnUse">
+        <path class="stripe" d="M-5 5l10-10M0 20l20-20M15 25l10-10"/>
       </pattern>
       <path class="ceded" d={shapes.squares(ceded)}/>
     </g>

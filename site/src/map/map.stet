@@ -3,6 +3,7 @@ import ../rules/grid { columns, rows }
 import ../state/proposal { Spot }
 import ../state/tools
 import ./countries { Border, Changes, Washes }
+import ./highlights { Spotlight }
 import ./scenery { Countryside, Frame, Villages }
 import ./shapes { cell_size, full_height, full_width, margin }
 
@@ -51,6 +52,7 @@ pub view FrontierMap() {
   >
     <Washes survey={proposal.survey}/>
     <Changes before={proposal.sheet.old_owners} after={proposal.owners}/>
+    <Spotlight/>
     <Countryside sheet={proposal.sheet}/>
     <Frame/>
     <Border survey={proposal.survey}/>

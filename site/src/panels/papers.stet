@@ -1,6 +1,7 @@
 // The commission's papers, which lie beside the map.
 import widgets/tabs
 import ../state/reading { Paper }
+import ./enclaves { EnclavesPanel }
 import ./exchange { ExchangePanel }
 
 pub view Papers() {
@@ -17,6 +18,7 @@ pub view Papers() {
     <tabs.Panel id="papers" class="paper" key={reading.paper}>
       match reading.paper {
         :exchange => <ExchangePanel/>
+        :enclaves => <EnclavesPanel/>
       }
     </tabs.Panel>
   </div>

@@ -1,0 +1,1 @@
+.spotlight.area { fill: var(--gold); fill-opacity: 0.7; }

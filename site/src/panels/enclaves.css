@@ -1,0 +1,3 @@
+.piece { display: grid; grid-template-columns: auto 1fr; align-items: center; gap: 0 0.45rem; padding-block: 0.2rem; line-height: 1.25; }
+.piece small { grid-column: 2; color: var(--muted-foreground); white-space: normal; }
+.nest :global([role="treeitem"]) { height: auto; }

@@ -1,0 +1,82 @@
+// Every enclave, under the piece that surrounds it.
+import extra/tree_view { Item }
+import ../rules/enclaves { Enclave, depth_of }
+import ../rules/grid { Cell }
+import ../state/proposal
+import ../state/reading
+import ../words/places
+
+fn name_of(head: Cell) -> Text {
+  places.piece_name(proposal.sheet, proposal.survey.pieces, head)
+}
+
+fn detail_of(head: Cell) -> Text {
+  survey = proposal.survey
+  area = "{survey.pieces.heads.count(it => it == head)} km²"
+  enclave = survey.enclaves.first_where(it => it.head == head) else return area
+  "{area} of {survey.owners[head].title}, inside {name_of(enclave.host)}"
+}
+
+fn branch(head: Cell) -> Item {
+  guests = proposal.survey.enclaves.filter(it => it.host == head)
+  Item {
+    id: "{head}",
+    label: name_of(head),
+    detail: detail_of(head),
+    children: guests.map(it => branch(it.head)),
+  }
+}
+
+fn head_of(id: Str) -> Cell {
+  Cell(id.to_int() else panic("a row's id is its piece's head"))
+}
+
+pub view EnclavesPanel() {
+  live found = proposal.survey.enclaves
+  live nested = @found.count(it => depth_of(@found, it.head) > 1)
+
+  if @found.is_empty() {
+    <p class="summary">"No enclaves are left."</p>
+  } else {
+    <p class="summary">
+      <b>{@found.size.with_noun("enclave", "enclaves")}</b>
+      if @nested > 0 { ", {@nested} of them inside another" }
+      ". Pick one to find it on the map."
+    </p>
+    <EnclaveTree found={@found}/>
+  }
+  <p class="muted">
+    <small>
+      "An enclave is wholly surrounded by the other country, so land that reaches the frame isn't one. "
+      "Cells join at a corner only from north-west to south-east."
+    </small>
+  </p>
+}
+
+view EnclaveTree(found: [Enclave]) {
+  // Branches come and go as people paint, so each is open unless someone has closed it.
+  var closed = List<Text>()
+  live hosts = Set.of(found.map(it => it.host)).keys().sorted()
+  live host_ids = @hosts.map(head => "{head}")
+  live roots = @hosts.filter(head => depth_of(found, head) == 0).map(head => branch(head))
+  live selected: Text? = if reading.spotlight is some(:piece(head)) { "{head}" } else { none }
+
+  <tree_view.Tree
+    class="nest"
+    items={@roots}
+    label="Enclaves"
+    selects_branches={true}
+    selected={@selected}
+    open={@host_ids.filter(id => not @closed.has(id))}
+    on.open={@closed = @host_ids.filter(id => not value.has(id))}
+    on.select={reading.show(:piece(head_of(value)))}
+  >
+    view text(row) {
+      <span class="piece of-{proposal.owners[head_of(row.id)].name}">
+        <span class="swatch"></span>
+        <b>{row.label}</b>
+        <small>{row.detail}</small>
+      </span>
+    }
+  </tree_view.Tree>
+}

@@ -1,0 +1,27 @@
+// What the commission calls the places on a sheet.
+import ../atlas/sheet { Sheet }
+import ../rules/edges { Corner }
+import ../rules/grid { Cell, all_cells, column_of, is_on_rim, row_of, rows }
+import ../rules/pieces { Pieces }
+
+// A grid reference counts kilometers east and north from the south-west corner of the map.
+pub fn reference(corner: Corner) -> Text { "{corner.x} E, {rows - corner.y} N" }
+
+// As on a surveyor's map, a cell goes by its own south-west corner.
+pub fn cell_reference(cell: Cell) -> Text {
+  reference(Corner { x: column_of(cell), y: row_of(cell) + 1 })
+}
+
+pub fn piece_name(sheet: Sheet, pieces: Pieces, head: Cell) -> Text {
+  if is_mainland(pieces, head) { return "Mainland {pieces.owners[head].title}" }
+  villages = sheet.villages.filter(village => pieces.heads[village.cell] == head)
+  villages.max_by(village => village.residents)?.name else "Parcel {cell_reference(head)}"
+}
+
+// A country's mainland is the piece that has most of its share of the rim.
+fn is_mainland(pieces: Pieces, head: Cell) -> Bool {
+  share = rim.filter(cell => pieces.owners[cell] == pieces.owners[head])
+  2 * share.count(cell => pieces.heads[cell] == head) > share.size
+}
+
+const rim = all_cells().filter(is_on_rim)

@@ -1,0 +1,17 @@
+import ../atlas/merrow
+import ../rules/brush
+import ../rules/helpers { at, sketch }
+
+expect reference(Corner { x: 3, y: 0 }) == "3 E, 22 N"
+expect cell_reference(at(0, 21)) == "0 E, 0 N"
+
+test "only one of a country's pieces on the rim is its mainland" {
+  pieces = Pieces(sketch(["#.##"]))
+  expect piece_name(merrow.map, pieces, at(2, 0)) == "Mainland Aldory"
+  expect piece_name(merrow.map, pieces, at(0, 0)) == "Parcel 0 E, 21 N"
+}
+
+test "a piece is named after its largest village" {
+  joined = Pieces(brush.hand_over(Pieces(merrow.map.old_owners), at(26, 5)))
+  expect piece_name(merrow.map, joined, joined.heads[at(24, 7)]) == "Merrow"
+}
