@@ -24,7 +24,7 @@ pub const map = Sheet {
     road("Salt Road", [(0, 10), (3, 9), (11, 8), (17, 7), (24, 7), (31, 8)]),
     road("Drovers' Way", [(11, 0), (14, 3), (13, 10), (16, 13), (13, 17), (10, 21)]),
     road("Pilgrims' Road", [(31, 12), (28, 13), (24, 17), (20, 21)]),
-    road("Mill Lane", [(3, 9), (3, 13), (5, 16), (2, 21)]),
+    road("Mill Road", [(3, 9), (3, 13), (5, 16), (2, 21)]),
   ],
   river: cells_at([
     (8, 0), (9, 3), (6, 6), (7, 11), (12, 12), (14, 16), (20, 15), (18, 19), (18, 21),

@@ -7,9 +7,29 @@ pub view Spotlight() {
   picked = reading.spotlight else return
 
   match picked {
+    :road(index) => if proposal.sheet.roads.get(index) is some(road) {
+      <path class="spotlight line" d={shapes.road_line(road.cells)}/>
+    }
     :piece(head) => <path
       class="spotlight area"
       d={shapes.squares(proposal.survey.pieces.cells_with(head))}
     />
+  }
+}
+
+// A customs post stands wherever a road crosses the border. It's red if the road has others.
+pub view CustomsPosts() {
+  for index, road in proposal.sheet.roads key index {
+    is_repeated = road.crosses_repeatedly(proposal.owners)
+    for entered in road.crossings(proposal.owners) {
+      at = shapes.halfway(
+        shapes.middle_of(road.cells[entered - 1]),
+        shapes.middle_of(road.cells[entered]),
+      )
+      <g class="post" class.repeated={is_repeated} transform="translate({at.x} {at.y})">
+        <circle r="8"/>
+        <path d="M-4.5 0h9"/>
+      </g>
+    }
   }
 }

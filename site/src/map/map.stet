@@ -3,7 +3,7 @@ import ../rules/grid { columns, rows }
 import ../state/proposal { Spot }
 import ../state/tools
 import ./countries { Border, Changes, Washes }
-import ./highlights { Spotlight }
+import ./highlights { CustomsPosts, Spotlight }
 import ./scenery { Countryside, Frame, Villages }
 import ./shapes { cell_size, full_height, full_width, margin }
 
@@ -56,6 +56,7 @@ pub view FrontierMap() {
     <Countryside sheet={proposal.sheet}/>
     <Frame/>
     <Border survey={proposal.survey}/>
+    <CustomsPosts/>
     <Villages villages={proposal.sheet.villages}/>
     <path class="reach" d={shapes.squares(tools.reach)}/>
   </svg>

@@ -14,3 +14,8 @@
 .paper :global(p) { margin: 0; }
 .paper :global(h3) { margin: 0; font: 700 1.05rem var(--font-heading); }
 .paper :global(.advice) { padding: 0.6rem 0.75rem; border-radius: var(--radius); background: var(--highlight); }
+
+/* A choice is a row that can be picked, to show it on the map. */
+.paper :global(.choice) { width: 100%; border-radius: var(--radius); text-align: start; white-space: normal; }
+.paper :global(.choice:hover) { background: color-mix(in srgb, var(--highlight) 45%, transparent); }
+.paper :global(.choice[aria-pressed="true"]) { background: var(--highlight); }

@@ -3,6 +3,7 @@ import widgets/tabs
 import ../state/reading { Paper }
 import ./enclaves { EnclavesPanel }
 import ./exchange { ExchangePanel }
+import ./roads { RoadsPanel }
 
 pub view Papers() {
   <div class="folder">
@@ -19,6 +20,7 @@ pub view Papers() {
       match reading.paper {
         :exchange => <ExchangePanel/>
         :enclaves => <EnclavesPanel/>
+        :roads => <RoadsPanel/>
       }
     </tabs.Panel>
   </div>

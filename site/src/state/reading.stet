@@ -5,9 +5,10 @@ import ./proposal
 pub table Paper | title: Str {
   exchange      | "Exchange"
   enclaves      | "Enclaves"
+  roads         | "Roads"
 }
 
-pub type Spotlight = piece(Cell)
+pub type Spotlight = piece(Cell) | road(Int)
 
 pub var paper = Paper.exchange
 pub var spotlight: Spotlight? = none
@@ -18,6 +19,10 @@ pub fn turn_to(chosen: Paper) {
 }
 
 pub fn show(picked: Spotlight?) { @spotlight = picked }
+
+pub fn toggle(picked: Spotlight) {
+  show(if @spotlight == picked { none } else { picked })
+}
 
 // What was picked may be gone once the border has moved.
 task forget_spotlight {

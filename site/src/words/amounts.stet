@@ -18,3 +18,10 @@ pub fn listed(names: [Text]) -> Text {
 }
 
 expect listed(["Nook"]) == "Nook" and listed(["Nook", "Sorel", "Lunel"]) == "Nook, Sorel and Lunel"
+
+pub table times(count: Int) -> Text {
+  0    => "never"
+  1    => "once"
+  2    => "twice"
+  else => "{count} times"
+}
