@@ -30,6 +30,14 @@ fn Edge.cell(self) -> Cell {
   }
 }
 
+// The two cells that an edge inside the frame lies between, in reading order.
+pub fn Edge.sides(self) -> (Cell, Cell) {
+  match self {
+    :north_of(cell) => (cell - columns, cell)
+    :west_of(cell) => (cell - 1, cell)
+  }
+}
+
 // Whether the cells on the two sides of an edge have different owners.
 pub fn is_border(owners: Territory, edge: Edge) -> Bool {
   match edge {

@@ -11,6 +11,15 @@ pub fn Road.through(name: Str, stops: [Cell]) -> Road {
   Road { name, cells }
 }
 
+pub fn Road.runs_between(self, a: Cell, b: Cell) -> Bool {
+  for at in 1..@cells.size {
+    step = (@cells[at - 1], @cells[at])
+    if step == (a, b) or step == (b, a) { return true }
+  }
+
+  false
+}
+
 // Returns the position in `cells` of each cell that's entered from the other country.
 pub fn Road.crossings(self, owners: Territory) -> List<Int> {
   claim every at in 1..@cells.size {

@@ -1,6 +1,6 @@
 // Turns a painted border into straight legs that can be walked.
 import ./edges { Corner, Edge, Heading, border_edges, is_border }
-import ./grid { column_of, row_of }
+import ./grid { Cell, column_of, row_of }
 import ./territory { Territory }
 
 pub type Leg {
@@ -12,6 +12,21 @@ pub type Leg {
   // Going that far on that heading does lead to the leg's end.
   claim @length > 0
   claim @to.x == @from.x + @heading.dx * @length and @to.y == @from.y + @heading.dy * @length
+
+// The cells on either hand, for one kilometer of a leg.
+pub data Flank { left: Cell, right: Cell }
+
+pub fn Leg.flanks(self) -> List<Flank> {
+  List.filled_by(@length, gone => {
+    edge = @from.moved(@heading, gone).edge_ahead(@heading) else panic("a leg stays on the map")
+    (first, second) = edge.sides()
+    if @heading is :north | :east {
+      Flank { left: first, right: second }
+    } else {
+      Flank { left: second, right: first }
+    }
+  })
+}
 
 // One unbroken line of border.
 pub type Section { pub readonly legs: List<Leg> }

@@ -1,0 +1,29 @@
+import ../atlas/merrow
+import ../rules/helpers { sketch, tangle }
+import ../rules/territory { Territory }
+import ./walker
+
+fn passages_for(owners: Territory) -> List<Passage> { describe(merrow.map, Survey(owners)) }
+
+fn follow(owners: Territory) {
+  walker.expect_to_retrace(passages_for(owners).flat_map(it => [it.opening] + it.legs), owners)
+}
+
+test "following the written legs retraces every border edge exactly once" (seed: u32) {
+  follow(tangle(seed))
+}
+
+test "that holds with no border at all, and on a chessboard, where every edge is one" {
+  follow(sketch([]))
+  lines = List.filled_by(rows, row => (if row % 2 == 0 { "#." } else { ".#" }).repeat(16))
+  follow(sketch(lines.map(line => line[..])))
+}
+
+test "a leg names the roads that it crosses and the villages beside it" {
+  passages = passages_for(merrow.map.old_owners)
+  expect passages[0].title.starts_with("From the southern edge to the northern, ")
+  nook = passages.first_where(it => it.title == "Round Nook, 8 km") else panic("Nook has a loop")
+  expect nook.legs[0].ends_with("(5 E, 4 N), crossing the Mill Road, passing Nook on the left.")
+  expect nook.legs[1].ends_with("(7 E, 4 N).")
+  expect passages.any(it => it.legs.any(leg => leg.ends_with("passing Lunel on the right.")))
+}
