@@ -4,3 +4,10 @@
 .post circle { fill: #55606b; stroke: white; stroke-width: 1.5; }
 .post.repeated circle { fill: #c62828; }
 .post path { stroke: white; stroke-width: 2.6; }
+
+.trodden { fill: none; stroke: var(--gold); stroke-width: 14; stroke-linecap: round; }
+.spotlight.leg { stroke-width: 40; stroke-dasharray: 1 2; }
+@media (prefers-reduced-motion: no-preference) {
+  .leg { animation: stride 0.7s ease-in-out; }
+}
+@keyframes stride { from { stroke-dashoffset: 1; } }

@@ -7,6 +7,12 @@ pub view Spotlight() {
   picked = reading.spotlight else return
 
   match picked {
+    :leg(index) => if proposal.survey.legs.get(index) is some(leg) {
+      if reading.is_touring {
+        <path class="trodden" d={shapes.leg_lines(proposal.survey.legs[..index])}/>
+      }
+      <path class="spotlight line leg" key={index} pathLength="1" d={shapes.leg_lines([leg])}/>
+    }
     :road(index) => if proposal.sheet.roads.get(index) is some(road) {
       <path class="spotlight line" d={shapes.road_line(road.cells)}/>
     }

@@ -1,9 +1,11 @@
 // The map's layers, and the pointer that paints on them.
 import ../rules/grid { columns, rows }
 import ../state/proposal { Spot }
+import ../state/reading
 import ../state/tools
 import ./countries { Border, Changes, Washes }
 import ./highlights { CustomsPosts, Spotlight }
+import ./marker_stones { MarkerStones }
 import ./scenery { Countryside, Frame, Villages }
 import ./shapes { cell_size, full_height, full_width, margin }
 
@@ -58,6 +60,7 @@ pub view FrontierMap() {
     <Border survey={proposal.survey}/>
     <CustomsPosts/>
     <Villages villages={proposal.sheet.villages}/>
+    <MarkerStones markers={proposal.survey.markers} shows_numbers={reading.paper == :walk}/>
     <path class="reach" d={shapes.squares(tools.reach)}/>
   </svg>
 }

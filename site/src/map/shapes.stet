@@ -3,6 +3,7 @@ import ../rules/edges { Corner }
 import ../rules/grid { Cell, cell_at, column_of, columns, row_of, rows }
 import ../rules/territory { Country, Territory }
 import ../rules/survey { Survey }
+import ../rules/walk { Leg }
 
 // These are in the drawing's own units.
 pub const cell_size = 40
@@ -39,6 +40,15 @@ pub fn squares(cells: [Cell]) -> Text {
 // The same small drawing in each cell. Its moves are relative to the cell's middle.
 pub fn stamps(cells: [Cell], drawing: Str) -> Text {
   cells.map(middle_of).map(at => "M{at.x} {at.y}{drawing}").join("")
+}
+
+pub fn leg_lines(legs: [Leg]) -> Text {
+  legs
+    .map(leg => {
+      (from, to) = (point_of(leg.from), point_of(leg.to))
+      "M{from.x} {from.y}L{to.x} {to.y}"
+    })
+    .join("")
 }
 
 // A neck is a corner where the north-west and south-east cells are joined between two of the other

@@ -4,6 +4,7 @@ import ../state/reading { Paper }
 import ./enclaves { EnclavesPanel }
 import ./exchange { ExchangePanel }
 import ./roads { RoadsPanel }
+import ./walk { WalkPanel }
 
 pub view Papers() {
   <div class="folder">
@@ -21,6 +22,7 @@ pub view Papers() {
         :exchange => <ExchangePanel/>
         :enclaves => <EnclavesPanel/>
         :roads => <RoadsPanel/>
+        :walk => <WalkPanel/>
       }
     </tabs.Panel>
   </div>

@@ -6,19 +6,25 @@ pub table Paper | title: Str {
   exchange      | "Exchange"
   enclaves      | "Enclaves"
   roads         | "Roads"
+  walk          | "Walk"
 }
 
-pub type Spotlight = piece(Cell) | road(Int)
+// A road or a leg is given by its position in its list.
+pub type Spotlight = piece(Cell) | road(Int) | leg(Int)
 
 pub var paper = Paper.exchange
 pub var spotlight: Spotlight? = none
+pub var is_touring = false
 
 pub fn turn_to(chosen: Paper) {
   @paper = chosen
   show(none)
 }
 
-pub fn show(picked: Spotlight?) { @spotlight = picked }
+pub fn show(picked: Spotlight?) {
+  @is_touring = false
+  @spotlight = picked
+}
 
 pub fn toggle(picked: Spotlight) {
   show(if @spotlight == picked { none } else { picked })
@@ -27,6 +33,22 @@ pub fn toggle(picked: Spotlight) {
 // What was picked may be gone once the border has moved.
 task forget_spotlight {
   restart on proposal.owners
+
+  show(none)
+}
+
+pub fn toggle_tour() { @is_touring = not @is_touring }
+
+// Shows each leg in turn, from the one that's picked.
+task tour {
+  run while @is_touring
+
+  first = if @spotlight is some(:leg(picked)) { picked } else { 0 }
+  for index in first..proposal.survey.legs.size {
+    @spotlight = :leg(index)
+    Window.scroll_into_view("leg-{index}")
+    await sleep(1s)
+  }
 
   show(none)
 }
