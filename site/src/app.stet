@@ -2,6 +2,7 @@ import widgets/tooltips
 import ./toolbar { Toolbar }
 import ./map/map { FrontierMap }
 import ./panels/papers { Papers }
+import ./panels/terms { Terms }
 import ./state/proposal
 
 view Page() {
@@ -13,6 +14,7 @@ view Page() {
       <section class="chart" aria-label="The frontier">
         <Toolbar/>
         <FrontierMap/>
+        <Terms/>
       </section>
       <aside class="papers">
         <hgroup>

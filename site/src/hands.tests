@@ -38,3 +38,13 @@ pub fn hand_over_enclaves(tab: BrowserTab) {
     (24, 7), (26, 5), (24, 2), (5, 16), (7, 14), (5, 3), (12, 19), (24, 17), (29, 18),
   ])
 }
+
+// Paints a border for the Vale of Merrow that meets every term.
+pub fn settle_merrow(tab: BrowserTab) {
+  hand_over_enclaves(tab)
+  hand_over(tab, [(0, 0)])
+  tab.click("Aldory")
+  stroke(tab, [(0, 5), (6, 5), (6, 15), (9, 15), (9, 12), (16, 12), (16, 15), (31, 15)])
+  stroke(tab, [(24, 0), (24, 4), (31, 4)])
+  hand_over(tab, [(0, 21), (31, 0)])
+}

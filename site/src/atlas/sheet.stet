@@ -1,6 +1,7 @@
 // A sheet is the map of one stretch of the frontier, as the commission finds it.
 import ../rules/grid { Cell, all_cells, cell_at, cell_count }
 import ../rules/ledger { Census, Plot }
+import ../rules/mandate { Mandate }
 import ../rules/roads { Road }
 import ../rules/territory { Country, Territory }
 
@@ -18,6 +19,7 @@ pub data Village { name: Text, key cell: Cell, residents: u16 }
 pub data Sheet {
   title: Text,
   story: Text,
+  mandate: Mandate,
   old_owners: Territory,
   ground: List<Ground>,
   villages: List<Village>,

@@ -30,7 +30,8 @@ pub view ExchangePanel() {
 
   if not proposal.is_changed {
     <p class="advice">
-      "Nothing has changed hands yet. Pick a country and drag across the map, or pick "
+      "Redraw the border until all six terms under the map are met. "
+      "Pick a country and drag across the map, or pick "
       <b>"Hand over"</b>
       " and click an enclave."
     </p>

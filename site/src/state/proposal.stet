@@ -22,6 +22,7 @@ pub live owners: Territory = @stroke?.owners else @settled
 pub live survey = Survey(@owners)
 pub live census = @sheet.census()
 pub live accounts = Ledger(@census, @sheet.old_owners, @owners)
+pub live findings = @sheet.mandate.judge(@survey, @accounts, @sheet.roads)
 pub live is_changed = @owners != @sheet.old_owners
 pub live can_undo = @history.can_undo()
 pub live can_redo = @history.can_redo()

@@ -1,0 +1,43 @@
+// How the proposal stands against each term. Pressing one opens the paper that explains it.
+import icons { Icon }
+import ../rules/mandate { Finding, Term }
+import ../state/proposal
+import ../state/reading { Paper }
+import ../words/amounts
+import ../words/terms
+
+table paper_on(term: Term) -> Paper {
+  :enclaves                     => :enclaves
+  :roads                        => :roads
+  :land or :farms or :residents => :exchange
+  :markers                      => :walk
+}
+
+fn figure_of(finding: Finding) -> Text {
+  match finding.term {
+    :land => amounts.balance(proposal.accounts.land)
+    :farms => amounts.balance(proposal.accounts.farms)
+    else => finding.figure.with_commas()
+  }
+}
+
+pub view Terms() {
+  <ul class="terms" aria-label="The terms for a treaty">
+    for finding in proposal.findings {
+      <li>
+        <button
+          class="plain term"
+          class.met={finding.is_met()}
+          on.click={reading.turn_to(paper_on(finding.term))}
+        >
+          <small>{terms.title(finding.term)}</small>
+          <b>{figure_of(finding)}</b>
+          <small class="aim">
+            if finding.is_met() { <Icon name={icons.check}/>"Met: " } else { "Aim: " }
+            {terms.aim(finding)}
+          </small>
+        </button>
+      </li>
+    }
+  </ul>
+}

@@ -1,0 +1,39 @@
+import test_tabs { css, open_tab }
+import ./hands { hand_over, settle_merrow, stroke }
+
+with test_tabs
+
+test "each term shows its figure, and is met just up to its limit" {
+  tab = open_tab("/")
+  settle_merrow(tab)
+  expect tab.texts(css(".term")) == [
+    "Enclaves 0 Met: none",
+    "Tangled roads 0 Met: none",
+    "Land, km² Even Met: within 3",
+    "Farms Even Met: within 1",
+    "Residents moved 814 Met: at most 950",
+    "Markers 11 Met: at most 30",
+  ]
+
+  tab.click("Brevia")
+  stroke(tab, [(0, 5), (2, 5)])
+  expect tab.texts(css(".term"))[2] == "Land, km² Brevia +3 Met: within 3"
+  stroke(tab, [(3, 5)])
+  expect tab.texts(css(".term:not(.met)")) == ["Land, km² Brevia +4 Aim: within 3"]
+}
+
+test "a term that isn't met says so, and opens its paper" {
+  tab = open_tab("/")
+
+  // The ring of Merrow has 56 cells and 5 farms.
+  hand_over(tab, [(24, 2)])
+  expect tab.texts(css(".term"))[..4] == [
+    "Enclaves 7 Aim: none",
+    "Tangled roads 4 Aim: none",
+    "Land, km² Brevia +56 Aim: within 3",
+    "Farms Brevia +5 Aim: within 1",
+  ]
+
+  tab.click(css(".term", showing: "Tangled roads"))
+  expect tab.is_visible("Salt Road")
+}

@@ -1,0 +1,18 @@
+import ../rules/mandate { Finding, Term }
+
+pub table title(term: Term) -> Str {
+  :enclaves  => "Enclaves"
+  :roads     => "Tangled roads"
+  :land      => "Land, km²"
+  :farms     => "Farms"
+  :residents => "Residents moved"
+  :markers   => "Markers"
+}
+
+pub fn aim(finding: Finding) -> Text {
+  if finding.term is :land | :farms {
+    if finding.limit == 0 { "even" } else { "within {finding.limit}" }
+  } else {
+    if finding.limit == 0 { "none" } else { "at most {finding.limit}" }
+  }
+}
