@@ -9,6 +9,10 @@
   border-bottom: 3px double var(--border);
 }
 h1 { margin: 0; font-size: 1.45rem; }
+nav { display: flex; flex-wrap: wrap; gap: 0.15rem; font: 1rem var(--font-heading); }
+nav a { padding: 0.35rem 0.6rem; border-radius: var(--radius); color: var(--muted-foreground); text-decoration: none; }
+nav a:hover { color: var(--foreground); }
+nav a[aria-current="true"] { background: var(--leaf); box-shadow: 0 0 0 1px var(--rule); color: var(--foreground); }
 
 main { display: grid; grid-template-columns: minmax(0, 1fr); gap: 1rem; padding: 0.75rem 1rem; }
 .chart, .papers { display: flex; flex-direction: column; gap: 0.6rem; min-width: 0; }

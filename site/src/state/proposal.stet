@@ -1,6 +1,8 @@
 // The proposal that's on the table, and its history.
+import router
+import storage
 import extra/undo
-import ../atlas/merrow
+import ../atlas/atlas { Frontier }
 import ../rules/brush { Brush }
 import ../rules/grid { Cell }
 import ../rules/ledger { Ledger }
@@ -13,19 +15,26 @@ pub data Spot { cell: Cell, is_on_map: Bool = true }
 // A stroke paints its own copy of the proposal, so it can be kept or dropped as a whole.
 data Stroke { brush: Brush, last: Spot, owners: Territory }
 
-var settled: Territory = merrow.map.old_owners
 var stroke: Stroke? = none
-var history = undo.History<Territory>.new()
+var histories = Frontier.all.map(_ => undo.History<Territory>.new())
 
-pub live sheet = merrow.map
+// Each sheet's proposal is saved under its frontier's name.
+live saved = storage.slot("proposals", Map<Text, Text>(), on.outside_change: forget_history())
+
+pub live frontier = Frontier.from_name(router.query("sheet") else "") else :merrow
+pub live sheet = @frontier.sheet()
+
+live settled: Territory =
+  territory.read(@saved.value.get(@frontier.name) else "") else @sheet.old_owners
+
 pub live owners: Territory = @stroke?.owners else @settled
 pub live survey = Survey(@owners)
 pub live census = @sheet.census()
 pub live accounts = Ledger(@census, @sheet.old_owners, @owners)
 pub live findings = @sheet.mandate.judge(@survey, @accounts, @sheet.roads)
 pub live is_changed = @owners != @sheet.old_owners
-pub live can_undo = @history.can_undo()
-pub live can_redo = @history.can_redo()
+pub live can_undo = @histories[Int(@frontier)].can_undo()
+pub live can_redo = @histories[Int(@frontier)].can_redo()
 
 pub fn begin_stroke(chosen: Brush, at: Spot) {
   @stroke = Stroke { brush: chosen, last: at, owners: @settled }
@@ -53,17 +62,37 @@ pub fn start_over() { propose(@sheet.old_owners) }
 pub fn propose(take next: Territory) {
   cancel_stroke()
   if next == @settled { return }
-  @history.record(@settled)
-  @settled = next
+  @histories[Int(@frontier)].record(@settled)
+  save(next)
 }
 
 // In the middle of a stroke, this takes back just the stroke.
 pub fn step_back() {
   if @stroke is not none { return cancel_stroke() }
-  @history.undo(edit @settled)
+  var next: Territory = copy @settled
+  if @histories[Int(@frontier)].undo(edit next) { save(next) }
 }
 
 pub fn step_forward() {
   cancel_stroke()
-  @history.redo(edit @settled)
+  var next: Territory = copy @settled
+  if @histories[Int(@frontier)].redo(edit next) { save(next) }
+}
+
+fn save(next: Territory) {
+  (name, drawing) = (@frontier.name, territory.write(next))
+  @saved.change(it => it[name] = copy drawing)
+}
+
+// Another tab has saved, and going back to anything from before then would erase its work.
+fn forget_history() {
+  cancel_stroke()
+  for edit history in @histories { history.clear() }
+}
+
+// A stroke belongs to the sheet that it began on.
+task drop_stroke {
+  restart on @frontier
+
+  cancel_stroke()
 }

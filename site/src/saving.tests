@@ -1,0 +1,49 @@
+import test_tabs { css, open_tab }
+import ./hands { ceded_by, point, stroke }
+
+with test_tabs
+
+test "each sheet keeps its own proposal and history, and a reload keeps the proposals" {
+  tab = open_tab("/")
+  stroke(tab, [(20, 0)])
+  tab.click("Oxbow Meadows")
+  expect ceded_by(tab, "brevia") == [] and tab.is_disabled("Undo")
+  stroke(tab, [(0, 21)])
+  tab.back()
+  expect ceded_by(tab, "brevia") == [(20, 0)]
+  tab.click("Undo")
+  tab.reload()
+  expect ceded_by(tab, "brevia") == []
+  tab.click("Oxbow Meadows")
+  expect tab.texts(css("h2")) == ["Oxbow Meadows"] and ceded_by(tab, "brevia") == [(0, 21)]
+}
+
+test "going back in the middle of a stroke doesn't carry it to the other sheet" {
+  tab = open_tab("/")
+  tab.click("Oxbow Meadows")
+  point(tab, 0, 21)
+  tab.pointer_down()
+  tab.back()
+  tab.pointer_up()
+  expect ceded_by(tab, "brevia") == [] and ceded_by(tab, "aldory") == []
+}
+
+test "neither a stroke nor Undo erases what another tab has painted meanwhile" {
+  (first, second) = (open_tab("/"), open_tab("/"))
+  stroke(first, [(20, 0)])
+  point(first, 24, 0)
+  first.pointer_down()
+  stroke(second, [(22, 0)])
+  first.pointer_up()
+  expect ceded_by(first, "brevia") == [(20, 0), (22, 0)] and first.is_disabled("Undo")
+}
+
+test "painting still works with a damaged save, an unknown sheet or a full disk" {
+  tab = open_tab("/?sheet=atlantis")
+  tab.store(:local, "proposals", `{"merrow":"##"}`)
+  stroke(tab, [(20, 0)])
+  tab.set_storage_full(true)
+  stroke(tab, [(22, 0)])
+  stroke(tab, [(24, 0)])
+  expect ceded_by(tab, "brevia") == [(20, 0), (22, 0), (24, 0)]
+}
