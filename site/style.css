@@ -9,6 +9,8 @@
   --rule: light-dark(#d9cdb2, #463e32);
   --background: var(--leaf);
   --border: var(--rule);
+  --met: light-dark(#eaf3d8, #27331c);
+  --met-rule: light-dark(#93b56c, #527238);
   --highlight: light-dark(#fbefc6, #453a1c);
 
   /* The map is ink on paper, even when the rest of the page is dark. */

@@ -19,6 +19,21 @@ main { display: grid; grid-template-columns: minmax(0, 1fr); gap: 1rem; padding:
 h2 { margin: 0; font: 700 1.4rem var(--font-heading); }
 hgroup p { margin: 0; font: italic 0.95rem/1.3 var(--font-heading); }
 
+.accord {
+  display: flex;
+  flex-wrap: wrap;
+  align-items: center;
+  justify-content: space-between;
+  gap: 0.5rem;
+  max-width: none;
+  margin: 0;
+  padding: 0.5rem 0.5rem 0.5rem 0.9rem;
+  border: 1px solid var(--met-rule);
+  border-radius: var(--radius);
+  background: var(--met);
+}
+.accord b { font: 700 1.15rem var(--font-heading); }
+
 /* On a wide screen the map stays in view, as large as fits, and only the papers scroll. */
 @media screen and (min-width: 62rem) and (min-height: 36rem) {
   .desk { height: 100dvh; }

@@ -1,10 +1,14 @@
+import icons { Icon }
 import widgets/tooltips
 import ./toolbar { Toolbar }
 import ./atlas/atlas { Frontier }
 import ./map/map { FrontierMap }
 import ./panels/papers { Papers }
 import ./panels/terms { Terms }
+import ./panels/treaty { TreatyDialog }
 import ./state/proposal
+
+var shows_treaty = false
 
 view Page() {
   <div class="desk">
@@ -17,6 +21,11 @@ view Page() {
           </a>
         }
       </nav>
+      <div class="row end">
+        <button class="primary" on.click={@shows_treaty = true}>
+          <Icon name={icons.scroll_text}/>"Treaty"
+        </button>
+      </div>
     </header>
     <main>
       <section class="chart" aria-label="The frontier">
@@ -29,9 +38,18 @@ view Page() {
           <h2>{proposal.sheet.title}</h2>
           <p>{proposal.sheet.story}</p>
         </hgroup>
+        if proposal.is_agreed {
+          <p class="accord" role="status">
+            <b>"Both governments agree!"</b>
+            <button class="primary" on.click={@shows_treaty = true}>
+              <Icon name={icons.stamp}/>"See it sealed"
+            </button>
+          </p>
+        }
         <Papers/>
       </aside>
     </main>
+    if @shows_treaty { <TreatyDialog on.close={@shows_treaty = false}/> }
     <tooltips.Tooltips/>
   </div>
 }

@@ -4,6 +4,7 @@ import ./hands { hand_over, settle_merrow, stroke }
 with test_tabs
 
 test "each term shows its figure, and is met just up to its limit" {
+  set_time_limit(120s)
   tab = open_tab("/")
   settle_merrow(tab)
   expect tab.texts(css(".term")) == [

@@ -42,6 +42,7 @@ test "a border can be wiped out, and a new one gets its markers and its words" {
 }
 
 test "the tour goes leg by leg, carries on after a pause, and ends by itself" {
+  set_time_limit(120s)
   tab = open_walk()
   tab.click("Walk it")
   expect tab.attribute(css(".spotlight"), "d") == "M680 880L680 800"

@@ -20,7 +20,7 @@ pub const map = Sheet {
     village("Wick", (25, 9), residents: 480),
   ],
   roads: [
-    road("Towpath", [(0, 6), (6, 5), (14, 2), (19, 4), (26, 3), (31, 4)]),
+    road("Upland Road", [(0, 6), (6, 5), (14, 2), (19, 4), (26, 3), (31, 4)]),
     road("Ferry Road", [(14, 0), (14, 2), (15, 9), (17, 14), (13, 19), (13, 21)]),
     road("Eel Road", [(0, 16), (4, 17), (13, 19), (20, 18), (23, 16), (31, 15)]),
   ],

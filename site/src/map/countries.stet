@@ -4,19 +4,22 @@ import ../rules/survey { Survey }
 import ../rules/territory { Country, Territory }
 import ./shapes
 
-// As in an old atlas, each country's wash is deeper along its border.
-pub view Washes(survey: Survey) {
+// As in an old atlas, each country's wash is deeper along its border. Those bands rely on ids, so
+// only one map on the page may have them.
+pub view Washes(survey: Survey, has_bands: Bool = true) {
   live border = shapes.border_line(survey)
 
   for country in Country.all {
     land = shapes.squares(all_cells().filter(cell => survey.owners[cell] == country))
     <g class="of-{country.name}">
-      <clipPath id="land-of-{country.name}"><path d={land}/></clipPath>
       <path class="land" d={land}/>
-      <g class="bands">
-        <path class="band faint" d={@border}/>
-        <path class="band" d={@border}/>
-      </g>
+      if has_bands {
+        <clipPath id="land-of-{country.name}"><path d={land}/></clipPath>
+        <g class="bands">
+          <path class="band faint" d={@border}/>
+          <path class="band" d={@border}/>
+        </g>
+      }
     </g>
   }
   for country in Country.all {

@@ -18,7 +18,7 @@ small { font-size: 0.75rem; }
 b { font: 700 1.15rem/1.25 var(--font-heading); }
 .aim { display: flex; align-items: center; gap: 0.15rem; color: light-dark(#96500c, #e8b065); }
 
-.met { border-color: light-dark(#93b56c, #527238); background: light-dark(#eaf3d8, #27331c); }
+.met { border-color: var(--met-rule); background: var(--met); }
 .met .aim { color: light-dark(#38631a, #abd486); }
 
 @media (max-width: 42rem) {

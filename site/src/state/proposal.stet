@@ -32,6 +32,7 @@ pub live survey = Survey(@owners)
 pub live census = @sheet.census()
 pub live accounts = Ledger(@census, @sheet.old_owners, @owners)
 pub live findings = @sheet.mandate.judge(@survey, @accounts, @sheet.roads)
+pub live is_agreed = @findings.all(it => it.is_met())
 pub live is_changed = @owners != @sheet.old_owners
 pub live can_undo = @histories[Int(@frontier)].can_undo()
 pub live can_redo = @histories[Int(@frontier)].can_redo()

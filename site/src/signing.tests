@@ -1,0 +1,48 @@
+import test_tabs { css, open_tab }
+import ./atlas/merrow
+import ./hands { hand_over, settle_merrow }
+import ./words/walker
+
+with test_tabs
+
+test "a draft says what's ceded, what's left and what's still in dispute" {
+  tab = open_tab("/")
+  hand_over(tab, [(5, 3), (24, 17)])
+  tab.click("Treaty")
+  expect tab.texts(css("dialog h2")) == ["Draft treaty of the Vale of Merrow"]
+  expect tab.has_text(css(".preamble"), "They don't yet agree on enclaves, roads and markers.")
+  expect tab.count(css(".seal")) == 0
+  clauses = tab.texts(css(".clause"))
+  expect clauses[..4] == [
+    "Aldory cedes 8 km² to Brevia, with 0 farms and 110 residents. That includes Farthing.",
+    "Brevia cedes 9 km² to Aldory, with 1 farm and 96 residents. That includes Sorel.",
+    "Merrow belongs to Aldory, and is surrounded by Mainland Brevia.",
+    "Bellac belongs to Brevia, and is surrounded by Merrow.",
+  ]
+  expect clauses.has("The Salt Road crosses the border 7 times.")
+  expect clauses.has("The Pilgrims' Road lies wholly in Brevia.")
+}
+
+test "the walk in a downloaded treaty retraces the border" {
+  tab = open_tab("/")
+  tab.click("Treaty")
+  tab.click("Download")
+  [file] = tab.downloads() else panic("one file was expected")
+  expect file.name == "treaty-merrow.txt"
+  text = file.text()
+  expect text.contains("Article 1. The exchange\nAldory cedes nothing.\nBrevia cedes nothing.\n")
+  walker.expect_to_retrace(text.lines().map(line => Text(line)), merrow.map.old_owners)
+}
+
+test "the treaty is sealed for just as long as every term is met" {
+  set_time_limit(120s)
+  tab = open_tab("/")
+  settle_merrow(tab)
+  tab.click("See it sealed")
+  expect tab.texts(css("dialog h2")) == ["Treaty of the Vale of Merrow"]
+  expect tab.count(css(".seal")) == 2 and tab.count(css("dialog .marker")) == 11
+  expect tab.is_visible("The border runs for 61 km, and has 11 markers.")
+  tab.click("Close")
+  tab.click("Undo")
+  expect not tab.is_visible("See it sealed")
+}

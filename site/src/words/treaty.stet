@@ -1,0 +1,89 @@
+// The text of the treaty, which is a draft until every term is met.
+import ../atlas/sheet { Sheet }
+import ../rules/ledger { Ledger }
+import ../rules/survey { Survey }
+import ../rules/territory { Country }
+import ./amounts { listed, times }
+import ./directions
+import ./places
+
+pub data Article { title: Text, paragraphs: List<Text> }
+pub data Treaty { title: Text, is_agreed: Bool, preamble: Text, articles: List<Article> }
+
+pub fn Treaty.new(sheet: Sheet, survey: Survey) -> Treaty {
+  accounts = Ledger(sheet.census(), sheet.old_owners, survey.owners)
+  unmet = sheet.mandate.judge(survey, accounts, sheet.roads).filter(it => not it.is_met())
+  verdict = if unmet.is_empty() {
+    "have agreed as follows, and set their seals to it."
+  } else {
+    "have this draft before them. They don't yet agree on {listed(unmet.map(it => Text(it.term.name)))}."
+  }
+
+  Treaty {
+    title: "{if unmet.is_empty() { "Treaty" } else { "Draft treaty" }} of {sheet.title.replace("The ", "the ")}",
+    is_agreed: unmet.is_empty(),
+    preamble: "The Kingdom of Aldory and the Republic of Brevia, wishing to know where each of them ends, {verdict}",
+    articles: articles(sheet, survey, accounts),
+  }
+}
+
+fn articles(sheet: Sheet, survey: Survey, accounts: Ledger) -> List<Article> {
+  var all: List<Article> = [
+    Article {
+      title: "The exchange",
+      paragraphs: Country.all.map(giver => cession(sheet, survey, accounts, giver)),
+    },
+    Article { title: "Enclaves", paragraphs: enclave_clauses(sheet, survey) },
+    Article { title: "Roads", paragraphs: road_clauses(sheet, survey) },
+    Article { title: "The border", paragraphs: border_clauses(survey) },
+  ]
+
+  for passage in directions.describe(sheet, survey) {
+    all.push(Article {
+      title: passage.title,
+      paragraphs: [passage.opening] + passage.legs + [passage.closing],
+    })
+  }
+
+  for index, edit article in all { article.title = "Article {index + 1}. {article.title}" }
+  all
+}
+
+fn cession(sheet: Sheet, survey: Survey, accounts: Ledger, giver: Country) -> Text {
+  land = accounts.land.side(giver).gives_up
+  if land == 0 { return "{giver.title} cedes nothing." }
+  farms = accounts.farms.side(giver).gives_up.with_noun("farm", "farms")
+  residents = accounts.residents.side(giver).gives_up.with_noun("resident", "residents")
+  villages = sheet.villages_passing_to(giver.other(), survey.owners)
+  including = if villages.is_empty() { "" } else { " That includes {listed(villages)}." }
+  "{giver.title} cedes {land} km² to {giver.other().title}, with {farms} and {residents}.{including}"
+}
+
+fn enclave_clauses(sheet: Sheet, survey: Survey) -> List<Text> {
+  if survey.enclaves.is_empty() { return ["Neither country keeps an enclave in the other."] }
+  survey.enclaves.map(enclave => {
+    name = places.piece_name(sheet, survey.pieces, enclave.head)
+    host = places.piece_name(sheet, survey.pieces, enclave.host)
+    "{name} belongs to {survey.owners[enclave.head].title}, and is surrounded by {host}."
+  })
+}
+
+fn road_clauses(sheet: Sheet, survey: Survey) -> List<Text> {
+  sheet.roads.map(road => {
+    match road.crossings(survey.owners).size {
+      0 => "The {road.name} lies wholly in {survey.owners[road.cells[0]].title}."
+      count => "The {road.name} crosses the border {times(count)}."
+    }
+  })
+}
+
+fn border_clauses(survey: Survey) -> List<Text> {
+  if survey.legs.is_empty() { return ["No border runs through this map."] }
+  extent = "The border runs for {survey.border_length().with_commas()} km, and has {survey.markers.numbers.size} markers."
+  [extent, directions.how_to_read]
+}
+
+pub fn Treaty.plain_text(self) -> Text {
+  body = @articles.map(article => "{article.title}\n{article.paragraphs.join("\n")}\n")
+  "{@title}\n\n{@preamble}\n\n{body.join("\n")}"
+}
