@@ -16,6 +16,7 @@ nav a[aria-current="true"] { background: var(--leaf); box-shadow: 0 0 0 1px var(
 
 main { display: grid; grid-template-columns: minmax(0, 1fr); gap: 1rem; padding: 0.75rem 1rem; }
 .chart, .papers { display: flex; flex-direction: column; gap: 0.6rem; min-width: 0; }
+.sheet { background: var(--paper); box-shadow: 0 1px 4px #3d2b0f40; color: var(--ink); }
 h2 { margin: 0; font: 700 1.4rem var(--font-heading); }
 hgroup p { margin: 0; font: italic 0.95rem/1.3 var(--font-heading); }
 
@@ -40,7 +41,7 @@ hgroup p { margin: 0; font: italic 0.95rem/1.3 var(--font-heading); }
   main {
     flex: 1;
     min-height: 0;
-    grid-template-columns: minmax(40rem, calc((100dvh - 12.5rem) * 1340 / 940)) minmax(19rem, 25rem);
+    grid-template-columns: minmax(40rem, calc((100dvh - 14rem) * 1340 / 940)) minmax(19rem, 25rem);
     grid-template-rows: minmax(0, 1fr);
     justify-content: center;
   }

@@ -1,17 +1,20 @@
 import icons { Icon }
 import widgets/tooltips
-import ./toolbar { Toolbar }
 import ./atlas/atlas { Frontier }
+import ./commands { HelpDialog }
+import ./map/caption { Caption }
 import ./map/map { FrontierMap }
 import ./panels/papers { Papers }
 import ./panels/terms { Terms }
 import ./panels/treaty { TreatyDialog }
 import ./state/proposal
+import ./toolbar { Toolbar }
 
+var shows_help = false
 var shows_treaty = false
 
 view Page() {
-  <div class="desk">
+  <div class="desk" on.keydown={commands.press_key(event)}>
     <header class="masthead">
       <h1>"Border Land Swap"</h1>
       <nav aria-label="Sheets">
@@ -22,6 +25,9 @@ view Page() {
         }
       </nav>
       <div class="row end">
+        <button class="ghost icon" aria-label="Help" data-tip="Help" on.click={@shows_help = true}>
+          <Icon name={icons.circle_question_mark}/>
+        </button>
         <button class="primary" on.click={@shows_treaty = true}>
           <Icon name={icons.scroll_text}/>"Treaty"
         </button>
@@ -30,7 +36,10 @@ view Page() {
     <main>
       <section class="chart" aria-label="The frontier">
         <Toolbar/>
-        <FrontierMap/>
+        <div class="sheet light">
+          <FrontierMap/>
+          <Caption/>
+        </div>
         <Terms/>
       </section>
       <aside class="papers">
@@ -49,6 +58,7 @@ view Page() {
         <Papers/>
       </aside>
     </main>
+    if @shows_help { <HelpDialog on.close={@shows_help = false}/> }
     if @shows_treaty { <TreatyDialog on.close={@shows_treaty = false}/> }
     <tooltips.Tooltips/>
   </div>

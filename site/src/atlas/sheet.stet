@@ -5,7 +5,7 @@ import ../rules/mandate { Mandate }
 import ../rules/roads { Road }
 import ../rules/territory { Country, Territory }
 
-pub const residents_per_farm = 6
+const residents_per_farm = 6
 
 pub table Ground | title: Str  | symbol: u8 {
   open           | "Open land" | '.'
@@ -36,13 +36,13 @@ pub fn Sheet.villages_passing_to(self, country: Country, owners: Territory) -> L
   passing.map(it => it.name)
 }
 
-pub fn Sheet.census(self) -> Census {
-  all_cells().map(cell => {
-    farms = if @ground[cell] == :farm { 1 } else { 0 }
-    villagers = Int(@village_at(cell)?.residents else 0)
-    Plot { farms: u8(farms), residents: u16(villagers + farms * residents_per_farm) }
-  })
+pub fn Sheet.plot_at(self, cell: Cell) -> Plot {
+  farms = if @ground[cell] == :farm { 1 } else { 0 }
+  villagers = Int(@village_at(cell)?.residents else 0)
+  Plot { farms: u8(farms), residents: u16(villagers + farms * residents_per_farm) }
 }
+
+pub fn Sheet.census(self) -> Census { all_cells().map(cell => @plot_at(cell)) }
 
 // The rest of this file is for writing sheets down. They're constants, so a slip stops the build.
 

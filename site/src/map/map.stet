@@ -1,55 +1,26 @@
-// The map's layers, and the pointer that paints on them.
-import ../rules/grid { columns, rows }
-import ../state/proposal { Spot }
+// The map's layers.
+import ../state/proposal
 import ../state/reading
 import ../state/tools
 import ./countries { Border, Changes, Washes }
 import ./highlights { CustomsPosts, Spotlight }
+import ./input
 import ./marker_stones { MarkerStones }
 import ./scenery { Countryside, Frame, Villages }
-import ./shapes { cell_size, full_height, full_width, margin }
-
-// The pointer that's painting. A second finger is ignored until this one lifts.
-var painter: Int? = none
-
-fn spot_under(event: PointerEvent) -> Spot {
-  x = (event.x / event.width * F64(full_width) - F64(margin)) / F64(cell_size)
-  y = (event.y / event.height * F64(full_height) - F64(margin)) / F64(cell_size)
-  Spot {
-    cell: y.floor().to_int_clamped(0, rows - 1) * columns
-      + x.floor().to_int_clamped(0, columns - 1),
-    is_on_map: 0.0 <= x < F64(columns) and 0.0 <= y < F64(rows),
-  }
-}
-
-fn press(event: PointerEvent) {
-  if event.button != 0 or (@painter is some(painter) and painter != event.id) { return }
-  @painter = event.id
-  tools.press(spot_under(event))
-}
-
-fn move(event: PointerEvent) {
-  spot = spot_under(event)
-  tools.point_at(if spot.is_on_map { spot.cell } else { none })
-  if @painter == event.id { proposal.extend_stroke(spot) }
-}
-
-fn lift(event: PointerEvent, is_canceled: Bool = false) {
-  if @painter != event.id { return }
-  @painter = none
-  if is_canceled { proposal.cancel_stroke() } else { proposal.end_stroke() }
-}
+import ./shapes { full_height, full_width, margin }
 
 pub view FrontierMap() {
   <svg
     id="map"
     viewBox="-{margin} -{margin} {full_width} {full_height}"
-    role="img"
-    aria-label="Map"
-    on.pointerdown={press(event)}
-    on.pointermove={move(event)}
-    on.pointerup={lift(event)}
-    on.pointercancel={lift(event, is_canceled: true)}
+    role="application"
+    tabindex="0"
+    aria-label="Map. The arrow keys move, and Space paints."
+    on.keydown={input.press_key(event)}
+    on.pointerdown={input.press(event)}
+    on.pointermove={input.move(event)}
+    on.pointerup={input.lift(event)}
+    on.pointercancel={input.lift(event, is_canceled: true)}
     on.pointerleave={tools.point_at(none)}
   >
     <Washes survey={proposal.survey}/>

@@ -43,6 +43,12 @@ pub view Countryside(sheet: Sheet) {
   <path class="road" d={@roads}/>
 }
 
+pub view FarmSymbol() {
+  <svg viewBox="-9 -12 18 19" width="13" aria-hidden="true">
+    <path class="farms" d="M0 0{farmhouse}"/>
+  </svg>
+}
+
 pub view Villages(villages: [Village]) {
   for village in villages {
     at = middle_of(village.cell)

@@ -1,6 +1,7 @@
 // The tool in the commission's hand, and where it's pointing.
 import ../rules/brush { Brush }
-import ../rules/grid { Cell }
+import ../rules/edges { Heading }
+import ../rules/grid { Cell, cell_at, column_of, columns, row_of, rows }
 import ./proposal { Spot }
 
 pub type Tool = aldory | brevia | hand_over | restore
@@ -31,4 +32,21 @@ pub fn point_at(cell: Cell?) { @cursor = cell }
 pub fn press(at: Spot) {
   if @held_brush is some(held) { proposal.begin_stroke(held, at) }
   if @tool == :hand_over and at.is_on_map { proposal.hand_over(at.cell) }
+}
+
+pub fn use_at_cursor() {
+  press(Spot { cell: @cursor else return })
+  proposal.end_stroke()
+}
+
+// Moves the cursor by one cell, from the middle of the map if it's nowhere yet.
+pub fn step(heading: Heading, paints: Bool) {
+  from: Cell = @cursor else (rows / 2 * columns + columns / 2)
+  to = cell_at(column_of(from) + heading.dx, row_of(from) + heading.dy) else from
+  @cursor = to
+  if paints and @held_brush is some(held) {
+    proposal.begin_stroke(held, Spot { cell: from })
+    proposal.extend_stroke(Spot { cell: to })
+    proposal.end_stroke()
+  }
 }

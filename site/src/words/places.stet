@@ -3,6 +3,7 @@ import ../atlas/sheet { Sheet }
 import ../rules/edges { Corner }
 import ../rules/grid { Cell, all_cells, column_of, is_on_rim, row_of, rows }
 import ../rules/pieces { Pieces }
+import ../rules/territory { Territory }
 
 // A grid reference counts kilometers east and north from the south-west corner of the map.
 pub fn reference(corner: Corner) -> Text { "{corner.x} E, {rows - corner.y} N" }
@@ -10,6 +11,15 @@ pub fn reference(corner: Corner) -> Text { "{corner.x} E, {rows - corner.y} N" }
 // As on a surveyor's map, a cell goes by its own south-west corner.
 pub fn cell_reference(cell: Cell) -> Text {
   reference(Corner { x: column_of(cell), y: row_of(cell) + 1 })
+}
+
+pub fn describe_cell(sheet: Sheet, owners: Territory, cell: Cell) -> Text {
+  name = sheet.village_at(cell)?.name else Text(sheet.ground[cell].title)
+  residents = Int(sheet.plot_at(cell).residents)
+  people = if residents == 0 { "" } else { ", with {residents.with_commas()} residents" }
+  (was, becomes) = (sheet.old_owners[cell].title, owners[cell].title)
+  fate = if was == becomes { "stays in {was}" } else { "passes from {was} to {becomes}" }
+  "{name} at {cell_reference(cell)}{people}. It {fate}."
 }
 
 pub fn piece_name(sheet: Sheet, pieces: Pieces, head: Cell) -> Text {

@@ -1,0 +1,56 @@
+// Turns the pointer and the keys into uses of the tool that's in hand.
+import ../rules/edges { Heading }
+import ../rules/grid { columns, rows }
+import ../state/proposal { Spot }
+import ../state/tools
+import ./shapes { cell_size, full_height, full_width, margin }
+
+// The pointer that's painting. A second finger is ignored until this one lifts.
+var painter: Int? = none
+
+fn spot_under(event: PointerEvent) -> Spot {
+  x = (event.x / event.width * F64(full_width) - F64(margin)) / F64(cell_size)
+  y = (event.y / event.height * F64(full_height) - F64(margin)) / F64(cell_size)
+  Spot {
+    cell: y.floor().to_int_clamped(0, rows - 1) * columns
+      + x.floor().to_int_clamped(0, columns - 1),
+    is_on_map: 0.0 <= x < F64(columns) and 0.0 <= y < F64(rows),
+  }
+}
+
+pub fn press(event: PointerEvent) {
+  if event.button != 0 or (@painter is some(painter) and painter != event.id) { return }
+  @painter = event.id
+  tools.press(spot_under(event))
+}
+
+pub fn move(event: PointerEvent) {
+  spot = spot_under(event)
+  tools.point_at(if spot.is_on_map { spot.cell } else { none })
+  if @painter == event.id { proposal.extend_stroke(spot) }
+}
+
+pub fn lift(event: PointerEvent, is_canceled: Bool = false) {
+  if @painter != event.id { return }
+  @painter = none
+  if is_canceled { proposal.cancel_stroke() } else { proposal.end_stroke() }
+}
+
+table heading_of(key: Str) -> Heading? {
+  "ArrowUp"    => :north
+  "ArrowRight" => :east
+  "ArrowDown"  => :south
+  "ArrowLeft"  => :west
+  else         => none
+}
+
+pub fn press_key(event: KeyEvent) {
+  if @painter is not none or event.ctrl or event.alt or event.meta { return }
+  if heading_of(event.key) is some(heading) {
+    event.prevent_default()
+    tools.step(heading, paints: event.shift)
+  } else if event.key is " " | "Enter" {
+    event.prevent_default()
+    if not event.repeat { tools.use_at_cursor() }
+  }
+}
