@@ -20,6 +20,11 @@ main { display: grid; grid-template-columns: minmax(0, 1fr); gap: 1rem; padding:
 h2 { margin: 0; font: 700 1.4rem var(--font-heading); }
 hgroup p { margin: 0; font: italic 0.95rem/1.3 var(--font-heading); }
 
+/* The zoom buttons sit beside the caption, where they cover no cells. */
+.sheet :global(.zoomable) { overflow: visible; }
+.sheet :global(.zoomable-buttons) { inset: 100% 0.3rem auto auto; }
+.sheet :global(.zoomable-buttons button) { width: 1.9rem; height: 1.9rem; min-width: 0; min-height: 0; background: none; }
+
 .accord {
   display: flex;
   flex-wrap: wrap;

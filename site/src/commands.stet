@@ -11,6 +11,7 @@ live commands: List<Command<Order>> = [
   Command { id: Order.choose(:brevia), label: "Paint for Brevia", keys: "b" },
   Command { id: Order.choose(:hand_over), label: "Hand over a whole piece", keys: "h" },
   Command { id: Order.choose(:restore), label: "Restore the old owner", keys: "r" },
+  Command { id: Order.choose(:pan), label: "Move the map", keys: "m" },
   Command { id: Order.toggle_width, label: "Change the brush's width", keys: "w" },
   Command { id: Order.undo, label: "Undo", keys: "mod+z" },
   Command { id: Order.redo, label: "Redo", keys: "mod+shift+z" },

@@ -1,4 +1,4 @@
-import test_tabs { css, open_tab }
+import test_tabs { css, open_tab, wait }
 import ./hands { ceded_by, cells_in, point, stroke }
 
 with test_tabs
@@ -64,4 +64,26 @@ test "a second finger doesn't paint, and an interrupted stroke is dropped" {
   expect ceded_by(tab, "brevia") == [(17, 0), (18, 0)]
   tab.cancel_touch()
   expect ceded_by(tab, "brevia") == [] and tab.is_disabled("Undo")
+}
+
+test "painting finds the right cell while zoomed in, and only Move drags the map" {
+  tab = open_tab("/")
+  tab.click("Zoom in")
+  wait(1s)
+  zoomed = tab.bounding_box(css("#map"))
+  stroke(tab, [(17, 9), (18, 9)])
+  expect tab.bounding_box(css("#map")) == zoomed
+  tab.click("Move")
+  stroke(tab, [(20, 12), (22, 12)])
+  expect tab.bounding_box(css("#map")).x > zoomed.x
+  expect ceded_by(tab, "brevia") == [(17, 9), (18, 9)]
+}
+
+test "a double click with the brush paints, and doesn't zoom" {
+  tab = open_tab("/")
+  whole = tab.bounding_box(css("#map"))
+  point(tab, 20, 0)
+  tab.double_click(css("#map"))
+  wait(1s)
+  expect tab.bounding_box(css("#map")) == whole and ceded_by(tab, "brevia") == [(20, 0)]
 }

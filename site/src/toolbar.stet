@@ -17,6 +17,9 @@ pub view Toolbar() {
       <ToolButton tool={:restore} tip="Paint cells back to their old owner">
         <Icon name={icons.eraser}/>"Restore"
       </ToolButton>
+      <ToolButton tool={:pan} tip="Drag or pinch the map, without painting it">
+        <Icon name={icons.hand}/>"Move"
+      </ToolButton>
     </div>
     <label class="width">
       <input

@@ -1,4 +1,4 @@
-.caption { display: flex; align-items: center; height: 2.1rem; padding-inline: 0.6rem; font-size: 0.8rem; line-height: 1.2; }
+.caption { display: flex; align-items: center; height: 2.1rem; padding-inline: 0.6rem 6.8rem; font-size: 0.8rem; line-height: 1.2; }
 p { max-width: none; margin: 0; }
 
 .legend { display: flex; flex-wrap: wrap; gap: 0 0.9em; }

@@ -19,15 +19,24 @@ fn spot_under(event: PointerEvent) -> Spot {
 }
 
 pub fn press(event: PointerEvent) {
+  point(event)
+
+  // The zoomable frame round the map only hears a press while Move is the tool.
+  if tools.tool == :pan { return }
+  event.stop_propagation()
   if event.button != 0 or (@painter is some(painter) and painter != event.id) { return }
   @painter = event.id
   tools.press(spot_under(event))
 }
 
-pub fn move(event: PointerEvent) {
+fn point(event: PointerEvent) {
   spot = spot_under(event)
   tools.point_at(if spot.is_on_map { spot.cell } else { none })
-  if @painter == event.id { proposal.extend_stroke(spot) }
+}
+
+pub fn move(event: PointerEvent) {
+  point(event)
+  if @painter == event.id { proposal.extend_stroke(spot_under(event)) }
 }
 
 pub fn lift(event: PointerEvent, is_canceled: Bool = false) {

@@ -7,6 +7,8 @@ svg {
   touch-action: none;
   user-select: none;
 }
+svg:focus-visible { outline-offset: -3px; }
+.pans { cursor: grab; }
 
 /* Shapes come and go during a stroke, so the pointer has to be held by the map itself. */
 svg :global(*) { pointer-events: none; }

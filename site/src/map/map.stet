@@ -1,4 +1,5 @@
 // The map's layers.
+import extra/zoomable { Zoomable }
 import ../state/proposal
 import ../state/reading
 import ../state/tools
@@ -10,18 +11,25 @@ import ./scenery { Countryside, Frame, Villages }
 import ./shapes { full_height, full_width, margin }
 
 pub view FrontierMap() {
+  <Zoomable label="The part of the map in view" most={4.0} key={proposal.frontier}>
+    <Layers/>
+  </Zoomable>
+}
+
+view Layers() {
   <svg
     id="map"
     viewBox="-{margin} -{margin} {full_width} {full_height}"
     role="application"
     tabindex="0"
+    class.pans={tools.tool == :pan}
     aria-label="Map. The arrow keys move, and Space paints."
     on.keydown={input.press_key(event)}
     on.pointerdown={input.press(event)}
     on.pointermove={input.move(event)}
     on.pointerup={input.lift(event)}
     on.pointercancel={input.lift(event, is_canceled: true)}
-    on.pointerleave={tools.point_at(none)}
+    on.pointerleave={if not event.touch { tools.point_at(none) }}
   >
     <Washes survey={proposal.survey}/>
     <Changes before={proposal.sheet.old_owners} after={proposal.owners}/>

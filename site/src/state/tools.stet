@@ -4,7 +4,7 @@ import ../rules/edges { Heading }
 import ../rules/grid { Cell, cell_at, column_of, columns, row_of, rows }
 import ./proposal { Spot }
 
-pub type Tool = aldory | brevia | hand_over | restore
+pub type Tool = aldory | brevia | hand_over | restore | pan
 
 pub var tool = Tool.aldory
 pub var is_wide = false
@@ -14,7 +14,7 @@ live held_brush: Brush? = match @tool {
   :aldory => Brush { paint: :country(:aldory), is_wide: @is_wide }
   :brevia => Brush { paint: :country(:brevia), is_wide: @is_wide }
   :restore => Brush { paint: :old_owner, is_wide: @is_wide }
-  :hand_over => none
+  :hand_over | :pan => none
 }
 
 // The cells that a press would reach.
