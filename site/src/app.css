@@ -46,8 +46,23 @@ hgroup p { margin: 0; font: italic 0.95rem/1.3 var(--font-heading); }
   main {
     flex: 1;
     min-height: 0;
-    grid-template-columns: minmax(40rem, calc((100dvh - 14rem) * 1340 / 940)) minmax(19rem, 25rem);
+    grid-template-columns: minmax(41rem, calc((100dvh - 14rem) * 1340 / 940)) minmax(19rem, 25rem);
     grid-template-rows: minmax(0, 1fr);
     justify-content: center;
   }
+}
+
+@media (max-width: 42rem) {
+  .masthead { gap: 0.25rem; padding-inline: 0.5rem; --gap: 0.1rem; }
+  h1 { font-size: 1.3rem; }
+  nav { order: 1; justify-content: space-between; width: 100%; gap: 0; font-size: 0.85rem; }
+  nav a { padding-inline: 0.35rem; }
+  main { gap: 0.6rem; padding: 0.5rem; }
+}
+
+/* On a phone the papers scroll under the map, so that what's picked in them can be seen. */
+@media screen and (max-width: 30rem) and (min-height: 40rem) {
+  main { display: flex; flex-direction: column; }
+  .chart { display: contents; }
+  .sheet { position: sticky; top: 0; z-index: 5; margin-inline: -0.5rem; }
 }

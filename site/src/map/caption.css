@@ -8,3 +8,7 @@ i { width: 0.8em; height: 0.8em; }
 .barrier { border-radius: 50%; background: linear-gradient(white, white) center / 60% 2px no-repeat #c62828; }
 .dots { width: 1.1em; height: 0; border-top: 2px dotted; }
 .stripes { background: repeating-linear-gradient(-45deg, var(--band) 0 2px, transparent 2px 4px); }
+
+@media (max-width: 42rem) {
+  .caption { font-size: 0.72rem; }
+}

@@ -1,11 +1,11 @@
-.terms { display: grid; grid-template-columns: repeat(6, minmax(0, 1fr)); gap: 0.35rem; margin: 0; padding: 0; list-style: none; }
+.terms { display: grid; grid-template-columns: repeat(6, minmax(max-content, 1fr)); gap: 0.35rem; margin: 0; padding: 0; list-style: none; }
 li { display: grid; margin: 0; }
 
 .term {
   display: grid;
   grid-template-columns: 1fr;
   gap: 0;
-  padding: 0.3rem 0.5rem;
+  padding: 0.3rem 0.45rem;
   border: 1px solid var(--rule);
   border-radius: var(--radius);
   background: var(--leaf);

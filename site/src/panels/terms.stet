@@ -33,7 +33,11 @@ pub view Terms() {
           <small>{terms.title(finding.term)}</small>
           <b>{figure_of(finding)}</b>
           <small class="aim">
-            if finding.is_met() { <Icon name={icons.check}/>"Met: " } else { "Aim: " }
+            if finding.is_met() {
+              <Icon name={icons.check}/><span class="sr-only">"Met: "</span>
+            } else {
+              "Aim: "
+            }
             {terms.aim(finding)}
           </small>
         </button>
