@@ -1,0 +1,41 @@
+import test_tabs { open_tab }
+import ./hands { ceded_by, stroke }
+
+with test_tabs
+
+// Makes a proposal in another browser, and returns the address that it's shared by.
+fn send_offer() -> Text {
+  sender = open_tab("/?sheet=oxbow", browser: "sender")
+  stroke(sender, [(0, 21)])
+  sender.click("Copy a link")
+  link = sender.copied() else panic("nothing was copied")
+  "/?{link.cut('?').1 else ""}"
+}
+
+test "a link opens its proposal once, so a reload keeps the answer to it" {
+  tab = open_tab(send_offer())
+  expect ceded_by(tab, "brevia") == [(0, 21)]
+  stroke(tab, [(2, 21)])
+  tab.reload()
+  expect ceded_by(tab, "brevia") == [(0, 21), (2, 21)] and tab.address() == "/?sheet=oxbow"
+}
+
+test "a link asks before it replaces someone's own work" {
+  link = send_offer()
+  tab = open_tab("/?sheet=oxbow")
+  stroke(tab, [(5, 21)])
+  tab.visit(link)
+  tab.click("Keep mine")
+  expect ceded_by(tab, "brevia") == [(5, 21)]
+  tab.visit(link)
+  tab.click("Open it")
+  expect ceded_by(tab, "brevia") == [(0, 21)]
+  tab.click("Undo")
+  expect ceded_by(tab, "brevia") == [(5, 21)]
+}
+
+test "a link that was cut short changes nothing" {
+  tab = open_tab("/?sheet=oxbow&offer=00ff")
+  expect tab.is_visible("That link is damaged, so its proposal wasn't opened.")
+  expect tab.is_disabled("Start over")
+}
