@@ -87,3 +87,10 @@ test "a double click with the brush paints, and doesn't zoom" {
   wait(1s)
   expect tab.bounding_box(css("#map")) == whole and ceded_by(tab, "brevia") == [(20, 0)]
 }
+
+test "a country's name is never written across the other's land" {
+  tab = open_tab("/")
+  expect tab.count(css(".country-name.of-brevia")) == 1
+  stroke(tab, [(26, 0)])
+  expect tab.count(css(".country-name.of-brevia")) == 0
+}

@@ -28,6 +28,7 @@ pub const map = Sheet {
     road("Pilgrims' Road", [(31, 12), (28, 13), (24, 17), (20, 21)]),
     road("Mill Road", [(3, 9), (3, 13), (5, 16), (2, 21)]),
   ],
+  name_spots: cells_at([(3, 8), (24, 0)]),
   river: cells_at([
     (8, 0), (9, 3), (6, 6), (7, 11), (12, 12), (14, 16), (20, 15), (18, 19), (18, 21),
   ]),

@@ -24,6 +24,7 @@ pub const map = Sheet {
     road("Ferry Road", [(14, 0), (14, 2), (15, 9), (17, 14), (13, 19), (13, 21)]),
     road("Eel Road", [(0, 16), (4, 17), (13, 19), (20, 18), (23, 16), (31, 15)]),
   ],
+  name_spots: cells_at([(20, 1), (7, 20)]),
   river: cells_at([(0, 12), (4, 13), (8, 9), (13, 11), (19, 13), (22, 10), (27, 13), (31, 11)]),
 }
 

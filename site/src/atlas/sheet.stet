@@ -25,6 +25,7 @@ pub data Sheet {
   villages: List<Village>,
   roads: List<Road>,
   river: List<Cell>,
+  name_spots: List<Cell>,  // Where there's room on the map for a country's name.
 } where ground.size == cell_count
 
 pub fn Sheet.village_at(self, cell: Cell) -> Village? {

@@ -12,3 +12,13 @@ path { fill: none; stroke-linejoin: round; stroke-linecap: round; }
 .stripe { stroke: var(--band); stroke-width: 2.4; }
 .of-aldory .ceded { fill: url(#stripes-of-aldory); }
 .of-brevia .ceded { fill: url(#stripes-of-brevia); }
+
+.country-name {
+  fill: var(--deep);
+  fill-opacity: 0.7;
+  font-size: 31px;
+  letter-spacing: 11px;
+  text-anchor: middle;
+  text-transform: uppercase;
+  dominant-baseline: central;
+}

@@ -1,5 +1,5 @@
 // The two countries' colors, and the border between them.
-import ../rules/grid { all_cells }
+import ../rules/grid { Cell, all_cells }
 import ../rules/survey { Survey }
 import ../rules/territory { Country, Territory }
 import ./shapes
@@ -45,4 +45,14 @@ pub view Changes(before: Territory, after: Territory) {
     </g>
   }
   <path class="old-border" d={@old_border}/>
+}
+
+// A name is five cells wide, and is left off unless one country has them all.
+pub view CountryNames(spots: [Cell], owners: Territory) {
+  for spot in spots {
+    owner = owners[spot]
+    if owners[spot - 2..spot + 3].has(owner.other()) { continue }
+    at = shapes.middle_of(spot)
+    <text class="country-name of-{owner.name}" x={at.x} y={at.y}>{owner.title}</text>
+  }
 }

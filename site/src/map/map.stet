@@ -3,7 +3,7 @@ import extra/zoomable { Zoomable }
 import ../state/proposal
 import ../state/reading
 import ../state/tools
-import ./countries { Border, Changes, Washes }
+import ./countries { Border, Changes, CountryNames, Washes }
 import ./highlights { CustomsPosts, Spotlight }
 import ./input
 import ./marker_stones { MarkerStones }
@@ -35,11 +35,18 @@ view Layers() {
     <Changes before={proposal.sheet.old_owners} after={proposal.owners}/>
     <Spotlight/>
     <Countryside sheet={proposal.sheet}/>
+    <CountryNames spots={proposal.sheet.name_spots} owners={proposal.owners}/>
     <Frame/>
     <Border survey={proposal.survey}/>
     <CustomsPosts/>
+    // Names go over plain markers, but mustn't hide a numbered one.
+    if reading.paper != :walk {
+      <MarkerStones markers={proposal.survey.markers} shows_numbers={false}/>
+    }
     <Villages villages={proposal.sheet.villages}/>
-    <MarkerStones markers={proposal.survey.markers} shows_numbers={reading.paper == :walk}/>
+    if reading.paper == :walk {
+      <MarkerStones markers={proposal.survey.markers} shows_numbers={true}/>
+    }
     <path class="reach" d={shapes.squares(tools.reach)}/>
   </svg>
 }
