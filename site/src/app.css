@@ -66,3 +66,7 @@ hgroup p { margin: 0; font: italic 0.95rem/1.3 var(--font-heading); }
   .chart { display: contents; }
   .sheet { position: sticky; top: 0; z-index: 5; margin-inline: -0.5rem; }
 }
+
+@media print {
+  .desk:has(:global(dialog[open])) > :is(header, main) { display: none; }
+}

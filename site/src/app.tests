@@ -1,4 +1,8 @@
-import test_tabs { css, open_tab, role }
+import test_tabs { css, open_tab, role, wait }
+import ./rules/grid { all_cells, column_of, is_on_rim, row_of }
+import ./rules/helpers { rings }
+import ./rules/link_code
+import ./rules/territory { Country }
 
 with test_tabs
 
@@ -27,4 +31,33 @@ test "the page fits a phone, and a small laptop shows all of the terms" {
   tab.resize(1366, 700)
   terms = tab.bounding_box(css(".terms"))
   expect terms.y + terms.height <= 700.0
+}
+
+test "ten nested enclaves can all be read, even on a phone" {
+  tab = open_tab("/?offer={link_code.write(rings())}")
+  tab.resize(360, 740)
+  tab.click(role(:tab, "Enclaves"))
+  expect tab.texts(css(`[aria-level="11"] small`)) == ["24 km² of Aldory, inside Parcel 9 E, 12 N"]
+  innermost = tab.bounding_box(css(`[aria-level="11"] .piece`))
+  expect innermost.x + innermost.width <= 345.0
+}
+
+test "the last of 150 enclaves can be reached" {
+  dots = all_cells().map(cell => {
+    (x, y) = (column_of(cell), row_of(cell))
+    if x % 2 == 1 and y % 2 == 1 and not is_on_rim(cell) { Country.aldory } else { Country.brevia }
+  })
+
+  tab = open_tab("/?offer={link_code.write(dots)}")
+  tab.click(role(:tab, "Enclaves"))
+  expect tab.texts(css(".summary b")) == ["150 enclaves"]
+  tab.press_in(css(`[role="tree"]`), "end")
+  wait(1s)
+  last = tab.bounding_box(css(".piece b", text: "Parcel 29 E, 2 N"))
+  expect 0.0 < last.y < 780.0
+}
+
+test "nothing that a person does at random breaks the page" {
+  set_time_limit(120s)
+  open_tab("/").run_random_steps(80)
 }

@@ -27,7 +27,7 @@ pub const map = Sheet {
     road("Debtors' Road", [(25, 0), (23, 2), (23, 9), (21, 12), (19, 17), (24, 17), (26, 21)]),
     road("Tithe Road", [(6, 0), (7, 4), (5, 11), (9, 13), (6, 17), (4, 21)]),
   ],
-  name_spots: cells_at([(9, 1), (28, 11)]),
+  name_spots: cells_at([(7, 21), (16, 21)]),
   river: cells_at([(14, 0), (16, 3), (17, 7), (15, 11), (18, 14), (16, 18), (12, 19), (11, 21)]),
 }
 

@@ -9,7 +9,7 @@ path { fill: none; stroke-linejoin: round; stroke-linecap: round; }
 .border { stroke: var(--ink); stroke-width: 3; }
 
 .old-border { stroke: var(--ink); stroke-opacity: 0.55; stroke-width: 2.5; stroke-dasharray: 0.1 6.5; }
-.stripe { stroke: var(--band); stroke-width: 2.4; }
+.stripe { stroke: var(--band); stroke-opacity: 0.8; stroke-width: 2; }
 .of-aldory .ceded { fill: url(#stripes-of-aldory); }
 .of-brevia .ceded { fill: url(#stripes-of-brevia); }
 

@@ -1,0 +1,2 @@
+h2 { font: 700 1.4rem var(--font-heading); }
+p { color: inherit; }
