@@ -57,10 +57,6 @@ pub fn find(pieces: Pieces) -> List<Enclave> {
       found.count(it => it.head == head) == Int(head < cell and is_enclave(pieces, head))
     }
 
-    invariant every enclave in found {
-      has_right_host(pieces, enclave) and enclave.host < enclave.head
-    }
-
     if pieces.heads[cell] == cell and not outer.has(cell) {
       proof piece_to_the_north_surrounds(pieces, cell)
       found.push(Enclave { head: cell, host: pieces.heads[cell - columns] })

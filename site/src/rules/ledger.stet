@@ -101,9 +101,7 @@ fn account_of(country: Country, parcels: [Parcel]) -> Account {
   var account = Account {}
   for at, parcel in parcels {
     invariant account.gains == passing(parcels[..at], other, country)
-    invariant account.gives_up == passing(parcels[..at], country, other)
     invariant account.before == passing(parcels[..at], country, country) + account.gives_up
-    invariant account.after == passing(parcels[..at], country, country) + account.gains
 
     (had, has) = (parcel.was == country, parcel.becomes == country)
     if had { account.before += parcel.amount }

@@ -63,9 +63,6 @@ pub type Pieces { pub readonly owners: Territory, pub readonly heads: List<Cell>
 pub fn Pieces.new(owners: Territory) -> Pieces {
   var labels: Labels = List.filled(cell_count, none)
   for next in 0..cell_count {
-    invariant are_right(owners, labels) and have_spread(owners, labels, [])
-    invariant every cell in 0..next { labels[cell] is not none }
-
     if labels[next] is none { flood(owners, edit labels, next) }
   }
 

@@ -104,7 +104,6 @@ fn walk_section(owners: Territory, edit unwalked: Set<Edge>, first: Leg) -> Sect
   var legs: List<Leg> = [first]
   loop {
     invariant legs.size > 0 and meet_at_turns(legs)
-    invariant every edge in unwalked { (old unwalked).has(edge) }
     invariant every edge: Edge {
       times_walked(legs, edge) + Int(unwalked.has(edge))
         == Int(runs_along(first.from, first.to, edge)) + Int((old unwalked).has(edge))
@@ -147,6 +146,8 @@ fn walk_leg(owners: Territory, edit unwalked: Set<Edge>, from: Corner, heading: 
     invariant length >= 0
       and to.x == from.x + heading.dx * length
       and to.y == from.y + heading.dy * length
+
+    // Each edge that was waiting is now either behind the walker or still waiting, and never both.
     invariant every edge: Edge {
       Int(runs_along(from, to, edge)) + Int(unwalked.has(edge)) == Int((old unwalked).has(edge))
     }

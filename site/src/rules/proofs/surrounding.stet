@@ -41,7 +41,11 @@ proof fn step_east(pieces: Pieces, fence: Enclave, cell: Cell) {
   if cell >= columns {
     north = cell - columns
     step_east(pieces, fence, north)
+
+    // If the fence enters the triangle below that step, it leaves by another side.
     fence_has_no_end(pieces, fence, north, north + 1, cell + 1)
+
+    // The same goes for the triangle above this step, which shares a side with that one.
     fence_has_no_end(pieces, fence, north, cell, cell + 1)
   }
 }
@@ -52,7 +56,6 @@ proof fn any_step(pieces: Pieces, fence: Enclave, a: Cell, b: Cell) {
 
   (first, second) = (min(a, b), max(a, b))
   if second != first + columns { step_east(pieces, fence, first) }
-  if second == first + columns + 1 { fence_has_no_end(pieces, fence, first, first + 1, second) }
 }
 
 proof fn rim_is_outside(pieces: Pieces, fence: Enclave, cell: Cell) {
@@ -92,30 +95,17 @@ proof fn trail_keeps_its_side(pieces: Pieces, fence: Enclave, cells: [Cell], las
   }
 }
 
-proof fn trail_keeps_its_piece(pieces: Pieces, cells: [Cell], last: Int) {
-  require 0 <= last < cells.size
-  require every i in 1..cells.size { touch(cells[i - 1], cells[i]) }
-  require every cell in cells { pieces.owners[cell] == pieces.owners[cells[0]] }
-  decreases last
-  claim every i in 0..=last { pieces.heads[cells[i]] == pieces.heads[cells[0]] }
-
-  if last > 0 { trail_keeps_its_piece(pieces, cells, last - 1) }
-}
-
 proof fn enclave_is_inside(pieces: Pieces, fence: Enclave, cell: Cell) {
   require is_fence(pieces, fence) and pieces.heads[cell] == fence.head
   claim is_inside(pieces, fence, cell)
 
   earlier_cell_is_outside(pieces, fence, fence.head - columns)
-  prove is_inside(pieces, fence, fence.head)
-  prove are_joined(pieces.owners, fence.head, cell)
   prove every trail: Trail {
     if trail.leads(fence.head, cell)
         and (every it in trail.cells { pieces.owners[it] == pieces.owners[fence.head] }) {
       is_inside(pieces, fence, cell)
     }
   } by {
-    trail_keeps_its_piece(pieces, trail.cells, trail.cells.size - 1)
     trail_keeps_its_side(pieces, fence, trail.cells, trail.cells.size - 1)
   }
 }
