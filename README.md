@@ -24,7 +24,7 @@ It's a web page with no server, written in Stet. Stet's pages are experimental, 
 
 **What one country gains always equals what the other gives up.**
 - Proved: each country's account is added up separately, and the two agree for land, farms and residents. A gain is the total on the cells that pass that way, and the countries together have as much afterward as before.
-- Only tested: counting the farms and residents on a sheet, and putting the right figure in each place on the page.
+- Only tested: counting the farms and residents on a sheet, handing the ledger the old and new owners, and putting the right figure in each place on the page.
 
 **Every enclave is listed with the piece that surrounds it, however deeply they're nested.**
 - Proved, for any painting: no piece is split or merged with another, each enclave is found once, and nothing else is. The piece that it's listed with is the other country's, touches it, and lies across every way from it to the edge of the map.

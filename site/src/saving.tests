@@ -40,7 +40,7 @@ test "neither a stroke nor Undo erases what another tab has painted meanwhile" {
 
 test "painting still works with a damaged save, an unknown sheet or a full disk" {
   tab = open_tab("/?sheet=atlantis")
-  tab.store(:local, "proposals", `{"merrow":"##"}`)
+  tab.store(:local, "proposals", each(`{"drawings":{"merrow":"##"}}`, "not JSON"))
   stroke(tab, [(20, 0)])
   tab.set_storage_full(true)
   stroke(tab, [(22, 0)])

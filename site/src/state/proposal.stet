@@ -1,4 +1,5 @@
 // The proposal that's on the table, and its history.
+import json { Json }
 import router
 import storage
 import extra/undo
@@ -15,17 +16,19 @@ pub data Spot { cell: Cell, is_on_map: Bool = true }
 // A stroke paints its own copy of the proposal, so it can be kept or dropped as a whole.
 data Stroke { brush: Brush, last: Spot, owners: Territory }
 
+// Each sheet's proposal is saved under its frontier's name.
+data Saved is Json { drawings: Map<Text, Text> = Map() }
+
 var stroke: Stroke? = none
 var histories = Frontier.all.map(_ => undo.History<Territory>.new())
 
-// Each sheet's proposal is saved under its frontier's name.
-live saved = storage.slot("proposals", Map<Text, Text>(), on.outside_change: forget_history())
+live saved = storage.slot("proposals", Saved {}, on.outside_change: forget_history())
 
 pub live frontier = Frontier.from_name(router.query("sheet") else "") else :merrow
 pub live sheet = @frontier.sheet()
 
 live settled: Territory =
-  territory.read(@saved.value.get(@frontier.name) else "") else @sheet.old_owners
+  territory.read(@saved.value.drawings.get(@frontier.name) else "") else @sheet.old_owners
 
 pub live owners: Territory = @stroke?.owners else @settled
 pub live survey = Survey(@owners)
@@ -82,7 +85,7 @@ pub fn step_forward() {
 
 fn save(next: Territory) {
   (name, drawing) = (@frontier.name, territory.write(next))
-  @saved.change(it => it[name] = copy drawing)
+  @saved.change(it => it.drawings[name] = copy drawing)
 }
 
 // Another tab has saved, and going back to anything from before then would erase its work.
