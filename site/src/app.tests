@@ -10,6 +10,8 @@ test "the page opens on the old frontier" {
   tab = open_tab("/")
   expect tab.texts(css("h2")) == ["The Vale of Merrow"]
   expect tab.count(css(".village")) == 12
+  farms = tab.attribute(css("#map .farms"), "d") else ""
+  expect farms.starts_with("M220 60m") and farms.bytes.count(byte => byte == 'M') == 57
 
   // Thimble is Aldory's, and Bellac is Brevia's.
   aldory = tab.attribute(css(".of-aldory .land"), "d") else ""

@@ -94,3 +94,11 @@ test "a country's name is never written across the other's land" {
   stroke(tab, [(26, 0)])
   expect tab.count(css(".country-name.of-brevia")) == 0
 }
+
+test "the old border stays on the map when the new one has moved" {
+  tab = open_tab("/")
+  before = tab.attribute(css(".border"), "d")
+  stroke(tab, [(20, 0)])
+  expect tab.attribute(css(".old-border"), "d") == before
+  expect tab.attribute(css(".border"), "d") != before
+}

@@ -1,5 +1,5 @@
 // The figures here were counted from the drawings in atlas/merrow.stet.
-import test_tabs { css, open_tab, role }
+import test_tabs { css, in_row, open_tab, role }
 import ./hands { cells_in, hand_over, stroke }
 
 with test_tabs
@@ -16,6 +16,9 @@ test "the exchange totals what passes each way" {
   expect tab.texts(css(".outcome.of-aldory dd")) == ["358 → 355", "25 → 26", "3,610 → 3,556"]
   expect tab.texts(css(".outcome.of-brevia dd")) == ["346 → 349", "32 → 31", "3,402 → 3,456"]
   expect tab.texts(css(".outcome p")) == ["Gains Sorel.", "Gains Nook and Farthing."]
+  expect (tab.attribute(in_row("Land, km²", css(".of-aldory .bar")), "style") else "").contains(
+    "75%"
+  )
 }
 
 test "every enclave is listed under the piece that surrounds it" {

@@ -63,3 +63,9 @@ test "painting stops the tour, since its legs have changed" {
   wait(3s)
   expect tab.is_visible("Walk it") and tab.count(css(".spotlight")) == 0
 }
+
+test "picking a leg of a later section shows that leg" {
+  tab = open_walk()
+  tab.click(css(".choice", showing: "(5 E, 4 N), crossing the Mill Road"))
+  expect tab.attribute(css(".spotlight"), "d") == "M200 640L200 720"
+}
