@@ -26,7 +26,12 @@ pub data Sheet {
   roads: List<Road>,
   river: List<Cell>,
   name_spots: List<Cell>,  // Where there's room on the map for a country's name.
-} where ground.size == cell_count
+} where ground.size == cell_count and are_apart(villages)
+
+// The census would miss a second village on one cell.
+fn are_apart(villages: [Village]) -> Bool {
+  villages.all(one => villages.count(it => it.cell == one.cell) == 1)
+}
 
 pub fn Sheet.village_at(self, cell: Cell) -> Village? {
   @villages.first_where(it => it.cell == cell)
@@ -43,7 +48,17 @@ pub fn Sheet.plot_at(self, cell: Cell) -> Plot {
   Plot { farms: u8(farms), residents: u16(villagers + farms * residents_per_farm) }
 }
 
-pub fn Sheet.census(self) -> Census { all_cells().map(cell => @plot_at(cell)) }
+pub fn Sheet.census(self) -> Census {
+  claim every cell: Cell { Int(result[cell].farms) == Int(@ground[cell] == :farm) }
+
+  // Every villager is counted, and so are six residents for each farm.
+  claim every cell: Cell {
+    villagers = @villages.sum(it => if it.cell == cell { Int(it.residents) } else { 0 })
+    Int(result[cell].residents) == villagers + 6 * Int(result[cell].farms)
+  }
+
+  all_cells().map(cell => @plot_at(cell))
+}
 
 // The rest of this file is for writing sheets down. They're constants, so a slip stops the build.
 

@@ -36,9 +36,55 @@ pub fn Exchange.side(self, country: Country) -> Account {
 // How much changes hands, counting both ways.
 pub fn Exchange.moved(self) -> Int { @aldory.gains + @brevia.gains }
 
+// Whether both accounts have the right figures for this change of owners, in this measure.
+pub spec fn Exchange.records(
+  self,
+  census: Census,
+  before: Territory,
+  after: Territory,
+  measure: Measure,
+) -> Bool {
+  every country: Country {
+    account = if country == :aldory { @aldory } else { @brevia }
+    kept = total(census, before, after, measure, country, country)
+    account.gains == total(census, before, after, measure, country.other(), country)
+      and account.gives_up == total(census, before, after, measure, country, country.other())
+      and account.before == kept + account.gives_up
+      and account.after == kept + account.gains
+  }
+}
+
+// How much stands on the cells that were `from`'s and become `to`'s.
+spec fn total(
+  census: Census,
+  before: Territory,
+  after: Territory,
+  measure: Measure,
+  from: Country,
+  to: Country,
+) -> Int {
+  range_list(0, cell_count).sum(cell => {
+    if before[cell] == from and after[cell] == to { worth(census[cell], measure) } else { 0 }
+  })
+}
+
+// This is kept apart from `Plot.amount`, so that a slip there can't change the claims too.
+spec fn worth(plot: Plot, measure: Measure) -> Int {
+  match measure {
+    :land => 1
+    :farms => Int(plot.farms)
+    :residents => Int(plot.residents)
+  }
+}
+
 pub data Ledger { land: Exchange, farms: Exchange, residents: Exchange }
 
 pub fn Ledger.new(census: Census, before: Territory, after: Territory) -> Ledger {
+  claim result.land.records(census, before, after, :land)
+  claim result.farms.records(census, before, after, :farms)
+  claim result.residents.records(census, before, after, :residents)
+  claim every measure: Measure { result.of(measure).records(census, before, after, measure) }
+
   Ledger {
     land: exchange(census, before, after, :land),
     farms: exchange(census, before, after, :farms),
@@ -55,6 +101,8 @@ pub fn Ledger.of(self, measure: Measure) -> Exchange {
 }
 
 fn exchange(census: Census, before: Territory, after: Territory, measure: Measure) -> Exchange {
+  claim result.records(census, before, after, measure)
+
   settle(list_parcels(census, before, after, measure))
 }
 

@@ -6,7 +6,7 @@ fn small_exchange(measure: Measure) -> Exchange {
   census[1] = Plot { farms: 2, residents: 200 }
   census[2] = Plot { residents: 30 }
   census[3] = Plot { farms: 4, residents: 4 }
-  exchange(census, sketch(["###."]), sketch(["#..#"]), measure)
+  Ledger(census, sketch(["###."]), sketch(["#..#"])).of(measure)
 }
 
 expect small_exchange(:land).aldory == Account { before: 3, gains: 1, gives_up: 2, after: 2 }

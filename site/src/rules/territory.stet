@@ -7,6 +7,8 @@ pub table Country | title: Str | symbol: u8 {
 }
 
 pub fn Country.other(self) -> Country {
+  claim result != self
+
   if self == :aldory { :brevia } else { :aldory }
 }
 
