@@ -8,7 +8,7 @@ part proofs/surrounding
 // `head` is the head of the enclave, and `host` is that of the piece that surrounds it.
 pub data Enclave { head: Cell, host: Cell }
 
-spec fn is_enclave(pieces: Pieces, head: Cell) -> Bool {
+pub spec fn is_enclave(pieces: Pieces, head: Cell) -> Bool {
   pieces.heads[head] == head and every cell: Cell {
     if is_on_rim(cell) { pieces.heads[cell] != head }
   }
@@ -31,7 +31,7 @@ spec fn is_way_out(pieces: Pieces, head: Cell, trail: Trail) -> Bool {
 }
 
 // Of all the pieces that surround a nested enclave, its host is the one that touches it.
-spec fn has_right_host(pieces: Pieces, enclave: Enclave) -> Bool {
+pub spec fn has_right_host(pieces: Pieces, enclave: Enclave) -> Bool {
   surrounds(pieces, enclave.host, enclave.head)
     and pieces.owners[enclave.host] != pieces.owners[enclave.head]
     and any cell: Cell {

@@ -61,6 +61,8 @@ pub type Pieces { pub readonly owners: Territory, pub readonly heads: List<Cell>
   }
 
 pub fn Pieces.new(owners: Territory) -> Pieces {
+  claim result.owners == owners
+
   var labels: Labels = List.filled(cell_count, none)
   for next in 0..cell_count {
     if labels[next] is none { flood(owners, edit labels, next) }

@@ -1,9 +1,11 @@
 // All that the surveyors report about one border.
-import ./enclaves { Enclave }
+import ./edges { Corner, Edge, is_border }
+import ./enclaves { Enclave, has_right_host, is_enclave }
+import ./grid { Cell }
 import ./markers { Markers }
 import ./pieces { Pieces }
 import ./territory { Territory }
-import ./walk { Leg, Section }
+import ./walk { Leg, Section, times_walked }
 
 pub type Survey {
   pub readonly owners: Territory,
@@ -13,11 +15,30 @@ pub type Survey {
   pub readonly legs: List<Leg>,
   pub readonly markers: Markers,
 }
+  // Every part of a survey is about the same painting.
+  claim @pieces.owners == @owners
+  // Each of its enclaves is listed once, with the piece that surrounds it, and nothing else is.
+  claim every head: Cell {
+    @enclaves.count(it => it.head == head) == Int(is_enclave(@pieces, head))
+  }
+  claim every enclave in @enclaves {
+    has_right_host(@pieces, enclave) and enclave.host < enclave.head
+  }
+  // The legs are those of the sections, and retrace each edge of its border once.
+  claim @legs == @sections.flat_map(section => section.legs)
+  claim every edge: Edge { times_walked(@legs, edge) == Int(is_border(@owners, edge)) }
+  // There's a marker at each end of each leg, and nowhere else.
+  claim every corner: Corner {
+    @markers.numbers.has(corner) == any leg in @legs { corner == leg.from or corner == leg.to }
+  }
 
 pub fn Survey.new(owners: Territory) -> Survey {
+  claim result.owners == owners
+
   found = Pieces(owners)
   sections = walk.trace_border(owners)
   legs = sections.flat_map(section => section.legs)
+  proof joining_keeps_every_step(sections)
   Survey {
     owners,
     enclaves: enclaves.find(found),
@@ -29,3 +50,12 @@ pub fn Survey.new(owners: Territory) -> Survey {
 }
 
 pub fn Survey.border_length(self) -> Int { @legs.sum(leg => leg.length) }
+
+proof fn joining_keeps_every_step(sections: [Section]) {
+  claim every edge: Edge {
+    times_walked(sections.flat_map(section => section.legs), edge)
+      == sections.sum(section => times_walked(section.legs, edge))
+  }
+
+  if sections.size > 0 { joining_keeps_every_step(sections[..sections.size - 1]) }
+}

@@ -54,7 +54,7 @@ spec fn runs_along(a: Corner, b: Corner, edge: Edge) -> Bool {
   }
 }
 
-spec fn times_walked(legs: [Leg], edge: Edge) -> Int {
+pub spec fn times_walked(legs: [Leg], edge: Edge) -> Int {
   legs.count(leg => runs_along(leg.from, leg.to, edge))
 }
 
