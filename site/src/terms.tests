@@ -38,3 +38,28 @@ test "a term that isn't met says so, and opens its paper" {
   tab.click(css(".term", showing: "Tangled roads"))
   expect tab.is_visible("Salt Road")
 }
+
+test "nobody signs while Aldory is too far ahead in land, or in farms" {
+  set_time_limit(120s)
+  tab = open_tab("/")
+  settle_merrow(tab)
+  tab.click("Aldory")
+  stroke(tab, [(0, 4), (2, 4)])
+  expect tab.texts(css(".term"))[2] == "Land, km² Aldory +3 Met: within 3"
+  expect tab.is_visible("See it sealed")
+  stroke(tab, [(0, 3)])
+  expect tab.texts(css(".term:not(.met)")) == ["Land, km² Aldory +4 Aim: within 3"]
+  expect not tab.is_visible("See it sealed")
+
+  // Each of these two cells is a farm beside the border.
+  for _ in 0..2 { tab.click("Undo") }
+  stroke(tab, [(3, 4)])
+  expect tab.texts(css(".term"))[3] == "Farms Aldory +1 Met: within 1"
+  expect tab.is_visible("See it sealed")
+  stroke(tab, [(24, 14)])
+  expect tab.texts(css(".term:not(.met)")) == ["Farms Aldory +2 Aim: within 1"]
+  expect not tab.is_visible("See it sealed")
+  tab.click("Treaty")
+  expect tab.has_text(css(".preamble"), "They don't yet agree on farms.")
+  expect tab.count(css(".seal")) == 0
+}

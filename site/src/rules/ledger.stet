@@ -85,6 +85,12 @@ pub fn Ledger.new(census: Census, before: Territory, after: Territory) -> Ledger
   claim result.residents.records(census, before, after, :residents)
   claim every measure: Measure { result.of(measure).records(census, before, after, measure) }
 
+  // A country's land is the number of its cells on each map.
+  claim every country: Country {
+    result.land.side(country).before == before.count(it => it == country)
+      and result.land.side(country).after == after.count(it => it == country)
+  }
+
   Ledger {
     land: exchange(census, before, after, :land),
     farms: exchange(census, before, after, :farms),

@@ -1,5 +1,5 @@
 // The terms on which both governments will sign. Each is a limit on one figure.
-import ./ledger { Ledger }
+import ./ledger { Exchange, Ledger }
 import ./roads { Road }
 import ./survey { Survey }
 
@@ -22,7 +22,35 @@ pub data Finding { key term: Term, figure: Int, limit: Int }
 
 pub fn Finding.is_met(self) -> Bool { @figure <= @limit }
 
+pub spec fn Mandate.is_kept(
+  self,
+  term: Term,
+  survey: Survey,
+  accounts: Ledger,
+  all_roads: [Road],
+) -> Bool {
+  match term {
+    :enclaves => survey.enclaves.is_empty()
+    :roads => every road in all_roads { not road.crosses_repeatedly(survey.owners) }
+    :land => neither_loses_over(accounts.land, @land)
+    :farms => neither_loses_over(accounts.farms, @farms)
+    :residents =>
+      accounts.residents.aldory.gives_up + accounts.residents.brevia.gives_up <= @residents
+    :markers => survey.markers.numbers.size <= @markers
+  }
+}
+
+spec fn neither_loses_over(exchange: Exchange, most: Int) -> Bool {
+  exchange.aldory.before - exchange.aldory.after <= most
+    and exchange.brevia.before - exchange.brevia.after <= most
+}
+
 pub fn Mandate.judge(self, survey: Survey, accounts: Ledger, all_roads: [Road]) -> List<Finding> {
+  claim every term: Term { result.count(it => it.term == term) == 1 }
+  claim every finding in result {
+    finding.is_met() == @is_kept(finding.term, survey, accounts, all_roads)
+  }
+
   Term.all.map(term => {
     figure: Int = match term {
       :enclaves => survey.enclaves.size

@@ -20,6 +20,10 @@ pub fn Road.runs_between(self, a: Cell, b: Cell) -> Bool {
   false
 }
 
+spec fn Road.changes_of_owner(self, owners: Territory) -> Int {
+  range_list(1, @cells.size).count(at => owners[@cells[at - 1]] != owners[@cells[at]])
+}
+
 // Returns the position in `cells` of each cell that's entered from the other country.
 pub fn Road.crossings(self, owners: Territory) -> List<Int> {
   claim every at in 1..@cells.size {
@@ -28,6 +32,7 @@ pub fn Road.crossings(self, owners: Territory) -> List<Int> {
 
   claim every at in result { 1 <= at < @cells.size }
   claim every i in 1..result.size { result[i - 1] < result[i] }
+  claim result.size == @changes_of_owner(owners)
 
   var found = List<Int>()
   for at in 1..@cells.size {
@@ -38,7 +43,11 @@ pub fn Road.crossings(self, owners: Territory) -> List<Int> {
 }
 
 // A road between the two countries has to cross once. Any more is a nuisance.
-pub fn Road.crosses_repeatedly(self, owners: Territory) -> Bool { @crossings(owners).size > 1 }
+pub fn Road.crosses_repeatedly(self, owners: Territory) -> Bool {
+  claim result == (@changes_of_owner(owners) >= 2)
+
+  @crossings(owners).size > 1
+}
 
 // A part of a road that stays in one country, for this many cells.
 pub data Stretch { country: Country, length: Int }

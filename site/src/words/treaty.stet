@@ -1,6 +1,7 @@
 // The text of the treaty, which is a draft until every term is met.
 import ../atlas/sheet { Sheet }
 import ../rules/ledger { Ledger }
+import ../rules/mandate { Term }
 import ../rules/survey { Survey }
 import ../rules/territory { Country }
 import ./amounts { listed, times }
@@ -11,6 +12,35 @@ pub data Article { title: Text, paragraphs: List<Text> }
 pub data Treaty { title: Text, is_agreed: Bool, preamble: Text, articles: List<Article> }
 
 pub fn Treaty.new(sheet: Sheet, survey: Survey) -> Treaty {
+  claim result.is_agreed == every term: Term {
+    sheet.mandate.is_kept(
+      term,
+      survey,
+      Ledger(sheet.census(), sheet.old_owners, survey.owners),
+      sheet.roads,
+    )
+  }
+
+  // Counted straight from the two maps, neither government signs away more land than it allowed.
+  claim if result.is_agreed {
+    every country: Country {
+      sheet.old_owners.count(it => it == country) - survey.owners.count(it => it == country)
+        <= sheet.mandate.land
+    }
+  }
+
+  // The second article has a clause for each enclave, which names the piece that surrounds it.
+  claim if not survey.enclaves.is_empty() {
+    result.articles[1].paragraphs.size == survey.enclaves.size
+  }
+
+  claim every at, enclave in survey.enclaves {
+    name = places.piece_name(sheet, survey.pieces, enclave.head)
+    host = places.piece_name(sheet, survey.pieces, enclave.host)
+    result.articles[1].paragraphs[at]
+      == "{name} belongs to {survey.owners[enclave.head].title}, and is surrounded by {host}."
+  }
+
   accounts = Ledger(sheet.census(), sheet.old_owners, survey.owners)
   unmet = sheet.mandate.judge(survey, accounts, sheet.roads).filter(it => not it.is_met())
   verdict = if unmet.is_empty() {
