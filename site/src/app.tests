@@ -1,8 +1,6 @@
 import test_tabs { css, open_tab, role, wait }
-import ./rules/grid { all_cells, column_of, is_on_rim, row_of }
-import ./rules/helpers { rings }
+import ./rules/helpers { dots, rings }
 import ./rules/link_code
-import ./rules/territory { Country }
 
 with test_tabs
 
@@ -45,12 +43,7 @@ test "ten nested enclaves can all be read, even on a phone" {
 }
 
 test "the last of 150 enclaves can be reached" {
-  dots = all_cells().map(cell => {
-    (x, y) = (column_of(cell), row_of(cell))
-    if x % 2 == 1 and y % 2 == 1 and not is_on_rim(cell) { Country.aldory } else { Country.brevia }
-  })
-
-  tab = open_tab("/?offer={link_code.write(dots)}")
+  tab = open_tab("/?offer={link_code.write(dots())}")
   tab.click(role(:tab, "Enclaves"))
   expect tab.texts(css(".summary b")) == ["150 enclaves"]
   tab.press_in(css(`[role="tree"]`), "end")

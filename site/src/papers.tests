@@ -1,6 +1,10 @@
 // The figures here were counted from the drawings in atlas/merrow.stet.
 import test_tabs { css, in_row, open_tab, role }
+import ./atlas/atlas { Frontier }
 import ./hands { cells_in, hand_over, stroke }
+import ./rules/helpers { rings }
+import ./rules/link_code
+import ./words/gazetteer
 
 with test_tabs
 
@@ -39,6 +43,24 @@ test "every enclave is listed under the piece that surrounds it" {
     "Parcel 29 E, 3 N 1 km² of Aldory, inside Mainland Brevia",
   ]
   expect tab.texts(css(`[aria-level="4"] b`)) == ["Thimble"]
+}
+
+test "the list has each enclave at its own depth, on the other sheets and in ten rings" {
+  (frontier, owners) = each(
+    (Frontier.oxbow, Frontier.oxbow.sheet().old_owners),
+    (Frontier.wager, Frontier.wager.sheet().old_owners),
+    (Frontier.merrow, rings()),
+  )
+  tab = open_tab("/?sheet={frontier.name}&offer={link_code.write(owners)}")
+  tab.click(role(:tab, "Enclaves"))
+  entries = gazetteer.enclaves_on(frontier.sheet(), owners)
+  for depth in 1..=11 {
+    rows = entries.filter(it => it.depth == depth).map(it => {
+      "{it.name} {it.cells.size} km² of {it.owner}, inside {it.host}"
+    })
+
+    expect tab.texts(css("[aria-level='{depth + 1}'] .piece")).sorted() == rows.sorted()
+  }
 }
 
 test "a corridor frees an enclave, and those inside it move up" {

@@ -1,6 +1,9 @@
 import test_tabs { css, open_tab }
 import ./atlas/merrow
 import ./hands { hand_over, settle_merrow }
+import ./rules/helpers { dots }
+import ./rules/link_code
+import ./words/gazetteer
 import ./words/walker
 
 with test_tabs
@@ -32,6 +35,20 @@ test "the walk in a downloaded treaty retraces the border" {
   text = file.text()
   expect text.contains("Article 1. The exchange\nAldory cedes nothing.\nBrevia cedes nothing.\n")
   walker.expect_to_retrace(text.lines().map(line => Text(line)), merrow.map.old_owners)
+}
+
+test "the treaty on the page lists all 150 enclaves, and the download says just the same" {
+  tab = open_tab("/?offer={link_code.write(dots())}")
+  tab.click("Treaty")
+  shown = tab.texts(css("dialog article :is(h2, h3, p)"))
+  expect shown.filter(it => it.contains("surrounded"))
+    == gazetteer.enclaves_on(merrow.map, dots()).map(it => {
+      "{it.name} belongs to Aldory, and is surrounded by Mainland Brevia."
+    })
+
+  tab.click("Download")
+  [file] = tab.downloads() else panic("one file was expected")
+  expect file.text().lines().filter(line => line != "").map(line => Text(line)) == shown
 }
 
 test "the treaty is sealed for just as long as every term is met" {

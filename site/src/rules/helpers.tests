@@ -1,6 +1,6 @@
 // Ways for tests to make a map.
 import random
-import ./grid { Cell, cell_at, cell_count, columns, rows }
+import ./grid { Cell, all_cells, cell_at, cell_count, column_of, columns, is_on_rim, row_of, rows }
 import ./territory { Country, Territory }
 
 pub fn at(column: Int, row: Int) -> Cell { cell_at(column, row) else panic("off the map") }
@@ -23,6 +23,14 @@ pub fn rings() -> Territory {
     (column, row) = (cell % columns, cell / columns)
     ring = min(min(column, columns - 1 - column), min(row, rows - 1 - row))
     if ring % 2 == 0 { Country.aldory } else { Country.brevia }
+  })
+}
+
+// 150 enclaves of one cell each.
+pub fn dots() -> Territory {
+  all_cells().map(cell => {
+    (x, y) = (column_of(cell), row_of(cell))
+    if x % 2 == 1 and y % 2 == 1 and not is_on_rim(cell) { Country.aldory } else { Country.brevia }
   })
 }
 

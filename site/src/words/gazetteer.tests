@@ -1,0 +1,70 @@
+// A slow, plain list of a map's enclaves, which uses none of the code that finds or names them.
+import ../atlas/sheet { Sheet }
+import ../rules/territory { Territory }
+
+pub data Entry { name: Text, owner: Text, host: Text, depth: Int, cells: List<Int> }
+
+// Works inward from the rim. A piece is surrounded by the one that it's first reached from.
+pub fn enclaves_on(map: Sheet, owners: Territory) -> List<Entry> {
+  labels = label_pieces(owners)
+  var reached = Set.of(rim.map(cell => labels[cell])).keys().map(label => (label, 0))
+  var entries = List<Entry>(), next = 0
+  while next < reached.size {
+    (host, depth) = reached[next]
+    for (outer, inner) in contacts {
+      label = labels[inner]
+      if labels[outer] != host or reached.any(it => it.0 == label) { continue }
+      reached.push((label, depth + 1))
+      entries.push(Entry {
+        name: name_of(map, owners, labels, label),
+        owner: owners[label].title,
+        host: name_of(map, owners, labels, host),
+        depth: depth + 1,
+        cells: every_cell.filter(cell => labels[cell] == label),
+      })
+    }
+
+    next += 1
+  }
+
+  entries.sorted_by(it => it.cells[0])
+}
+
+// Labels each cell with the first cell of its piece.
+fn label_pieces(owners: Territory) -> List<Int> {
+  joins = contacts.filter(((a, b)) => owners[a] == owners[b])
+  var labels = List.filled_by(704, cell => cell)
+  while joins.any(((a, b)) => labels[a] != labels[b]) {
+    for (a, b) in joins { labels[b] = min(labels[a], labels[b]) }
+  }
+
+  labels
+}
+
+fn name_of(map: Sheet, owners: Territory, labels: [Int], label: Int) -> Text {
+  own = rim.count(cell => labels[cell] == label)
+  others = rim.count(cell => labels[cell] != label and owners[cell] == owners[label])
+  if own > others { return "Mainland {owners[label].title}" }
+  for village in map.villages.sorted_by(it => -Int(it.residents)) {
+    if labels[village.cell] == label { return village.name }
+  }
+
+  "Parcel {label % 32} E, {21 - label / 32} N"
+}
+
+const every_cell: List<Int> = List.filled_by(704, cell => cell)
+const rim = every_cell.filter(cell => (cell % 32 is 0 | 31) or (cell / 32 is 0 | 21))
+const contacts = list_contacts()
+
+// Each two cells that touch, both ways round.
+fn list_contacts() -> List<(Int, Int)> {
+  var pairs = List<(Int, Int)>()
+  for cell in every_cell {
+    for (across, down) in [(1, 0), (0, 1), (1, 1)] {
+      other = cell + across + 32 * down
+      if cell % 32 + across < 32 and other < 704 { pairs.extend([(cell, other), (other, cell)]) }
+    }
+  }
+
+  pairs
+}

@@ -1,0 +1,45 @@
+import ../atlas/atlas { Frontier }
+import ../rules/helpers { dots, rings, sketch, tangle }
+import ../rules/territory { Territory }
+import ./gazetteer
+
+// The lines under one heading of the text that's downloaded.
+fn article(frontier: Frontier, owners: Territory, heading: Str) -> List<Text> {
+  text = Treaty(frontier.sheet(), Survey(owners)).plain_text()
+  rest = text.cut_text("\n{heading}\n").1 else panic("there's no such article")
+  rest.cut_text("\n\n").0.lines().map(line => Text(line))
+}
+
+fn expect_every_enclave(frontier: Frontier, owners: Territory) {
+  var clauses = gazetteer.enclaves_on(frontier.sheet(), owners).map(it => {
+    "{it.name} belongs to {it.owner}, and is surrounded by {it.host}."
+  })
+
+  if clauses.is_empty() {
+    clauses.push("Neither country keeps an enclave in the other.")
+  }
+
+  expect article(frontier, owners, "Article 2. Enclaves") == clauses
+}
+
+test "the treaty lists every enclave with the piece that surrounds it" (
+  frontier: Frontier,
+  seed: u32,
+) {
+  expect_every_enclave(frontier, tangle(seed))
+}
+
+test "that holds for each old border, and for the emptiest, deepest and most crowded maps" {
+  for frontier in Frontier.all { expect_every_enclave(frontier, frontier.sheet().old_owners) }
+  for owners in [sketch([]), rings(), dots()] { expect_every_enclave(:merrow, owners) }
+}
+
+test "a country can cede all that it has" {
+  expect article(:merrow, sketch([]), "Article 1. The exchange") == [
+    "Aldory cedes 358 km² to Brevia, with 25 farms and 3,610 residents. "
+      + "That includes Highmoor, Merrow, Thimble, Aldgate, Eastwick, Nook and Farthing.",
+    "Brevia cedes nothing.",
+  ]
+  expect article(:merrow, sketch([]), "Article 4. The border")
+    == ["No border runs through this map."]
+}
