@@ -34,7 +34,8 @@ test "the walk in a downloaded treaty retraces the border" {
   expect file.name == "treaty-merrow.txt"
   text = file.text()
   expect text.contains("Article 1. The exchange\nAldory cedes nothing.\nBrevia cedes nothing.\n")
-  walker.expect_to_retrace(text.lines().map(line => Text(line)), merrow.map.old_owners)
+  expect text.contains(walker.conventions)
+  walker.expect_to_retrace(text.lines().map(line => Text(line)), merrow.map, merrow.map.old_owners)
 }
 
 test "the treaty on the page lists all 150 enclaves, and the download says just the same" {

@@ -19,7 +19,8 @@ test "the walk on the page retraces the border that was painted" {
   stroke(tab, [(30, 19)])
   var painted: Territory = copy merrow.map.old_owners
   for cell in [at(17, 4), at(18, 4), at(30, 19)] { painted[cell] = :aldory }
-  walker.expect_to_retrace(tab.texts(css(".passage p, .passage li")), painted)
+  expect tab.is_visible(walker.conventions)
+  walker.expect_to_retrace(tab.texts(css(".passage :is(h3, p, li)")), merrow.map, painted)
 }
 
 test "a border can be wiped out, and a new one gets its markers and its words" {

@@ -6,7 +6,8 @@ import ./walker
 fn passages_for(owners: Territory) -> List<Passage> { describe(merrow.map, Survey(owners)) }
 
 fn follow(owners: Territory) {
-  walker.expect_to_retrace(passages_for(owners).flat_map(it => [it.opening] + it.legs), owners)
+  lines = passages_for(owners).flat_map(it => [it.title, it.opening] + it.legs + [it.closing])
+  walker.expect_to_retrace(lines, merrow.map, owners)
 }
 
 test "following the written legs retraces every border edge exactly once" (seed: u32) {
@@ -17,6 +18,15 @@ test "that holds with no border at all, and on a chessboard, where every edge is
   follow(sketch([]))
   lines = List.filled_by(rows, row => (if row % 2 == 0 { "#." } else { ".#" }).repeat(16))
   follow(sketch(lines.map(line => line[..])))
+}
+
+test "a loop is named after the enclave inside it, and says that it closes" {
+  passages = passages_for(sketch(["#", "..###", "..#.#", "..###"]))
+  expect passages.map(it => "{it.title}: {it.closing}") == [
+    "From the western edge to the northern, 2 km: There the border leaves the map.",
+    "Round Parcel 2 E, 20 N, 12 km: That closes the loop.",
+    "Round Parcel 3 E, 19 N, 4 km: That closes the loop.",
+  ]
 }
 
 test "a leg names the roads that it crosses and the villages beside it" {

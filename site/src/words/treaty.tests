@@ -2,6 +2,7 @@ import ../atlas/atlas { Frontier }
 import ../rules/helpers { dots, rings, sketch, tangle }
 import ../rules/territory { Territory }
 import ./gazetteer
+import ./walker
 
 // The lines under one heading of the text that's downloaded.
 fn article(frontier: Frontier, owners: Territory, heading: Str) -> List<Text> {
@@ -32,6 +33,11 @@ test "the treaty lists every enclave with the piece that surrounds it" (
 test "that holds for each old border, and for the emptiest, deepest and most crowded maps" {
   for frontier in Frontier.all { expect_every_enclave(frontier, frontier.sheet().old_owners) }
   for owners in [sketch([]), rings(), dots()] { expect_every_enclave(:merrow, owners) }
+}
+
+test "the walk in any treaty retraces its border" (frontier: Frontier, seed: u32) {
+  text = Treaty(frontier.sheet(), Survey(tangle(seed))).plain_text()
+  walker.expect_to_retrace(text.lines().map(line => Text(line)), frontier.sheet(), tangle(seed))
 }
 
 test "a country can cede all that it has" {
