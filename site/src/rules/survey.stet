@@ -5,7 +5,7 @@ import ./grid { Cell }
 import ./markers { Markers }
 import ./pieces { Pieces }
 import ./territory { Territory }
-import ./walk { Leg, Section, times_walked }
+import ./walk { Leg, Section, has_aldory_on_left, times_walked }
 
 pub type Survey {
   pub readonly owners: Territory,
@@ -27,6 +27,7 @@ pub type Survey {
   // The legs are those of the sections, and retrace each edge of its border once.
   claim @legs == @sections.flat_map(section => section.legs)
   claim every edge: Edge { times_walked(@legs, edge) == Int(is_border(@owners, edge)) }
+  claim every leg in @legs { has_aldory_on_left(@owners, leg) }
   // There's a marker at each end of each leg, and nowhere else.
   claim every corner: Corner {
     @markers.numbers.has(corner) == any leg in @legs { corner == leg.from or corner == leg.to }

@@ -58,11 +58,36 @@ pub spec fn times_walked(legs: [Leg], edge: Edge) -> Int {
   legs.count(leg => runs_along(leg.from, leg.to, edge))
 }
 
+// Of the two cells beside each kilometer, the left one is Aldory's and the right one is Brevia's.
+pub spec fn has_aldory_on_left(owners: Territory, leg: Leg) -> Bool {
+  opaque
+  every edge: Edge {
+    if runs_along(leg.from, leg.to, edge) {
+      is_border(owners, edge)
+        and (owners[edge.sides().0] == :aldory) == is_left_of(leg, edge.sides().0)
+        and (owners[edge.sides().1] == :aldory) == is_left_of(leg, edge.sides().1)
+    }
+  }
+}
+
+spec fn is_left_of(leg: Leg, cell: Cell) -> Bool {
+  match leg.heading {
+    :north => column_of(cell) < leg.from.x
+    :east => row_of(cell) < leg.from.y
+    :south => column_of(cell) >= leg.from.x
+    :west => row_of(cell) >= leg.from.y
+  }
+}
+
 // The lines that cross the map come first, and then the loops, from north to south.
 pub fn trace_border(owners: Territory) -> List<Section> {
   // The legs retrace every border edge exactly once, and no other edge.
   claim every edge: Edge {
     result.sum(section => times_walked(section.legs, edge)) == Int(is_border(owners, edge))
+  }
+
+  claim every section in result {
+    every leg in section.legs { has_aldory_on_left(owners, leg) }
   }
 
   var unwalked = border_edges(owners), sections = List<Section>()
@@ -94,6 +119,9 @@ fn in_starting_order(owners: Territory, border: Set<Edge>) -> List<Edge> {
 }
 
 fn walk_section(owners: Territory, edit unwalked: Set<Edge>, first: Leg) -> Section {
+  proved require every edge in unwalked { is_border(owners, edge) }
+  proved require has_aldory_on_left(owners, first)
+  claim every leg in result.legs { has_aldory_on_left(owners, leg) }
   claim every edge: Edge {
     times_walked(result.legs, edge) + Int(unwalked.has(edge))
       == Int(runs_along(first.from, first.to, edge)) + Int((old unwalked).has(edge))
@@ -129,6 +157,8 @@ table turns_after(heading: Heading) -> (Heading, Heading) {
 
 // Goes straight on for as long as the border does, and crosses off each edge on the way.
 fn walk_leg(owners: Territory, edit unwalked: Set<Edge>, from: Corner, heading: Heading) -> Leg? {
+  proved require every edge in unwalked { is_border(owners, edge) }
+  claim if result is some(leg) { has_aldory_on_left(owners, leg) }
   claim if result is some(leg) { leg.from == from and leg.heading == heading }
   claim every edge: Edge {
     Int(result is some(leg) and runs_along(leg.from, leg.to, edge)) + Int(unwalked.has(edge))
@@ -150,6 +180,10 @@ fn walk_leg(owners: Territory, edit unwalked: Set<Edge>, from: Corner, heading: 
     // Each edge that was waiting is now either behind the walker or still waiting, and never both.
     invariant every edge: Edge {
       Int(runs_along(from, to, edge)) + Int(unwalked.has(edge)) == Int((old unwalked).has(edge))
+    }
+
+    invariant every edge: Edge {
+      if runs_along(from, to, edge) { edge.heading(owners) == heading }
     }
 
     unwalked.swap_remove(ahead)
