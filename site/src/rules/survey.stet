@@ -28,6 +28,7 @@ pub type Survey {
   claim @legs == @sections.flat_map(section => section.legs)
   claim every edge: Edge { times_walked(@legs, edge) == Int(is_border(@owners, edge)) }
   claim every leg in @legs { has_aldory_on_left(@owners, leg) }
+  claim every section in @sections { section.closes_or_leaves_map() }
   // There's a marker at each end of each leg, and nowhere else.
   claim every corner: Corner {
     @markers.numbers.has(corner) == any leg in @legs { corner == leg.from or corner == leg.to }

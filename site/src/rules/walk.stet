@@ -1,7 +1,9 @@
 // Turns a painted border into straight legs that can be walked.
 import ./edges { Corner, Edge, Heading, border_edges, is_border }
-import ./grid { Cell, column_of, row_of }
+import ./grid { Cell, column_of, columns, row_of, rows }
 import ./territory { Territory }
+
+part proofs/lines
 
 pub type Leg {
   pub readonly from: Corner,
@@ -12,6 +14,8 @@ pub type Leg {
   // Going that far on that heading does lead to the leg's end.
   claim @length > 0
   claim @to.x == @from.x + @heading.dx * @length and @to.y == @from.y + @heading.dy * @length
+  // The frame isn't border, so no leg runs along it.
+  claim if @heading.dx == 0 { 0 < @from.x < columns } else { 0 < @from.y < rows }
 
 // The cells on either hand, for one kilometer of a leg.
 pub data Flank { left: Cell, right: Cell }
@@ -43,6 +47,14 @@ pub fn Section.start(self) -> Corner { @legs[0].from }
 pub fn Section.end(self) -> Corner { @legs[@legs.size - 1].to }
 pub fn Section.is_loop(self) -> Bool { @start() == @end() }
 pub fn Section.length(self) -> Int { @legs.sum(leg => leg.length) }
+
+pub spec fn Section.closes_or_leaves_map(self) -> Bool {
+  if @is_loop() {
+    not @start().is_on_frame()
+  } else {
+    @start().is_on_frame() and @end().is_on_frame()
+  }
+}
 
 // Whether the straight line between two corners runs along this edge.
 spec fn runs_along(a: Corner, b: Corner, edge: Edge) -> Bool {
@@ -90,6 +102,8 @@ pub fn trace_border(owners: Territory) -> List<Section> {
     every leg in section.legs { has_aldory_on_left(owners, leg) }
   }
 
+  claim every section in result { section.closes_or_leaves_map() }
+
   var unwalked = border_edges(owners), sections = List<Section>()
   starts = in_starting_order(owners, unwalked)
   for at, first in starts {
@@ -99,9 +113,15 @@ pub fn trace_border(owners: Territory) -> List<Section> {
     }
 
     invariant every edge in starts[..at] { not unwalked.has(edge) }
+    invariant are_whole_lines(owners, unwalked)
 
+    spec before = unwalked
+    prove none_starts_before(owners, before, first.start(owners))
     if walk_leg(owners, edit unwalked, first.start(owners), first.heading(owners)) is some(leg) {
-      sections.push(walk_section(owners, edit unwalked, leg))
+      proof line_begins(owners, before, unwalked, leg)
+      line = walk_section(owners, edit unwalked, leg)
+      proof line_ends(owners, before, unwalked, line)
+      sections.push(line)
     }
   }
 
@@ -111,6 +131,11 @@ pub fn trace_border(owners: Territory) -> List<Section> {
 // In this order, a line is first met at the frame, and a loop at a turn. So none is cut in two.
 fn in_starting_order(owners: Territory, border: Set<Edge>) -> List<Edge> {
   claim every edge in border { result.has(edge) }
+  claim every later in 0..result.size {
+    every earlier in 0..later {
+      starting_rank(tail(owners, result[earlier])) <= starting_rank(tail(owners, result[later]))
+    }
+  }
 
   border.keys().sorted_by(edge => {
     start = edge.start(owners)
@@ -121,6 +146,10 @@ fn in_starting_order(owners: Territory, border: Set<Edge>) -> List<Edge> {
 fn walk_section(owners: Territory, edit unwalked: Set<Edge>, first: Leg) -> Section {
   proved require every edge in unwalked { is_border(owners, edge) }
   proved require has_aldory_on_left(owners, first)
+  proved require is_under_way(owners, unwalked, first.first_edge(), first.last_edge())
+  proved require all_start_after(owners, unwalked, first.from)
+  proved require is_shut(owners, unwalked, first.to, first.heading)
+  claim result.legs[0] == first and has_stopped(owners, unwalked, result)
   claim every leg in result.legs { has_aldory_on_left(owners, leg) }
   claim every edge: Edge {
     times_walked(result.legs, edge) + Int(unwalked.has(edge))
@@ -137,11 +166,23 @@ fn walk_section(owners: Territory, edit unwalked: Set<Edge>, first: Leg) -> Sect
         == Int(runs_along(first.from, first.to, edge)) + Int((old unwalked).has(edge))
     }
 
+    invariant legs[0] == first and every it in legs { has_aldory_on_left(owners, it) }
+    invariant every edge in unwalked { (old unwalked).has(edge) }
+    invariant is_under_way(owners, unwalked, first.first_edge(), legs[legs.size - 1].last_edge())
+    invariant is_shut(owners, unwalked, legs[legs.size - 1].to, legs[legs.size - 1].heading)
+
+    spec before = unwalked
     last = legs[legs.size - 1]
     (turn, other_turn) = turns_after(last.heading)
     var next = walk_leg(owners, edit unwalked, last.to, turn)
     if next is none { next = walk_leg(owners, edit unwalked, last.to, other_turn) }
-    leg = next else return Section { legs }
+    leg = next else {
+      proof stops_only_at_an_end(owners, unwalked, first, last)
+      return Section { legs }
+    }
+
+    proof turn_follows(owners, before, unwalked, first, last, leg)
+    proof line_goes_on(owners, before, unwalked, first.first_edge(), last.last_edge(), leg)
     legs.push(leg)
   }
 }
@@ -168,6 +209,8 @@ fn walk_leg(owners: Territory, edit unwalked: Set<Edge>, from: Corner, heading: 
   claim if from.edge_ahead(heading) is some(edge) and edge.heading(owners) == heading {
     not unwalked.has(edge)
   }
+
+  claim is_shut(owners, unwalked, result?.to else from, heading)
 
   var to = from, length = 0
   while to.edge_ahead(heading) is some(ahead)
