@@ -50,6 +50,11 @@ pub fn find(pieces: Pieces) -> List<Enclave> {
   // No enclave is inside itself, however many hosts are followed.
   claim every enclave in result { enclave.host < enclave.head }
 
+  // The host is the piece just north of the head.
+  claim every enclave in result {
+    enclave.head >= columns and enclave.host == pieces.heads[enclave.head - columns]
+  }
+
   outer = heads_on_rim(pieces)
   var found = List<Enclave>()
   for cell in 0..cell_count {

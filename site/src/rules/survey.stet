@@ -29,6 +29,15 @@ pub type Survey {
   claim every edge: Edge { times_walked(@legs, edge) == Int(is_border(@owners, edge)) }
   claim every leg in @legs { has_aldory_on_left(@owners, leg) }
   claim every section in @sections { section.closes_or_leaves_map() }
+  // Each loop goes round an enclave, and each enclave has a loop round it.
+  claim every section in @sections {
+    if section.is_loop() {
+      any enclave in @enclaves { section.goes_round(@pieces, enclave) }
+    }
+  }
+  claim every enclave in @enclaves {
+    any section in @sections { section.goes_round(@pieces, enclave) }
+  }
   // There's a marker at each end of each leg, and nowhere else.
   claim every corner: Corner {
     @markers.numbers.has(corner) == any leg in @legs { corner == leg.from or corner == leg.to }
@@ -40,15 +49,10 @@ pub fn Survey.new(owners: Territory) -> Survey {
   found = Pieces(owners)
   sections = walk.trace_border(owners)
   legs = sections.flat_map(section => section.legs)
+  listed = enclaves.find(found)
   proof joining_keeps_every_step(sections)
-  Survey {
-    owners,
-    enclaves: enclaves.find(found),
-    pieces: found,
-    sections,
-    markers: Markers(legs),
-    legs,
-  }
+  proof walk.loops_match_enclaves(found, listed, sections)
+  Survey { owners, enclaves: listed, pieces: found, sections, markers: Markers(legs), legs }
 }
 
 pub fn Survey.border_length(self) -> Int { @legs.sum(leg => leg.length) }

@@ -1,9 +1,12 @@
 // Turns a painted border into straight legs that can be walked.
 import ./edges { Corner, Edge, Heading, border_edges, is_border }
-import ./grid { Cell, column_of, columns, row_of, rows }
+import ./enclaves { Enclave, is_enclave }
+import ./grid { Cell, column_of, columns, is_on_rim, row_of, rows }
+import ./pieces { Pieces, Trail, are_joined, touch }
 import ./territory { Territory }
 
 part proofs/lines
+part proofs/loops
 
 pub type Leg {
   pub readonly from: Corner,
@@ -70,6 +73,27 @@ pub spec fn times_walked(legs: [Leg], edge: Edge) -> Int {
   legs.count(leg => runs_along(leg.from, leg.to, edge))
 }
 
+spec fn Section.walks(self, edge: Edge) -> Bool {
+  opaque
+  times_walked(@legs, edge) > 0
+}
+
+// The loop starts at the north-west corner of the enclave's head, and runs along just the edges
+// between the enclave and its host.
+pub spec fn Section.goes_round(self, found: Pieces, enclave: Enclave) -> Bool {
+  @is_loop()
+    and @start() == Corner { x: column_of(enclave.head), y: row_of(enclave.head) }
+    and every edge: Edge { @walks(edge) == parts(found, edge, enclave) }
+}
+
+// Whether this edge has the enclave on one side, and its host on the other.
+spec fn parts(found: Pieces, edge: Edge, enclave: Enclave) -> Bool {
+  opaque
+  if not is_border(found.owners, edge) { return false }
+  beside = (found.heads[edge.sides().0], found.heads[edge.sides().1])
+  beside == (enclave.head, enclave.host) or beside == (enclave.host, enclave.head)
+}
+
 // Of the two cells beside each kilometer, the left one is Aldory's and the right one is Brevia's.
 pub spec fn has_aldory_on_left(owners: Territory, leg: Leg) -> Bool {
   opaque
@@ -102,7 +126,7 @@ pub fn trace_border(owners: Territory) -> List<Section> {
     every leg in section.legs { has_aldory_on_left(owners, leg) }
   }
 
-  claim every section in result { section.closes_or_leaves_map() }
+  claim every section in result { section.closes_or_leaves_map() and section.is_whole(owners) }
 
   var unwalked = border_edges(owners), sections = List<Section>()
   starts = in_starting_order(owners, unwalked)
@@ -150,7 +174,7 @@ fn walk_section(owners: Territory, edit unwalked: Set<Edge>, first: Leg) -> Sect
   proved require all_start_after(owners, unwalked, first.from)
   proved require is_shut(owners, unwalked, first.to, first.heading)
   claim result.legs[0] == first and has_stopped(owners, unwalked, result)
-  claim every leg in result.legs { has_aldory_on_left(owners, leg) }
+  claim are_linked(owners, result.legs)
   claim every edge: Edge {
     times_walked(result.legs, edge) + Int(unwalked.has(edge))
       == Int(runs_along(first.from, first.to, edge)) + Int((old unwalked).has(edge))
@@ -166,7 +190,7 @@ fn walk_section(owners: Territory, edit unwalked: Set<Edge>, first: Leg) -> Sect
         == Int(runs_along(first.from, first.to, edge)) + Int((old unwalked).has(edge))
     }
 
-    invariant legs[0] == first and every it in legs { has_aldory_on_left(owners, it) }
+    invariant legs[0] == first and are_linked(owners, legs)
     invariant every edge in unwalked { (old unwalked).has(edge) }
     invariant is_under_way(owners, unwalked, first.first_edge(), legs[legs.size - 1].last_edge())
     invariant is_shut(owners, unwalked, legs[legs.size - 1].to, legs[legs.size - 1].heading)

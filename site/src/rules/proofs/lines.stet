@@ -391,14 +391,43 @@ spec fn has_stopped(owners: Territory, unwalked: Set<Edge>, section: Section) ->
     and (section.end().is_on_frame() or follows(owners, last, first))
 }
 
+spec fn are_linked(owners: Territory, legs: [Leg]) -> Bool {
+  (every leg in legs { has_aldory_on_left(owners, leg) }) and every i in 1..legs.size {
+    follows(owners, legs[i - 1].last_edge(), legs[i].first_edge())
+  }
+}
+
+// The section is all of one line, and if that's a loop, it starts at its first corner in reading
+// order. This is what loops.stet needs to know.
+pub spec fn Section.is_whole(self, owners: Territory) -> Bool {
+  opaque
+  are_linked(owners, @legs)
+    and @closes_or_leaves_map()
+    and (every edge: Edge {
+      every next: Edge {
+        if follows(owners, edge, next) { @walks(edge) == @walks(next) }
+      }
+    })
+    and (every edge: Edge {
+      if @walks(edge) { is_border(owners, edge) }
+    })
+    and every edge: Edge {
+      if @is_loop() and @walks(edge) {
+        starting_rank(@start())
+          <= min(starting_rank(tail(owners, edge)), starting_rank(tip(owners, edge)))
+      }
+    }
+}
+
 proof fn line_ends(owners: Territory, before: Set<Edge>, after: Set<Edge>, section: Section) {
   require is_next_start(owners, before, section.start()) and has_stopped(owners, after, section)
-  require every leg in section.legs { has_aldory_on_left(owners, leg) }
+  require are_linked(owners, section.legs)
   require every edge: Edge {
     times_walked(section.legs, edge) + Int(after.has(edge)) == Int(before.has(edge))
   }
 
   claim are_whole_lines(owners, after) and section.closes_or_leaves_map()
+  claim section.is_whole(owners)
 
   (first, last) = (section.legs[0], section.legs[section.legs.size - 1])
   leg_has_ends(owners, first)
@@ -410,5 +439,18 @@ proof fn line_ends(owners: Territory, before: Set<Edge>, after: Set<Edge>, secti
 
   if section.is_loop() {
     edges_meet_inside(owners, last.last_edge(), first.first_edge())
+  }
+
+  prove are_whole_lines(owners, after) and section.closes_or_leaves_map()
+  prove every edge: Edge {
+    section.walks(edge) == (before.has(edge) and not after.has(edge))
+  }
+
+  prove every edge in before {
+    if section.is_loop() {
+      starting_rank(first.from) <= starting_rank(tip(owners, edge))
+    }
+  } by {
+    only_loops_are_left(owners, before, first.from, edge)
   }
 }
