@@ -13,7 +13,21 @@ pub const how_to_read = "Aldory is always on the left hand, and Brevia on the ri
 // The words for one section. `first_leg` is where its legs begin among all of the survey's.
 pub data Passage { title: Text, opening: Text, legs: List<Text>, closing: Text, key first_leg: Int }
 
+// There's a sentence for each leg. A loop is named after the enclave that it goes round, and the
+// last words say whether the line has closed or left the map.
+spec fn Passage.is_about(self, sheet: Sheet, survey: Survey, section: Section) -> Bool {
+  if @legs.size != section.legs.size { return false }
+  if section.end().is_on_frame() { return @closing == "There the border leaves the map." }
+  @closing == "That closes the loop." and any enclave in survey.enclaves {
+    name = places.piece_name(sheet, survey.pieces, enclave.head)
+    section.goes_round(survey.pieces, enclave) and @title == "Round {name}, {section.length()} km"
+  }
+}
+
 pub fn describe(sheet: Sheet, survey: Survey) -> List<Passage> {
+  claim result.size == survey.sections.size
+  claim every at, passage in result { passage.is_about(sheet, survey, survey.sections[at]) }
+
   var passages = List<Passage>(), first_leg = 0
   for section in survey.sections {
     passages.push(Passage {
