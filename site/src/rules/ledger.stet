@@ -80,6 +80,8 @@ spec fn worth(plot: Plot, measure: Measure) -> Int {
 pub data Ledger { land: Exchange, farms: Exchange, residents: Exchange }
 
 pub fn Ledger.new(census: Census, before: Territory, after: Territory) -> Ledger {
+  claim never panics
+  claim terminates
   claim result.land.records(census, before, after, :land)
   claim result.farms.records(census, before, after, :farms)
   claim result.residents.records(census, before, after, :residents)

@@ -115,6 +115,7 @@ fn flood(owners: Territory, edit labels: Labels, head: Cell) {
     invariant have_spread(owners, labels, waiting)
     invariant every earlier in 0..=head { labels[earlier] is not none }
     invariant every other in waiting { labels[other] == head }
+    decreases (labels.count(label => label is none), waiting.size)
 
     if unreached_neighbor(owners, labels, cell) is some(next) {
       proof joins_a_neighbor(owners, head, cell, next)

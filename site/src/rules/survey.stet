@@ -45,6 +45,8 @@ pub type Survey {
 
 pub fn Survey.new(owners: Territory) -> Survey {
   claim result.owners == owners
+  claim never panics
+  claim terminates
 
   found = Pieces(owners)
   sections = walk.trace_border(owners)

@@ -194,6 +194,7 @@ fn walk_section(owners: Territory, edit unwalked: Set<Edge>, first: Leg) -> Sect
     invariant every edge in unwalked { (old unwalked).has(edge) }
     invariant is_under_way(owners, unwalked, first.first_edge(), legs[legs.size - 1].last_edge())
     invariant is_shut(owners, unwalked, legs[legs.size - 1].to, legs[legs.size - 1].heading)
+    decreases unwalked.size
 
     spec before = unwalked
     last = legs[legs.size - 1]
@@ -234,6 +235,7 @@ fn walk_leg(owners: Territory, edit unwalked: Set<Edge>, from: Corner, heading: 
     not unwalked.has(edge)
   }
 
+  claim unwalked.size == (old unwalked).size - (result?.length else 0)
   claim is_shut(owners, unwalked, result?.to else from, heading)
 
   var to = from, length = 0
