@@ -24,6 +24,11 @@ pub type Leg {
 pub data Flank { left: Cell, right: Cell }
 
 pub fn Leg.flanks(self) -> List<Flank> {
+  claim result.size == @length
+  claim every flank in result {
+    is_left_of(self, flank.left) and not is_left_of(self, flank.right)
+  }
+
   List.filled_by(@length, gone => {
     edge = @from.moved(@heading, gone).edge_ahead(@heading) else panic("a leg stays on the map")
     (first, second) = edge.sides()
@@ -90,7 +95,7 @@ pub spec fn Section.goes_round(self, found: Pieces, enclave: Enclave) -> Bool {
 spec fn parts(found: Pieces, edge: Edge, enclave: Enclave) -> Bool {
   opaque
   if not is_border(found.owners, edge) { return false }
-  beside = (found.heads[edge.sides().0], found.heads[edge.sides().1])
+  beside = (found.heads[cells_beside(edge).0], found.heads[cells_beside(edge).1])
   beside == (enclave.head, enclave.host) or beside == (enclave.host, enclave.head)
 }
 
@@ -100,9 +105,17 @@ pub spec fn has_aldory_on_left(owners: Territory, leg: Leg) -> Bool {
   every edge: Edge {
     if runs_along(leg.from, leg.to, edge) {
       is_border(owners, edge)
-        and (owners[edge.sides().0] == :aldory) == is_left_of(leg, edge.sides().0)
-        and (owners[edge.sides().1] == :aldory) == is_left_of(leg, edge.sides().1)
+        and (owners[cells_beside(edge).0] == :aldory) == is_left_of(leg, cells_beside(edge).0)
+        and (owners[cells_beside(edge).1] == :aldory) == is_left_of(leg, cells_beside(edge).1)
     }
+  }
+}
+
+// This is kept apart from `Edge.sides`. An edge on the frame has just one cell, which comes twice.
+spec fn cells_beside(edge: Edge) -> (Cell, Cell) {
+  match edge {
+    :north_of(cell) => (if row_of(cell) > 0 { cell - columns } else { cell }, cell)
+    :west_of(cell) => (if column_of(cell) > 0 { cell - 1 } else { cell }, cell)
   }
 }
 

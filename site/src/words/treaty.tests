@@ -40,6 +40,15 @@ test "the walk in any treaty retraces its border" (frontier: Frontier, seed: u32
   walker.expect_to_retrace(text.lines().map(line => Text(line)), frontier.sheet(), tangle(seed))
 }
 
+test "every road has a clause, with its crossings counted" {
+  expect article(:merrow, Frontier.merrow.sheet().old_owners, "Article 3. Roads") == [
+    "The Salt Road crosses the border 7 times.",
+    "The Drovers' Way crosses the border 6 times.",
+    "The Pilgrims' Road crosses the border twice.",
+    "The Mill Road crosses the border 4 times.",
+  ]
+}
+
 test "a country can cede all that it has" {
   expect article(:merrow, sketch([]), "Article 1. The exchange") == [
     "Aldory cedes 358 km² to Brevia, with 25 farms and 3,610 residents. "

@@ -1,5 +1,6 @@
 // Someone who has only the written walk, and uses none of the code that wrote it.
 import ../atlas/sheet { Sheet }
+import ../rules/grid { Cell }
 import ../rules/territory { Territory }
 import ./gazetteer { Entry }
 
@@ -10,9 +11,9 @@ pub const conventions = "Aldory is always on the left hand, and Brevia on the ri
 // One kilometer. `middle` is in half kilometers east and north, and the hands are cells.
 data Step { middle: (Int, Int), left: Int, right: Int }
 
-// Follows the sentences, checking each turn, marker and reference on the way, and then whether the
-// passage's title and last words are true. The edges that were walked have to be those of the
-// border, each once, and each enclave has to be gone round once.
+// Follows the sentences, checking each turn, marker, reference and landmark on the way, and then
+// whether the passage's title and last words are true. The edges that were walked have to be those
+// of the border, each once, and each enclave has to be gone round once.
 pub fn expect_to_retrace(lines: [Text], map: Sheet, owners: Territory) {
   enclaves = gazetteer.enclaves_on(map, owners)
   var markers = List<(Int, Int)>(), walked = List<(Int, Int)>(), rounded = List<Text>()
@@ -20,7 +21,7 @@ pub fn expect_to_retrace(lines: [Text], map: Sheet, owners: Territory) {
     if not line.starts_with("Begin at ") { continue }
     var last = first
     while is_leg(lines[last + 1]) { last += 1 }
-    steps = follow(lines[first..last + 1], edit markers, owners)
+    steps = follow(lines[first..last + 1], edit markers, map, owners)
     walked.extend(steps.map(it => it.middle))
 
     (start, end) = (read_marker(line).1, read_marker(lines[last]).1)
@@ -52,7 +53,12 @@ fn is_leg(line: Str) -> Bool {
 }
 
 // Follows one passage, from its opening to its last leg.
-fn follow(sentences: [Text], edit markers: List<(Int, Int)>, owners: Territory) -> List<Step> {
+fn follow(
+  sentences: [Text],
+  edit markers: List<(Int, Int)>,
+  map: Sheet,
+  owners: Territory,
+) -> List<Step> {
   var place = read_marker(sentences[0]).1, facing = (0, 0), steps = List<Step>()
   for at, sentence in sentences {
     if at > 0 {
@@ -67,7 +73,9 @@ fn follow(sentences: [Text], edit markers: List<(Int, Int)>, owners: Territory) 
       }
 
       facing = heading
+      gone = steps.size
       for _ in 0..number(words[km - 1]) { steps.push(take_step(edit place, facing, owners)) }
+      expect sentence.ends_with(" N){sights(steps[gone..], map)}.")
     }
 
     (marker, stated) = read_marker(sentence)
@@ -85,6 +93,36 @@ fn take_step(edit place: (Int, Int), facing: (Int, Int), owners: Territory) -> S
   expect owners[left] == :aldory and owners[right] == :brevia
   place = (place.0 + facing.0, place.1 + facing.1)
   Step { middle: (east, north), left, right }
+}
+
+fn sights(steps: [Step], map: Sheet) -> Text {
+  crossed = map.roads.filter(road => steps.any(step => goes_over(road.cells, step)))
+  left = steps.flat_map(step => map.villages.filter(it => it.cell == step.left))
+  right = steps.flat_map(step => map.villages.filter(it => it.cell == step.right))
+  phrase(", crossing ", crossed.map(it => "the {it.name}"), "")
+    + phrase(", passing ", left.map(it => it.name), " on the left")
+    + phrase(", passing ", right.map(it => it.name), " on the right")
+}
+
+fn goes_over(road: [Cell], step: Step) -> Bool {
+  for at in 1..road.size {
+    pair = (Int(road[at - 1]), Int(road[at]))
+    if pair == (step.left, step.right) or pair == (step.right, step.left) { return true }
+  }
+
+  false
+}
+
+fn phrase(before: Str, names: [Text], after: Str) -> Text {
+  var text = ""
+  for at, name in names {
+    is_last = at == names.size - 1
+    text.add(if at == 0 { before } else if is_last { " and " } else { ", " })
+    text.add(name)
+    if is_last { text.add(after) }
+  }
+
+  text
 }
 
 // A loop has one piece on each hand all the way, and goes round the deeper of the two.

@@ -223,8 +223,8 @@ proof fn loop_goes_round(found: Pieces, line: Section, enclave: Enclave) {
   prove every edge: Edge {
     if parts(found, edge, enclave) { line.walks(edge) }
   } by {
-    piece_is_on_one_side(found, line, edge.sides().0)
-    piece_is_on_one_side(found, line, edge.sides().1)
+    piece_is_on_one_side(found, line, cells_beside(edge).0)
+    piece_is_on_one_side(found, line, cells_beside(edge).1)
     if edge is :west_of(cell) { step_west(found.owners, line, cell) }
   }
 }
