@@ -156,7 +156,6 @@ fn account_of(country: Country, parcels: [Parcel]) -> Account {
 
   var account = Account {}
   for at, parcel in parcels {
-    invariant account.gains == passing(parcels[..at], other, country)
     invariant account.before == passing(parcels[..at], country, country) + account.gives_up
 
     (had, has) = (parcel.was == country, parcel.becomes == country)

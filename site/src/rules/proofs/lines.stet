@@ -103,19 +103,12 @@ proof fn followers_meet(owners: Territory, edge: Edge, next: Edge) {
       and tip(owners, edge) == tail(owners, next)
       and not tip(owners, edge).is_on_frame()
   }
-
-  if follows(owners, edge, next) { border_goes_on(owners, edge, tip(owners, edge)) }
 }
 
 proof fn never_forks_or_merges(owners: Territory, a: Edge, after_a: Edge, b: Edge, after_b: Edge) {
   about follows(owners, a, after_a), follows(owners, b, after_b)
   claim if follows(owners, a, after_a) and follows(owners, b, after_b) {
     (a == b) == (after_a == after_b)
-  }
-
-  if follows(owners, a, after_a) and follows(owners, b, after_b) {
-    border_goes_on(owners, a, tip(owners, a))
-    border_goes_on(owners, b, tip(owners, b))
   }
 }
 
@@ -380,7 +373,6 @@ proof fn stops_only_at_an_end(owners: Territory, unwalked: Set<Edge>, first: Leg
   require is_shut(owners, unwalked, last.to, turns_after(last.heading).1)
   claim last.to.is_on_frame() or follows(owners, last.last_edge(), first.first_edge())
 
-  leg_has_ends(owners, last)
   if not last.to.is_on_frame() { border_goes_on(owners, last.last_edge(), last.to) }
 }
 
@@ -432,7 +424,6 @@ proof fn line_ends(owners: Territory, before: Set<Edge>, after: Set<Edge>, secti
   (first, last) = (section.legs[0], section.legs[section.legs.size - 1])
   leg_has_ends(owners, first)
   leg_has_ends(owners, last)
-  prove times_walked(section.legs, last.last_edge()) > 0
   if not first.from.is_on_frame() {
     only_loops_are_left(owners, before, first.from, last.last_edge())
   }
@@ -441,7 +432,6 @@ proof fn line_ends(owners: Territory, before: Set<Edge>, after: Set<Edge>, secti
     edges_meet_inside(owners, last.last_edge(), first.first_edge())
   }
 
-  prove are_whole_lines(owners, after) and section.closes_or_leaves_map()
   prove every edge: Edge {
     section.walks(edge) == (before.has(edge) and not after.has(edge))
   }

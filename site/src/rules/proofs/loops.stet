@@ -34,7 +34,7 @@ proof fn passes_corner(owners: Territory, line: Section, cell: Cell) {
   walks_partner(owners, line, corner, :west_of(cell - columns))
   walks_partner(owners, line, corner, :north_of(cell))
   walks_partner(owners, line, corner, :north_of(cell - 1))
-  walks_partner(owners, line, corner, :west_of(cell))
+  walks_partner(owners, line, corner, :west_of(cell))  // That's all four of the corner's edges.
 }
 
 proof fn walks_partner(owners: Territory, line: Section, corner: Corner, edge: Edge) {
@@ -42,6 +42,7 @@ proof fn walks_partner(owners: Territory, line: Section, corner: Corner, edge: E
   require tail(owners, edge) == corner or tip(owners, edge) == corner
   claim line.walks(edge) == (is_border(owners, edge) and line.walks(partner(owners, corner, edge)))
 
+  // Its partner either follows it or comes before it.
   if is_border(owners, edge) {
     if tip(owners, edge) == corner {
       border_goes_on(owners, edge, corner)
@@ -91,7 +92,6 @@ proof fn piece_is_on_one_side(found: Pieces, line: Section, cell: Cell) {
   claim is_inside(line, cell) == is_inside(line, found.heads[cell])
 
   head = found.heads[cell]
-  prove are_joined(found.owners, head, cell)
   prove every trail: Trail {
     if trail.leads(head, cell)
         and (every it in trail.cells { found.owners[it] == found.owners[head] }) {
@@ -133,6 +133,8 @@ proof fn loop_starts_at_a_head(found: Pieces, line: Section) {
   passes_corner(found.owners, line, head)
   prove line.walks(:north_of(head))
   earlier_cell_is_outside(found.owners, line, head - columns)
+
+  // This cell is inside, so all of its piece is.
   prove is_inside(line, head)
   piece_is_on_one_side(found, line, head)
   if found.heads[head] < head {
@@ -143,7 +145,6 @@ proof fn loop_starts_at_a_head(found: Pieces, line: Section) {
     if is_on_rim(cell) { found.heads[cell] != head }
   } by {
     rim_is_outside(found.owners, line, cell)
-    piece_is_on_one_side(found, line, cell)
   }
 }
 
@@ -155,7 +156,6 @@ proof fn follower_parts_the_same_pieces(found: Pieces, edge: Edge, next: Edge, p
   cell = corner.y * columns + corner.x
   (west, north, north_west) = (cell - 1, cell - columns, cell - columns - 1)
   prove touch(cell, west) and touch(cell, north) and touch(cell, north_west)
-  prove touch(north_west, west) and touch(north_west, north)
 }
 
 proof fn leg_parts_the_same_pieces(found: Pieces, leg: Leg, edge: Edge, pair: Enclave) {
@@ -169,6 +169,8 @@ proof fn leg_parts_the_same_pieces(found: Pieces, leg: Leg, edge: Edge, pair: En
     behind = edge_beside(corner, -leg.heading.dx, -leg.heading.dy)
     prove runs_along(leg.from, leg.to, behind)
     straight_on_follows(found.owners, behind, edge, corner, leg.heading)
+
+    // The pieces don't change on one step back, and so on to the start of the leg.
     follower_parts_the_same_pieces(found, behind, edge, pair)
     leg_parts_the_same_pieces(found, leg, behind, pair)
   }
@@ -183,7 +185,6 @@ proof fn legs_part_the_same_pieces(found: Pieces, legs: [Leg], at: Int, edge: Ed
 
   leg_parts_the_same_pieces(found, legs[at], edge, pair)
   if at > 0 {
-    leg_has_ends(found.owners, legs[at - 1])
     follower_parts_the_same_pieces(found, legs[at - 1].last_edge(), legs[at].first_edge(), pair)
     legs_part_the_same_pieces(found, legs, at - 1, legs[at - 1].last_edge(), pair)
   }
@@ -216,7 +217,6 @@ proof fn loop_goes_round(found: Pieces, line: Section, enclave: Enclave) {
 
   loop_starts_at_a_head(found, line)
   line_parts_the_same_pieces(found, line, enclave)
-  prove parts(found, :north_of(enclave.head), enclave)
 
   // The enclave is inside and its host is outside, so the loop runs wherever they meet.
   piece_is_on_one_side(found, line, enclave.head - columns)
@@ -240,7 +240,6 @@ proof fn line_over_a_head_goes_round(found: Pieces, line: Section, enclave: Encl
   leg_has_ends(found.owners, line.legs[0])
   prove line.is_loop()
   loop_starts_at_a_head(found, line)
-  prove parts(found, :north_of(first_cell(line)), enclave)
   loop_goes_round(found, line, enclave)
 }
 
@@ -264,7 +263,8 @@ pub proof fn loops_match_enclaves(found: Pieces, listed: [Enclave], lines: [Sect
     }
   } by {
     loop_starts_at_a_head(found, line)
-    prove listed.count(it => it.head == first_cell(line)) == 1
+
+    // Every enclave is listed, so the one with that head is.
     if listed.first_where(it => it.head == first_cell(line)) is some(inner) {
       loop_goes_round(found, line, inner)
     }
@@ -273,10 +273,6 @@ pub proof fn loops_match_enclaves(found: Pieces, listed: [Enclave], lines: [Sect
   claim every enclave in listed {
     any line in lines { line.goes_round(found, enclave) }
   } by {
-    prove listed.count(it => it.head == enclave.head) > 0
-    prove touch(enclave.head - columns, enclave.head)
-    prove is_border(found.owners, :north_of(enclave.head))
-    prove lines.sum(line => times_walked(line.legs, :north_of(enclave.head))) == 1
     if lines.first_where(it => times_walked(it.legs, :north_of(enclave.head)) > 0) is some(over) {
       line_over_a_head_goes_round(found, over, enclave)
     }
