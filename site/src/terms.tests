@@ -1,5 +1,8 @@
-import test_tabs { css, open_tab }
+import test_tabs { BrowserTab, css, open_tab }
 import ./hands { hand_over, settle_merrow, stroke }
+import ./rules/grid { all_cells, column_of, row_of }
+import ./rules/link_code
+import ./rules/territory { Country }
 
 with test_tabs
 
@@ -62,4 +65,57 @@ test "nobody signs while Aldory is too far ahead in land, or in farms" {
   tab.click("Treaty")
   expect tab.has_text(css(".preamble"), "They don't yet agree on farms.")
   expect tab.count(css(".seal")) == 0
+}
+
+// Opens the border that `settle_merrow` paints, with these cells given to the other country.
+fn open_settlement_but(flipped: [(Int, Int)]) -> BrowserTab {
+  owners = all_cells().map(cell => {
+    (x, y) = (column_of(cell), row_of(cell))
+    is_aldory = y >= 15 or (x <= 6 and y >= 5) or (9 <= x <= 16 and y >= 12) or (x >= 24 and y <= 4)
+    if is_aldory != flipped.has((x, y)) { Country.aldory } else { Country.brevia }
+  })
+
+  open_tab("/?offer={link_code.write(owners)}")
+}
+
+fn expect_sole_objection(flipped: [(Int, Int)], term: Str, name: Str, paper: Str) {
+  tab = open_settlement_but(flipped)
+  expect tab.texts(css(".term:not(.met)")) == [term]
+  expect not tab.is_visible("Both governments agree!")
+  tab.click(css(".term:not(.met)"))
+  expect tab.texts(css(`[role="tab"][aria-selected="true"]`)) == [paper]
+  tab.click("Treaty")
+  expect tab.has_text(css(".preamble"), "They don't yet agree on {name}.")
+  expect tab.count(css(".seal")) == 0
+}
+
+test "with no objection, both governments agree" {
+  expect open_settlement_but([]).is_visible("Both governments agree!")
+}
+
+test "one enclave is enough to stop the treaty" {
+  expect_sole_objection([(8, 1)], "Enclaves 1 Aim: none", "enclaves", "Enclaves")
+}
+
+test "one tangled road is enough to stop the treaty" {
+  expect_sole_objection([(11, 0)], "Tangled roads 1 Aim: none", "roads", "Roads")
+}
+
+test "moving too many residents is enough to stop the treaty" {
+  expect_sole_objection(
+    [(24, 2)],
+    "Residents moved 1,024 Aim: at most 950",
+    "residents",
+    "Exchange",
+  )
+}
+
+test "one marker too many is enough to stop the treaty" {
+  notches = [(3, 0), (5, 0), (7, 0), (5, 21), (7, 21)]
+  expect_sole_objection(notches, "Markers 31 Aim: at most 30", "markers", "Walk")
+}
+
+test "each sheet shows its own limits" {
+  expect open_tab("/?sheet=wager").texts(css(".term .aim"))[2..]
+    == ["Met: even", "Met: even", "Met: at most 600", "Aim: at most 10"]
 }
