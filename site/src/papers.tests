@@ -81,6 +81,7 @@ test "a new enclave shows at once, even inside one that held none" {
   tab.click("Brevia")
   stroke(tab, [(25, 17)])
   expect tab.texts(css(".piece")).has("Parcel 25 E, 4 N 1 km² of Brevia, inside Farthing")
+  expect tab.texts(css(".piece.of-brevia b")).has("Parcel 25 E, 4 N")
 }
 
 test "with no enclaves, the list says so" {

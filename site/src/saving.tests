@@ -38,6 +38,15 @@ test "neither a stroke nor Undo erases what another tab has painted meanwhile" {
   expect ceded_by(first, "brevia") == [(20, 0), (22, 0)] and first.is_disabled("Undo")
 }
 
+test "Undo doesn't erase another tab's work on a sheet that wasn't in view" {
+  (first, second) = (open_tab("/"), open_tab("/"))
+  stroke(first, [(20, 0)])
+  first.click("Oxbow Meadows")
+  stroke(second, [(22, 0)])
+  first.click("The Vale of Merrow")
+  expect ceded_by(first, "brevia") == [(20, 0), (22, 0)] and first.is_disabled("Undo")
+}
+
 test "painting still works with a damaged save, an unknown sheet or a full disk" {
   tab = open_tab("/?sheet=atlantis")
   tab.store(:local, "proposals", each(`{"drawings":{"merrow":"##"}}`, "not JSON"))

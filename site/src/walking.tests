@@ -23,6 +23,21 @@ test "the walk on the page retraces the border that was painted" {
   walker.expect_to_retrace(tab.texts(css(".passage :is(h3, p, li)")), merrow.map, painted)
 }
 
+test "each marker in the walk stands at its reference, on the map and on the treaty's copy" {
+  set_time_limit(120s)
+  tab = open_walk()
+  sentences = tab.texts(css(".passage :is(p, li)")).filter(it => it.contains(" marker "))
+  markers = Set.of(sentences.map(it => walker.read_marker(it)))
+  expect markers.size > 100
+  drawing = each("#map", "dialog")
+  if drawing == "dialog" { tab.click("Treaty") }
+  expect tab.count(css("{drawing} .marker")) == markers.size
+  for (number, (east, north)) in markers {
+    place = "translate({40 * east} {40 * (22 - north)})"
+    expect tab.texts(css("{drawing} .marker[transform='{place}']")) == ["{number}"]
+  }
+}
+
 test "a border can be wiped out, and a new one gets its markers and its words" {
   tab = open_walk()
   hands.hand_over_enclaves(tab)

@@ -145,7 +145,7 @@ fn side(place: (Int, Int)) -> Text {
 }
 
 // The number of the marker that a sentence names, and its reference.
-fn read_marker(sentence: Str) -> (Int, (Int, Int)) {
+pub fn read_marker(sentence: Str) -> (Int, (Int, Int)) {
   words = words_of(sentence)
   at = words.find("marker") else panic("a marker was expected")
   (number(words[at + 1]), (number(words[at + 2]), number(words[at + 4])))
