@@ -18,19 +18,28 @@ It's a web page with no server, written in Stet. Stet's pages are experimental, 
 
 ## The rules that it keeps
 
+The page shows a `Survey` of the painting, a `Ledger` of the exchange and a `Treaty`, and the proofs reach as far as those. It's only tested that the page hands them the right sheet and painting, and draws what they hold.
+
 **Following the written legs retraces every border edge exactly once.**
-- Proved, for any painting: the legs run along each edge between the two countries once, and along no other. Each leg's heading and length lead to its end, where the next leg of that line starts at a right angle. There's a marker at each end of each leg and nowhere else, and no two have the same number.
-- Only tested: putting the legs into words. A walker that has just the sentences follows them on generated maps, on the page and in a downloaded treaty. It's also only tested that each line is a loop or runs from frame to frame, and that Aldory is on the left.
+- Proved, for any painting: its survey's legs run along each edge between the two countries once, and along no other, nor along the frame. Each leg's heading and length lead to its end, where the next leg of that line starts at a right angle. Aldory is always on the left, and Brevia on the right. There's a marker at each end of each leg and nowhere else, and no two have the same number.
+- Proved: each line either closes, or runs from frame to frame. Each loop starts at the north-west corner of an enclave's first cell, and runs along just the edges between that enclave and the piece that surrounds it. Every enclave has such a loop.
+- Proved, of the words: each line has a passage, with as many directions as it has legs. Its last words say rightly whether it has closed or left the map, and a loop's title names the enclave that it goes round.
+- Only tested: the other sentences and titles, the order of the markers' numbers, and copying the passages into the treaty. A walker that has just the words follows them on generated maps and treaties, on the page and in a download. It checks each turn, reference, landmark, title and ending.
 
 **What one country gains always equals what the other gives up.**
-- Proved: each country's account is added up separately, and the two agree for land, farms and residents. A gain is the total on the cells that pass that way, and the countries together have as much afterward as before.
-- Only tested: counting the farms and residents on a sheet, handing the ledger the old and new owners, and putting the right figure in each place on the page.
+- Proved: each country's account is added up separately, and the two agree for land, farms and residents. In each of those, a gain is the total on the cells that pass that way, from the old owners to the new, and the countries together have as much afterward as before. A sheet's census counts each of its farms and villagers.
+- Checked as the page is built: no two villages on a sheet share a cell, which the census relies on.
+- Only tested: putting the right figure in each place on the page and in the treaty, and naming the villages that change hands.
 
 **Every enclave is listed with the piece that surrounds it, however deeply they're nested.**
-- Proved, for any painting: no piece is split or merged with another, each enclave is found once, and nothing else is. The piece that it's listed with is the other country's, touches it, and lies across every way from it to the edge of the map.
-- Only tested: naming the pieces, and drawing the list. That's tried with ten nested rings, and with 150 enclaves.
+- Proved, for any painting: in its survey, no piece is split or merged with another, each enclave is found once, and nothing else is. The piece that it's listed with is the other country's, touches it, and lies across every way from it to the edge of the map. The treaty has one clause for each enclave, which gives its owner and that piece.
+- Only tested: which cells are at the edge of the map, choosing the pieces' names, drawing the list, and showing and downloading the treaty. The treaty's text is compared with a plain list that's made another way, on generated maps, ten nested rings and 150 enclaves.
 
-It's also proved that a road's crossings are just the places where its owner changes, and that Hand over changes one whole piece and nothing else. The proofs are about calls that return, so it's only tested that they do. Brushes, Undo, the terms, saving, links and the map's drawing are only tested.
+**Both governments sign when all six terms are met, and only then.**
+- Proved: the treaty counts as agreed just when there's no enclave or tangled road, neither country is left short of more land or farms than the sheet allows, and the residents who move and the markers are within its limits. A road's crossings are just the places where its owner changes, and it's tangled if it has two or more.
+- Only tested: the figures beside the terms, the page's announcement, the treaty's preamble and seals, and that each sheet can be solved.
+
+It's also proved that Hand over changes one whole piece and nothing else, and that making a survey or a ledger always ends, without a panic. The other proofs are about calls that return, so it's only tested that those do. Brushes, Undo, saving, links and the map's drawing are only tested.
 
 ## What the brief left open
 
@@ -42,6 +51,6 @@ It's also proved that a road's crossings are just the places where its owner cha
 
 ## The code
 
-In site/src, rules/ has the rules and their proofs, atlas/ the three sheets and words/ the prose. None of those has a var or a view. state/ has the page's vars, and map/ and panels/ have its views.
+In site/src, rules/ has the rules and their proofs, atlas/ the three sheets and words/ the prose. None of those has a var or a view. The claims in rules/survey.stet sum up what's proved of a border, and each file in rules/proofs/ begins with its argument in words. state/ has the page's vars, and map/ and panels/ have its views.
 
 The page uses Stet's look, data_table, tree_view, zoomable, undo, icons, tabs, dialog, toasts, tooltips and shortcuts. It leaves out panes, because the map has a fixed shape and is already as large as fits, so a divider could only shrink it. It leaves out menus and combobox, because its few choices all fit in view.
