@@ -156,6 +156,8 @@ fn account_of(country: Country, parcels: [Parcel]) -> Account {
 
   var account = Account {}
   for at, parcel in parcels {
+    // The account is right for the parcels that have been added so far.
+    invariant account.gains == passing(parcels[..at], other, country)
     invariant account.before == passing(parcels[..at], country, country) + account.gives_up
 
     (had, has) = (parcel.was == country, parcel.becomes == country)
