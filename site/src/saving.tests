@@ -56,3 +56,13 @@ test "painting still works with a damaged save, an unknown sheet or a full disk"
   stroke(tab, [(24, 0)])
   expect ceded_by(tab, "brevia") == [(20, 0), (22, 0), (24, 0)]
 }
+
+test "Start over can still be undone after another tab has painted a different sheet" {
+  (first, second) = (open_tab("/"), open_tab("/?sheet=oxbow"))
+  stroke(first, [(20, 0)])
+  first.click("Start over")
+  stroke(second, [(0, 21)])
+  expect first.is_enabled("Undo")
+  first.click("Undo")
+  expect ceded_by(first, "brevia") == [(20, 0)]
+}
