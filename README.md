@@ -47,7 +47,7 @@ It's also proved that Hand over changes one whole piece and nothing else, and th
 - Where four cells meet as on a chessboard, the north-west and south-east ones are joined, whichever country has them, and the map draws a neck there. Without some such rule, an enclave could be ringed by several pieces and surrounded by none. The walk passes that corner's one marker twice.
 - A road crosses repeatedly, or is "tangled", if it crosses more than once.
 - A farm has six residents. A piece is named after its largest village, or else by a grid reference, unless it's a country's mainland.
-- Each sheet's proposal is saved in the browser, but Undo's history isn't. A save in another tab clears that history, and drops a stroke that's under way.
+- Each sheet's proposal is saved in the browser, but Undo's history isn't. When another tab changes a sheet, that sheet's history is cleared, and a stroke that's under way on it is dropped.
 
 ## The code
 

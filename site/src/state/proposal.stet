@@ -22,13 +22,15 @@ data Saved is Json { drawings: Map<Text, Text> = Map() }
 var stroke: Stroke? = none
 var histories = Frontier.all.map(_ => undo.History<Territory>.new())
 
-live saved = storage.slot("proposals", Saved {}, on.outside_change: forget_history())
+live saved = storage.slot("proposals", Saved {}, on.outside_change: forget_overtaken_work())
+
+// Each sheet's proposal as this tab last knew it, which shows what another tab has changed.
+var last_seen = Frontier.all.map(it => saved_proposal(it))
 
 pub live frontier = Frontier.from_name(router.query("sheet") else "") else :merrow
 pub live sheet = @frontier.sheet()
 
-live settled: Territory =
-  territory.read(@saved.value.drawings.get(@frontier.name) else "") else @sheet.old_owners
+live settled: Territory = saved_proposal(@frontier)
 
 pub live owners: Territory = @stroke?.owners else @settled
 pub live survey = Survey(@owners)
@@ -83,15 +85,25 @@ pub fn step_forward() {
   if @histories[Int(@frontier)].redo(edit next) { save(next) }
 }
 
+fn saved_proposal(of: Frontier) -> Territory {
+  territory.read(@saved.value.drawings.get(of.name) else "") else of.sheet().old_owners
+}
+
 fn save(next: Territory) {
+  @last_seen[Int(@frontier)] = next
   (name, drawing) = (@frontier.name, territory.write(next))
   @saved.change(it => it.drawings[name] = copy drawing)
 }
 
-// Another tab has saved, and going back to anything from before then would erase its work.
-fn forget_history() {
-  cancel_stroke()
-  for edit history in @histories { history.clear() }
+// Where another tab has changed a sheet, going on from anything older would erase its work.
+fn forget_overtaken_work() {
+  for other in Frontier.all {
+    latest = saved_proposal(other)
+    if latest == @last_seen[Int(other)] { continue }
+    @last_seen[Int(other)] = latest
+    @histories[Int(other)].clear()
+    if other == @frontier { cancel_stroke() }
+  }
 }
 
 // A stroke belongs to the sheet that it began on.
