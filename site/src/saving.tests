@@ -1,4 +1,4 @@
-import test_tabs { css, open_tab }
+import test_tabs { BrowserTab, css, open_tab }
 import ./hands { ceded_by, point, stroke }
 
 with test_tabs
@@ -65,4 +65,17 @@ test "Start over can still be undone after another tab has painted a different s
   expect first.is_enabled("Undo")
   first.click("Undo")
   expect ceded_by(first, "brevia") == [(20, 0)]
+}
+
+// A browser that's killed can lose its last minute of saves in the area :local.
+fn crash(tab: BrowserTab) {
+  for key in tab.stored_keys(:local) { tab.store(:local, key, none, is_heard: false) }
+  tab.reload()
+}
+
+test "a stroke outlasts a crash of the browser" {
+  tab = open_tab("/")
+  stroke(tab, [(20, 0)])
+  crash(tab)
+  expect ceded_by(tab, "brevia") == [(20, 0)]
 }
