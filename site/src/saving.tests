@@ -1,4 +1,4 @@
-import test_tabs { BrowserTab, css, open_tab }
+import test_tabs { BrowserTab, TabStorageArea, css, open_blank_tab, open_tab }
 import ./hands { ceded_by, point, stroke }
 
 with test_tabs
@@ -49,7 +49,11 @@ test "Undo doesn't erase another tab's work on a sheet that wasn't in view" {
 
 test "painting still works with a damaged save, an unknown sheet or a full disk" {
   tab = open_tab("/?sheet=atlantis")
-  tab.store(:local, "proposals", each(`{"drawings":{"merrow":"##"}}`, "not JSON"))
+  tab.store(
+    each(TabStorageArea.local, TabStorageArea.unsent),
+    "proposals",
+    each(`{"drawings":{"merrow":"##"}}`, "not JSON"),
+  )
   stroke(tab, [(20, 0)])
   tab.set_storage_full(true)
   stroke(tab, [(22, 0)])
@@ -78,4 +82,17 @@ test "a stroke outlasts a crash of the browser" {
   stroke(tab, [(20, 0)])
   crash(tab)
   expect ceded_by(tab, "brevia") == [(20, 0)]
+}
+
+test "proposals that an earlier version saved are kept, and don't come back after Start over" {
+  tab = open_blank_tab()
+  drawing = ".".repeat(703) + "#"
+  tab.store(:local, "proposals", `{"drawings":{"merrow":"D","oxbow":"D"}}`.replace("D", drawing))
+  tab.visit("/")
+  expect ceded_by(tab, "brevia") == [(31, 21)]
+  tab.click("Start over")
+  tab.reload()
+  expect ceded_by(tab, "brevia") == []
+  tab.click("Oxbow Meadows")
+  expect ceded_by(tab, "brevia") == [(31, 21)]
 }

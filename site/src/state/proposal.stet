@@ -22,7 +22,11 @@ data Saved is Json { drawings: Map<Text, Text> = Map() }
 var stroke: Stroke? = none
 var histories = Frontier.all.map(_ => undo.History<Territory>.new())
 
-live saved = storage.slot("proposals", Saved {}, on.outside_change: forget_overtaken_work())
+// This area outlasts a crash of the browser.
+live saved = storage.slot("proposals", Saved {}, area: :unsent, on.outside_change: forget_overtaken_work())
+
+// Earlier versions of the page saved here. It's read for any sheet that hasn't been saved since.
+live saved_earlier = storage.slot("proposals", Saved {}, on.outside_change: forget_overtaken_work())
 
 // Each sheet's proposal as this tab last knew it, which shows what another tab has changed.
 var last_seen = Frontier.all.map(it => saved_proposal(it))
@@ -86,7 +90,8 @@ pub fn step_forward() {
 }
 
 fn saved_proposal(of: Frontier) -> Territory {
-  territory.read(@saved.value.drawings.get(of.name) else "") else of.sheet().old_owners
+  drawing = @saved.value.drawings.get(of.name) else @saved_earlier.value.drawings.get(of.name) else ""
+  territory.read(drawing) else of.sheet().old_owners
 }
 
 fn save(next: Territory) {
