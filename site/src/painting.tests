@@ -102,3 +102,22 @@ test "the old border stays on the map when the new one has moved" {
   expect tab.attribute(css(".old-border"), "d") == before
   expect tab.attribute(css(".border"), "d") != before
 }
+
+test "Redo in the middle of a stroke doesn't lose it" {
+  tab = open_tab("/")
+  point(tab, 22, 0)
+  tab.pointer_down()
+  tab.press("ctrl+shift+z")
+  tab.pointer_up()
+  expect ceded_by(tab, "brevia") == [(22, 0)]
+}
+
+// That happens when a menu or another window takes the release.
+test "a stroke ends, and is kept, if the browser lets go of the pointer without a release" {
+  tab = open_tab("/")
+  point(tab, 22, 0)
+  tab.pointer_down()
+  tab.fire_event(css("#map"), "lostpointercapture")
+  point(tab, 25, 0)
+  expect ceded_by(tab, "brevia") == [(22, 0)] and tab.is_enabled("Undo")
+}
