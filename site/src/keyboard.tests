@@ -67,3 +67,22 @@ test "shortcuts don't reach the map from behind the help" {
   tab.click("Close")
   expect ceded_by(tab, "brevia") == [(16, 11), (17, 11)]
 }
+
+test "no other key loses a stroke, however it ends, and it's saved as one step" {
+  set_time_limit(120s)
+  tab = open_tab("/")
+  is_released = each(true, false)
+  keys = "a b h r m w + - 0 space enter left shift+left tab delete ctrl+y ctrl+shift+z"
+  for key in keys.words() {
+    tab.press("a")
+    point(tab, 22, 0)
+    tab.pointer_down()
+    painted = ceded_by(tab, "brevia")
+    tab.press(key)
+    if is_released { tab.pointer_up() } else { tab.fire_event(css("#map"), "lostpointercapture") }
+    expect (key, ceded_by(tab, "brevia")) == (key, painted) and tab.is_enabled("Undo")
+    if not is_released { tab.pointer_up() }
+    tab.click("Undo")
+    expect ceded_by(tab, "brevia") == []
+  }
+}
