@@ -29,6 +29,7 @@ view Layers() {
     on.pointermove={input.move(event)}
     on.pointerup={input.lift(event)}
     on.pointercancel={input.lift(event, is_canceled: true)}
+    on.lostpointercapture={input.lift(event)}
     on.pointerleave={if not event.touch { tools.point_at(none) }}
   >
     <Washes survey={proposal.survey}/>

@@ -84,7 +84,7 @@ pub fn step_back() {
 }
 
 pub fn step_forward() {
-  cancel_stroke()
+  if @stroke is not none { return }
   var next: Territory = copy @settled
   if @histories[Int(@frontier)].redo(edit next) { save(next) }
 }
