@@ -1,6 +1,8 @@
 // Nothing that's done on one sheet is carried over to the next.
-import test_tabs { css, open_tab, role }
+import test_tabs { BrowserTab, css, open_tab, role, wait }
 import ./hands { ceded_by, point }
+import ./rules/helpers { sketch }
+import ./rules/territory
 
 with test_tabs
 
@@ -23,6 +25,53 @@ test "the keys still paint after going back in the middle of a stroke" {
   point(tab, 36, 10)
   tab.pointer_up()
   point(tab, 20, 0)
+  tab.press_in(css("#map"), "space")
+  expect ceded_by(tab, "brevia") == [(20, 0)]
+}
+
+table Activity | paper: Str {
+  close_branch | "Enclaves"
+  pick_enclave | "Enclaves"
+  pick_road    | "Roads"
+  pick_leg     | "Walk"
+  tour         | "Walk"
+  hold_brush   | "Exchange"
+}
+
+fn begin(activity: Activity, tab: BrowserTab) {
+  match activity {
+    :close_branch => for key in ["home", "left"] { tab.press_in(css(`[role="tree"]`), key) }
+    :pick_enclave => tab.click(css(".piece b", text: "Parcel 1 E, 20 N"))
+    :pick_road => tab.click(css(".choice", showing: "Ferry Road"))
+    :pick_leg => tab.click(css("#leg-1 button"))
+    :tour => tab.click("Walk it")
+    :hold_brush => {
+      point(tab, 5, 5)
+      tab.pointer_down()
+    }
+  }
+}
+
+// The two sheets have the same painting, so that it's only the sheet that changes.
+test "whatever was under way on the last sheet, the next is as it would be in a new tab" {
+  set_time_limit(120s)
+  activity = Activity.all[each(0..Activity.all.size)]
+  drawing = territory.write(sketch(["", ".#"]))
+  tab = open_tab("/")
+  tab.store(:unsent, "proposals", `{"drawings":{"merrow":"D","oxbow":"D"}}`.replace("D", drawing))
+  tab.click("Oxbow Meadows")
+  tab.click(role(:tab, activity.paper))
+  begin(activity, tab)
+  tab.back()
+  if activity == :hold_brush {
+    point(tab, 36, 10)
+    tab.pointer_up()
+  }
+
+  fresh = open_tab("/")
+  fresh.click(role(:tab, activity.paper))
+  for either in [tab, fresh] { point(either, 20, 0) }
+  expect tab.screen() == fresh.screen() and tab.count(css(".spotlight")) == 0
   tab.press_in(css("#map"), "space")
   expect ceded_by(tab, "brevia") == [(20, 0)]
 }
