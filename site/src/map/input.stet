@@ -45,6 +45,13 @@ pub fn lift(event: PointerEvent, is_canceled: Bool = false) {
   if is_canceled { proposal.cancel_stroke() } else { proposal.end_stroke() }
 }
 
+// Each sheet has a new map, which may never hear the release of a press on the last one.
+task forget_painter {
+  restart on proposal.frontier
+
+  @painter = none
+}
+
 table heading_of(key: Str) -> Heading? {
   "ArrowUp"    => :north
   "ArrowRight" => :east

@@ -43,7 +43,7 @@ pub view EnclavesPanel() {
       if @nested > 0 { ", {@nested} of them inside another" }
       ". Pick one to find it on the map."
     </p>
-    <EnclaveTree found={@found}/>
+    <EnclaveTree found={@found} key={proposal.frontier}/>
   }
   <p class="muted">
     <small>

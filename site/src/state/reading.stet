@@ -30,9 +30,9 @@ pub fn toggle(picked: Spotlight) {
   show(if @spotlight == picked { none } else { picked })
 }
 
-// What was picked may be gone once the border has moved.
+// What was picked may be gone once the border has moved, or on another sheet.
 task forget_spotlight {
-  restart on proposal.owners
+  restart on proposal.owners, proposal.frontier
 
   show(none)
 }
