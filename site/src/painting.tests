@@ -54,6 +54,12 @@ test "a stroke paints up to the frame, and not while it's outside" {
   expect ceded_by(tab, "brevia") == [(17, 0), (20, 0), (17, 1), (20, 1)]
 }
 
+test "a quick stroke out of the frame isn't bent along it" {
+  tab = open_tab("/")
+  stroke(tab, [(29, 12), (41, 18)])
+  expect ceded_by(tab, "brevia") == [(29, 12), (30, 12), (30, 13), (31, 13)]
+}
+
 test "a second finger doesn't paint, and an interrupted stroke is dropped" {
   tab = open_tab("/")
   tab.finger_down(css("#map"), 700.0, 20.0)
