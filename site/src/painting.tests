@@ -1,5 +1,8 @@
+import random
 import test_tabs { css, open_tab, wait }
 import ./hands { ceded_by, cells_in, point, stroke }
+import ./rules/helpers { sketch }
+import ./rules/link_code
 
 with test_tabs
 
@@ -58,6 +61,33 @@ test "a quick stroke out of the frame isn't bent along it" {
   tab = open_tab("/")
   stroke(tab, [(29, 12), (41, 18)])
   expect ceded_by(tab, "brevia") == [(29, 12), (30, 12), (30, 13), (31, 13)]
+}
+
+// This is negative for a cell that the straight line goes through, and 0 if it only meets a corner.
+fn clearance(cell: (Int, Int), from: (Int, Int), to: (Int, Int)) -> Int {
+  (x, y) = (cell.0 - from.0, cell.1 - from.1)
+  (across, down) = (to.0 - from.0, to.1 - from.1)
+  if x * (x - across) > 0 or y * (y - down) > 0 { return 1 }
+  2 * (x * down - y * across).abs() - across.abs() - down.abs()
+}
+
+test "a stroke paints just the cells under its path, wherever that goes" {
+  set_time_limit(120s)
+  tab = open_tab("/?sheet=merrow&offer={link_code.write(sketch([]))}")
+  var rng = random.new(1)
+  for _ in 0..25 {
+    var path: List<(Int, Int)> = [(rng.below(34) - 1, rng.below(24) - 1)]
+    for _ in 0..2 { path.push((rng.below(48) - 1, rng.below(30) - 4)) }
+    stroke(tab, path)
+    painted = cells_in(tab, ".of-aldory .land")
+    for number in 0..704 {
+      cell = (number % 32, number / 32)
+      gap = min(clearance(cell, path[0], path[1]), clearance(cell, path[1], path[2]))
+      if gap != 0 { expect (cell, painted.has(cell)) == (cell, gap < 0) }
+    }
+
+    if not painted.is_empty() { tab.click("Undo") }
+  }
 }
 
 test "a second finger doesn't paint, and an interrupted stroke is dropped" {
