@@ -1,9 +1,12 @@
 // Turns the pointer and the keys into uses of the tool that's in hand.
 import ../rules/edges { Heading }
-import ../rules/grid { columns, rows }
-import ../state/proposal { Spot }
+import ../rules/grid { Spot }
+import ../state/proposal
 import ../state/tools
 import ./shapes { cell_size, full_height, full_width, margin }
+
+// No screen reaches this many cells from the map.
+const farthest = 10_000
 
 // The pointer that's painting. A second finger is ignored until this one lifts.
 var painter: Int? = none
@@ -12,9 +15,8 @@ fn spot_under(event: PointerEvent) -> Spot {
   x = (event.x / event.width * F64(full_width) - F64(margin)) / F64(cell_size)
   y = (event.y / event.height * F64(full_height) - F64(margin)) / F64(cell_size)
   Spot {
-    cell: y.floor().to_int_clamped(0, rows - 1) * columns
-      + x.floor().to_int_clamped(0, columns - 1),
-    is_on_map: 0.0 <= x < F64(columns) and 0.0 <= y < F64(rows),
+    column: x.floor().to_int_clamped(-farthest, farthest),
+    row: y.floor().to_int_clamped(-farthest, farthest),
   }
 }
 
@@ -29,10 +31,7 @@ pub fn press(event: PointerEvent) {
   tools.press(spot_under(event))
 }
 
-fn point(event: PointerEvent) {
-  spot = spot_under(event)
-  tools.point_at(if spot.is_on_map { spot.cell } else { none })
-}
+fn point(event: PointerEvent) { tools.point_at(spot_under(event).cell()) }
 
 pub fn move(event: PointerEvent) {
   point(event)

@@ -1,5 +1,5 @@
 // The ways in which the commission can change a proposal.
-import ./grid { Cell, cell_at, column_of, row_of }
+import ./grid { Cell, Spot, cell_at, column_of, row_of }
 import ./pieces { Pieces }
 import ./territory { Country, Territory }
 
@@ -22,8 +22,8 @@ pub fn Brush.footprint(self, middle: Cell) -> List<Cell> {
   cells
 }
 
-pub fn Brush.drag(self, edit owners: Territory, old_owners: Territory, from: Cell, to: Cell) {
-  for cell in grid.line_between(from, to).flat_map(middle => @footprint(middle)) {
+pub fn Brush.drag(self, edit owners: Territory, old_owners: Territory, from: Spot, to: Spot) {
+  for cell in from.line_to(to).flat_map(middle => @footprint(middle)) {
     owners[cell] = match @paint {
       :country(country) => country
       :old_owner => old_owners[cell]

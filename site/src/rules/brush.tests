@@ -5,8 +5,8 @@ test "a wide brush stops at the frame, and doesn't wrap round" {
   Brush { paint: :country(:aldory), is_wide: true }.drag(
     edit owners,
     sketch([]),
-    at(0, 2),
-    at(1, 2),
+    grid.spot_of(at(0, 2)),
+    grid.spot_of(at(1, 2)),
   )
   expect owners == sketch(["", "###", "###", "###"])
 }
@@ -16,8 +16,8 @@ test "restoring gives each cell back to its own old owner" {
   Brush { paint: :old_owner, is_wide: false }.drag(
     edit owners,
     sketch(["#.#."]),
-    at(0, 0),
-    at(1, 0),
+    grid.spot_of(at(0, 0)),
+    grid.spot_of(at(1, 0)),
   )
   expect owners == sketch(["#..#"])
 }

@@ -23,23 +23,31 @@ pub fn is_on_rim(cell: Cell) -> Bool {
   column == 0 or column == columns - 1 or row == 0 or row == rows - 1
 }
 
-// Returns the cells on a straight line, from one end to the other. Each shares a side with the
-// one before it, so neither a road nor a stroke of paint can slip through a corner.
-pub fn line_between(from: Cell, to: Cell) -> List<Cell> {
-  (across, down) = (column_of(to) - column_of(from), row_of(to) - row_of(from))
-  var line: List<Cell> = [from]
-  var cell = from, gone_across = 0, gone_down = 0
-  while cell != to {
+// A place on the grid, which may be beyond the frame.
+pub data Spot { column: Int, row: Int }
+
+pub fn spot_of(cell: Cell) -> Spot { Spot { column: column_of(cell), row: row_of(cell) } }
+pub fn Spot.cell(self) -> Cell? { cell_at(@column, @row) }
+
+pub fn line_between(from: Cell, to: Cell) -> List<Cell> { spot_of(from).line_to(spot_of(to)) }
+
+// Returns the map's cells on a straight line, from one end to the other. Each shares a side with
+// the one before it, so neither a road nor a stroke of paint can slip through a corner.
+pub fn Spot.line_to(self, to: Spot) -> List<Cell> {
+  (across, down) = (to.column - @column, to.row - @row)
+  var line: List<Spot> = [self]
+  var spot = self, gone_across = 0, gone_down = 0
+  while spot != to {
     if (2 * gone_across + 1) * down.abs() < (2 * gone_down + 1) * across.abs() {
-      cell += if across > 0 { 1 } else { -1 }
+      spot.column += if across > 0 { 1 } else { -1 }
       gone_across += 1
     } else {
-      cell += if down > 0 { columns } else { -columns }
+      spot.row += if down > 0 { 1 } else { -1 }
       gone_down += 1
     }
 
-    line.push(cell)
+    line.push(spot)
   }
 
-  line
+  line.filter_map(it => it.cell())
 }

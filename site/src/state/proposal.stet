@@ -5,13 +5,10 @@ import storage
 import extra/undo
 import ../atlas/atlas { Frontier }
 import ../rules/brush { Brush }
-import ../rules/grid { Cell }
+import ../rules/grid { Cell, Spot }
 import ../rules/ledger { Ledger }
 import ../rules/survey { Survey }
 import ../rules/territory { Territory }
-
-// Where a pointer is. Beyond the frame, `cell` is the nearest one.
-pub data Spot { cell: Cell, is_on_map: Bool = true }
 
 // A stroke paints its own copy of the proposal, so it can be kept or dropped as a whole.
 data Stroke { brush: Brush, last: Spot, owners: Territory }
@@ -54,10 +51,7 @@ pub fn begin_stroke(chosen: Brush, at: Spot) {
 pub fn extend_stroke(to: Spot) {
   old_owners = @sheet.old_owners
   if edit @stroke is some(stroke) {
-    if stroke.last.is_on_map or to.is_on_map {
-      stroke.brush.drag(edit stroke.owners, old_owners, stroke.last.cell, to.cell)
-    }
-
+    stroke.brush.drag(edit stroke.owners, old_owners, stroke.last, to)
     stroke.last = to
   }
 }

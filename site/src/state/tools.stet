@@ -1,8 +1,8 @@
 // The tool in the commission's hand, and where it's pointing.
 import ../rules/brush { Brush }
 import ../rules/edges { Heading }
-import ../rules/grid { Cell, cell_at, column_of, columns, row_of, rows }
-import ./proposal { Spot }
+import ../rules/grid { Cell, Spot, cell_at, column_of, columns, row_of, rows, spot_of }
+import ./proposal
 
 pub type Tool = aldory | brevia | hand_over | restore | pan
 
@@ -31,11 +31,11 @@ pub fn point_at(cell: Cell?) { @cursor = cell }
 
 pub fn press(at: Spot) {
   if @held_brush is some(held) { proposal.begin_stroke(held, at) }
-  if @tool == :hand_over and at.is_on_map { proposal.hand_over(at.cell) }
+  if @tool == :hand_over and at.cell() is some(cell) { proposal.hand_over(cell) }
 }
 
 pub fn use_at_cursor() {
-  press(Spot { cell: @cursor else return })
+  press(spot_of(@cursor else return))
   proposal.end_stroke()
 }
 
@@ -45,8 +45,8 @@ pub fn step(heading: Heading, paints: Bool) {
   to = cell_at(column_of(from) + heading.dx, row_of(from) + heading.dy) else from
   @cursor = to
   if paints and @held_brush is some(held) {
-    proposal.begin_stroke(held, Spot { cell: from })
-    proposal.extend_stroke(Spot { cell: to })
+    proposal.begin_stroke(held, spot_of(from))
+    proposal.extend_stroke(spot_of(to))
     proposal.end_stroke()
   }
 }
