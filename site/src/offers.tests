@@ -39,3 +39,9 @@ test "a link that was cut short changes nothing" {
   expect tab.is_visible("That link is damaged, so its proposal wasn't opened.")
   expect tab.is_disabled("Start over")
 }
+
+test "a link for a sheet that isn't known doesn't repaint another" {
+  tab = open_tab(send_offer().replace("oxbow", "oxbo"))
+  expect tab.is_disabled("Start over")
+  expect tab.is_visible("That link is damaged, so its proposal wasn't opened.")
+}
