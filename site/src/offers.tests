@@ -45,3 +45,19 @@ test "a link for a sheet that isn't known doesn't repaint another" {
   expect tab.is_disabled("Start over")
   expect tab.is_visible("That link is damaged, so its proposal wasn't opened.")
 }
+
+test "a link that has lost a character, or its end, saves nothing" {
+  set_time_limit(120s)
+  link = send_offer()
+  tab = open_tab("/")
+  code_start = link.size - 176
+  for at in "/?".size..code_start + 2 {
+    for damaged in ["{link[..at]}{link[at + 1..]}", "{link[..at]}"] {
+      tab.visit(damaged)
+      expect tab.stored(:unsent, "proposals") is none
+    }
+  }
+
+  tab.visit(link)
+  expect tab.stored(:unsent, "proposals") is not none
+}
