@@ -34,7 +34,7 @@ test "the page fits a phone, and a small laptop shows all of the terms" {
 }
 
 test "ten nested enclaves can all be read, even on a phone" {
-  tab = open_tab("/?offer={link_code.write(rings())}")
+  tab = open_tab("/?sheet=merrow&offer={link_code.write(rings())}")
   tab.resize(360, 740)
   tab.click(role(:tab, "Enclaves"))
   expect tab.texts(css(`[aria-level="11"] small`)) == ["24 km² of Aldory, inside Parcel 9 E, 12 N"]
@@ -43,7 +43,7 @@ test "ten nested enclaves can all be read, even on a phone" {
 }
 
 test "the last of 150 enclaves can be reached" {
-  tab = open_tab("/?offer={link_code.write(dots())}")
+  tab = open_tab("/?sheet=merrow&offer={link_code.write(dots())}")
   tab.click(role(:tab, "Enclaves"))
   expect tab.texts(css(".summary b")) == ["150 enclaves"]
   tab.press_in(css(`[role="tree"]`), "end")

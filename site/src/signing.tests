@@ -39,7 +39,7 @@ test "the walk in a downloaded treaty retraces the border" {
 }
 
 test "the treaty on the page lists all 150 enclaves, and the download says just the same" {
-  tab = open_tab("/?offer={link_code.write(dots())}")
+  tab = open_tab("/?sheet=merrow&offer={link_code.write(dots())}")
   tab.click("Treaty")
   shown = tab.texts(css("dialog article :is(h2, h3, p)"))
   expect shown.filter(it => it.contains("surrounded"))

@@ -75,7 +75,7 @@ fn open_settlement_but(flipped: [(Int, Int)]) -> BrowserTab {
     if is_aldory != flipped.has((x, y)) { Country.aldory } else { Country.brevia }
   })
 
-  open_tab("/?offer={link_code.write(owners)}")
+  open_tab("/?sheet=merrow&offer={link_code.write(owners)}")
 }
 
 fn expect_sole_objection(flipped: [(Int, Int)], term: Str, name: Str, paper: Str) {

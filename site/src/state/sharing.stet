@@ -24,7 +24,9 @@ task receive_offer {
   restart on @offer
 
   code = @offer else return
-  if link_code.read(code) is some(offered) {
+
+  // The page falls back on its first sheet, but an offer is only good for the one that it names.
+  if router.query("sheet") == proposal.frontier.name and link_code.read(code) is some(offered) {
     replaces_work = proposal.is_changed and proposal.owners != offered
     if not replaces_work or await wants_offer() { proposal.propose(offered) }
   } else {
