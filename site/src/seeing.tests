@@ -1,5 +1,6 @@
 // Whatever the page points at can be seen, with or without a mouse.
 import test_tabs { BrowserTab, css, open_tab, role, wait }
+import ./hands { point }
 
 with test_tabs
 
@@ -35,4 +36,54 @@ test "with Hand over, the map shows where the keys have got to within a piece" {
   tab = open_tab("/")
   for key in ["h", "right"] { tab.press_in(css("#map"), key) }
   expect tab.count(css("#map path[d='M680 440h40v40h-40z']")) == 1
+}
+
+test "the cursor's cell is drawn and in view all round the map, with any tool and zoom" {
+  set_time_limit(180s)
+  tab = open_zoomed()
+  if each(false, true) { tab.click("Zoom in") }
+  var x = 16, y = 11
+
+  // A mouse that's resting on the map mustn't take the cursor back as the map moves under it.
+  wait(1s)
+  point(tab, x, y)
+  for (tool, key, dx, dy) in [
+    ("a", "right", 1, 0), ("b", "up", 0, -1), ("h", "left", -1, 0), ("r", "down", 0, 1),
+    ("m", "right", 1, 0),
+  ] {
+    tab.press_in(css("#map"), tool)
+    while 0 <= x + dx < 32 and 0 <= y + dy < 22 {
+      tab.press(key)
+      x += dx
+      y += dy
+      if (x + y) % 5 == 0 or not (0 <= x + dx < 32 and 0 <= y + dy < 22) {
+        expect is_in_view(tab, "#map path[d='M{40 * x} {40 * y}h40v40h-40z']:last-child")
+      }
+    }
+  }
+}
+
+test "each enclave and road, and the end of each leg on the tour, comes into a zoomed view" {
+  set_time_limit(180s)
+  tab = open_zoomed()
+  tab.click(role(:tab, "Enclaves"))
+  for name in tab.texts(css(".piece b")).filter(it => not it.starts_with("Mainland")) {
+    tab.click(css(".piece b", text: name))
+    expect is_in_view(tab, ".spotlight")
+  }
+
+  // These are the roads that are short enough to fit.
+  tab.click(role(:tab, "Roads"))
+  for name in ["Mill Road", "Pilgrims' Road"] {
+    tab.click(css(".choice", showing: name))
+    expect is_in_view(tab, ".spotlight")
+  }
+
+  tab.click("Zoom in")
+  tab.click(role(:tab, "Walk"))
+  tab.click("Walk it")
+  for marker in 2..20 {
+    expect is_in_view(tab, ".marker:nth-child({marker} of .marker)")
+    wait(600ms)
+  }
 }
