@@ -23,7 +23,7 @@ view Page() {
       <section class="chart" aria-label="The frontier">
         <Toolbar/>
         <div class="sheet light">
-          <FrontierMap/>
+          <FrontierMap key={proposal.frontier}/>
           <Caption/>
         </div>
         <Terms/>

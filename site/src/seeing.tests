@@ -63,7 +63,7 @@ test "the cursor's cell is drawn and in view all round the map, with any tool an
   }
 }
 
-test "each enclave and road, and the end of each leg on the tour, comes into a zoomed view" {
+test "enclaves, roads and the ends of the tour's legs all come into a zoomed view" {
   set_time_limit(180s)
   tab = open_zoomed()
   tab.click(role(:tab, "Enclaves"))
@@ -72,12 +72,12 @@ test "each enclave and road, and the end of each leg on the tour, comes into a z
     expect is_in_view(tab, ".spotlight")
   }
 
-  // These are the roads that are short enough to fit.
+  // The Mill Road runs 12.5 km from north to south, which is too far to fit. Nook is on it.
   tab.click(role(:tab, "Roads"))
-  for name in ["Mill Road", "Pilgrims' Road"] {
-    tab.click(css(".choice", showing: name))
-    expect is_in_view(tab, ".spotlight")
-  }
+  tab.click(css(".choice", showing: "Mill Road"))
+  expect is_in_view(tab, ".village[transform='translate(220 660)']")
+  tab.click(css(".choice", showing: "Pilgrims' Road"))
+  expect is_in_view(tab, ".spotlight")
 
   tab.click("Zoom in")
   tab.click(role(:tab, "Walk"))

@@ -1,7 +1,7 @@
 // What the open paper points out on the map.
 import ../state/proposal
 import ../state/reading
-import ./shapes
+import ./shapes { Point, middle_of, point_of }
 
 pub view Spotlight() {
   picked = reading.spotlight else return
@@ -23,14 +23,26 @@ pub view Spotlight() {
   }
 }
 
+pub fn spotlit_points() -> List<Point> {
+  picked = reading.spotlight else return []
+  match picked {
+    :leg(index) => {
+      leg = proposal.survey.legs.get(index) else return []
+      [point_of(leg.from), point_of(leg.to)]
+    }
+    :road(index) => proposal.sheet.roads.get(index)?.cells.map(middle_of) else []
+    :piece(head) => proposal.survey.pieces.cells_with(head).map(middle_of)
+  }
+}
+
 // A customs post stands wherever a road crosses the border. It's red if the road has others.
 pub view CustomsPosts() {
   for index, road in proposal.sheet.roads key index {
     is_repeated = road.crosses_repeatedly(proposal.owners)
     for entered in road.crossings(proposal.owners) {
       at = shapes.halfway(
-        shapes.middle_of(road.cells[entered - 1]),
-        shapes.middle_of(road.cells[entered]),
+        middle_of(road.cells[entered - 1]),
+        middle_of(road.cells[entered]),
       )
       <g class="post" class.repeated={is_repeated} transform="translate({at.x} {at.y})">
         <circle r="8"/>

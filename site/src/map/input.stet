@@ -59,13 +59,17 @@ table heading_of(key: Str) -> Heading? {
   else         => none
 }
 
-pub fn press_key(event: KeyEvent) {
-  if @painter is not none or event.ctrl or event.alt or event.meta { return }
+// Returns whether the key was used.
+pub fn press_key(event: KeyEvent) -> Bool {
+  if @painter is not none or event.ctrl or event.alt or event.meta { return false }
   if heading_of(event.key) is some(heading) {
-    event.prevent_default()
     tools.step(heading, paints: event.shift)
   } else if event.key is " " | "Enter" {
-    event.prevent_default()
     if not event.repeat { tools.use_at_cursor() }
+  } else {
+    return false
   }
+
+  event.prevent_default()
+  true
 }

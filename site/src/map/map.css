@@ -14,3 +14,4 @@ svg:focus-visible { outline-offset: -3px; }
 svg :global(*) { pointer-events: none; }
 
 .reach { fill: white; fill-opacity: 0.4; stroke: var(--ink); stroke-opacity: 0.5; stroke-width: 1.5; }
+.cursor { fill: none; stroke: var(--ink); stroke-width: 3; stroke-dasharray: 10 20 10 0; }

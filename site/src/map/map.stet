@@ -1,5 +1,5 @@
 // The map's layers.
-import extra/zoomable { Zoomable }
+import extra/zoomable { Zoom, Zoomable }
 import ../state/proposal
 import ../state/reading
 import ../state/tools
@@ -9,14 +9,27 @@ import ./input
 import ./marker_stones { MarkerStones }
 import ./scenery { Countryside, Frame, Villages }
 import ./shapes { full_height, full_width, margin }
+import ./viewport { bring_into_view }
 
 pub view FrontierMap() {
-  <Zoomable label="The part of the map in view" most={4.0} key={proposal.frontier}>
-    <Layers/>
+  var zoom = Zoom.new()
+
+  task follow_spotlight {
+    restart on reading.spotlight
+
+    bring_into_view(edit @zoom, highlights.spotlit_points())
+  }
+
+  fn follow_cursor() {
+    bring_into_view(edit @zoom, [shapes.middle_of(tools.cursor else return)])
+  }
+
+  <Zoomable label="The part of the map in view" most={4.0} zoom={edit @zoom}>
+    <Layers on.use_key={follow_cursor()}/>
   </Zoomable>
 }
 
-view Layers() {
+view Layers(on.use_key) {
   <svg
     id="map"
     viewBox="-{margin} -{margin} {full_width} {full_height}"
@@ -24,7 +37,7 @@ view Layers() {
     tabindex="0"
     class.pans={tools.tool == :pan}
     aria-label="Map. The arrow keys move, and Space paints."
-    on.keydown={input.press_key(event)}
+    on.keydown={if input.press_key(event) { on.use_key() }}
     on.pointerdown={input.press(event)}
     on.pointermove={input.move(event)}
     on.pointerup={input.lift(event)}
@@ -49,5 +62,6 @@ view Layers() {
       <MarkerStones markers={proposal.survey.markers} shows_numbers={true}/>
     }
     <path class="reach" d={shapes.squares(tools.reach)}/>
+    if tools.cursor is some(cell) { <path class="cursor" d={shapes.squares([cell])}/> }
   </svg>
 }
