@@ -87,3 +87,11 @@ test "enclaves, roads and the ends of the tour's legs all come into a zoomed vie
     wait(600ms)
   }
 }
+
+test "the map's symbols can be looked up once the keys or a finger have put the cursor on it" {
+  tab = open_tab("/")
+  symbols = tab.texts(css(".legend span"))
+  if each(true, false) { tab.press_in(css("#map"), "right") } else { tab.tap(css("#map")) }
+  tab.press_in("Help", "enter")
+  expect symbols.size == 5 and tab.texts(css(".legend span")) == symbols
+}
