@@ -1,6 +1,7 @@
 // The keyboard's shortcuts, and the help that lists them.
 import widgets/dialog
 import widgets/shortcuts { Command }
+import ./map/caption { Legend }
 import ./state/proposal
 import ./state/tools { Tool }
 
@@ -42,6 +43,7 @@ pub view HelpDialog(on.close) {
       "They won't move many people, so mind the towns. They won't pay for many markers either, "
       "and every turn of the border needs one."
     </p>
+    <Legend/>
     <p>
       "On the map, the arrow keys move, Space uses the tool, and Shift with an arrow paints as it goes."
     </p>

@@ -1,5 +1,5 @@
 .caption { display: flex; align-items: center; height: 2.1rem; padding-inline: 0.6rem 6.8rem; font-size: 0.8rem; line-height: 1.2; }
-p { max-width: none; margin: 0; }
+.caption p { max-width: none; margin: 0; }
 
 .legend { display: flex; flex-wrap: wrap; gap: 0 0.9em; }
 .legend span { display: flex; align-items: center; gap: 0.3em; }

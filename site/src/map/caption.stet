@@ -11,14 +11,16 @@ pub view Caption() {
         {places.describe_cell(proposal.sheet, proposal.owners, cell)}
       }
     </p>
-    if tools.cursor is none {
-      <p class="legend">
-        <span><FarmSymbol/>"Farm"</span>
-        <span><i class="stone"></i>"Marker"</span>
-        <span><i class="barrier"></i>"Repeated crossing"</span>
-        <span><i class="dots"></i>"Old border"</span>
-        <span><i class="stripes of-aldory"></i>"Ceded"</span>
-      </p>
-    }
+    if tools.cursor is none { <Legend/> }
   </div>
+}
+
+pub view Legend() {
+  <p class="legend">
+    <span><FarmSymbol/>"Farm"</span>
+    <span><i class="stone"></i>"Marker"</span>
+    <span><i class="barrier"></i>"Repeated crossing"</span>
+    <span><i class="dots"></i>"Old border"</span>
+    <span><i class="stripes of-aldory"></i>"Ceded"</span>
+  </p>
 }
