@@ -40,10 +40,7 @@ pub view CustomsPosts() {
   for index, road in proposal.sheet.roads key index {
     is_repeated = road.crosses_repeatedly(proposal.owners)
     for entered in road.crossings(proposal.owners) {
-      at = shapes.halfway(
-        middle_of(road.cells[entered - 1]),
-        middle_of(road.cells[entered]),
-      )
+      at = shapes.halfway(middle_of(road.cells[entered - 1]), middle_of(road.cells[entered]))
       <g class="post" class.repeated={is_repeated} transform="translate({at.x} {at.y})">
         <circle r="8"/>
         <path d="M-4.5 0h9"/>

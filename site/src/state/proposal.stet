@@ -20,7 +20,8 @@ var stroke: Stroke? = none
 var histories = Frontier.all.map(_ => undo.History<Territory>.new())
 
 // This area outlasts a crash of the browser.
-live saved = storage.slot("proposals", Saved {}, area: :unsent, on.outside_change: forget_overtaken_work())
+live saved =
+  storage.slot("proposals", Saved {}, area: :unsent, on.outside_change: forget_overtaken_work())
 
 // Earlier versions of the page saved here. It's read for any sheet that hasn't been saved since.
 live saved_earlier = storage.slot("proposals", Saved {}, on.outside_change: forget_overtaken_work())
@@ -84,7 +85,8 @@ pub fn step_forward() {
 }
 
 fn saved_proposal(of: Frontier) -> Territory {
-  drawing = @saved.value.drawings.get(of.name) else @saved_earlier.value.drawings.get(of.name) else ""
+  drawing =
+    @saved.value.drawings.get(of.name) else @saved_earlier.value.drawings.get(of.name) else ""
   territory.read(drawing) else of.sheet().old_owners
 }
 
