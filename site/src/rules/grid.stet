@@ -19,6 +19,12 @@ pub fn all_cells() -> List<Cell> { List.filled_by(cell_count, index => Cell(inde
 
 // The rim is the outermost ring of cells.
 pub fn is_on_rim(cell: Cell) -> Bool {
+  // It's just the cells from which one step leaves the map.
+  claim result == any step in [-1, 1] {
+    cell_at(column_of(cell) + step, row_of(cell)) is none
+      or cell_at(column_of(cell), row_of(cell) + step) is none
+  }
+
   (column, row) = (column_of(cell), row_of(cell))
   column == 0 or column == columns - 1 or row == 0 or row == rows - 1
 }

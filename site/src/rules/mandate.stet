@@ -45,10 +45,29 @@ spec fn neither_loses_over(exchange: Exchange, most: Int) -> Bool {
     and exchange.brevia.before - exchange.brevia.after <= most
 }
 
+spec fn greater_loss(exchange: Exchange) -> Int {
+  max(
+    exchange.aldory.before - exchange.aldory.after,
+    exchange.brevia.before - exchange.brevia.after,
+  )
+}
+
 pub fn Mandate.judge(self, survey: Survey, accounts: Ledger, all_roads: [Road]) -> List<Finding> {
   claim every term: Term { result.count(it => it.term == term) == 1 }
   claim every finding in result {
     finding.is_met() == @is_kept(finding.term, survey, accounts, all_roads)
+  }
+
+  // Each figure is the true one, and not merely on the right side of its limit.
+  claim every finding in result {
+    finding.figure == match finding.term {
+      :enclaves => survey.enclaves.size
+      :roads => all_roads.count(road => road.crosses_repeatedly(survey.owners))
+      :land => greater_loss(accounts.land)
+      :farms => greater_loss(accounts.farms)
+      :residents => accounts.residents.aldory.gives_up + accounts.residents.brevia.gives_up
+      :markers => survey.markers.numbers.size
+    }
   }
 
   Term.all.map(term => {
