@@ -1,5 +1,5 @@
 // A sheet is the map of one stretch of the frontier, as the commission finds it.
-import ../rules/grid { Cell, all_cells, cell_at, cell_count }
+import ../rules/grid { Cell, all_cells, cell_at, cell_count, column_of, row_of }
 import ../rules/ledger { Census, Plot }
 import ../rules/mandate { Mandate }
 import ../rules/roads { Road }
@@ -26,11 +26,32 @@ pub data Sheet {
   roads: List<Road>,
   river: List<Cell>,
   name_spots: List<Cell>,  // Where there's room on the map for a country's name.
-} where ground.size == cell_count and are_apart(villages)
+}
+  where ground.size == cell_count
+    and are_apart(villages)
+    and have_own_names(villages)
+    and roads.all(is_unbroken_path)
 
 // The census would miss a second village on one cell.
 fn are_apart(villages: [Village]) -> Bool {
   villages.all(one => villages.count(it => it.cell == one.cell) == 1)
+}
+
+// Pieces are named after villages, so a shared name would leave a treaty's clause in doubt.
+fn have_own_names(villages: [Village]) -> Bool {
+  Set.of(villages.map(it => it.name)).size == villages.size
+}
+
+// A road that jumped a cell would miss crossings, and one that doubled back would count some twice.
+fn is_unbroken_path(way: Road) -> Bool {
+  for at in 1..way.cells.size {
+    (from, to) = (way.cells[at - 1], way.cells[at])
+    if (column_of(to) - column_of(from)).abs() + (row_of(to) - row_of(from)).abs() != 1 {
+      return false
+    }
+  }
+
+  Set.of(way.cells).size == way.cells.size
 }
 
 pub fn Sheet.village_at(self, cell: Cell) -> Village? {
