@@ -1,4 +1,4 @@
-import test_tabs { BrowserTab, TabStorageArea, css, open_blank_tab, open_tab }
+import test_tabs { BrowserTab, TabStorageArea, css, open_blank_tab, open_tab, role }
 import ./hands { ceded_by, point, stroke }
 
 with test_tabs
@@ -59,6 +59,7 @@ test "painting still works with a damaged save, an unknown sheet or a full disk"
   stroke(tab, [(22, 0)])
   stroke(tab, [(24, 0)])
   expect ceded_by(tab, "brevia") == [(20, 0), (22, 0), (24, 0)]
+  expect tab.has_text(role(:alert), "Your changes couldn't be saved on this device.")
 }
 
 test "Start over can still be undone after another tab has painted a different sheet" {
