@@ -9,18 +9,10 @@ It's a web page with no server, written in Stet. Stet's pages are experimental, 
     stet prove          # proves the claims
     stet release        # writes the site to site/dist
 
-## Questions for the owner
-
-1. **Should a scrap that's cut off from its country stop the treaty?** It doesn't if it touches the frame, or meets its own country at just a north-west or south-east corner. So a sealed treaty can say that no enclave is left while a cell is foreign on all four sides, though its mirror image would count as one. A seventh term could forbid such corners, or small pieces on the frame.
-2. **Should Start over ask first, or Undo outlast a reload?** One click clears a proposal, and a reload then makes that final.
-3. **Should Hand over ignore the second click of a double click?** The first merges an enclave into its host, so the second gives the whole host away. Undo takes it back.
-4. **Should links have a check digit?** One that's cut short is refused, but a changed digit opens a different proposal. Links already sent have no check.
-5. **Should the map stay in view on a tablet?** It does on a phone and on a wide screen. At widths between, Walk it can scroll it off the top. Keeping it would take a smaller map.
-
 ## Using it
 
 - Pick **Aldory** or **Brevia** and drag across the map. **Hand over** gives away a whole piece at a click, and **Restore** paints the old owner back. **Help** explains the map's symbols and lists the keys, which can paint too.
-- Both governments sign once the six terms under the map are met. There are three sheets, and each can be solved.
+- Both governments sign once the seven terms under the map are met. There are three sheets, and each can be solved.
 - Pick an enclave, a road or a leg in the papers to see it on the map. **Walk it** goes through the legs in turn. A zoomed map pans to what you pick, and follows the arrow keys.
 - **Treaty** has the whole text, to print or download. **Copy a link** gives you the proposal to send to the other side.
 
@@ -44,7 +36,7 @@ The page shows a `Survey` of the painting, a `Ledger` of the exchange and a `Tre
 - Checked as the page is built: no two villages on a sheet share a name.
 - Only tested: choosing the pieces' names and keeping them distinct, drawing the list, and showing and downloading the treaty. The treaty's text is compared with a plain list that's made another way, on generated maps, ten nested rings and 150 enclaves.
 
-**Both governments sign when all six terms are met, and only then.**
+**Both governments sign when all seven terms are met, and only then.**
 - Proved: the treaty counts as agreed just when there's no enclave or tangled road, neither country is left short of more land or farms than the sheet allows, and the residents who move and the markers are within its limits. A road's crossings are just the places where its owner changes, and it's tangled if it has two or more. The figure that each term is judged by is the true one.
 - Checked as the page is built: no road jumps a cell or doubles back.
 - Only tested: showing the figures and limits beside the terms, the page's announcement, the treaty's preamble and seals, and that each sheet can be solved.
@@ -55,9 +47,11 @@ It's also proved that Hand over changes one whole piece and nothing else, and th
 
 - A cell is 1 km². Land that reaches the frame goes on beyond it, so it's never an enclave, and the frame isn't border.
 - Where four cells meet as on a chessboard, the north-west and south-east ones are joined, whichever country has them, and the map draws a neck there. Without some such rule, an enclave could be ringed by several pieces and surrounded by none. The walk passes that corner's one marker twice.
+- A patch is all the cells of one country that can be reached from one another across sides. Nobody walks through a corner, even at a neck. A patch leads home only if it has a cell at the frame that its country also held under the old border, since the land beyond the frame isn't being exchanged.
+- A scrap is a patch that doesn't lead home, and isn't an enclave or part of one. One scrap stops the treaty. It's named after its largest village, or else by its first cell, which is the westernmost in its northernmost row. Scraps are listed by that cell, north to south and then west to east.
 - A road crosses repeatedly, or is "tangled", if it crosses more than once.
 - A farm has six residents. A piece is named after its largest village, or else by a grid reference, unless it's a country's mainland.
-- A link has to name a known sheet, or its proposal isn't opened.
+- A link has to name a known sheet, or its proposal isn't opened. Links have no check digit: one that's cut short is refused, but a changed digit opens a different proposal.
 - Escape, Undo, an interrupted touch or a change of sheet drops a stroke that's under way. Redo does nothing during one.
 - Each sheet's proposal is saved in the browser, where it outlasts a crash. A real crash has only been tried by hand. Undo's history isn't saved. When another tab changes a sheet, that sheet's history is cleared, and a stroke that's under way on it is dropped.
 
