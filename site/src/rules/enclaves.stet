@@ -1,7 +1,8 @@
 // An enclave is a piece that's wholly surrounded by the other country. A piece that reaches the rim
 // goes on beyond the map, so it isn't one.
 import ./grid { Cell, cell_count, column_of, columns, is_on_rim, row_of, rows }
-import ./pieces { Pieces, Trail, are_joined, touch }
+import ./pieces { Pieces }
+import ./regions { Trail, are_joined, touch }
 
 part proofs/surrounding
 
@@ -27,7 +28,7 @@ spec fn surrounds(pieces: Pieces, host: Cell, head: Cell) -> Bool {
 spec fn is_way_out(pieces: Pieces, head: Cell, trail: Trail) -> Bool {
   from = trail.cells.first() else return false
   to = trail.cells.last() else return false
-  trail.leads(from, to) and pieces.heads[from] == head and is_on_rim(to)
+  trail.leads(:by_touch, from, to) and pieces.heads[from] == head and is_on_rim(to)
 }
 
 // Of all the pieces that surround a nested enclave, its host is the one that touches it.

@@ -2,7 +2,8 @@
 import ./edges { Corner, Edge, Heading, border_edges, is_border }
 import ./enclaves { Enclave, is_enclave }
 import ./grid { Cell, column_of, columns, is_on_rim, row_of, rows }
-import ./pieces { Pieces, Trail, are_joined, touch }
+import ./pieces { Pieces }
+import ./regions { Trail, are_joined, touch }
 import ./territory { Territory }
 
 part proofs/lines

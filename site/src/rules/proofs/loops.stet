@@ -93,7 +93,7 @@ proof fn piece_is_on_one_side(found: Pieces, line: Section, cell: Cell) {
 
   head = found.heads[cell]
   prove every trail: Trail {
-    if trail.leads(head, cell)
+    if trail.leads(:by_touch, head, cell)
         and (every it in trail.cells { found.owners[it] == found.owners[head] }) {
       is_inside(line, cell) == is_inside(line, head)
     }

@@ -101,7 +101,7 @@ proof fn enclave_is_inside(pieces: Pieces, fence: Enclave, cell: Cell) {
 
   earlier_cell_is_outside(pieces, fence, fence.head - columns)
   prove every trail: Trail {
-    if trail.leads(fence.head, cell)
+    if trail.leads(:by_touch, fence.head, cell)
         and (every it in trail.cells { pieces.owners[it] == pieces.owners[fence.head] }) {
       is_inside(pieces, fence, cell)
     }
