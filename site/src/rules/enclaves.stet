@@ -72,7 +72,7 @@ pub fn find(pieces: Pieces) -> List<Enclave> {
   found
 }
 
-fn heads_on_rim(pieces: Pieces) -> Set<Cell> {
+pub fn heads_on_rim(pieces: Pieces) -> Set<Cell> {
   claim every cell: Cell {
     if is_on_rim(cell) { result.has(pieces.heads[cell]) }
   }

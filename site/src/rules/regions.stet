@@ -3,6 +3,8 @@
 import ./grid { Cell, cell_count, column_of, columns, row_of, rows }
 import ./territory { Territory }
 
+part proofs/joining
+
 // Cells touch if they share a side. Where four meet at a corner, the north-west and the south-east
 // ones touch too, and the other two don't. If neither pair did, a ring of separate pieces could
 // close round an enclave. If both did, the two countries could cross each other.
@@ -68,10 +70,13 @@ pub fn find_heads(joining: Joining, owners: Territory) -> List<Cell> {
 
   claim every cell: Cell { owners[result[cell]] == owners[cell] }
 
-  // No two regions are taken for one.
-  claim every cell: Cell { are_joined(joining, owners, result[cell], cell) }
+  // No two regions are taken for one, and no region is taken for two.
+  claim every a: Cell {
+    every b: Cell {
+      (result[a] == result[b]) == are_joined(joining, owners, a, b)
+    }
+  }
 
-  // No region is taken for two.
   claim every a: Cell {
     every b: Cell {
       if joining.links(a, b) and owners[a] == owners[b] { result[a] == result[b] }
@@ -83,7 +88,9 @@ pub fn find_heads(joining: Joining, owners: Territory) -> List<Cell> {
     if labels[next] is none { flood(joining, owners, edit labels, next) }
   }
 
-  labels.map(label => label else panic("every cell has been flooded"))
+  heads = labels.map(label => label else panic("every cell has been flooded"))
+  proof heads_match_joins(joining, owners, heads)
+  heads
 }
 
 // The head of each cell that has been reached so far.
@@ -148,26 +155,4 @@ fn unreached_neighbor(joining: Joining, owners: Territory, labels: Labels, cell:
 
   neighbors(joining, cell)
     .first_where(next => owners[next] == owners[cell] and labels[next] is none)
-}
-
-proof fn joins_itself(joining: Joining, owners: Territory, cell: Cell) {
-  claim are_joined(joining, owners, cell, cell)
-
-  prove Trail { cells: [cell] }.leads(joining, cell, cell)
-}
-
-proof fn joins_a_neighbor(joining: Joining, owners: Territory, from: Cell, to: Cell, next: Cell) {
-  require are_joined(joining, owners, from, to)
-    and joining.links(to, next)
-    and owners[next] == owners[from]
-  claim are_joined(joining, owners, from, next)
-
-  prove every trail: Trail {
-    if trail.leads(joining, from, to)
-        and (every cell in trail.cells { owners[cell] == owners[from] }) {
-      are_joined(joining, owners, from, next)
-    }
-  } by {
-    prove Trail { cells: trail.cells + [next] }.leads(joining, from, next)
-  }
 }
