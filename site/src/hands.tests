@@ -44,7 +44,9 @@ pub fn settle_merrow(tab: BrowserTab) {
   hand_over_enclaves(tab)
   hand_over(tab, [(0, 0)])
   tab.click("Aldory")
-  stroke(tab, [(0, 5), (6, 5), (6, 15), (9, 15), (9, 12), (16, 12), (16, 15), (31, 15)])
-  stroke(tab, [(24, 0), (24, 4), (31, 4)])
-  hand_over(tab, [(0, 21), (31, 0)])
+  stroke(tab, [(31, 3), (28, 3), (28, 4), (22, 4), (22, 5), (11, 5), (11, 6), (10, 6), (10, 9)])
+  stroke(tab, [(10, 9), (12, 9), (12, 12), (4, 12), (4, 15), (9, 15), (9, 21)])
+  stroke(tab, [(11, 13), (14, 13), (14, 14), (12, 14)])
+  stroke(tab, [(11, 16), (10, 16), (10, 17), (12, 17)])
+  hand_over(tab, [(0, 0)])
 }

@@ -58,8 +58,8 @@ test "the treaty is sealed for just as long as every term is met" {
   settle_merrow(tab)
   tab.click("See it sealed")
   expect tab.texts(css("dialog h2")) == ["Treaty of the Vale of Merrow"]
-  expect tab.count(css(".seal")) == 2 and tab.count(css("dialog .marker")) == 11
-  expect tab.is_visible("The border runs for 61 km, and has 11 markers.")
+  expect tab.count(css(".seal")) == 2 and tab.count(css("dialog .marker")) == 27
+  expect tab.is_visible("The border runs for 68 km, and has 27 markers.")
   tab.click("Close")
   tab.click("Undo")
   expect not tab.is_visible("See it sealed")

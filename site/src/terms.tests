@@ -1,8 +1,7 @@
 import test_tabs { BrowserTab, css, open_tab }
+import ./atlas/settlements { flip, sealed }
 import ./hands { hand_over, settle_merrow, stroke }
-import ./rules/grid { all_cells, column_of, row_of }
 import ./rules/link_code
-import ./rules/territory { Country }
 
 with test_tabs
 
@@ -14,15 +13,15 @@ test "each term shows its figure, and is met just up to its limit" {
     "Enclaves 0 Met: none",
     "Tangled roads 0 Met: none",
     "Land, km² Even Met: within 3",
-    "Farms Even Met: within 1",
-    "Residents moved 814 Met: at most 950",
-    "Markers 11 Met: at most 30",
+    "Farms Aldory +1 Met: within 1",
+    "Residents moved 912 Met: at most 950",
+    "Markers 27 Met: at most 30",
   ]
 
   tab.click("Brevia")
-  stroke(tab, [(0, 5), (2, 5)])
+  stroke(tab, [(22, 5), (20, 5)])
   expect tab.texts(css(".term"))[2] == "Land, km² Brevia +3 Met: within 3"
-  stroke(tab, [(3, 5)])
+  stroke(tab, [(19, 5)])
   expect tab.texts(css(".term:not(.met)")) == ["Land, km² Brevia +4 Aim: within 3"]
 }
 
@@ -47,19 +46,19 @@ test "nobody signs while Aldory is too far ahead in land, or in farms" {
   tab = open_tab("/")
   settle_merrow(tab)
   tab.click("Aldory")
-  stroke(tab, [(0, 4), (2, 4)])
+  stroke(tab, [(12, 6), (14, 6)])
   expect tab.texts(css(".term"))[2] == "Land, km² Aldory +3 Met: within 3"
   expect tab.is_visible("See it sealed")
-  stroke(tab, [(0, 3)])
+  stroke(tab, [(15, 6)])
   expect tab.texts(css(".term:not(.met)")) == ["Land, km² Aldory +4 Aim: within 3"]
   expect not tab.is_visible("See it sealed")
 
-  // Each of these two cells is a farm beside the border.
+  // Aldory is one farm ahead already, and the last of these three cells is another.
   for _ in 0..2 { tab.click("Undo") }
-  stroke(tab, [(3, 4)])
+  stroke(tab, [(5, 13), (6, 13)])
   expect tab.texts(css(".term"))[3] == "Farms Aldory +1 Met: within 1"
   expect tab.is_visible("See it sealed")
-  stroke(tab, [(24, 14)])
+  stroke(tab, [(7, 13)])
   expect tab.texts(css(".term:not(.met)")) == ["Farms Aldory +2 Aim: within 1"]
   expect not tab.is_visible("See it sealed")
   tab.click("Treaty")
@@ -69,13 +68,7 @@ test "nobody signs while Aldory is too far ahead in land, or in farms" {
 
 // Opens the border that `settle_merrow` paints, with these cells given to the other country.
 fn open_settlement_but(flipped: [(Int, Int)]) -> BrowserTab {
-  owners = all_cells().map(cell => {
-    (x, y) = (column_of(cell), row_of(cell))
-    is_aldory = y >= 15 or (x <= 6 and y >= 5) or (9 <= x <= 16 and y >= 12) or (x >= 24 and y <= 4)
-    if is_aldory != flipped.has((x, y)) { Country.aldory } else { Country.brevia }
-  })
-
-  open_tab("/?sheet=merrow&offer={link_code.write(owners)}")
+  open_tab("/?sheet=merrow&offer={link_code.write(flip(sealed, flipped))}")
 }
 
 fn expect_sole_objection(flipped: [(Int, Int)], term: Str, name: Str, paper: Str) {
@@ -93,26 +86,28 @@ test "with no objection, both governments agree" {
   expect open_settlement_but([]).is_visible("Both governments agree!")
 }
 
+// Giving this cell away saves two markers, which leaves enough to go round another.
+const step = (11, 6)
+
 test "one enclave is enough to stop the treaty" {
-  expect_sole_objection([(8, 1)], "Enclaves 1 Aim: none", "enclaves", "Enclaves")
+  expect_sole_objection([step, (8, 1)], "Enclaves 1 Aim: none", "enclaves", "Enclaves")
 }
 
 test "one tangled road is enough to stop the treaty" {
-  expect_sole_objection([(11, 0)], "Tangled roads 1 Aim: none", "roads", "Roads")
+  expect_sole_objection([(14, 12)], "Tangled roads 1 Aim: none", "roads", "Roads")
 }
 
 test "moving too many residents is enough to stop the treaty" {
   expect_sole_objection(
-    [(24, 2)],
-    "Residents moved 1,024 Aim: at most 950",
+    [step, (26, 5)],
+    "Residents moved 1,072 Aim: at most 950",
     "residents",
     "Exchange",
   )
 }
 
 test "one marker too many is enough to stop the treaty" {
-  notches = [(3, 0), (5, 0), (7, 0), (5, 21), (7, 21)]
-  expect_sole_objection(notches, "Markers 31 Aim: at most 30", "markers", "Walk")
+  expect_sole_objection([(15, 6)], "Markers 31 Aim: at most 30", "markers", "Walk")
 }
 
 test "each sheet shows its own limits" {
