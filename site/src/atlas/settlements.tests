@@ -1,6 +1,7 @@
 // Borders for the Vale of Merrow that tests start from.
+import ../rules/grid { all_cells, column_of, row_of }
 import ../rules/helpers { at }
-import ../rules/territory { Territory }
+import ../rules/territory { Country, Territory }
 import ./sheet { read_owners }
 
 // This meets every term. It's what `settle_merrow` paints.
@@ -30,6 +31,13 @@ const sealed_drawing = """
     ##########......................
     ##########......................
     """
+
+// This cuts the village of Merrow off from the rest of Aldory, and meets every other term.
+pub const cut_off: Territory = all_cells().map(cell => {
+  (x, y) = (column_of(cell), row_of(cell))
+  is_aldory = y >= 15 or (x <= 6 and y >= 5) or (9 <= x <= 16 and y >= 12) or (x >= 24 and y <= 4)
+  if is_aldory { Country.aldory } else { Country.brevia }
+})
 
 // Gives the cell at each column and row to the other country.
 pub fn flip(take owners: Territory, cells: [(Int, Int)]) -> Territory {
