@@ -1,7 +1,9 @@
 // The text of the treaty, which is a draft until every term is met.
 import ../atlas/sheet { Sheet }
+import ../rules/grid { Cell }
 import ../rules/ledger { Ledger }
 import ../rules/mandate { Term }
+import ../rules/scraps { can_walk_home }
 import ../rules/survey { Survey }
 import ../rules/territory { Country }
 import ./amounts { listed, times }
@@ -27,6 +29,11 @@ pub fn Treaty.new(sheet: Sheet, survey: Survey) -> Treaty {
       sheet.old_owners.count(it => it == country) - survey.owners.count(it => it == country)
         <= sheet.mandate.land
     }
+  }
+
+  // A sealed treaty leaves nobody cut off from their country.
+  claim if result.is_agreed {
+    every cell: Cell { can_walk_home(sheet.old_owners, survey.owners, cell) }
   }
 
   // The second article has a clause for each enclave, which names the piece that surrounds it.
