@@ -1,5 +1,5 @@
 import test_tabs { css, open_tab, role, wait }
-import ./rules/helpers { dots, rings }
+import ./rules/helpers { dots, rings, sketch }
 import ./rules/link_code
 
 with test_tabs
@@ -31,6 +31,17 @@ test "the page fits a phone, and a small laptop shows all of the terms" {
   tab.resize(1366, 700)
   terms = tab.bounding_box(css(".terms"))
   expect terms.y + terms.height <= 700.0
+}
+
+test "all seven terms fit a small laptop and a phone, even with their widest figures" {
+  tab = open_tab("/?sheet=merrow&offer={link_code.write(each(sketch([]), dots()))}")
+  tab.resize(1366, 700)
+  terms = tab.bounding_boxes(css(".term"))
+  expect terms.size == 7 and terms.all(it => it.y + it.height <= 700.0)
+  for width in [1366, 992, 673, 360] {
+    tab.resize(width, 700)
+    expect not tab.overflows_horizontally(css("html, .terms, .term"))
+  }
 }
 
 test "ten nested enclaves can all be read, even on a phone" {

@@ -17,3 +17,9 @@ test "nobody signs while land is cut off" {
   expect tab.has_text(css(".preamble"), "They don't yet agree on scraps.")
   expect tab.count(css(".seal")) == 0
 }
+
+test "no old border has a scrap" {
+  (sheet, enclaves) = each(("merrow", 9), ("oxbow", 4), ("wager", 16))
+  expect open_tab("/?sheet={sheet}").texts(css(".term"))[..2]
+    == ["Enclaves {enclaves} Aim: none", "Cut-off scraps 0 Met: none"]
+}

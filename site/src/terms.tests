@@ -11,6 +11,7 @@ test "each term shows its figure, and is met just up to its limit" {
   settle_merrow(tab)
   expect tab.texts(css(".term")) == [
     "Enclaves 0 Met: none",
+    "Cut-off scraps 0 Met: none",
     "Tangled roads 0 Met: none",
     "Land, km² Even Met: within 3",
     "Farms Aldory +1 Met: within 1",
@@ -20,7 +21,7 @@ test "each term shows its figure, and is met just up to its limit" {
 
   tab.click("Brevia")
   stroke(tab, [(22, 5), (20, 5)])
-  expect tab.texts(css(".term"))[2] == "Land, km² Brevia +3 Met: within 3"
+  expect tab.texts(css(".term"))[3] == "Land, km² Brevia +3 Met: within 3"
   stroke(tab, [(19, 5)])
   expect tab.texts(css(".term:not(.met)")) == ["Land, km² Brevia +4 Aim: within 3"]
 }
@@ -30,8 +31,9 @@ test "a term that isn't met says so, and opens its paper" {
 
   // The ring of Merrow has 56 cells and 5 farms.
   hand_over(tab, [(24, 2)])
-  expect tab.texts(css(".term"))[..4] == [
+  expect tab.texts(css(".term"))[..5] == [
     "Enclaves 7 Aim: none",
+    "Cut-off scraps 0 Met: none",
     "Tangled roads 4 Aim: none",
     "Land, km² Brevia +56 Aim: within 3",
     "Farms Brevia +5 Aim: within 1",
@@ -47,7 +49,7 @@ test "nobody signs while Aldory is too far ahead in land, or in farms" {
   settle_merrow(tab)
   tab.click("Aldory")
   stroke(tab, [(12, 6), (14, 6)])
-  expect tab.texts(css(".term"))[2] == "Land, km² Aldory +3 Met: within 3"
+  expect tab.texts(css(".term"))[3] == "Land, km² Aldory +3 Met: within 3"
   expect tab.is_visible("See it sealed")
   stroke(tab, [(15, 6)])
   expect tab.texts(css(".term:not(.met)")) == ["Land, km² Aldory +4 Aim: within 3"]
@@ -56,7 +58,7 @@ test "nobody signs while Aldory is too far ahead in land, or in farms" {
   // Aldory is one farm ahead already, and the last of these three cells is another.
   for _ in 0..2 { tab.click("Undo") }
   stroke(tab, [(5, 13), (6, 13)])
-  expect tab.texts(css(".term"))[3] == "Farms Aldory +1 Met: within 1"
+  expect tab.texts(css(".term"))[4] == "Farms Aldory +1 Met: within 1"
   expect tab.is_visible("See it sealed")
   stroke(tab, [(7, 13)])
   expect tab.texts(css(".term:not(.met)")) == ["Farms Aldory +2 Aim: within 1"]
@@ -93,6 +95,17 @@ test "one enclave is enough to stop the treaty" {
   expect_sole_objection([step, (8, 1)], "Enclaves 1 Aim: none", "enclaves", "Enclaves")
 }
 
+test "one scrap is enough to stop the treaty" {
+  expect_sole_objection([(0, 0)], "Cut-off scraps 1 Aim: none", "scraps", "Enclaves")
+}
+
+test "a lone cell at the frame is no objection if its country held it before" {
+  tab = open_settlement_but([(31, 0)])
+  expect tab.texts(css(".term"))[6] == "Markers 30 Met: at most 30"
+  tab.click("See it sealed")
+  expect tab.count(css(".seal")) == 2
+}
+
 test "one tangled road is enough to stop the treaty" {
   expect_sole_objection([(14, 12)], "Tangled roads 1 Aim: none", "roads", "Roads")
 }
@@ -111,6 +124,6 @@ test "one marker too many is enough to stop the treaty" {
 }
 
 test "each sheet shows its own limits" {
-  expect open_tab("/?sheet=wager").texts(css(".term .aim"))[2..]
+  expect open_tab("/?sheet=wager").texts(css(".term .aim"))[3..]
     == ["Met: even", "Met: even", "Met: at most 600", "Aim: at most 10"]
 }

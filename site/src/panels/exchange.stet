@@ -30,7 +30,7 @@ pub view ExchangePanel() {
 
   if not proposal.is_changed {
     <p class="advice">
-      "Redraw the border until all six terms under the map are met. "
+      "Redraw the border until all seven terms under the map are met. "
       "Pick a country and drag across the map, or pick "
       <b>"Hand over"</b>
       " and click an enclave."

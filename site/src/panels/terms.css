@@ -1,11 +1,11 @@
-.terms { display: grid; grid-template-columns: repeat(6, minmax(max-content, 1fr)); gap: 0.35rem; margin: 0; padding: 0; list-style: none; }
+.terms { display: grid; grid-template-columns: repeat(7, auto); gap: 0.25rem; margin: 0; padding: 0; list-style: none; }
 li { display: grid; margin: 0; }
 
 .term {
   display: grid;
   grid-template-columns: 1fr;
   gap: 0;
-  padding: 0.3rem 0.45rem;
+  padding: 0.3rem;
   border: 1px solid var(--rule);
   border-radius: var(--radius);
   background: var(--leaf);
@@ -15,12 +15,14 @@ li { display: grid; margin: 0; }
 }
 .term:hover { border-color: var(--foreground); }
 small { font-size: 0.75rem; }
-b { font: 700 1.15rem/1.25 var(--font-heading); }
+b { font: 700 1rem/1.4 var(--font-heading); }
 .aim { display: flex; align-items: center; gap: 0.15rem; color: light-dark(#96500c, #e8b065); }
 
 .met { border-color: var(--met-rule); background: var(--met); }
 .met .aim { color: light-dark(#38631a, #abd486); }
 
 @media (max-width: 42rem) {
-  .terms { grid-template-columns: repeat(3, minmax(0, 1fr)); }
+  .terms { grid-template-columns: repeat(6, minmax(0, 1fr)); }
+  li { grid-column: span 3; }
+  li:nth-child(-n + 3) { grid-column: span 2; }
 }

@@ -7,7 +7,7 @@ import ../words/amounts
 import ../words/terms
 
 table paper_on(term: Term) -> Paper {
-  :enclaves                     => :enclaves
+  :enclaves or :scraps          => :enclaves
   :roads                        => :roads
   :land or :farms or :residents => :exchange
   :markers                      => :walk

@@ -25,6 +25,9 @@ spec fn is_whole_patch(owners: Territory, scrap: Scrap) -> Bool {
 }
 
 pub fn find(old_owners: Territory, pieces: Pieces) -> List<Scrap> {
+  claim never panics
+  claim terminates
+
   // Every scrap is listed, once, and nothing else is.
   claim every cell: Cell {
     result.count(it => it.cells.has(cell)) == Int(is_in_scrap(old_owners, pieces, cell))

@@ -7,6 +7,7 @@ import ../atlas/atlas { Frontier }
 import ../rules/brush { Brush }
 import ../rules/grid { Cell, Spot }
 import ../rules/ledger { Ledger }
+import ../rules/scraps
 import ../rules/survey { Survey }
 import ../rules/territory { Territory }
 
@@ -36,9 +37,10 @@ live settled: Territory = saved_proposal(@frontier)
 
 pub live owners: Territory = @stroke?.owners else @settled
 pub live survey = Survey(@owners)
+pub live cut_off = scraps.find(@sheet.old_owners, @survey.pieces)
 pub live census = @sheet.census()
 pub live accounts = Ledger(@census, @sheet.old_owners, @owners)
-pub live findings = @sheet.mandate.judge(@survey, @accounts, @sheet.roads)
+pub live findings = @sheet.mandate.judge(@survey, @cut_off, @accounts, @sheet.roads)
 pub live is_agreed = @findings.all(it => it.is_met())
 pub live is_changed = @owners != @sheet.old_owners
 pub live can_undo = @histories[Int(@frontier)].can_undo()

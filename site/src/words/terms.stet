@@ -2,6 +2,7 @@ import ../rules/mandate { Finding, Term }
 
 pub table title(term: Term) -> Str {
   :enclaves  => "Enclaves"
+  :scraps    => "Cut-off scraps"
   :roads     => "Tangled roads"
   :land      => "Land, km²"
   :farms     => "Farms"

@@ -18,6 +18,7 @@ pub fn Treaty.new(sheet: Sheet, survey: Survey) -> Treaty {
     sheet.mandate.is_kept(
       term,
       survey,
+      scraps.find(sheet.old_owners, survey.pieces),
       Ledger(sheet.census(), sheet.old_owners, survey.owners),
       sheet.roads,
     )
@@ -49,7 +50,8 @@ pub fn Treaty.new(sheet: Sheet, survey: Survey) -> Treaty {
   }
 
   accounts = Ledger(sheet.census(), sheet.old_owners, survey.owners)
-  unmet = sheet.mandate.judge(survey, accounts, sheet.roads).filter(it => not it.is_met())
+  cut_off = scraps.find(sheet.old_owners, survey.pieces)
+  unmet = sheet.mandate.judge(survey, cut_off, accounts, sheet.roads).filter(it => not it.is_met())
   verdict = if unmet.is_empty() {
     "have agreed as follows, and set their seals to it."
   } else {
