@@ -34,6 +34,11 @@ pub fn dots() -> Territory {
   })
 }
 
+// The north-west cell is Aldory's.
+pub fn chessboard() -> Territory {
+  all_cells().map(cell => Country.all[(column_of(cell) + row_of(cell)) % 2])
+}
+
 // The rings with some cells flipped, which gives anything from deep nesting to pure noise.
 pub fn tangle(seed: u32) -> Territory {
   var rng = random.new(seed), owners = rings()

@@ -1,4 +1,4 @@
-// A slow, plain list of a map's enclaves, which uses none of the code that finds or names them.
+// Slow, plain lists of a map's enclaves and scraps, which use none of the code that finds or names them.
 import ../atlas/sheet { Sheet }
 import ../rules/territory { Territory }
 
@@ -6,7 +6,7 @@ pub data Entry { name: Text, owner: Text, host: Text, depth: Int, cells: List<In
 
 // Works inward from the rim. A piece is surrounded by the one that it's first reached from.
 pub fn enclaves_on(map: Sheet, owners: Territory) -> List<Entry> {
-  labels = label_pieces(owners)
+  labels = label_cells(owners, contacts)
   var reached = Set.of(rim.map(cell => labels[cell])).keys().map(label => (label, 0))
   var entries = List<Entry>(), next = 0
   while next < reached.size {
@@ -30,9 +30,28 @@ pub fn enclaves_on(map: Sheet, owners: Territory) -> List<Entry> {
   entries.sorted_by(it => it.cells[0])
 }
 
-// Labels each cell with the first cell of its piece.
-fn label_pieces(owners: Territory) -> List<Int> {
-  joins = contacts.filter(((a, b)) => owners[a] == owners[b])
+pub data Scrap { name: Text, owner: Text, cells: List<Int> }
+
+pub fn scraps_on(map: Sheet, owners: Territory) -> List<Scrap> {
+  (pieces, patches) = (label_cells(owners, contacts), label_cells(owners, sides))
+  var found = List<Scrap>()
+  for first in every_cell.filter(cell => patches[cell] == cell) {
+    leads_home = rim.any(cell => patches[cell] == first and map.old_owners[cell] == owners[first])
+    is_in_enclave = rim.all(cell => pieces[cell] != pieces[first])
+    if leads_home or is_in_enclave { continue }
+    found.push(Scrap {
+      name: local_name(map, patches, first),
+      owner: owners[first].title,
+      cells: every_cell.filter(cell => patches[cell] == first),
+    })
+  }
+
+  found
+}
+
+// Labels each cell with the first that it's joined to, by way of these pairs.
+fn label_cells(owners: Territory, pairs: [(Int, Int)]) -> List<Int> {
+  joins = pairs.filter(((a, b)) => owners[a] == owners[b])
   var labels = List.filled_by(704, cell => cell)
   while joins.any(((a, b)) => labels[a] != labels[b]) {
     for (a, b) in joins { labels[b] = min(labels[a], labels[b]) }
@@ -45,6 +64,10 @@ fn name_of(map: Sheet, owners: Territory, labels: [Int], label: Int) -> Text {
   own = rim.count(cell => labels[cell] == label)
   others = rim.count(cell => labels[cell] != label and owners[cell] == owners[label])
   if own > others { return "Mainland {owners[label].title}" }
+  local_name(map, labels, label)
+}
+
+fn local_name(map: Sheet, labels: [Int], label: Int) -> Text {
   for village in map.villages.sorted_by(it => -Int(it.residents)) {
     if labels[village.cell] == label { return village.name }
   }
@@ -55,6 +78,7 @@ fn name_of(map: Sheet, owners: Territory, labels: [Int], label: Int) -> Text {
 const every_cell: List<Int> = List.filled_by(704, cell => cell)
 const rim = every_cell.filter(cell => (cell % 32 is 0 | 31) or (cell / 32 is 0 | 21))
 const contacts = list_contacts()
+const sides = contacts.filter(((a, b)) => a % 32 == b % 32 or a / 32 == b / 32)
 
 // Each two cells that touch, both ways round.
 fn list_contacts() -> List<(Int, Int)> {

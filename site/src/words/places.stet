@@ -1,8 +1,9 @@
 // What the commission calls the places on a sheet.
-import ../atlas/sheet { Sheet }
+import ../atlas/sheet { Sheet, Village }
 import ../rules/edges { Corner }
 import ../rules/grid { Cell, all_cells, column_of, is_on_rim, row_of, rows }
 import ../rules/pieces { Pieces }
+import ../rules/scraps { Scrap }
 import ../rules/territory { Territory }
 
 // A grid reference counts kilometers east and north from the south-west corner of the map.
@@ -24,7 +25,14 @@ pub fn describe_cell(sheet: Sheet, owners: Territory, cell: Cell) -> Text {
 
 pub fn piece_name(sheet: Sheet, pieces: Pieces, head: Cell) -> Text {
   if is_mainland(pieces, head) { return "Mainland {pieces.owners[head].title}" }
-  villages = sheet.villages.filter(village => pieces.heads[village.cell] == head)
+  name_after(sheet.villages.filter(village => pieces.heads[village.cell] == head), head)
+}
+
+pub fn scrap_name(sheet: Sheet, scrap: Scrap) -> Text {
+  name_after(sheet.villages.filter(village => scrap.cells.has(village.cell)), scrap.head)
+}
+
+fn name_after(villages: [Village], head: Cell) -> Text {
   villages.max_by(village => village.residents)?.name else "Parcel {cell_reference(head)}"
 }
 

@@ -3,7 +3,7 @@ import ../atlas/sheet { Sheet }
 import ../rules/grid { Cell }
 import ../rules/ledger { Ledger }
 import ../rules/mandate { Term }
-import ../rules/scraps { can_walk_home }
+import ../rules/scraps { Scrap, can_walk_home }
 import ../rules/survey { Survey }
 import ../rules/territory { Country }
 import ./amounts { listed, times }
@@ -14,11 +14,12 @@ pub data Article { title: Text, paragraphs: List<Text> }
 pub data Treaty { title: Text, is_agreed: Bool, preamble: Text, articles: List<Article> }
 
 pub fn Treaty.new(sheet: Sheet, survey: Survey) -> Treaty {
+  spec all_scraps = scraps.find(sheet.old_owners, survey.pieces)
   claim result.is_agreed == every term: Term {
     sheet.mandate.is_kept(
       term,
       survey,
-      scraps.find(sheet.old_owners, survey.pieces),
+      all_scraps,
       Ledger(sheet.census(), sheet.old_owners, survey.owners),
       sheet.roads,
     )
@@ -38,15 +39,20 @@ pub fn Treaty.new(sheet: Sheet, survey: Survey) -> Treaty {
   }
 
   // The second article has a clause for each enclave, which names the piece that surrounds it.
-  claim if not survey.enclaves.is_empty() {
-    result.articles[1].paragraphs.size == survey.enclaves.size
-  }
-
   claim every at, enclave in survey.enclaves {
     name = places.piece_name(sheet, survey.pieces, enclave.head)
     host = places.piece_name(sheet, survey.pieces, enclave.host)
     result.articles[1].paragraphs[at]
       == "{name} belongs to {survey.owners[enclave.head].title}, and is surrounded by {host}."
+  }
+
+  // If there's none, one clause says so. The article ends with a clause for each scrap.
+  spec first_on_scraps = max(survey.enclaves.size, 1)
+  claim result.articles[1].paragraphs.size == first_on_scraps + all_scraps.size
+  claim every at, scrap in all_scraps {
+    (name, owner) = (places.scrap_name(sheet, scrap), survey.owners[scrap.head])
+    result.articles[1].paragraphs[first_on_scraps + at]
+      == "{name}, {scrap.cells.size} km², is cut off from the rest of {owner.title}."
   }
 
   accounts = Ledger(sheet.census(), sheet.old_owners, survey.owners)
@@ -62,17 +68,20 @@ pub fn Treaty.new(sheet: Sheet, survey: Survey) -> Treaty {
     title: "{if unmet.is_empty() { "Treaty" } else { "Draft treaty" }} of {sheet.title.replace("The ", "the ")}",
     is_agreed: unmet.is_empty(),
     preamble: "The Kingdom of Aldory and the Republic of Brevia, wishing to know where each of them ends, {verdict}",
-    articles: articles(sheet, survey, accounts),
+    articles: articles(sheet, survey, cut_off, accounts),
   }
 }
 
-fn articles(sheet: Sheet, survey: Survey, accounts: Ledger) -> List<Article> {
+fn articles(sheet: Sheet, survey: Survey, cut_off: [Scrap], accounts: Ledger) -> List<Article> {
   var all: List<Article> = [
     Article {
       title: "The exchange",
       paragraphs: Country.all.map(giver => cession(sheet, survey, accounts, giver)),
     },
-    Article { title: "Enclaves", paragraphs: enclave_clauses(sheet, survey) },
+    Article {
+      title: "Enclaves",
+      paragraphs: enclave_clauses(sheet, survey) + scrap_clauses(sheet, survey, cut_off),
+    },
     Article { title: "Roads", paragraphs: road_clauses(sheet, survey) },
     Article { title: "The border", paragraphs: border_clauses(survey) },
   ]
@@ -104,6 +113,13 @@ fn enclave_clauses(sheet: Sheet, survey: Survey) -> List<Text> {
     name = places.piece_name(sheet, survey.pieces, enclave.head)
     host = places.piece_name(sheet, survey.pieces, enclave.host)
     "{name} belongs to {survey.owners[enclave.head].title}, and is surrounded by {host}."
+  })
+}
+
+fn scrap_clauses(sheet: Sheet, survey: Survey, cut_off: [Scrap]) -> List<Text> {
+  cut_off.map(scrap => {
+    (name, owner) = (places.scrap_name(sheet, scrap), survey.owners[scrap.head])
+    "{name}, {scrap.cells.size} km², is cut off from the rest of {owner.title}."
   })
 }
 

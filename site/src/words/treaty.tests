@@ -1,5 +1,6 @@
 import ../atlas/atlas { Frontier }
-import ../rules/helpers { dots, rings, sketch, tangle }
+import ../atlas/sheet { read_owners }
+import ../rules/helpers { chessboard, dots, rings, sketch, tangle }
 import ../rules/territory { Territory }
 import ./gazetteer
 import ./walker
@@ -11,7 +12,7 @@ fn article(frontier: Frontier, owners: Territory, heading: Str) -> List<Text> {
   rest.cut_text("\n\n").0.lines().map(line => Text(line))
 }
 
-fn expect_every_enclave(frontier: Frontier, owners: Territory) {
+fn expect_enclaves_and_scraps(frontier: Frontier, owners: Territory) {
   var clauses = gazetteer.enclaves_on(frontier.sheet(), owners).map(it => {
     "{it.name} belongs to {it.owner}, and is surrounded by {it.host}."
   })
@@ -20,19 +21,34 @@ fn expect_every_enclave(frontier: Frontier, owners: Territory) {
     clauses.push("Neither country keeps an enclave in the other.")
   }
 
+  for it in gazetteer.scraps_on(frontier.sheet(), owners) {
+    clauses.push("{it.name}, {it.cells.size} km², is cut off from the rest of {it.owner}.")
+  }
+
   expect article(frontier, owners, "Article 2. Enclaves") == clauses
 }
 
-test "the treaty lists every enclave with the piece that surrounds it" (
+test "the treaty lists every enclave with the piece that surrounds it, and then every scrap" (
   frontier: Frontier,
   seed: u32,
 ) {
-  expect_every_enclave(frontier, tangle(seed))
+  expect_enclaves_and_scraps(frontier, tangle(seed))
 }
 
 test "that holds for each old border, and for the emptiest, deepest and most crowded maps" {
-  for frontier in Frontier.all { expect_every_enclave(frontier, frontier.sheet().old_owners) }
-  for owners in [sketch([]), rings(), dots()] { expect_every_enclave(:merrow, owners) }
+  for frontier in Frontier.all {
+    expect_enclaves_and_scraps(frontier, frontier.sheet().old_owners)
+  }
+
+  for owners in [sketch([]), rings(), dots(), chessboard()] {
+    expect_enclaves_and_scraps(:merrow, owners)
+  }
+}
+
+test "a scrap is named after its largest village, even if it's all that its country has" {
+  east = read_owners((".".repeat(24) + "#".repeat(8)).repeat(22))
+  expect article(:merrow, east, "Article 2. Enclaves")[1..]
+    == ["Montbrev, 176 km², is cut off from the rest of Aldory."]
 }
 
 test "the walk in any treaty retraces its border" (frontier: Frontier, seed: u32) {
