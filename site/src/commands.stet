@@ -4,6 +4,7 @@ import widgets/shortcuts { Command }
 import ./map/caption { Legend }
 import ./state/proposal
 import ./state/tools { Tool }
+import ./words/terms
 
 type Order = choose(Tool) | toggle_width | undo | redo | cancel_stroke
 
@@ -36,9 +37,10 @@ pub view HelpDialog(on.close) {
   <dialog.Dialog aria-label="How it works" on.close={on.close()}>
     <h2>"You are the boundary commission"</h2>
     <p>
-      "Paint each cell with its proposed owner. Both governments will sign once no enclaves are left, "
+      "Paint each cell with its proposed owner. Both governments will sign once no enclaves or scraps are left, "
       "no road is tangled by crossing the border more than once, and the land and farms come out about even."
     </p>
+    <p>{terms.what_a_scrap_is}</p>
     <p>
       "They won't move many people, so mind the towns. They won't pay for many markers either, "
       "and every turn of the border needs one."

@@ -1,4 +1,5 @@
 // What the open paper points out on the map.
+import ../rules/grid { Cell }
 import ../state/proposal
 import ../state/reading
 import ./shapes { Point, middle_of, point_of }
@@ -20,7 +21,13 @@ pub view Spotlight() {
       class="spotlight area"
       d={shapes.squares(proposal.survey.pieces.cells_with(head))}
     />
+    :scrap(head) => <path class="spotlight area" d={shapes.squares(scrap_cells(head))}/>
   }
+}
+
+// A scrap that's picked may just have been painted away.
+fn scrap_cells(head: Cell) -> List<Cell> {
+  proposal.cut_off.first_where(it => it.head == head)?.cells else []
 }
 
 pub fn spotlit_points() -> List<Point> {
@@ -32,6 +39,7 @@ pub fn spotlit_points() -> List<Point> {
     }
     :road(index) => proposal.sheet.roads.get(index)?.cells.map(middle_of) else []
     :piece(head) => proposal.survey.pieces.cells_with(head).map(middle_of)
+    :scrap(head) => scrap_cells(head).map(middle_of)
   }
 }
 

@@ -1,10 +1,11 @@
-// Every enclave, under the piece that surrounds it.
-import extra/tree_view { Item }
+// Every enclave, under the piece that surrounds it, and then every scrap.
+import extra/tree_view { Item, Row }
 import ../rules/enclaves { Enclave, depth_of }
 import ../rules/grid { Cell }
 import ../state/proposal
 import ../state/reading
 import ../words/places
+import ../words/terms
 
 fn name_of(head: Cell) -> Text {
   places.piece_name(proposal.sheet, proposal.survey.pieces, head)
@@ -28,7 +29,7 @@ fn branch(head: Cell) -> Item {
 }
 
 fn head_of(id: Str) -> Cell {
-  Cell(id.to_int() else panic("a row's id is its piece's head"))
+  Cell(id.to_int() else panic("a row's id is the head of its piece or scrap"))
 }
 
 pub view EnclavesPanel() {
@@ -45,12 +46,14 @@ pub view EnclavesPanel() {
     </p>
     <EnclaveTree found={@found} key={proposal.frontier}/>
   }
+  if not proposal.cut_off.is_empty() { <Scraps key={proposal.frontier}/> }
   <p class="muted">
     <small>
       "An enclave is wholly surrounded by the other country, so land that reaches the frame isn't one. "
-      "Cells join at a corner only from north-west to south-east."
+      "In finding enclaves, cells join at a corner only from north-west to south-east."
     </small>
   </p>
+  <p class="muted"><small>{terms.what_a_scrap_is}</small></p>
 }
 
 view EnclaveTree(found: [Enclave]) {
@@ -71,12 +74,37 @@ view EnclaveTree(found: [Enclave]) {
     on.open={@closed = @host_ids.filter(id => not value.has(id))}
     on.select={reading.show(:piece(head_of(value)))}
   >
-    view text(row) {
-      <span class="piece of-{proposal.owners[head_of(row.id)].name}">
-        <span class="swatch"></span>
-        <b>{row.label}</b>
-        <small>{row.detail}</small>
-      </span>
-    }
+    view text(row) { <Place row={row}/> }
   </tree_view.Tree>
+}
+
+view Scraps() {
+  live items = proposal.cut_off.map(scrap => Item {
+    id: "{scrap.head}",
+    label: places.scrap_name(proposal.sheet, scrap),
+    detail: "{scrap.cells.size} km² of {proposal.owners[scrap.head].title}",
+  })
+  live selected: Text? = if reading.spotlight is some(:scrap(head)) { "{head}" } else { none }
+
+  <p class="summary">
+    <b>{@items.size.with_noun("cut-off scrap", "cut-off scraps")}</b>
+    ". Pick one to find it on the map."
+  </p>
+  <tree_view.Tree
+    class="nest"
+    items={@items}
+    label="Scraps"
+    selected={@selected}
+    on.select={reading.show(:scrap(head_of(value)))}
+  >
+    view text(row) { <Place row={row}/> }
+  </tree_view.Tree>
+}
+
+view Place(row: Row) {
+  <span class="piece of-{proposal.owners[head_of(row.id)].name}">
+    <span class="swatch"></span>
+    <b>{row.label}</b>
+    <small>{row.detail}</small>
+  </span>
 }

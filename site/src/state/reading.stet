@@ -9,8 +9,8 @@ pub table Paper | title: Str {
   walk          | "Walk"
 }
 
-// A road or a leg is given by its position in its list.
-pub type Spotlight = piece(Cell) | road(Int) | leg(Int)
+// A piece or a scrap is given by its head, and a road or a leg by its position in its list.
+pub type Spotlight = piece(Cell) | scrap(Cell) | road(Int) | leg(Int)
 
 pub var paper = Paper.exchange
 pub var spotlight: Spotlight? = none
