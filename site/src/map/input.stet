@@ -1,6 +1,7 @@
 // Turns the pointer and the keys into uses of the tool that's in hand.
 import ../rules/edges { Heading }
 import ../rules/grid { Spot }
+import ../rules/territory { Territory }
 import ../state/proposal
 import ../state/tools
 import ./shapes { cell_size, full_height, full_width, margin }
@@ -10,6 +11,14 @@ const farthest = 10_000
 
 // The pointer that's painting. A second finger is ignored until this one lifts.
 var painter: Int? = none
+
+// A pointer's press has no click count, so the page times double clicks itself.
+const double_click_ms = 500.0
+
+// A press with Hand over, and the painting that it left.
+data HandOver { at: Spot, time_stamp: F64, owners: Territory }
+
+var last_hand_over: HandOver? = none
 
 fn spot_under(event: PointerEvent) -> Spot {
   x = (event.x / event.width * F64(full_width) - F64(margin)) / F64(cell_size)
@@ -28,7 +37,18 @@ pub fn press(event: PointerEvent) {
   event.stop_propagation()
   if event.button != 0 or (@painter is some(painter) and painter != event.id) { return }
   @painter = event.id
-  tools.press(spot_under(event))
+  if tools.tool == :hand_over { hand_over_once(event) } else { tools.press(spot_under(event)) }
+}
+
+// A piece that's handed over merges with its neighbors, so a second click would give them all away.
+fn hand_over_once(event: PointerEvent) {
+  at = spot_under(event)
+  is_repeat = @last_hand_over is some(last)
+    and last.at == at
+    and event.time_stamp - last.time_stamp <= double_click_ms
+    and last.owners == proposal.owners
+  if not is_repeat { tools.press(at) }
+  @last_hand_over = HandOver { at, time_stamp: event.time_stamp, owners: proposal.owners }
 }
 
 fn point(event: PointerEvent) { tools.point_at(spot_under(event).cell()) }
