@@ -32,6 +32,11 @@ pub fn hand_over(tab: BrowserTab, cells: [(Int, Int)]) {
   for cell in cells { stroke(tab, [cell]) }
 }
 
+pub fn start_over(tab: BrowserTab) {
+  tab.click("Start over")
+  tab.click("Clear it")
+}
+
 // Clears the Vale of Merrow, from the innermost enclaves outward.
 pub fn hand_over_enclaves(tab: BrowserTab) {
   hand_over(tab, [

@@ -1,6 +1,6 @@
 import random
 import test_tabs { css, open_tab, wait }
-import ./hands { ceded_by, cells_in, point, stroke }
+import ./hands { ceded_by, cells_in, point, start_over, stroke }
 import ./rules/helpers { sketch }
 import ./rules/link_code
 
@@ -35,7 +35,7 @@ test "a wide brush paints nine cells, Restore gives some back, and Start over ca
   tab.click("Restore")
   stroke(tab, [(1, 7)])
   expect ceded_by(tab, "aldory") == [(3, 6), (3, 7), (3, 8)]
-  tab.click("Start over")
+  start_over(tab)
   expect ceded_by(tab, "aldory") == []
   tab.click("Undo")
   expect ceded_by(tab, "aldory").size == 3

@@ -1,5 +1,5 @@
 import test_tabs { BrowserTab, TabStorageArea, css, open_blank_tab, open_tab, role }
-import ./hands { ceded_by, point, stroke }
+import ./hands { ceded_by, point, start_over, stroke }
 
 with test_tabs
 
@@ -65,7 +65,7 @@ test "painting still works with a damaged save, an unknown sheet or a full disk"
 test "Start over can still be undone after another tab has painted a different sheet" {
   (first, second) = (open_tab("/"), open_tab("/?sheet=oxbow"))
   stroke(first, [(20, 0)])
-  first.click("Start over")
+  start_over(first)
   stroke(second, [(0, 21)])
   expect first.is_enabled("Undo")
   first.click("Undo")
@@ -91,7 +91,7 @@ test "proposals that an earlier version saved are kept, and don't come back afte
   tab.store(:local, "proposals", `{"drawings":{"merrow":"D","oxbow":"D"}}`.replace("D", drawing))
   tab.visit("/")
   expect ceded_by(tab, "brevia") == [(31, 21)]
-  tab.click("Start over")
+  start_over(tab)
   tab.reload()
   expect ceded_by(tab, "brevia") == []
   tab.click("Oxbow Meadows")

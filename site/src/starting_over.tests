@@ -1,5 +1,6 @@
-import test_tabs { BrowserTab, open_tab }
+import test_tabs { BrowserTab, css, open_tab }
 import ./atlas/settlements { sealed }
+import ./hands { ceded_by, start_over, stroke }
 import ./rules/link_code
 
 with test_tabs
@@ -13,10 +14,33 @@ test "a press of Start over and a reload don't lose the proposal" {
   expect tab.is_visible("See it sealed")
 }
 
-// The labels of the controls that can be pressed, which `screen` puts in brackets.
-fn controls(tab: BrowserTab) -> List<Text> {
-  labels = tab.screen().split('[').list()[1..].map(it => it.cut(']').0.replace(", on", ""))
-  labels.filter(it => not it.ends_with(", disabled"))
+test "declining changes nothing, and nor does Escape or a second Enter" {
+  tab = open_sealed()
+  tab.press_in("Start over", "enter")
+  expect tab.is_visible("Start over from the old border?")
+  answer = each("Keep it", "escape", "enter")
+  if answer == "Keep it" { tab.click(answer) } else { tab.press(answer) }
+  expect tab.count(css("dialog")) == 0
+  tab.reload()
+  expect tab.is_visible("See it sealed")
+}
+
+test "accepting brings the old border back, in one step that Undo takes back" {
+  tab = open_sealed()
+  tab.reload()
+  start_over(tab)
+  expect ceded_by(tab, "aldory") == [] and ceded_by(tab, "brevia") == []
+  tab.press("ctrl+z")
+  expect tab.is_visible("See it sealed") and tab.is_disabled("Undo")
+}
+
+test "the question isn't carried to another sheet" {
+  tab = open_sealed()
+  tab.click("Oxbow Meadows")
+  stroke(tab, [(0, 21)])
+  tab.click("Start over")
+  tab.back()
+  expect tab.count(css("dialog")) == 0 and tab.is_visible("See it sealed")
 }
 
 test "no control changes a saved proposal at one click, or at a double click" {
@@ -24,11 +48,19 @@ test "no control changes a saved proposal at one click, or at a double click" {
   is_double = each(false, true)
   tab = open_sealed()
   tab.reload()
-  (saved, labels) = (tab.stored(:unsent, "proposals"), controls(tab))
-  expect saved is not none and labels.has("Start over")
-  for label in labels {
+  saved = tab.stored(:unsent, "proposals") else panic("the offer was saved")
+  controls = tab.bounding_boxes(css("a, button, input"))
+  expect controls.has(tab.bounding_box("Start over"))
+  for box in controls {
     tab.visit("/")
-    if is_double { tab.double_click(label) } else { tab.click(label) }
-    expect (label, tab.stored(:unsent, "proposals") == saved) == (label, true)
+    tab.point_at(css(".desk"), box.x + box.width / 2.0, box.y + box.height / 2.0)
+    if is_double {
+      tab.double_click(css(".desk"))
+    } else {
+      tab.pointer_down()
+      tab.pointer_up()
+    }
+
+    expect (box, tab.stored(:unsent, "proposals") == saved) == (box, true)
   }
 }

@@ -1,7 +1,7 @@
 // Two tabs share the saved proposals, and each has its own Undo.
 import random
 import test_tabs { BrowserTab, css, open_tab }
-import ./hands { ceded_by, point, stroke }
+import ./hands { ceded_by, point, start_over, stroke }
 
 with test_tabs
 
@@ -29,7 +29,7 @@ fn make(move: Move, tab: BrowserTab, edit steps: Steps, painted: Int) -> Int {
       later
     }
     :start_over if painted > 0 => {
-      tab.click("Start over")
+      start_over(tab)
       steps = Steps { back: steps.back + [painted] }
       0
     }

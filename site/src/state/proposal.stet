@@ -2,6 +2,7 @@
 import json { Json }
 import router
 import storage
+import widgets/dialog
 import extra/undo
 import ../atlas/atlas { Frontier }
 import ../rules/brush { Brush }
@@ -63,7 +64,19 @@ pub fn end_stroke() { propose(@owners) }
 pub fn cancel_stroke() { @stroke = none }
 
 pub fn hand_over(member: Cell) { propose(brush.hand_over(@survey.pieces, member)) }
-pub fn start_over() { propose(@sheet.old_owners) }
+
+pub action start_over() {
+  skip if running
+
+  is_sure = await dialog.confirm(
+    "Start over from the old border?",
+    detail: "That clears your proposal for this sheet. Undo brings it back, until you leave or reload the page.",
+    accept: "Clear it",
+    decline: "Keep it",
+    is_destructive: true,
+  )
+  if is_sure { propose(@sheet.old_owners) }
+}
 
 // Makes one step that can be undone, unless nothing would change.
 pub fn propose(take next: Territory) {
