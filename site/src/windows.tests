@@ -1,5 +1,9 @@
 // The map stays in view while the papers are used, in any window of at least 360 by 640.
+import random
 import test_tabs { BoundingBox, BrowserTab, css, open_blank_tab, role, wait }
+import ./atlas/merrow
+import ./atlas/settlements { flip }
+import ./rules/link_code
 
 with test_tabs
 
@@ -42,4 +46,43 @@ test "on a tablet, Walk it shows the whole map and the words of the 21st leg, an
   last = tab.count(css(".passage li")) - 1
   wait(1s * (last - 20))
   expect_map_and_leg(device, tab, last)
+}
+
+// The smallest windows on each side of each change of layout, and some others.
+fn devices() -> List<Device> {
+  var all = [360, 672, 673, 991, 992].map(width => Device { width, height: 640, has_touch: true })
+  var rng = random.new(1)
+  for _ in 0..4 {
+    all.push(Device { width: 360 + rng.below(900), height: 640 + rng.below(500) })
+  }
+
+  all
+}
+
+test "in any window, the map stays in view for each kind of pick, and with each leg's words" {
+  set_time_limit(180s)
+  device = devices()[each(0..devices().size)]
+  with_scrap = flip(merrow.map.old_owners, [(31, 21)])
+  tab = device.open("/?sheet=merrow&offer={link_code.write(with_scrap)}")
+  for (paper, row) in [
+    ("Enclaves", css(".piece b", text: "Sorel")),
+    ("Enclaves", css(".piece b", text: "Parcel 31 E, 0 N")),
+    ("Roads", css(".choice", showing: "Mill Road")),
+    ("Walk", css("#leg-100 button")),
+  ] {
+    tab.click(role(:tab, paper))
+    tab.click(row)
+    expect tab.count(css(".spotlight")) == 1
+    expect (device, device.shows(tab.bounding_box(css("#map")))) == (device, true)
+  }
+
+  // With nothing picked, the walk has to scroll back to its first leg from the foot of the page.
+  tab.click(css("#leg-100 button"))
+  tab.scroll_by(css(".caption"), 0.0, 5000.0)
+  tab.click("Walk it")
+  wait(500ms)
+  for index in 0..8 {
+    expect_map_and_leg(device, tab, index)
+    wait(1s)
+  }
 }
