@@ -54,6 +54,7 @@ It's also proved that Hand over changes one whole piece and nothing else, and th
 - A link has to name a known sheet, or its proposal isn't opened. Links have no check digit: one that's cut short is refused, but a changed digit opens a different proposal.
 - With Hand over, a double click or double tap counts once. That's a press on the same cell within half a second of the last, with no change to the painting between them. Quick clicks on different cells each count, and so does each press of Space or Enter.
 - Start over asks first. Declining, or Escape, changes nothing. Accepting is one step that Undo takes back.
+- In any window of at least 360 × 640, the map stays in view when something is picked in the papers. During Walk it, so do the current leg's words. The map is drawn smaller where that's needed. One that's zoomed in stays so, and pans.
 - Escape, Undo, an interrupted touch or a change of sheet drops a stroke that's under way. Redo does nothing during one.
 - Each sheet's proposal is saved in the browser, where it outlasts a crash. A real crash has only been tried by hand. Undo's history isn't saved. When another tab changes a sheet, that sheet's history is cleared, and a stroke that's under way on it is dropped.
 

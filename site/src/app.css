@@ -20,6 +20,9 @@ main { display: grid; grid-template-columns: minmax(0, 1fr); gap: 1rem; padding:
 h2 { margin: 0; font: 700 1.4rem var(--font-heading); }
 hgroup p { margin: 0; font: italic 0.95rem/1.3 var(--font-heading); }
 
+/* Where a layout limits the map's height, the sheet has margins at its sides. */
+.sheet { padding-inline: max(0px, (100% - var(--tallest-map, 100vw) * 1340 / 940) / 2); }
+
 /* The zoom buttons sit beside the caption, where they cover no cells. */
 .sheet :global(.zoomable) { overflow: visible; }
 .sheet :global(.zoomable-buttons) { inset: 100% 0.3rem auto auto; }
@@ -44,9 +47,10 @@ hgroup p { margin: 0; font: italic 0.95rem/1.3 var(--font-heading); }
 @media screen and (min-width: 62rem) and (min-height: 36rem) {
   .desk { height: 100dvh; }
   main {
+    --tallest-map: calc(100dvh - 14rem);
     flex: 1;
     min-height: 0;
-    grid-template-columns: minmax(41rem, calc((100dvh - 14rem) * 1340 / 940)) minmax(19rem, 25rem);
+    grid-template-columns: minmax(41rem, calc(var(--tallest-map) * 1340 / 940)) minmax(19rem, 25rem);
     grid-template-rows: minmax(0, 1fr);
     justify-content: center;
   }
@@ -60,11 +64,22 @@ hgroup p { margin: 0; font: italic 0.95rem/1.3 var(--font-heading); }
   main { gap: 0.6rem; padding: 0.5rem; }
 }
 
-/* On a phone the papers scroll under the map, so that what's picked in them can be seen. */
-@media screen and (max-width: 30rem) and (min-height: 40rem) {
-  main { display: flex; flex-direction: column; }
+/* On a phone or a tablet the page scrolls under the map, so that what's picked in the papers can be
+   seen. The map leaves room for them, and they're never taller than that, so it can't hide them. */
+@media screen and (width < 62rem) and (min-height: 40rem) {
+  main {
+    --tallest-map: calc(100dvh - 21rem);
+    --room-for-papers: calc(100dvh - min(100vw * 940 / 1340, var(--tallest-map)) - 3.5rem);
+    display: flex;
+    flex-direction: column;
+    gap: 0.6rem;
+  }
   .chart { display: contents; }
-  .sheet { position: sticky; top: 0; z-index: 5; margin-inline: -0.5rem; }
+  .sheet { position: sticky; top: 0; z-index: 5; }
+}
+
+@media screen and (max-width: 30rem) and (min-height: 40rem) {
+  .sheet { margin-inline: -0.5rem; }
 }
 
 @media print {

@@ -3,6 +3,7 @@ import random
 import test_tabs { BoundingBox, BrowserTab, css, open_blank_tab, role, wait }
 import ./atlas/merrow
 import ./atlas/settlements { flip }
+import ./rules/helpers { chessboard }
 import ./rules/link_code
 
 with test_tabs
@@ -84,5 +85,19 @@ test "in any window, the map stays in view for each kind of pick, and with each 
   for index in 0..8 {
     expect_map_and_leg(device, tab, index)
     wait(1s)
+  }
+}
+
+test "the keys reach each end of 652 scraps, with neither the row nor the map hidden" {
+  set_time_limit(180s)
+  device = Device { width: each(360, 900, 992), height: 640 }
+  tab = device.open("/?sheet=merrow&offer={link_code.write(chessboard())}")
+  tab.click(role(:tab, "Enclaves"))
+  for (key, name) in [("end", "Parcel 31 E, 0 N"), ("home", "Parcel 1 E, 21 N")] {
+    tab.press_in(css(`[role="tree"]`), key)
+    tab.press("enter")
+    wait(1s)
+    (map, row) = (tab.bounding_box(css(".sheet")), tab.bounding_box(css(".piece b", text: name)))
+    expect device.shows(map) and device.shows(row) and not map.overlaps(row)
   }
 }

@@ -3,6 +3,7 @@
   flex: 1;
   flex-direction: column;
   min-height: 0;
+  max-height: var(--room-for-papers, none);
   border: 1px solid var(--rule);
   border-radius: var(--radius);
   background: var(--leaf);
