@@ -1,6 +1,6 @@
 // Whatever the page points at can be seen, with or without a mouse.
 import test_tabs { BrowserTab, css, open_tab, role, wait }
-import ./hands { point }
+import ./hands { point, stroke }
 
 with test_tabs
 
@@ -29,6 +29,15 @@ test "an enclave that's picked is shown on a zoomed map" {
   tab = open_zoomed()
   tab.click(role(:tab, "Enclaves"))
   tab.click(css(".piece b", text: "Sorel"))
+  expect is_in_view(tab, ".spotlight")
+}
+
+test "a scrap that's picked is shown on a zoomed map" {
+  tab = open_tab("/")
+  stroke(tab, [(31, 21)])
+  tab.click("Zoom in")
+  tab.click(role(:tab, "Enclaves"))
+  tab.click(css(".piece b", text: "Parcel 31 E, 0 N"))
   expect is_in_view(tab, ".spotlight")
 }
 
