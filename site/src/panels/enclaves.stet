@@ -84,6 +84,7 @@ view Scraps() {
     label: places.scrap_name(proposal.sheet, scrap),
     detail: "{scrap.cells.size} km² of {proposal.owners[scrap.head].title}",
   })
+
   live selected: Text? = if reading.spotlight is some(:scrap(head)) { "{head}" } else { none }
 
   <p class="summary">

@@ -128,6 +128,7 @@ fn flood(joining: Joining, owners: Territory, edit labels: Labels, head: Cell) {
   labels[head] = head
   var waiting: List<Cell> = [head]
   while waiting.last() is some(cell) {
+    // Each label so far is the head of its cell's region.
     invariant are_right(joining, owners, labels)
     invariant have_spread(joining, owners, labels, waiting)
     invariant every earlier in 0..=head { labels[earlier] is not none }

@@ -2,8 +2,8 @@
 import json { Json }
 import router
 import storage
-import widgets/dialog
 import extra/undo
+import widgets/dialog
 import ../atlas/atlas { Frontier }
 import ../rules/brush { Brush }
 import ../rules/grid { Cell, Spot }

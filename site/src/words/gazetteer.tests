@@ -1,4 +1,5 @@
-// Slow, plain lists of a map's enclaves and scraps, which use none of the code that finds or names them.
+// Slow, plain lists of a map's enclaves and scraps, which use none of the code that finds or names
+// them.
 import ../atlas/sheet { Sheet }
 import ../rules/territory { Territory }
 

@@ -18,6 +18,5 @@ pub fn aim(finding: Finding) -> Text {
   }
 }
 
-pub const what_a_scrap_is =
-  "A scrap is land that isn't in an enclave, but has no way home. The way has to stay in its country, "
-    + "cross sides and never corners, and end at a cell at the frame that its country held before."
+pub const what_a_scrap_is = "A scrap is land that isn't in an enclave, but has no way home. The way has to stay in its country, "
+  + "cross sides and never corners, and end at a cell at the frame that its country held before."

@@ -33,7 +33,7 @@ proof fn passes_corner(owners: Territory, line: Section, cell: Cell) {
   corner = Corner { x: column_of(cell), y: row_of(cell) }
   walks_partner(owners, line, corner, :west_of(cell - columns))
   walks_partner(owners, line, corner, :north_of(cell))
-  walks_partner(owners, line, corner, :north_of(cell - 1))
+  walks_partner(owners, line, corner, :north_of(cell - 1))  // This one runs west from the corner.
   walks_partner(owners, line, corner, :west_of(cell))  // That's all four of the corner's edges.
 }
 
@@ -131,7 +131,8 @@ proof fn loop_starts_at_a_head(found: Pieces, line: Section) {
   leg_has_ends(found.owners, line.legs[0])
   prove line.walks(line.legs[0].first_edge())
   passes_corner(found.owners, line, head)
-  prove line.walks(:north_of(head))
+
+  // The cell to the north is outside, and the loop runs between the two.
   earlier_cell_is_outside(found.owners, line, head - columns)
 
   // This cell is inside, so all of its piece is.
@@ -168,6 +169,8 @@ proof fn leg_parts_the_same_pieces(found: Pieces, leg: Leg, edge: Edge, pair: En
     corner = tail(found.owners, edge)
     behind = edge_beside(corner, -leg.heading.dx, -leg.heading.dy)
     prove runs_along(leg.from, leg.to, behind)
+
+    // A leg goes straight on, so this edge follows the one behind it.
     straight_on_follows(found.owners, behind, edge, corner, leg.heading)
 
     // The pieces don't change on one step back, and so on to the start of the leg.
