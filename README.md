@@ -1,6 +1,6 @@
 # Border Land Swap
 
-Aldory and Brevia are tidying a tangled frontier, and you are their boundary commission. Paint each cell with its proposed owner. The page totals the land, farms and residents that pass each way, finds the enclaves and the roads that cross repeatedly, puts numbered markers at the turns, and writes the border out as a walk.
+Aldory and Brevia are tidying a tangled frontier, and you are their boundary commission. Paint each cell with its proposed owner. The page totals the land, farms and residents that pass each way, finds the enclaves, the scraps that are cut off from their country and the roads that cross repeatedly, puts numbered markers at the turns, and writes the border out as a walk.
 
 It's a web page with no server, written in Stet. Stet's pages are experimental, and this one has been tried only in Chromium.
 
@@ -13,12 +13,12 @@ It's a web page with no server, written in Stet. Stet's pages are experimental, 
 
 - Pick **Aldory** or **Brevia** and drag across the map. **Hand over** gives away a whole piece at a click, and **Restore** paints the old owner back. **Help** explains the map's symbols and lists the keys, which can paint too.
 - Both governments sign once the seven terms under the map are met. There are three sheets, and each can be solved.
-- Pick an enclave, a road or a leg in the papers to see it on the map. **Walk it** goes through the legs in turn. A zoomed map pans to what you pick, and follows the arrow keys.
+- Pick an enclave, a scrap, a road or a leg in the papers to see it on the map. **Walk it** goes through the legs in turn. A zoomed map pans to what you pick, and follows the arrow keys.
 - **Treaty** has the whole text, to print or download. **Copy a link** gives you the proposal to send to the other side.
 
 ## The rules that it keeps
 
-The page shows a `Survey` of the painting, a `Ledger` of the exchange and a `Treaty`, and the proofs reach as far as those. It's only tested that the page hands them the right sheet and painting, and draws what they hold.
+The page shows a `Survey` of the painting, its scraps, a `Ledger` of the exchange and a `Treaty`, and the proofs reach as far as those. It's only tested that the page hands them the right sheet and painting, and draws what they hold.
 
 **Following the written legs retraces every border edge exactly once.**
 - Proved, for any painting: its survey's legs run along each edge between the two countries once, and along no other, nor along the frame. Each leg's heading and length lead to its end, where the next leg of that line starts at a right angle. Aldory is always on the left, and Brevia on the right. There's a marker at each end of each leg and nowhere else, and no two have the same number.
@@ -36,17 +36,24 @@ The page shows a `Survey` of the painting, a `Ledger` of the exchange and a `Tre
 - Checked as the page is built: no two villages on a sheet share a name.
 - Only tested: choosing the pieces' names and keeping them distinct, drawing the list, and showing and downloading the treaty. The treaty's text is compared with a plain list that's made another way, on generated maps, ten nested rings and 150 enclaves.
 
+**Every scrap is listed once, and nothing else is listed as one.**
+- Proved, for any painting and old border: a cell is in one scrap if there's no way home from it and it isn't in an enclave, and otherwise it's in none. Each scrap is one whole patch, and they're in the order of their first cells. The treaty's article on enclaves ends with one clause for each, which gives its area and owner.
+- Only tested: choosing the scraps' names, drawing the list and showing one on the map. The treaty's clauses are compared with a plain list that's made another way, on generated maps and a chessboard of 652 scraps.
+
+**Under a sealed treaty, everyone can walk home.**
+- Proved: if the treaty counts as agreed, there's a way from every cell, across sides and within its country, to a cell at the frame that this country held before.
+
 **Both governments sign when all seven terms are met, and only then.**
-- Proved: the treaty counts as agreed just when there's no enclave or tangled road, neither country is left short of more land or farms than the sheet allows, and the residents who move and the markers are within its limits. A road's crossings are just the places where its owner changes, and it's tangled if it has two or more. The figure that each term is judged by is the true one.
+- Proved: the treaty counts as agreed just when there's no enclave, scrap or tangled road, neither country is left short of more land or farms than the sheet allows, and the residents who move and the markers are within its limits. A road's crossings are just the places where its owner changes, and it's tangled if it has two or more. The figure that each term is judged by is the true one.
 - Checked as the page is built: no road jumps a cell or doubles back.
 - Only tested: showing the figures and limits beside the terms, the page's announcement, the treaty's preamble and seals, and that each sheet can be solved.
 
-It's also proved that Hand over changes one whole piece and nothing else, and that making a survey or a ledger always ends, without a panic. The other proofs are about calls that return, so it's only tested that those do. Brushes, Undo, saving, links and the map's drawing are only tested.
+It's also proved that Hand over changes one whole piece and nothing else, and that making a survey, a list of scraps or a ledger always ends, without a panic. The other proofs are about calls that return, so it's only tested that those do. Brushes, double clicks, Start over, Undo, saving, links, the layout and the map's drawing are only tested.
 
 ## What the brief left open
 
 - A cell is 1 km². Land that reaches the frame goes on beyond it, so it's never an enclave, and the frame isn't border.
-- Where four cells meet as on a chessboard, the north-west and south-east ones are joined, whichever country has them, and the map draws a neck there. Without some such rule, an enclave could be ringed by several pieces and surrounded by none. The walk passes that corner's one marker twice.
+- Where four cells meet as on a chessboard, the north-west and south-east ones are joined into one piece, whichever country has them, and the map draws a neck there. Without some such rule, an enclave could be ringed by several pieces and surrounded by none. The walk passes that corner's one marker twice.
 - A patch is all the cells of one country that can be reached from one another across sides. Nobody walks through a corner, even at a neck. A patch leads home only if it has a cell at the frame that its country also held under the old border, since the land beyond the frame isn't being exchanged.
 - A scrap is a patch that doesn't lead home, and isn't an enclave or part of one. One scrap stops the treaty. It's named after its largest village, or else by its first cell, which is the westernmost in its northernmost row. Scraps are listed by that cell, north to south and then west to east.
 - A road crosses repeatedly, or is "tangled", if it crosses more than once.
