@@ -56,9 +56,15 @@ It's also proved that Hand over changes one whole piece and nothing else, and th
 - Where four cells meet as on a chessboard, the north-west and south-east ones are joined into one piece, whichever country has them, and the map draws a neck there. Without some such rule, an enclave could be ringed by several pieces and surrounded by none. The walk passes that corner's one marker twice.
 - A patch is all the cells of one country that can be reached from one another across sides. Nobody walks through a corner, even at a neck. A patch leads home only if it has a cell at the frame that its country also held under the old border, since the land beyond the frame isn't being exchanged.
 - A scrap is a patch that doesn't lead home, and isn't an enclave or part of one. One scrap stops the treaty. It's named after its largest village, or else by its first cell, which is the westernmost in its northernmost row. Scraps are listed by that cell, north to south and then west to east.
+- Between two paintings, a tract is all the cells that pass the same way and can be reached from one another across sides. Tracts are named and ordered as scraps are. The treaty's first article ends with a clause for each tract from the old border to the proposal.
 - A road crosses repeatedly, or is "tangled", if it crosses more than once.
 - A farm has six residents. A piece is named after its largest village, or else by a grid reference, unless it's a country's mainland.
 - A link has to name a known sheet, or its proposal isn't opened. Links have no check digit: one that's cut short is refused, but a changed digit opens a different proposal.
+- A link asks Open it, Compare or Keep mine only if it would replace your work. On a sheet that still has its old border, it just opens.
+- Each sheet has one offer at most, which is saved as its proposal is. Another Compare replaces it, and Put it away removes it. Nothing else changes it, not even Open it, Undo or Start over. Comparing, ticking and putting an offer away never change your proposal.
+- Accept ticked changes just the ticked tracts' cells, in one step that Undo takes back. It needs at least one tick, and may break a term.
+- Ticks aren't saved. They survive a look at the other papers, and any change of proposal, offer or sheet clears them, even from another browser tab. A stroke counts as soon as it changes a cell, even if it's then dropped.
+- Each country is named once on the map, if it has five cells in a row anywhere. A village's name moves aside for numbered markers, if there's a clear place nearby. A grid reference never breaks across lines on the page, and has plain spaces in a download.
 - With Hand over, a double click or double tap counts once. That's a press on the same cell within half a second of the last, with no change to the painting between them. Quick clicks on different cells each count, and so does each press of Space or Enter.
 - Start over asks first. Declining, or Escape, changes nothing. Accepting is one step that Undo takes back.
 - In any window of at least 360 × 640, the map stays in view when something is picked in the papers. During Walk it, so do the current leg's words. The map is drawn smaller where that's needed. One that's zoomed in stays so, and pans.
