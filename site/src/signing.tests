@@ -16,9 +16,11 @@ test "a draft says what's ceded, what's left and what's still in dispute" {
   expect tab.has_text(css(".preamble"), "They don't yet agree on enclaves, roads and markers.")
   expect tab.count(css(".seal")) == 0
   clauses = tab.texts(css(".clause"))
-  expect clauses[..4] == [
+  expect clauses[..6] == [
     "Aldory cedes 8 km² to Brevia, with 0 farms and 110 residents. That includes Farthing.",
     "Brevia cedes 9 km² to Aldory, with 1 farm and 96 residents. That includes Sorel.",
+    "Sorel passes to Aldory: 9 km², 1 farm and 96 residents.",
+    "Farthing passes to Brevia: 8 km², 0 farms and 110 residents.",
     "Merrow belongs to Aldory, and is surrounded by Mainland Brevia.",
     "Bellac belongs to Brevia, and is surrounded by Merrow.",
   ]

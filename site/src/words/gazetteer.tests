@@ -1,5 +1,5 @@
-// Slow, plain lists of a map's enclaves and scraps, which use none of the code that finds or names
-// them.
+// Slow, plain lists of a map's enclaves, scraps and tracts, which use none of the code that finds
+// or names them.
 import ../atlas/sheet { Sheet }
 import ../rules/territory { Territory }
 
@@ -48,6 +48,24 @@ pub fn scraps_on(map: Sheet, owners: Territory) -> List<Scrap> {
   }
 
   found
+}
+
+pub data Tract { name: Text, to: Text, cells: List<Int>, farms: Int, residents: Int }
+
+pub fn tracts_on(map: Sheet, before: Territory, after: Territory) -> List<Tract> {
+  labels = label_cells(after, sides.filter(((a, b)) => before[a] == before[b]))
+  every_cell.filter(cell => labels[cell] == cell and before[cell] != after[cell]).map(first => {
+    cells = every_cell.filter(cell => labels[cell] == first)
+    farms = cells.count(cell => map.ground[cell] == :farm)
+    villagers = map.villages.filter(it => labels[it.cell] == first).sum(it => Int(it.residents))
+    Tract {
+      name: local_name(map, labels, first),
+      to: after[first].title,
+      cells,
+      farms,
+      residents: villagers + 6 * farms,
+    }
+  })
 }
 
 // Labels each cell with the first that it's joined to, by way of these pairs.

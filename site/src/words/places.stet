@@ -5,6 +5,7 @@ import ../rules/grid { Cell, all_cells, column_of, is_on_rim, row_of, rows }
 import ../rules/pieces { Pieces }
 import ../rules/scraps { Scrap }
 import ../rules/territory { Territory }
+import ../rules/tracts { Tract }
 
 // A grid reference counts kilometers east and north from the south-west corner of the map.
 pub fn reference(corner: Corner) -> Text { "{corner.x} E, {rows - corner.y} N" }
@@ -30,6 +31,10 @@ pub fn piece_name(sheet: Sheet, pieces: Pieces, head: Cell) -> Text {
 
 pub fn scrap_name(sheet: Sheet, scrap: Scrap) -> Text {
   name_after(sheet.villages.filter(village => scrap.cells.has(village.cell)), scrap.head)
+}
+
+pub fn tract_name(sheet: Sheet, tract: Tract) -> Text {
+  name_after(sheet.villages.filter(village => tract.cells.has(village.cell)), tract.head)
 }
 
 fn name_after(villages: [Village], head: Cell) -> Text {

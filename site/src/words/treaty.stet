@@ -6,6 +6,7 @@ import ../rules/mandate { Term }
 import ../rules/scraps { Scrap, can_walk_home }
 import ../rules/survey { Survey }
 import ../rules/territory { Country }
+import ../rules/tracts
 import ./amounts { listed, times }
 import ./directions
 import ./places
@@ -76,7 +77,8 @@ fn articles(sheet: Sheet, survey: Survey, cut_off: [Scrap], accounts: Ledger) ->
   var all: List<Article> = [
     Article {
       title: "The exchange",
-      paragraphs: Country.all.map(giver => cession(sheet, survey, accounts, giver)),
+      paragraphs: Country.all.map(giver => cession(sheet, survey, accounts, giver))
+        + tract_clauses(sheet, survey),
     },
     Article {
       title: "Enclaves",
@@ -105,6 +107,16 @@ fn cession(sheet: Sheet, survey: Survey, accounts: Ledger, giver: Country) -> Te
   villages = sheet.villages_passing_to(giver.other(), survey.owners)
   including = if villages.is_empty() { "" } else { " That includes {listed(villages)}." }
   "{giver.title} cedes {land} km² to {giver.other().title}, with {farms} and {residents}.{including}"
+}
+
+fn tract_clauses(sheet: Sheet, survey: Survey) -> List<Text> {
+  census = sheet.census()
+  tracts.between(sheet.old_owners, survey.owners).map(tract => {
+    (name, land) = (places.tract_name(sheet, tract), tract.amount(census, :land))
+    farms = tract.amount(census, :farms).with_noun("farm", "farms")
+    residents = tract.amount(census, :residents).with_noun("resident", "residents")
+    "{name} passes to {tract.to.title}: {land} km², {farms} and {residents}."
+  })
 }
 
 fn enclave_clauses(sheet: Sheet, survey: Survey) -> List<Text> {

@@ -1,4 +1,5 @@
 import ../atlas/atlas { Frontier }
+import ../atlas/settlements { sealed }
 import ../atlas/sheet { read_owners }
 import ../rules/helpers { chessboard, dots, rings, sketch, tangle }
 import ../rules/territory { Territory }
@@ -51,6 +52,37 @@ test "a scrap is named after its largest village, even if it's all that its coun
     == ["Montbrev, 176 km², is cut off from the rest of Aldory."]
 }
 
+test "the first article ends with a clause for each tract" (frontier: Frontier, seed: u32) {
+  map = frontier.sheet()
+  clauses = gazetteer.tracts_on(map, map.old_owners, tangle(seed)).map(it => {
+    farms = if it.farms == 1 { "1 farm" } else { "{it.farms} farms" }
+    "{it.name} passes to {it.to}: {it.cells.size} km², {farms} and {it.residents.with_commas()} residents."
+  })
+
+  expect article(frontier, tangle(seed), "Article 1. The exchange")[2..] == clauses
+}
+
+// The land, farms and residents in one country's clauses, added up from their words.
+fn totals(clauses: [Text], country: Str) -> List<Int> {
+  figures = clauses.filter_map(clause => {
+    rest = try clause.cut_text("passes to {country}:").1
+    rest.words().list().filter_map(word => word.to_int())
+  })
+
+  List.filled_by(3, at => figures.sum(it => it[at]))
+}
+
+test "the sealed treaty's twelve tracts add up to its cessions, and the old border has none" {
+  clauses = article(:merrow, sealed, "Article 1. The exchange")[2..]
+  expect clauses.size == 12
+  expect clauses[0] == "Parcel 15 E, 21 N passes to Aldory: 60 km², 3 farms and 18 residents."
+  expect clauses[1] == "Sorel passes to Aldory: 9 km², 1 farm and 96 residents."
+  expect clauses[8] == "Eastwick passes to Brevia: 59 km², 7 farms and 622 residents."
+  expect clauses[11] == "Parcel 29 E, 3 N passes to Brevia: 1 km², 0 farms and 0 residents."
+  expect totals(clauses, "Aldory") == [109, 9, 144] and totals(clauses, "Brevia") == [109, 8, 768]
+  expect article(:merrow, Frontier.merrow.sheet().old_owners, "Article 1. The exchange").size == 2
+}
+
 test "the walk in any treaty retraces its border" (frontier: Frontier, seed: u32) {
   text = Treaty(frontier.sheet(), Survey(tangle(seed))).plain_text()
   walker.expect_to_retrace(text.lines().map(line => Text(line)), frontier.sheet(), tangle(seed))
@@ -70,6 +102,12 @@ test "a country can cede all that it has" {
     "Aldory cedes 358 km² to Brevia, with 25 farms and 3,610 residents. "
       + "That includes Highmoor, Merrow, Thimble, Aldgate, Eastwick, Nook and Farthing.",
     "Brevia cedes nothing.",
+    "Aldgate passes to Brevia: 284 km², 20 farms and 3,190 residents.",
+    "Merrow passes to Brevia: 56 km², 5 farms and 240 residents.",
+    "Thimble passes to Brevia: 5 km², 0 farms and 30 residents.",
+    "Nook passes to Brevia: 4 km², 0 farms and 40 residents.",
+    "Farthing passes to Brevia: 8 km², 0 farms and 110 residents.",
+    "Parcel 29 E, 3 N passes to Brevia: 1 km², 0 farms and 0 residents.",
   ]
   expect article(:merrow, sketch([]), "Article 4. The border")
     == ["No border runs through this map."]
