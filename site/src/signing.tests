@@ -1,6 +1,7 @@
 import test_tabs { css, open_tab }
 import ./atlas/merrow
-import ./hands { hand_over, settle_merrow }
+import ./atlas/settlements { sealed }
+import ./hands { cells_in, hand_over, settle_merrow }
 import ./rules/helpers { dots }
 import ./rules/link_code
 import ./words/gazetteer
@@ -65,4 +66,24 @@ test "the treaty is sealed for just as long as every term is met" {
   tab.click("Close")
   tab.click("Undo")
   expect not tab.is_visible("See it sealed")
+}
+
+test "the treaty's map has the old border, the ceded land and a key, in print too" {
+  tab = open_tab("/")
+  old_border = tab.attribute(css(".border"), "d")
+  tab.visit("/?sheet=merrow&offer={link_code.write(sealed)}")
+  tab.click("Treaty")
+  tab.set_printing(each(false, true))
+  expect tab.attribute(css("dialog .old-border"), "d") == old_border
+  expect tab.texts(css(".key > span"))
+    == ["Aldory", "Brevia", "Ceded by Aldory", "Ceded by Brevia", "Old border"]
+
+  // Aldory cedes Eastwick, and Brevia cedes Sorel.
+  for (country, village) in [("aldory", (16, 13)), ("brevia", (5, 3))] {
+    ceded = "dialog .of-{country} .ceded"
+    expect cells_in(tab, ceded).size == 109 and cells_in(tab, ceded).has(village)
+    stripes = tab.attribute(css("dialog .of-{country} pattern"), "id") else panic("it has an id")
+    expect tab.attribute(css(ceded), "fill") == "url(#{stripes})"
+    expect tab.count(css("#map #{stripes}")) == 0
+  }
 }

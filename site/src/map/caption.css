@@ -1,8 +1,10 @@
 .caption { display: flex; align-items: center; height: 2.1rem; padding-inline: 0.6rem 6.8rem; font-size: 0.8rem; line-height: 1.2; }
 .caption p { max-width: none; margin: 0; }
 
-.legend { display: flex; flex-wrap: wrap; gap: 0 0.9em; }
-.legend span { display: flex; align-items: center; gap: 0.3em; }
+.legend, .key { display: flex; flex-wrap: wrap; gap: 0 0.9em; print-color-adjust: exact; }
+.key { justify-content: center; margin-top: 0.25rem; color: inherit; font-size: 0.95rem; }
+.key .swatch { border-width: 1px; }
+:is(.legend, .key) > span { display: flex; align-items: center; gap: 0.3em; }
 i { width: 0.8em; height: 0.8em; }
 .stone { width: 0.55em; height: 0.55em; border: 1.5px solid; border-radius: 50%; background: white; }
 .barrier { border-radius: 50%; background: linear-gradient(white, white) center / 60% 2px no-repeat #c62828; }

@@ -1,4 +1,5 @@
 // The line under the map. It describes the cell that's pointed at, or else explains the symbols.
+import ../rules/territory { Country }
 import ../state/proposal
 import ../state/tools
 import ../words/places
@@ -23,4 +24,16 @@ pub view Legend() {
     <span><i class="dots"></i>"Old border"</span>
     <span><i class="stripes of-aldory"></i>"Ceded"</span>
   </p>
+}
+
+pub view PlateKey() {
+  <figcaption class="key">
+    for country in Country.all {
+      <span><span class="swatch of-{country.name}"></span>{country.title}</span>
+    }
+    for country in Country.all {
+      <span><i class="stripes of-{country.name}"></i>"Ceded by {country.title}"</span>
+    }
+    <span><i class="dots"></i>"Old border"</span>
+  </figcaption>
 }

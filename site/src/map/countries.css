@@ -1,4 +1,4 @@
-path { fill: none; stroke-linejoin: round; stroke-linecap: round; }
+path:where(:not(.ceded)) { fill: none; stroke-linejoin: round; stroke-linecap: round; }
 
 .land { fill: var(--wash); }
 .of-aldory .bands { clip-path: url(#land-of-aldory); }
@@ -10,8 +10,6 @@ path { fill: none; stroke-linejoin: round; stroke-linecap: round; }
 
 .old-border { stroke: var(--ink); stroke-opacity: 0.55; stroke-width: 2.5; stroke-dasharray: 0.1 6.5; }
 .stripe { stroke: var(--band); stroke-opacity: 0.8; stroke-width: 2; }
-.of-aldory .ceded { fill: url(#stripes-of-aldory); }
-.of-brevia .ceded { fill: url(#stripes-of-brevia); }
 
 .country-name {
   fill: var(--deep);

@@ -31,17 +31,18 @@ pub view Border(survey: Survey) {
   <path class="border" d={shapes.border_line(survey)}/>
 }
 
-// Land that changes hands is striped in its old owner's color, and the old border is dotted.
-pub view Changes(before: Territory, after: Territory) {
+// Land that changes hands is striped in its old owner's color, and the old border is dotted. Each
+// map on the page numbers its own stripes, since it can't use those of one that isn't printed.
+pub view Changes(before: Territory, after: Territory, map_number: Int) {
   live old_border = shapes.border_line(Survey(before))
 
   for country in Country.all {
     ceded = all_cells().filter(cell => before[cell] == country and after[cell] != country)
     <g class="of-{country.name}">
-      <pattern id="stripes-of-{country.name}" width="20" height="20" patternUnits="userSpaceOnUse">
+      <pattern id="stripes-{map_number}-{Int(country)}" width="20" height="20" patternUnits="userSpaceOnUse">
         <path class="stripe" d="M-5 5l10-10M0 20l20-20M15 25l10-10"/>
       </pattern>
-      <path class="ceded" d={shapes.squares(ceded)}/>
+      <path class="ceded" fill="url(#stripes-{map_number}-{Int(country)})" d={shapes.squares(ceded)}/>
     </g>
   }
   <path class="old-border" d={@old_border}/>

@@ -46,7 +46,7 @@ view Layers(on.use_key) {
     on.pointerleave={if not event.touch { tools.point_at(none) }}
   >
     <Washes survey={proposal.survey}/>
-    <Changes before={proposal.sheet.old_owners} after={proposal.owners}/>
+    <Changes before={proposal.sheet.old_owners} after={proposal.owners} map_number={1}/>
     <Spotlight/>
     <Countryside sheet={proposal.sheet}/>
     <CountryNames spots={proposal.sheet.name_spots} owners={proposal.owners}/>

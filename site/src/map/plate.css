@@ -1,0 +1,1 @@
+figure { margin: 0; break-inside: avoid; }
