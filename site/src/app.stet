@@ -4,6 +4,7 @@ import widgets/toasts
 import widgets/tooltips
 import ./atlas/atlas { Frontier }
 import ./commands { HelpDialog }
+import ./link_dialog { LinkDialog }
 import ./map/caption { Caption }
 import ./map/map { FrontierMap }
 import ./panels/papers { Papers }
@@ -32,6 +33,7 @@ view Page() {
     </main>
     if @shows_help { <HelpDialog on.close={@shows_help = false}/> }
     if @shows_treaty { <TreatyDialog on.close={@shows_treaty = false}/> }
+    if sharing.in_question is not none { <LinkDialog/> }
     <dialog.ConfirmDialog/>
     <toasts.ToastList/>
     <tooltips.Tooltips/>

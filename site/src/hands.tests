@@ -1,5 +1,8 @@
 // What a person does to the map, and sees on it.
-import test_tabs { BrowserTab, css }
+import test_tabs { BrowserTab, css, open_tab }
+import ./atlas/settlements { sealed, theirs }
+import ./rules/link_code
+import ./rules/territory { Territory }
 
 pub fn point(tab: BrowserTab, column: Int, row: Int) {
   tab.point_at(css("#map"), F64(column * 40 + 20), F64(row * 40 + 20))
@@ -55,3 +58,19 @@ pub fn settle_merrow(tab: BrowserTab) {
   stroke(tab, [(11, 16), (10, 16), (10, 17), (12, 17)])
   hand_over(tab, [(0, 0)])
 }
+
+pub fn link_to(owners: Territory) -> Text { "/?sheet=merrow&offer={link_code.write(owners)}" }
+
+pub fn compare(tab: BrowserTab, offered: Territory) {
+  tab.visit(link_to(offered))
+  tab.click("Compare")
+}
+
+// Opens the sealed proposal, with the other side's answer to it on the table.
+pub fn open_comparison() -> BrowserTab {
+  tab = open_tab(link_to(sealed))
+  compare(tab, theirs)
+  tab
+}
+
+pub fn listed_tracts(tab: BrowserTab) -> List<Text> { tab.texts(css(".tracts tr:has(.tract)")) }

@@ -32,6 +32,34 @@ const sealed_drawing = """
     ##########......................
     """
 
+// The other side's answer to that, which differs from it by five tracts.
+pub const theirs = read_owners(their_drawing)
+
+const their_drawing = """
+    ################################
+    ################################
+    ################################
+    ################################
+    ################################
+    #############################...
+    ####################............
+    ###########.....................
+    ###########.....................
+    #############...................
+    #############...................
+    #############...................
+    #############...................
+    #####....######.................
+    #####....######.................
+    ########........................
+    ########........................
+    ########........................
+    ########........................
+    ########........................
+    ########........................
+    ########........................
+    """
+
 // This cuts the village of Merrow off from the rest of Aldory, and meets every other term.
 pub const cut_off: Territory = all_cells().map(cell => {
   (x, y) = (column_of(cell), row_of(cell))

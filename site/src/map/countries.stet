@@ -39,10 +39,19 @@ pub view Changes(before: Territory, after: Territory, map_number: Int) {
   for country in Country.all {
     ceded = all_cells().filter(cell => before[cell] == country and after[cell] != country)
     <g class="of-{country.name}">
-      <pattern id="stripes-{map_number}-{Int(country)}" width="20" height="20" patternUnits="userSpaceOnUse">
+      <pattern
+        id="stripes-{map_number}-{Int(country)}"
+        width="20"
+        height="20"
+        patternUnits="userSpaceOnUse"
+      >
         <path class="stripe" d="M-5 5l10-10M0 20l20-20M15 25l10-10"/>
       </pattern>
-      <path class="ceded" fill="url(#stripes-{map_number}-{Int(country)})" d={shapes.squares(ceded)}/>
+      <path
+        class="ceded"
+        fill="url(#stripes-{map_number}-{Int(country)})"
+        d={shapes.squares(ceded)}
+      />
     </g>
   }
   <path class="old-border" d={@old_border}/>

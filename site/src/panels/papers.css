@@ -8,7 +8,8 @@
   border-radius: var(--radius);
   background: var(--leaf);
 }
-.folder :global([role="tablist"]) { flex: none; padding-inline: 0.9rem; }
+.folder :global([role="tablist"]) { flex: none; gap: 0; padding-inline: 0.5rem; }
+.folder :global([role="tab"]) { flex: 1 1 auto; max-width: 6rem; margin: 0; padding-inline: 0.2rem; }
 
 .paper { display: flex; flex: 1; flex-direction: column; gap: 0.75rem; margin: 0; padding: 0.9rem; overflow-y: auto; }
 .paper > :global(*) { flex: none; }

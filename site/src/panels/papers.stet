@@ -3,11 +3,12 @@ import widgets/tabs
 import ../state/reading { Paper }
 import ./enclaves { EnclavesPanel }
 import ./exchange { ExchangePanel }
+import ./offer { OfferPanel }
 import ./roads { RoadsPanel }
 import ./walk { WalkPanel }
 
 pub view Papers() {
-  <div class="folder">
+  <div id="folder" class="folder">
     <tabs.Tabs
       id="papers"
       aria-label="Papers"
@@ -23,6 +24,7 @@ pub view Papers() {
         :enclaves => <EnclavesPanel/>
         :roads => <RoadsPanel/>
         :walk => <WalkPanel/>
+        :offer => <OfferPanel/>
       }
     </tabs.Panel>
   </div>

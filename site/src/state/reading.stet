@@ -7,6 +7,7 @@ pub table Paper | title: Str {
   enclaves      | "Enclaves"
   roads         | "Roads"
   walk          | "Walk"
+  offer         | "Offer"
 }
 
 // A piece or a scrap is given by its head, and a road or a leg by its position in its list.

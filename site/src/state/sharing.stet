@@ -1,10 +1,12 @@
 // A proposal goes to the other side as a link, which holds the whole of it.
 import browser
 import router
-import widgets/dialog
 import widgets/toasts
 import ../rules/link_code
+import ../rules/territory { Territory }
+import ./offer
 import ./proposal
+import ./reading
 
 pub action copy_link() {
   skip if running
@@ -18,30 +20,48 @@ pub action copy_link() {
   }
 }
 
-live offer = router.query("offer")
+live code = router.query("offer")
 
-task receive_offer {
-  restart on @offer
+// A link's proposal, while the person is being asked what to do with it.
+pub var in_question: Territory? = none
 
-  code = @offer else return
+task receive_link {
+  restart on @code, proposal.frontier
 
+  @in_question = none
+  if @code is some(code) { receive(code) }
+}
+
+fn receive(text: Str) {
   // The page falls back on its first sheet, but an offer is only good for the one that it names.
-  if router.query("sheet") == proposal.frontier.name and link_code.read(code) is some(offered) {
-    replaces_work = proposal.is_changed and proposal.owners != offered
-    if not replaces_work or await wants_offer() { proposal.propose(offered) }
+  if router.query("sheet") == proposal.frontier.name and link_code.read(text) is some(offered) {
+    if proposal.is_changed and proposal.owners != offered {
+      @in_question = offered
+      return
+    }
+
+    proposal.propose(offered)
   } else {
     toasts.show("That link is damaged, so its proposal wasn't opened.", kind: :error)
   }
 
-  // If the offer stayed in the address, each reload would make it again.
-  router.replace("?sheet={proposal.frontier.name}")
+  drop_link()
 }
 
-fn wants_offer() -> Bool {
-  await dialog.confirm(
-    "Open the proposal in this link?",
-    detail: "It replaces yours for this sheet. Undo brings yours back, until you leave or reload the page.",
-    accept: "Open it",
-    decline: "Keep mine",
-  )
+pub fn open_it() {
+  proposal.propose(@in_question else return)
+  drop_link()
+}
+
+pub fn compare() {
+  offer.lay_on_table(@in_question else return)
+  reading.turn_to(:offer)
+  drop_link()
+  Window.scroll_into_view("folder")
+}
+
+// If the offer stayed in the address, each reload would make it again.
+pub fn drop_link() {
+  @in_question = none
+  router.replace("?sheet={proposal.frontier.name}")
 }

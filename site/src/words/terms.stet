@@ -20,3 +20,7 @@ pub fn aim(finding: Finding) -> Text {
 
 pub const what_a_scrap_is = "A scrap is land that isn't in an enclave, but has no way home. The way has to stay in its country, "
   + "cross sides and never corners, and end at a cell at the frame that its country held before."
+
+pub const how_to_get_an_offer =
+  "To get an offer, ask the other side to press Copy a link and send it to you. "
+    + "Paint a proposal of your own first, then open their link and press Compare."

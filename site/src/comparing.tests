@@ -1,0 +1,124 @@
+// Laying an offer on the table, reading its tracts and putting it away.
+import test_tabs { BrowserTab, css, open_tab, role }
+import ./atlas/atlas { Frontier }
+import ./atlas/settlements { flip, sealed, theirs }
+import ./hands { compare, link_to, listed_tracts, open_comparison, start_over, stroke }
+import ./rules/helpers { chessboard }
+import ./words/gazetteer
+
+with test_tabs
+
+const no_offer = "There's no offer on the table."
+
+fn summary(tab: BrowserTab) -> Text {
+  tab.click(role(:tab, "Offer"))
+  tab.texts(css(".summary")).join("")
+}
+
+test "Compare keeps my proposal, and lists the tracts from it to theirs" {
+  tab = open_comparison()
+  expect tab.is_visible("See it sealed") and tab.is_disabled("Undo")
+  expect tab.address() == "/?sheet=merrow"
+  expect listed_tracts(tab) == [
+    "Parcel 29 E, 17 N to Aldory 3 0 0",
+    "Bellac to Aldory 6 1 166",
+    "Parcel 12 E, 15 N to Aldory 8 0 0",
+    "Parcel 9 E, 8 N to Aldory 5 1 6",
+    "Parcel 8 E, 6 N to Brevia 19 1 6",
+  ]
+  expect summary(tab) == "5 tracts, 41 km² in all"
+}
+
+test "the list is the same as a plain one that's made another way, on each sheet" {
+  frontier = each(Frontier.merrow, Frontier.oxbow, Frontier.wager)
+  mine = flip(frontier.sheet().old_owners, [(0, 0)])
+  tab = open_tab(link_to(mine).replace("merrow", frontier.name))
+  tab.visit(link_to(theirs).replace("merrow", frontier.name))
+  tab.click("Compare")
+  expected = gazetteer.tracts_on(frontier.sheet(), mine, theirs).map(it => {
+    "{it.name} to {it.to} {it.cells.size} {it.farms} {it.residents.with_commas()}"
+  })
+
+  // Only the rows near those in view are drawn.
+  var seen = Set<Text>()
+  for _ in expected {
+    for row in listed_tracts(tab) { seen.add(row) }
+    tab.press_in(css(`[role="grid"]`), "down")
+  }
+
+  expect seen.keys() == expected
+}
+
+test "the list follows my painting, until it matches the offer" {
+  tab = open_tab(link_to(sealed))
+  compare(tab, flip(sealed, [(12, 6), (13, 6)]))
+  stroke(tab, [(12, 6)])
+  expect listed_tracts(tab) == ["Parcel 13 E, 15 N to Aldory 1 0 0"]
+  expect summary(tab) == "1 tract, 1 km² in all"
+  stroke(tab, [(13, 6)])
+  expect summary(tab) == "Your proposal matches the offer." and listed_tracts(tab) == []
+}
+
+test "an offer stays on its own sheet through a reload, Start over and Undo, until it's put away" {
+  set_time_limit(120s)
+  tab = open_comparison()
+  tab.reload()
+  expect summary(tab) == "5 tracts, 41 km² in all"
+  tab.click("Oxbow Meadows")
+  expect summary(tab) == no_offer and tab.has_text(css(".paper"), "press Compare")
+  tab.click("The Vale of Merrow")
+  start_over(tab)
+  expect summary(tab) == "12 tracts, 231 km² in all"
+  expect listed_tracts(tab)[2] == "Bellac to Aldory 12 2 172"
+  tab.click("Undo")
+  expect summary(tab) == "5 tracts, 41 km² in all"
+  tab.click("Put it away")
+  tab.reload()
+  expect summary(tab) == no_offer and tab.is_visible("See it sealed")
+}
+
+test "another Compare replaces the offer, and neither that nor putting it away saves a proposal" {
+  tab = open_tab(link_to(sealed))
+  proposals = tab.stored(:unsent, "proposals") else panic("the proposal was saved")
+  for offered in [theirs, chessboard()] { compare(tab, offered) }
+  expect summary(tab) == "352 tracts, 352 km² in all"
+  tab.click("Put it away")
+  expect tab.stored(:unsent, "proposals") == proposals and tab.is_disabled("Undo")
+}
+
+test "putting one sheet's offer away leaves another's, which outlasts a crash" {
+  tab = open_comparison()
+  for owners in [sealed, theirs] { tab.visit(link_to(owners).replace("merrow", "oxbow")) }
+  tab.click("Compare")
+  tab.click("Put it away")
+  for key in tab.stored_keys(:local) { tab.store(:local, key, none, is_heard: false) }
+  tab.visit("/")
+  expect summary(tab) == "5 tracts, 41 km² in all"
+}
+
+test "a link that's declined or cut short changes neither the proposal nor the offer" {
+  set_time_limit(120s)
+  (tab, link) = (open_comparison(), link_to(chessboard()))
+  answer = each("cut short", "Keep mine", "escape", "enter")
+  tab.visit(if answer == "cut short" { link[..link.size - 1] } else { link[..] })
+  if answer == "Keep mine" { tab.click(answer) }
+  if answer is "escape" | "enter" { tab.press(answer) }
+  expect tab.count(css("dialog")) == 0 and tab.address() == "/?sheet=merrow"
+  expect summary(tab) == "5 tracts, 41 km² in all" and tab.is_visible("See it sealed")
+}
+
+test "Open it leaves the offer as it was" {
+  tab = open_comparison()
+  tab.visit(link_to(flip(theirs, [(0, 0)])))
+  tab.click("Open it")
+  expect summary(tab) == "1 tract, 1 km² in all"
+}
+
+test "a damaged offer is no offer, and doesn't harm the proposal or the next Compare" {
+  tab = open_comparison()
+  tab.store(:unsent, "offers", each(`{"drawings":{"merrow":"##"}}`, "not JSON"))
+  tab.reload()
+  expect summary(tab) == no_offer and tab.is_visible("See it sealed")
+  compare(tab, theirs)
+  expect summary(tab) == "5 tracts, 41 km² in all"
+}

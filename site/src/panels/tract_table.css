@@ -1,0 +1,11 @@
+/* The list scrolls by itself, so that what's around it stays in reach however long it is. */
+.tracts { max-height: 14rem; margin-inline: -0.6rem; padding: 0; scrollbar-width: thin; }
+.tracts :global(table) { width: 100%; min-width: 0; font-size: 0.8rem; }
+.tracts :global(:is(th, td)) { padding-inline: 0.2rem; }
+.tracts :global(th) { width: auto; font-size: 0.75rem; }
+.tracts :global(th:nth-last-child(3)) { width: 2rem; }
+.tracts :global(th:nth-last-child(2)) { width: 2.75rem; }
+.tracts :global(th:last-child) { width: 4rem; }
+
+.tract { display: grid; line-height: 1.2; white-space: normal; }
+.tract small { color: var(--deep); font-size: 0.75rem; }

@@ -1,0 +1,56 @@
+// The other side's offer, which lies on the table beside the proposal.
+import fields
+import json { Json }
+import storage
+import extra/data_table
+import ../rules/grid { Cell }
+import ../rules/territory { Country, Territory }
+import ../rules/tracts { Tract }
+import ../words/places
+import ./proposal
+
+// Each sheet's offer is saved under its frontier's name.
+data Saved is Json { drawings: Map<Text, Text> = Map() }
+
+live saved = storage.slot("offers", Saved {}, area: :unsent)
+
+pub live owners: Territory? =
+  territory.read(@saved.value.drawings.get(proposal.frontier.name) else "")
+
+pub live differences: List<Tract> = if @owners is some(owners) {
+  tracts.between(proposal.owners, owners)
+} else {
+  []
+}
+
+pub data Line { head: Cell, name: Text, to: Country, land: Int, farms: Int, residents: Int }
+pub Line is fields.Fields
+
+live lines = @differences.map(tract => Line {
+  head: tract.head,
+  name: places.tract_name(proposal.sheet, tract),
+  to: tract.to,
+  land: tract.amount(proposal.census, :land),
+  farms: tract.amount(proposal.census, :farms),
+  residents: tract.amount(proposal.census, :residents),
+})
+
+live columns = [
+  data_table.column("name", "Tract", sortable: false),
+  data_table.column("land", "km²", sortable: false),
+  data_table.column("farms", "Farms", sortable: false),
+  data_table.column("residents", "Residents", sortable: false),
+]
+
+pub live table =
+  data_table.table(@lines, line => "{line.head}", @columns, is_paged: false)
+
+pub fn lay_on_table(offered: Territory) {
+  (name, drawing) = (proposal.frontier.name, territory.write(offered))
+  @saved.change(it => it.drawings[name] = copy drawing)
+}
+
+pub fn put_away() {
+  name = proposal.frontier.name
+  @saved.change(it => { _ = it.drawings.swap_remove(name) })
+}
