@@ -2,7 +2,7 @@
 import test_tabs { BrowserTab, css, open_tab, role }
 import ./atlas/atlas { Frontier }
 import ./atlas/settlements { flip, sealed, theirs }
-import ./hands { compare, link_to, listed_tracts, open_comparison, start_over, stroke }
+import ./hands { cells_in, compare, link_to, listed_tracts, open_comparison, start_over, stroke }
 import ./rules/helpers { chessboard }
 import ./words/gazetteer
 
@@ -57,6 +57,21 @@ test "the list follows my painting, until it matches the offer" {
   expect summary(tab) == "1 tract, 1 km² in all"
   stroke(tab, [(13, 6)])
   expect summary(tab) == "Your proposal matches the offer." and listed_tracts(tab) == []
+}
+
+test "the map marks the tracts while their tab is open, and picking one shows just its cells" {
+  tab = open_comparison()
+  expect cells_in(tab, ".of-aldory .offered").size == 22
+  expect cells_in(tab, ".of-brevia .offered").size == 19
+
+  // This one shares a side with the last.
+  tab.click(css(".tract", showing: "Parcel 9 E, 8 N"))
+  expect cells_in(tab, ".spotlight") == [(9, 13), (10, 13), (9, 14), (10, 14), (11, 14)]
+  tab.press("down")
+  tab.press("enter")
+  expect cells_in(tab, ".spotlight") == cells_in(tab, ".of-brevia .offered")
+  tab.click(each(role(:tab, "Roads"), role(:button, "Put it away")))
+  expect tab.count(css(".offered:not([d='']), .spotlight")) == 0
 }
 
 test "an offer stays on its own sheet through a reload, Start over and Undo, until it's put away" {

@@ -1,6 +1,6 @@
 // Whatever the page points at can be seen, with or without a mouse.
 import test_tabs { BrowserTab, css, open_tab, role, wait }
-import ./hands { point, stroke }
+import ./hands { open_comparison, point, stroke }
 
 with test_tabs
 
@@ -38,6 +38,13 @@ test "a scrap that's picked is shown on a zoomed map" {
   tab.click("Zoom in")
   tab.click(role(:tab, "Enclaves"))
   tab.click(css(".piece b", text: "Parcel 31 E, 0 N"))
+  expect is_in_view(tab, ".spotlight")
+}
+
+test "a tract that's picked is shown on a zoomed map" {
+  tab = open_comparison()
+  tab.click("Zoom in")
+  tab.click(css(".tract", showing: "Parcel 29 E, 17 N"))
   expect is_in_view(tab, ".spotlight")
 }
 

@@ -2,7 +2,8 @@
 import random
 import test_tabs { BoundingBox, BrowserTab, css, open_blank_tab, role, wait }
 import ./atlas/merrow
-import ./atlas/settlements { flip }
+import ./atlas/settlements { flip, sealed, theirs }
+import ./hands { cells_in, compare, link_to }
 import ./rules/helpers { chessboard }
 import ./rules/link_code
 
@@ -100,4 +101,19 @@ test "the keys reach each end of 652 scraps, with neither the row nor the map hi
     (map, row) = (tab.bounding_box(css(".sheet")), tab.bounding_box(css(".piece b", text: name)))
     expect device.shows(map) and device.shows(row) and not map.overlaps(row)
   }
+}
+
+test "Compare brings its tab into view, which fits its panel, and a tract is picked with the map in view" {
+  set_time_limit(120s)
+  device =
+    each(Device { width: 360, height: 640, has_touch: true }, Device { width: 992, height: 700 })
+  tab = device.open(link_to(sealed))
+  compare(tab, theirs)
+  wait(1s)
+  (map, tabs) = (tab.bounding_box(css(".sheet")), tab.bounding_box(css(`[role="tablist"]`)))
+  expect device.shows(tabs) and not map.overlaps(tabs)
+  expect not tab.overflows_horizontally(css(`html, [role="tablist"], .paper, .data-table, th, td`))
+  tab.click(css(".tract", showing: "Bellac"))
+  expect cells_in(tab, ".spotlight") == List.filled_by(6, n => (23 + n, 5))
+  expect device.shows(tab.bounding_box(css("#map")))
 }

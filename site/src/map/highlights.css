@@ -1,6 +1,11 @@
 .spotlight.area { fill: var(--gold); fill-opacity: 0.7; }
 .spotlight.line { fill: none; stroke: var(--gold); stroke-width: 20; stroke-linecap: round; stroke-linejoin: round; }
 
+.dot { fill: var(--deep); fill-opacity: 0.8; }
+.of-aldory .offered { fill: url(#dots-of-aldory); }
+.of-brevia .offered { fill: url(#dots-of-brevia); }
+.tract-outline { fill: none; stroke: #7b35c9; stroke-width: 7; stroke-linecap: round; }
+
 .post circle { fill: #55606b; stroke: white; stroke-width: 1.5; }
 .post.repeated circle { fill: #c62828; }
 .post path { stroke: white; stroke-width: 2.6; }

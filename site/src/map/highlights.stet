@@ -1,5 +1,7 @@
 // What the open paper points out on the map.
 import ../rules/grid { Cell }
+import ../rules/territory { Country }
+import ../state/offer
 import ../state/proposal
 import ../state/reading
 import ./shapes { Point, middle_of, point_of }
@@ -22,12 +24,17 @@ pub view Spotlight() {
       d={shapes.squares(proposal.survey.pieces.cells_with(head))}
     />
     :scrap(head) => <path class="spotlight area" d={shapes.squares(scrap_cells(head))}/>
+    :tract(head) => <path class="spotlight area" d={shapes.squares(tract_cells(head))}/>
   }
 }
 
 // A scrap that's picked may just have been painted away.
 fn scrap_cells(head: Cell) -> List<Cell> {
   proposal.cut_off.first_where(it => it.head == head)?.cells else []
+}
+
+fn tract_cells(head: Cell) -> List<Cell> {
+  offer.differences.first_where(it => it.head == head)?.cells else []
 }
 
 pub fn spotlit_points() -> List<Point> {
@@ -40,6 +47,21 @@ pub fn spotlit_points() -> List<Point> {
     :road(index) => proposal.sheet.roads.get(index)?.cells.map(middle_of) else []
     :piece(head) => proposal.survey.pieces.cells_with(head).map(middle_of)
     :scrap(head) => scrap_cells(head).map(middle_of)
+    :tract(head) => tract_cells(head).map(middle_of)
+  }
+}
+
+// Each tract is outlined, and dotted in the color of the country that would get it.
+pub view OfferedTracts() {
+  for country in Country.all {
+    cells = offer.differences.filter(it => it.to == country).flat_map(it => it.cells)
+    <g class="of-{country.name}">
+      <pattern id="dots-of-{country.name}" width="20" height="20" patternUnits="userSpaceOnUse">
+        <circle class="dot" cx="10" cy="10" r="3.5"/>
+      </pattern>
+      <path class="offered" d={shapes.squares(cells)}/>
+      <path class="tract-outline" d={shapes.outline(cells)}/>
+    </g>
   }
 }
 

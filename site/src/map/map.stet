@@ -4,7 +4,7 @@ import ../state/proposal
 import ../state/reading
 import ../state/tools
 import ./countries { Border, Changes, CountryNames, Washes }
-import ./highlights { CustomsPosts, Spotlight }
+import ./highlights { CustomsPosts, OfferedTracts, Spotlight }
 import ./input
 import ./marker_stones { MarkerStones }
 import ./scenery { Countryside, Frame, Villages }
@@ -48,6 +48,7 @@ view Layers(on.use_key) {
     <Washes survey={proposal.survey}/>
     <Changes before={proposal.sheet.old_owners} after={proposal.owners} map_number={1}/>
     <Spotlight/>
+    if reading.paper == :offer { <OfferedTracts/> }
     <Countryside sheet={proposal.sheet}/>
     <CountryNames spots={proposal.sheet.name_spots} owners={proposal.owners}/>
     <Frame/>

@@ -37,6 +37,22 @@ pub fn squares(cells: [Cell]) -> Text {
     .join("")
 }
 
+// The sides of these cells that they don't share with one another.
+pub fn outline(cells: [Cell]) -> Text {
+  inside = Set.of(cells)
+  var path = ""
+  for cell in cells {
+    (column, row) = (column_of(cell), row_of(cell))
+    for (across, down) in [(0, -1), (1, 0), (0, 1), (-1, 0)] {
+      if cell_at(column + across, row + down) is some(next) and inside.has(next) { continue }
+      (x, y) = ((column + max(across, 0)) * cell_size, (row + max(down, 0)) * cell_size)
+      path.add("M{x} {y}{if across == 0 { "h" } else { "v" }}{cell_size}")
+    }
+  }
+
+  path
+}
+
 // The same small drawing in each cell. Its moves are relative to the cell's middle.
 pub fn stamps(cells: [Cell], drawing: Str) -> Text {
   cells.map(middle_of).map(at => "M{at.x} {at.y}{drawing}").join("")

@@ -21,6 +21,9 @@ pub view OfferPanel() {
       </p>
       <button class="small" on.click={offer.put_away()}>"Put it away"</button>
     </header>
-    if not offer.differences.is_empty() { <TractTable/> }
+    if not offer.differences.is_empty() {
+      <TractTable/>
+      <p class="muted"><small>{terms.what_a_tract_is}</small></p>
+    }
   }
 }

@@ -7,5 +7,8 @@
 .tracts :global(th:nth-last-child(2)) { width: 2.75rem; }
 .tracts :global(th:last-child) { width: 4rem; }
 
-.tract { display: grid; line-height: 1.2; white-space: normal; }
+/* The grid's line of news takes no room until it has some. */
+.tracts + :global([role="status"]:empty) { position: absolute; }
+
+.tract { display: grid; justify-content: start; gap: 0; line-height: 1.2; white-space: normal; }
 .tract small { color: var(--deep); font-size: 0.75rem; }

@@ -1,5 +1,6 @@
 // Which of the commission's papers is open, and what has been picked from it to show on the map.
 import ../rules/grid { Cell }
+import ./offer
 import ./proposal
 
 pub table Paper | title: Str {
@@ -10,8 +11,8 @@ pub table Paper | title: Str {
   offer         | "Offer"
 }
 
-// A piece or a scrap is given by its head, and a road or a leg by its position in its list.
-pub type Spotlight = piece(Cell) | scrap(Cell) | road(Int) | leg(Int)
+// A piece, a scrap or a tract is given by its head, and a road or a leg by its place in its list.
+pub type Spotlight = piece(Cell) | scrap(Cell) | tract(Cell) | road(Int) | leg(Int)
 
 pub var paper = Paper.exchange
 pub var spotlight: Spotlight? = none
@@ -36,6 +37,12 @@ task forget_spotlight {
   restart on proposal.owners, proposal.frontier
 
   show(none)
+}
+
+task forget_tract {
+  restart on offer.owners
+
+  if @paper == :offer { show(none) }
 }
 
 pub fn toggle_tour() { @is_touring = not @is_touring }

@@ -24,3 +24,6 @@ pub const what_a_scrap_is = "A scrap is land that isn't in an enclave, but has n
 pub const how_to_get_an_offer =
   "To get an offer, ask the other side to press Copy a link and send it to you. "
     + "Paint a proposal of your own first, then open their link and press Compare."
+
+pub const what_a_tract_is = "A tract is all the cells that would pass the same way and join across their sides. "
+  + "The map outlines each in violet, and dots it in the color of the country that would get it. Pick its name to find it there."
