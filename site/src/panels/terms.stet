@@ -1,9 +1,8 @@
 // How the proposal stands against each term. Pressing one opens the paper that explains it.
 import icons { Icon }
-import ../rules/mandate { Finding, Term }
+import ../rules/mandate { Term }
 import ../state/proposal
 import ../state/reading { Paper }
-import ../words/amounts
 import ../words/terms
 
 table paper_on(term: Term) -> Paper {
@@ -11,14 +10,6 @@ table paper_on(term: Term) -> Paper {
   :roads                        => :roads
   :land or :farms or :residents => :exchange
   :markers                      => :walk
-}
-
-fn figure_of(finding: Finding) -> Text {
-  match finding.term {
-    :land => amounts.balance(proposal.accounts.land)
-    :farms => amounts.balance(proposal.accounts.farms)
-    else => finding.figure.with_commas()
-  }
 }
 
 pub view Terms() {
@@ -31,7 +22,7 @@ pub view Terms() {
           on.click={reading.turn_to(paper_on(finding.term))}
         >
           <small>{terms.title(finding.term)}</small>
-          <b>{figure_of(finding)}</b>
+          <b>{terms.figure(finding, proposal.accounts)}</b>
           <small class="aim">
             if finding.is_met() {
               <Icon name={icons.check}/><span class="sr-only">"Met: "</span>

@@ -4,12 +4,10 @@ import router
 import storage
 import extra/undo
 import widgets/dialog
+import ../atlas/appraisal { Appraisal }
 import ../atlas/atlas { Frontier }
 import ../rules/brush { Brush }
 import ../rules/grid { Cell, Spot }
-import ../rules/ledger { Ledger }
-import ../rules/scraps
-import ../rules/survey { Survey }
 import ../rules/territory { Territory }
 
 // A stroke paints its own copy of the proposal, so it can be kept or dropped as a whole.
@@ -37,11 +35,12 @@ pub live sheet = @frontier.sheet()
 live settled: Territory = saved_proposal(@frontier)
 
 pub live owners: Territory = @stroke?.owners else @settled
-pub live survey = Survey(@owners)
-pub live cut_off = scraps.find(@sheet.old_owners, @survey.pieces)
+pub live appraisal = Appraisal(@sheet, @owners)
+pub live survey = @appraisal.survey
+pub live cut_off = @appraisal.cut_off
 pub live census = @sheet.census()
-pub live accounts = Ledger(@census, @sheet.old_owners, @owners)
-pub live findings = @sheet.mandate.judge(@survey, @cut_off, @accounts, @sheet.roads)
+pub live accounts = @appraisal.accounts
+pub live findings = @appraisal.findings
 pub live is_agreed = @findings.all(it => it.is_met())
 pub live is_changed = @owners != @sheet.old_owners
 pub live can_undo = @histories[Int(@frontier)].can_undo()

@@ -1,4 +1,6 @@
+import ../rules/ledger { Ledger }
 import ../rules/mandate { Finding, Term }
+import ./amounts
 
 pub table title(term: Term) -> Str {
   :enclaves  => "Enclaves"
@@ -8,6 +10,14 @@ pub table title(term: Term) -> Str {
   :farms     => "Farms"
   :residents => "Residents moved"
   :markers   => "Markers"
+}
+
+pub fn figure(finding: Finding, accounts: Ledger) -> Text {
+  match finding.term {
+    :land => amounts.balance(accounts.land)
+    :farms => amounts.balance(accounts.farms)
+    else => finding.figure.with_commas()
+  }
 }
 
 pub fn aim(finding: Finding) -> Text {
