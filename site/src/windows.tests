@@ -1,6 +1,6 @@
 // The map stays in view while the papers are used, in any window of at least 360 by 640.
 import random
-import test_tabs { BoundingBox, BrowserTab, css, open_blank_tab, role, wait }
+import test_tabs { BoundingBox, BrowserTab, css, in_row, open_blank_tab, role, wait }
 import ./atlas/merrow
 import ./atlas/settlements { flip, sealed, theirs }
 import ./hands { cells_in, compare, link_to }
@@ -116,4 +116,24 @@ test "Compare brings its tab into view, which fits its panel, and a tract is pic
   tab.click(css(".tract", showing: "Bellac"))
   expect cells_in(tab, ".spotlight") == List.filled_by(6, n => (23 + n, 5))
   expect device.shows(tab.bounding_box(css("#map")))
+}
+
+test "the keys reach, pick and tick each end of 352 tracts, with neither the row nor the map hidden" {
+  set_time_limit(180s)
+  device = Device { width: each(360, 900, 992), height: 640 }
+  tab = device.open(link_to(sealed))
+  compare(tab, chessboard())
+  for (key, name, cell) in [
+    ("ctrl+end", "Parcel 31 E, 0 N", (31, 21)),
+    ("ctrl+home", "Parcel 1 E, 21 N", (1, 0)),
+  ] {
+    tab.press_in(css(`[role="grid"]`), key)
+    for next in ["enter", "space"] { tab.press(next) }
+    wait(1s)
+    expect cells_in(tab, ".spotlight") == [cell] and tab.is_checked(in_row(name, role(:checkbox)))
+    (map, row) = (tab.bounding_box(css(".sheet")), tab.bounding_box(css(".tract", showing: name)))
+    paper = tab.bounding_box(css(".paper"))
+    expect device.shows(map) and device.shows(row) and not map.overlaps(row)
+    expect paper.y <= row.y and row.y + row.height <= paper.y + paper.height
+  }
 }

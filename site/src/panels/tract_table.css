@@ -3,6 +3,7 @@
 .tracts :global(table) { width: 100%; min-width: 0; font-size: 0.8rem; }
 .tracts :global(:is(th, td)) { padding-inline: 0.2rem; }
 .tracts :global(th) { width: auto; font-size: 0.75rem; }
+.tracts :global(th.table-select) { width: 1.75rem; }
 .tracts :global(th:nth-last-child(3)) { width: 2rem; }
 .tracts :global(th:nth-last-child(2)) { width: 2.75rem; }
 .tracts :global(th:last-child) { width: 4rem; }

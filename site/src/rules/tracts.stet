@@ -25,6 +25,14 @@ pub fn between(before: Territory, after: Territory) -> List<Tract> {
   found
 }
 
+pub fn accept(take owners: Territory, chosen: [Tract]) -> Territory {
+  for tract in chosen {
+    for cell in tract.cells { owners[cell] = tract.to }
+  }
+
+  owners
+}
+
 // Returns the head of each cell's tract, or none for a cell that doesn't change hands.
 fn find_heads(before: Territory, after: Territory) -> List<Cell?> {
   to_aldory = regions.find_heads(:by_sides, only_gains(:aldory, before, after))

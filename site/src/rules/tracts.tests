@@ -1,4 +1,4 @@
-import ./helpers { at, chessboard, sketch }
+import ./helpers { at, chessboard, sketch, tangle }
 
 fn passing(before: [Str], after: [Str]) -> List<List<Cell>> {
   between(sketch(before), sketch(after)).map(it => it.cells)
@@ -21,4 +21,12 @@ test "neither a corner nor land that stays put joins a tract" {
 test "tracts are listed by the westernmost cell of their northernmost row" {
   found = between(sketch([]), sketch([".#.#", "...#", "####"]))
   expect found.map(it => it.head) == [at(1, 0), at(3, 0)]
+}
+
+test "accepting some tracts leaves just the others" (first: u32, second: u32, ticks: u32) {
+  (mine, theirs) = (tangle(first), tangle(second))
+  all = between(mine, theirs)
+  chosen = all.filter(it => (ticks >> (it.head % 31)) & 1 == 1)
+  expect between(mine, accept(mine, chosen)) == chosen
+  expect between(accept(mine, chosen), theirs) == all.filter(it => not chosen.has(it))
 }

@@ -42,8 +42,12 @@ live columns = [
   data_table.column("residents", "Residents", sortable: false),
 ]
 
+// The table holds the ticks. It's kept here, so that they outlast a look at the other papers.
 pub live table =
-  data_table.table(@lines, line => "{line.head}", @columns, is_paged: false)
+  data_table.table(@lines, line => "{line.head}", @columns, is_paged: false, selectable: true)
+
+pub live ticked = @differences.filter(tract => @table.selected.has("{tract.head}"))
+pub live with_ticked: Territory = tracts.accept(proposal.owners, @ticked)
 
 pub fn lay_on_table(offered: Territory) {
   (name, drawing) = (proposal.frontier.name, territory.write(offered))
@@ -53,4 +57,22 @@ pub fn lay_on_table(offered: Territory) {
 pub fn put_away() {
   name = proposal.frontier.name
   @saved.change(it => { _ = it.drawings.swap_remove(name) })
+}
+
+pub fn tick_all() { @table.select_all() }
+pub fn tick_none() { @table.clear_selection() }
+
+pub fn accept_ticked() {
+  accepted = @with_ticked
+
+  // A stroke that's still held is a step of its own, so that Undo takes back just the tracts.
+  proposal.end_stroke()
+  proposal.propose(accepted)
+}
+
+// After any of these changes, a tract with the same head may be other land.
+task forget_ticks {
+  restart on proposal.owners, @owners, proposal.frontier
+
+  tick_none()
 }

@@ -1,0 +1,195 @@
+// Ticking a package of the offer's tracts, and accepting it.
+import random
+import test_tabs { BrowserTab, css, in_row, open_tab, role }
+import ./atlas/merrow
+import ./atlas/settlements { flip, sealed, theirs }
+import ./hands {
+  cells_in, compare, link_to, listed_tracts, open_comparison, point, start_over, stroke,
+}
+import ./rules/territory { Territory }
+import ./words/gazetteer
+
+with test_tabs
+
+const my_terms = "0, 0, 0, Even, Aldory +1, 912, 27"
+const their_terms = "0, 0, 0, Aldory +3, Aldory +2 (unmet), 1,066 (unmet), 17"
+
+fn terms_under(tab: BrowserTab, heading: Str) -> Text {
+  at = tab.texts(css(".three-ways thead th")).find(heading) else panic("there's no such column")
+  tab.texts(css(".three-ways td:nth-child({at + 1})")).join(", ").replace(" (met)", "")
+}
+
+fn terms_under_map(tab: BrowserTab) -> Text {
+  (figures, aims) = (tab.texts(css(".term b")), tab.texts(css(".term .aim")))
+  List
+    .filled_by(7, at => figures[at] + if aims[at].starts_with("Met") { "" } else { " (unmet)" })
+    .join(", ")
+}
+
+fn tick(tab: BrowserTab, name: Str) { tab.click(in_row(name, role(:checkbox))) }
+fn count_ticks(tab: BrowserTab) -> Int { tab.count(css(".tracts td :checked")) }
+
+fn proposes(tab: BrowserTab, owners: Territory) -> Bool {
+  cells_in(tab, "#map .of-aldory .land").map(((column, row)) => row * 32 + column)
+    == List.filled_by(704, cell => cell).filter(cell => owners[cell] == :aldory)
+}
+
+test "with nothing ticked, With ticked is the same as Mine, and there's nothing to accept" {
+  tab = open_comparison()
+  if each(false, true) {
+    tab.click("Tick all")
+    expect count_ticks(tab) == 5 and terms_under(tab, "With ticked") == their_terms
+    tab.click("Tick none")
+  }
+
+  expect terms_under(tab, "Mine") == my_terms and terms_under(tab, "With ticked") == my_terms
+  expect terms_under(tab, "Theirs") == their_terms and tab.is_disabled("Accept ticked")
+}
+
+test "a tick changes With ticked alone, and survives a look at the other papers" {
+  set_time_limit(120s)
+  tab = open_comparison()
+  tick(tab, "Parcel 9 E, 8 N")
+  tab.click(role(:tab, "Enclaves"))
+  expect tab.is_visible("No enclaves are left.")
+  tab.click(role(:tab, "Offer"))
+  expect count_ticks(tab) == 1 and tab.is_checked(in_row("Parcel 9 E, 8 N", role(:checkbox)))
+  expect terms_under(tab, "With ticked")
+    == "1 (unmet), 0, 0, Aldory +5 (unmet), Aldory +2 (unmet), 906, 25"
+  expect terms_under(tab, "Mine") == my_terms and terms_under(tab, "Theirs") == their_terms
+  expect terms_under_map(tab) == my_terms and proposes(tab, sealed) and tab.is_disabled("Undo")
+  tab.click("Copy a link")
+  expect (tab.copied() else "").ends_with(link_to(sealed))
+}
+
+fn read_treaty(tab: BrowserTab) -> (List<Text>, Text?) {
+  tab.click("Treaty")
+  tab.click("Download")
+  expect tab.count(css(".seal")) == 2 and tab.count(css(".clause", showing: "passes to")) == 12
+  (tab.texts(css(".clause")), tab.downloads().last()?.text())
+}
+
+test "the treaty is the same with or without an offer and its ticks" {
+  set_time_limit(120s)
+  tab = open_tab(link_to(sealed))
+  alone = read_treaty(tab)
+  compare(tab, theirs)
+  tab.click("Tick all")
+  expect read_treaty(tab) == alone
+}
+
+test "a package is accepted in one step that Undo takes back, even if it breaks a term" {
+  set_time_limit(120s)
+  tab = open_comparison()
+  tab.click("Tick all")
+  tick(tab, "Bellac")
+  bargain = "0, 0, 0, Brevia +3, Aldory +1, 900, 17"
+  expect terms_under(tab, "With ticked") == bargain
+  tab.press_in("Accept ticked", "enter")
+  expect terms_under_map(tab) == bargain and tab.is_visible("See it sealed")
+  expect listed_tracts(tab) == ["Bellac to Aldory 6 1 166"]
+
+  tab.press("ctrl+z")
+  expect proposes(tab, sealed) and tab.is_disabled("Undo")
+  expect listed_tracts(tab).size == 5 and count_ticks(tab) == 0
+
+  tab.click("Tick all")
+  tab.click("Accept ticked")
+  expect proposes(tab, theirs) and tab.is_visible("Your proposal matches the offer.")
+  tab.click("Treaty")
+  expect tab.texts(css("dialog h2")) == ["Draft treaty of the Vale of Merrow"]
+}
+
+test "any package changes just its own cells, and gives the terms that With ticked showed" {
+  set_time_limit(120s)
+  var rng = random.new(each(1, 2)), mine = flip(merrow.map.old_owners, [(0, 0)])
+  tab = open_tab(link_to(mine))
+  compare(tab, theirs)
+  for _ in 0..2 {
+    tab.press_in(css(`[role="grid"]`), "ctrl+home")
+    for tract in gazetteer.tracts_on(merrow.map, mine, theirs) {
+      if rng.below(2) == 0 {
+        tab.press("space")
+        for cell in tract.cells { mine[cell] = theirs[cell] }
+      }
+
+      tab.press("down")
+    }
+
+    promised = terms_under(tab, "With ticked")
+    tab.click("Accept ticked")
+    expect proposes(tab, mine) and terms_under_map(tab) == promised
+  }
+}
+
+test "painting through a ticked tract splits it, and clears the tick" {
+  tab = open_comparison()
+  tick(tab, "Parcel 12 E, 15 N")
+  stroke(tab, [(15, 6)])
+  expect count_ticks(tab) == 0 and tab.texts(css(".summary")) == ["6 tracts, 40 km² in all"]
+  expect listed_tracts(tab)[2..4]
+    == ["Parcel 12 E, 15 N to Aldory 3 0 0", "Parcel 16 E, 15 N to Aldory 4 0 0"]
+}
+
+test "accepting in the middle of a stroke keeps the stroke, as a step of its own" {
+  tab = open_comparison()
+  point(tab, 20, 20)
+  tab.pointer_down()
+  for button in ["Tick all", "Accept ticked"] { tab.press_in(button, "enter") }
+  tab.pointer_up()
+  expect proposes(tab, theirs)
+  tab.click("Undo")
+  expect proposes(tab, flip(sealed, [(20, 20)]))
+}
+
+type Change =
+  | paint_and_undo
+  | start_over
+  | turn_sheet
+  | reload
+  | paint_elsewhere
+  | compare_elsewhere
+
+// Oxbow gets the same two paintings, so that it's only the sheet that changes.
+test "any change of proposal, offer or sheet clears the ticks, even while another paper is open" {
+  set_time_limit(120s)
+  tab = open_tab("/")
+  for (key, owners) in [("proposals", sealed), ("offers", theirs)] {
+    tab.store(
+      :unsent,
+      key,
+      `{"drawings":{"merrow":"D","oxbow":"D"}}`.replace("D", territory.write(owners)),
+    )
+  }
+
+  tab.click(role(:tab, "Offer"))
+  tab.click("Tick all")
+  tab.click(role(:tab, "Roads"))
+  match Change.all[each(0..Change.all.size)] {
+    :paint_and_undo => {
+      stroke(tab, [(20, 20)])
+      tab.click("Undo")
+    }
+    :start_over => start_over(tab)
+    :turn_sheet => tab.click("Oxbow Meadows")
+    :reload => tab.reload()
+    :paint_elsewhere => stroke(open_tab("/"), [(20, 20)])
+    :compare_elsewhere => compare(open_tab("/"), flip(theirs, [(20, 20)]))
+  }
+
+  tab.click(role(:tab, "Offer"))
+  expect count_ticks(tab) == 0 and tab.is_disabled("Accept ticked")
+  expect terms_under(tab, "With ticked") == terms_under_map(tab)
+}
+
+test "ticks survive a pick, a stroke that changes nothing, and another tab's work on another sheet" {
+  set_time_limit(120s)
+  tab = open_comparison()
+  tick(tab, "Bellac")
+  tab.click(css(".tract", showing: "Parcel 9 E, 8 N"))
+  stroke(tab, [(0, 0)])
+  other = open_tab(link_to(sealed).replace("merrow", "oxbow"))
+  other.visit(link_to(theirs).replace("merrow", "oxbow"))
+  other.click("Compare")
+  expect count_ticks(tab) == 1 and tab.is_checked(in_row("Bellac", role(:checkbox)))
+}

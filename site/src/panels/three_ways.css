@@ -1,0 +1,7 @@
+.three-ways { margin-inline: -0.6rem; padding: 0; }
+.three-ways :global(table) { width: 100%; min-width: 0; }
+.three-ways :global(:is(th, td)) { height: auto; padding: 0.15rem 0.2rem; font-size: 0.75rem; line-height: 1.2; white-space: normal; }
+
+.standing { position: relative; display: inline-flex; align-items: center; gap: 0.1rem; color: light-dark(#38631a, #abd486); }
+.standing :global(svg) { flex: none; width: 1em; height: 1em; }
+.unmet { color: light-dark(#96500c, #e8b065); font-weight: 700; }
