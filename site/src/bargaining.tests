@@ -1,10 +1,10 @@
 // Ticking a package of the offer's tracts, and accepting it.
 import random
-import test_tabs { BrowserTab, css, in_row, open_tab, role }
+import test_tabs { BrowserTab, css, open_tab, role }
 import ./atlas/merrow
 import ./atlas/settlements { flip, sealed, theirs }
 import ./hands {
-  cells_in, compare, link_to, listed_tracts, open_comparison, point, start_over, stroke,
+  cells_in, compare, link_to, listed_tracts, open_comparison, point, start_over, stroke, tick_box,
 }
 import ./rules/territory { Territory }
 import ./words/gazetteer
@@ -26,7 +26,7 @@ fn terms_under_map(tab: BrowserTab) -> Text {
     .join(", ")
 }
 
-fn tick(tab: BrowserTab, name: Str) { tab.click(in_row(name, role(:checkbox))) }
+fn tick(tab: BrowserTab, name: Str) { tab.click(tick_box(name)) }
 fn count_ticks(tab: BrowserTab) -> Int { tab.count(css(".tracts td :checked")) }
 
 fn proposes(tab: BrowserTab, owners: Territory) -> Bool {
@@ -53,7 +53,7 @@ test "a tick changes With ticked alone, and survives a look at the other papers"
   tab.click(role(:tab, "Enclaves"))
   expect tab.is_visible("No enclaves are left.")
   tab.click(role(:tab, "Offer"))
-  expect count_ticks(tab) == 1 and tab.is_checked(in_row("Parcel 9 E, 8 N", role(:checkbox)))
+  expect count_ticks(tab) == 1 and tab.is_checked(tick_box("Parcel 9 E, 8 N"))
   expect terms_under(tab, "With ticked")
     == "1 (unmet), 0, 0, Aldory +5 (unmet), Aldory +2 (unmet), 906, 25"
   expect terms_under(tab, "Mine") == my_terms and terms_under(tab, "Theirs") == their_terms
@@ -186,10 +186,10 @@ test "ticks survive a pick, a stroke that changes nothing, and another tab's wor
   set_time_limit(120s)
   tab = open_comparison()
   tick(tab, "Bellac")
-  tab.click(css(".tract", showing: "Parcel 9 E, 8 N"))
+  tab.click(css(".tract b", text: "Parcel 9 E, 8 N"))
   stroke(tab, [(0, 0)])
   other = open_tab(link_to(sealed).replace("merrow", "oxbow"))
   other.visit(link_to(theirs).replace("merrow", "oxbow"))
   other.click("Compare")
-  expect count_ticks(tab) == 1 and tab.is_checked(in_row("Bellac", role(:checkbox)))
+  expect count_ticks(tab) == 1 and tab.is_checked(tick_box("Bellac"))
 }

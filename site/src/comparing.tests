@@ -65,7 +65,7 @@ test "the map marks the tracts while their tab is open, and picking one shows ju
   expect cells_in(tab, ".of-brevia .offered").size == 19
 
   // This one shares a side with the last.
-  tab.click(css(".tract", showing: "Parcel 9 E, 8 N"))
+  tab.click(css(".tract b", text: "Parcel 9 E, 8 N"))
   expect cells_in(tab, ".spotlight") == [(9, 13), (10, 13), (9, 14), (10, 14), (11, 14)]
   tab.press("down")
   tab.press("enter")

@@ -1,5 +1,5 @@
 // What a person does to the map, and sees on it.
-import test_tabs { BrowserTab, css, open_tab }
+import test_tabs { BrowserTab, css, in_row, open_tab, role }
 import ./atlas/settlements { sealed, theirs }
 import ./rules/link_code
 import ./rules/territory { Territory }
@@ -74,3 +74,8 @@ pub fn open_comparison() -> BrowserTab {
 }
 
 pub fn listed_tracts(tab: BrowserTab) -> List<Text> { tab.texts(css(".tracts tr:has(.tract)")) }
+
+// Unlike `texts`, `in_row` tells a reference's spaces from plain ones.
+pub fn tick_box(tract: Str) -> Text {
+  in_row(tract.replace(" E, ", "\u{a0}E,\u{a0}").replace(" N", "\u{a0}N"), role(:checkbox))
+}

@@ -37,7 +37,7 @@ test "the walk in a downloaded treaty retraces the border" {
   expect file.name == "treaty-merrow.txt"
   text = file.text()
   expect text.contains("Article 1. The exchange\nAldory cedes nothing.\nBrevia cedes nothing.\n")
-  expect text.contains(walker.conventions)
+  expect text.contains(walker.conventions) and not text.contains("\u{a0}")
   walker.expect_to_retrace(text.lines().map(line => Text(line)), merrow.map, merrow.map.old_owners)
 }
 

@@ -82,6 +82,6 @@ test "painting stops the tour, since its legs have changed" {
 
 test "picking a leg of a later section shows that leg" {
   tab = open_walk()
-  tab.click(css(".choice", showing: "(5 E, 4 N), crossing the Mill Road"))
+  tab.click(css(".choice", showing: "(5\u{a0}E,\u{a0}4\u{a0}N), crossing the Mill Road"))
   expect tab.attribute(css(".spotlight"), "d") == "M200 640L200 720"
 }

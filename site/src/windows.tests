@@ -1,9 +1,9 @@
 // The map stays in view while the papers are used, in any window of at least 360 by 640.
 import random
-import test_tabs { BoundingBox, BrowserTab, css, in_row, open_blank_tab, role, wait }
+import test_tabs { BoundingBox, BrowserTab, css, open_blank_tab, role, wait }
 import ./atlas/merrow
 import ./atlas/settlements { flip, sealed, theirs }
-import ./hands { cells_in, compare, link_to }
+import ./hands { cells_in, compare, link_to, tick_box }
 import ./rules/helpers { chessboard }
 import ./rules/link_code
 
@@ -113,7 +113,7 @@ test "Compare brings its tab into view, which fits its panel, and a tract is pic
   (map, tabs) = (tab.bounding_box(css(".sheet")), tab.bounding_box(css(`[role="tablist"]`)))
   expect device.shows(tabs) and not map.overlaps(tabs)
   expect not tab.overflows_horizontally(css(`html, [role="tablist"], .paper, .data-table, th, td`))
-  tab.click(css(".tract", showing: "Bellac"))
+  tab.click(css(".tract b", text: "Bellac"))
   expect cells_in(tab, ".spotlight") == List.filled_by(6, n => (23 + n, 5))
   expect device.shows(tab.bounding_box(css("#map")))
 }
@@ -130,8 +130,8 @@ test "the keys reach, pick and tick each end of 352 tracts, with neither the row
     tab.press_in(css(`[role="grid"]`), key)
     for next in ["enter", "space"] { tab.press(next) }
     wait(1s)
-    expect cells_in(tab, ".spotlight") == [cell] and tab.is_checked(in_row(name, role(:checkbox)))
-    (map, row) = (tab.bounding_box(css(".sheet")), tab.bounding_box(css(".tract", showing: name)))
+    expect cells_in(tab, ".spotlight") == [cell] and tab.is_checked(tick_box(name))
+    (map, row) = (tab.bounding_box(css(".sheet")), tab.bounding_box(css(".tract b", text: name)))
     paper = tab.bounding_box(css(".paper"))
     expect device.shows(map) and device.shows(row) and not map.overlaps(row)
     expect paper.y <= row.y and row.y + row.height <= paper.y + paper.height

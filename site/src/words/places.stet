@@ -7,8 +7,13 @@ import ../rules/scraps { Scrap }
 import ../rules/territory { Territory }
 import ../rules/tracts { Tract }
 
+pub const no_break_space = "\u{a0}"
+
 // A grid reference counts kilometers east and north from the south-west corner of the map.
-pub fn reference(corner: Corner) -> Text { "{corner.x} E, {rows - corner.y} N" }
+// It's kept on one line.
+pub fn reference(corner: Corner) -> Text {
+  "{corner.x} E, {rows - corner.y} N".replace(" ", no_break_space)
+}
 
 // As on a surveyor's map, a cell goes by its own south-west corner.
 pub fn cell_reference(cell: Cell) -> Text {

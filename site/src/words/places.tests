@@ -3,13 +3,13 @@ import ../atlas/merrow
 import ../rules/brush
 import ../rules/helpers { at, sketch, tangle }
 
-expect reference(Corner { x: 3, y: 0 }) == "3 E, 22 N"
-expect cell_reference(at(0, 21)) == "0 E, 0 N"
+expect reference(Corner { x: 3, y: 0 }) == "3\u{a0}E,\u{a0}22\u{a0}N"
+expect cell_reference(at(0, 21)) == "0\u{a0}E,\u{a0}0\u{a0}N"
 
 test "only one of a country's pieces on the rim is its mainland" {
   pieces = Pieces(sketch(["#.##"]))
   expect piece_name(merrow.map, pieces, at(2, 0)) == "Mainland Aldory"
-  expect piece_name(merrow.map, pieces, at(0, 0)) == "Parcel 0 E, 21 N"
+  expect piece_name(merrow.map, pieces, at(0, 0)) == "Parcel 0\u{a0}E,\u{a0}21\u{a0}N"
 }
 
 test "a piece is named after its largest village" {

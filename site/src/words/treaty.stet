@@ -152,5 +152,5 @@ fn border_clauses(survey: Survey) -> List<Text> {
 
 pub fn Treaty.plain_text(self) -> Text {
   body = @articles.map(article => "{article.title}\n{article.paragraphs.join("\n")}\n")
-  "{@title}\n\n{@preamble}\n\n{body.join("\n")}"
+  "{@title}\n\n{@preamble}\n\n{body.join("\n")}".replace(places.no_break_space, " ")
 }
