@@ -1,5 +1,7 @@
 import test_tabs { css, open_tab, role, wait }
-import ./rules/helpers { dots, rings, sketch }
+import ./atlas/settlements { sealed }
+import ./hands { compare, link_to }
+import ./rules/helpers { chessboard, dots, rings, sketch }
 import ./rules/link_code
 
 with test_tabs
@@ -23,7 +25,7 @@ test "the page opens on the old frontier" {
 test "the page fits a phone, and a small laptop shows all of the terms" {
   tab = open_tab("/?sheet=wager")
   tab.resize(360, 740)
-  for paper in ["Exchange", "Enclaves", "Roads", "Walk"] {
+  for paper in ["Exchange", "Enclaves", "Roads", "Walk", "Offer"] {
     tab.click(role(:tab, paper))
     expect not tab.overflows_horizontally(css("html"))
   }
@@ -41,6 +43,20 @@ test "all seven terms fit a small laptop and a phone, even with their widest fig
   for width in [1366, 992, 673, 360] {
     tab.resize(width, 700)
     expect not tab.overflows_horizontally(css("html, .terms, .term"))
+  }
+}
+
+test "the tabs and tables fit their panel, even with their widest figures" {
+  set_time_limit(120s)
+  (mine, offered) = each((sealed, chessboard()), (sketch([]), dots()), (dots(), sealed))
+  tab = open_tab(link_to(mine))
+  compare(tab, offered)
+  for paper in ["Offer", "Exchange"] {
+    tab.click(role(:tab, paper))
+    for (width, height) in [(992, 700), (360, 640)] {
+      tab.resize(width, height)
+      expect not tab.overflows_horizontally(css(`[role="tablist"], .paper, .data-table, th, td`))
+    }
   }
 }
 

@@ -1,3 +1,8 @@
+.passing { margin-inline: -0.2rem; padding: 0; }
+.passing :global(table) { width: 100%; min-width: 0; }
+.passing :global(:is(th, td)) { padding-inline: 0.2rem; white-space: normal; }
+.passing :global(td:first-child) { white-space: nowrap; }
+
 .share { display: grid; justify-items: end; color: var(--deep); font-weight: 700; }
 .bar { height: 4px; margin-bottom: -4px; border-radius: 2px; background: var(--band); transition: width 0.2s; }
 

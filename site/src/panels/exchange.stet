@@ -36,7 +36,7 @@ pub view ExchangePanel() {
       " and click an enclave."
     </p>
   }
-  <data_table.Table table={@table} label="What passes each way" cards={false}>
+  <data_table.Table class="passing" table={@table} label="What passes each way" cards={false}>
     view cell(line, field) {
       most = max(line.to_aldory, line.to_brevia)
       match field {
