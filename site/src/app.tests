@@ -60,6 +60,14 @@ test "the tabs and tables fit their panel, even with their widest figures" {
   }
 }
 
+test "the legend fits under the map" {
+  tab = open_tab("/")
+  for width in [360, 672, 673, 991, 992] {
+    tab.resize(width, 640)
+    expect tab.bounding_box(css(".legend")).height <= tab.bounding_box(css(".caption")).height
+  }
+}
+
 test "ten nested enclaves can all be read, even on a phone" {
   tab = open_tab("/?sheet=merrow&offer={link_code.write(rings())}")
   tab.resize(360, 740)

@@ -109,5 +109,6 @@ test "the map's symbols can be looked up once the keys or a finger have put the 
   symbols = tab.texts(css(".legend span"))
   if each(true, false) { tab.press_in(css("#map"), "right") } else { tab.tap(css("#map")) }
   tab.press_in("Help", "enter")
-  expect symbols.size == 5 and tab.texts(css(".legend span")) == symbols
+  expect symbols.size == 6 and symbols.has("Single crossing")
+  expect tab.texts(css(".legend span")) == symbols
 }

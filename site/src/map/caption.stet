@@ -20,9 +20,10 @@ pub view Legend() {
   <p class="legend">
     <span><FarmSymbol/>"Farm"</span>
     <span><i class="stone"></i>"Marker"</span>
-    <span><i class="barrier"></i>"Repeated crossing"</span>
     <span><i class="dots"></i>"Old border"</span>
     <span><i class="stripes of-aldory"></i>"Ceded"</span>
+    <span><i class="barrier"></i>"Single crossing"</span>
+    <span><i class="barrier repeated"></i>"Repeated crossing"</span>
   </p>
 }
 
