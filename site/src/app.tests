@@ -9,6 +9,7 @@ with test_tabs
 test "the page opens on the old frontier" {
   tab = open_tab("/")
   expect tab.texts(css("h2")) == ["The Vale of Merrow"]
+  expect tab.has_text(css("hgroup"), "have left a sliver of Aldory")
   expect tab.count(css(".village")) == 12
   farms = tab.attribute(css("#map .farms"), "d") else ""
   expect farms.starts_with("M220 60m") and farms.bytes.count(byte => byte == 'M') == 57

@@ -4,7 +4,7 @@ import ./sheet { Sheet, cells_at, read_ground, read_owners, road, village }
 pub const map = Sheet {
   title: "The Vale of Merrow",
   story: "Three centuries of dowries and debts have left a "
-    + "scrap of Aldory inside Brevia, inside Aldory, inside Brevia.",
+    + "sliver of Aldory inside Brevia, inside Aldory, inside Brevia.",
   mandate: Mandate { land: 3, farms: 1, residents: 950, markers: 30 },
   old_owners: read_owners(owners),
   ground: read_ground(ground),
