@@ -1,5 +1,6 @@
 import random
 import test_tabs { css, open_tab, wait }
+import ./atlas/settlements { sealed }
 import ./hands { ceded_by, cells_in, point, start_over, stroke }
 import ./rules/helpers { sketch }
 import ./rules/link_code
@@ -124,11 +125,17 @@ test "a double click with the brush paints, and doesn't zoom" {
   expect tab.bounding_box(css("#map")) == whole and ceded_by(tab, "brevia") == [(20, 0)]
 }
 
-test "a country's name is never written across the other's land" {
+test "each country is named once, and never across the other's land" {
   tab = open_tab("/")
-  expect tab.count(css(".country-name.of-brevia")) == 1
-  stroke(tab, [(26, 0)])
-  expect tab.count(css(".country-name.of-brevia")) == 0
+  if each(true, false) { stroke(tab, [(26, 0)]) } else { tab.visit(hands.link_to(sealed)) }
+  expect tab.texts(css(".country-name")) == ["Aldory", "Brevia"]
+  for country in ["aldory", "brevia"] {
+    name = css(".country-name.of-{country}")
+    place =
+      ["x", "y"].map(it => (tab.attribute(name, it)?.to_int() else panic("it has a place")) / 40)
+    land = hands.cells_in(tab, ".of-{country} .land")
+    for across in -2..=2 { expect land.has((place[0] + across, place[1])) }
+  }
 }
 
 test "the old border stays on the map when the new one has moved" {

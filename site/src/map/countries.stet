@@ -1,7 +1,9 @@
 // The two countries' colors, and the border between them.
-import ../rules/grid { Cell, all_cells }
+import ../atlas/sheet { Sheet }
+import ../rules/grid { all_cells }
 import ../rules/survey { Survey }
 import ../rules/territory { Country, Territory }
+import ./lettering
 import ./shapes
 
 // As in an old atlas, each country's wash is deeper along its border. Those bands rely on ids, so
@@ -57,12 +59,10 @@ pub view Changes(before: Territory, after: Territory, map_number: Int) {
   <path class="old-border" d={@old_border}/>
 }
 
-// A name is five cells wide, and is left off unless one country has them all.
-pub view CountryNames(spots: [Cell], owners: Territory) {
-  for spot in spots {
-    owner = owners[spot]
-    if owners[spot - 2..spot + 3].has(owner.other()) { continue }
+pub view CountryNames(sheet: Sheet, owners: Territory) {
+  for country in Country.all {
+    spot = lettering.country_spot(sheet, owners, country) else continue
     at = shapes.middle_of(spot)
-    <text class="country-name of-{owner.name}" x={at.x} y={at.y}>{owner.title}</text>
+    <text class="country-name of-{country.name}" x={at.x} y={at.y}>{country.title}</text>
   }
 }

@@ -50,7 +50,7 @@ view Layers(on.use_key) {
     <Spotlight/>
     if reading.paper == :offer { <OfferedTracts/> }
     <Countryside sheet={proposal.sheet}/>
-    <CountryNames spots={proposal.sheet.name_spots} owners={proposal.owners}/>
+    <CountryNames sheet={proposal.sheet} owners={proposal.owners}/>
     <Frame/>
     <Border survey={proposal.survey}/>
     <CustomsPosts/>
