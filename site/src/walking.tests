@@ -1,6 +1,7 @@
 import test_tabs { BrowserTab, css, open_tab, role, wait }
 import ./atlas/merrow
-import ./hands { hand_over, stroke }
+import ./atlas/settlements { sealed }
+import ./hands { hand_over, link_to, stroke }
 import ./rules/helpers { at }
 import ./rules/territory { Territory }
 import ./words/walker
@@ -35,6 +36,17 @@ test "each marker in the walk stands at its reference, on the map and on the tre
   for (number, (east, north)) in markers {
     place = "translate({40 * east} {40 * (22 - north)})"
     expect tab.texts(css("{drawing} .marker[transform='{place}']")) == ["{number}"]
+  }
+}
+
+test "no village's name is under a numbered marker or another name, on the map or the treaty's copy" {
+  set_time_limit(120s)
+  tab = open_tab(each(link_to(sealed), "/", "/?sheet=oxbow", "/?sheet=wager"))
+  for (drawing, button) in [("#map", role(:tab, "Walk")), ("dialog", role(:button, "Treaty"))] {
+    tab.click(button)
+    names = tab.bounding_boxes(css("{drawing} .village text"))
+    markers = tab.bounding_boxes(css("{drawing} .marker"))
+    expect names.filter(name => (markers + names).count(it => it.overlaps(name)) != 1) == []
   }
 }
 

@@ -6,6 +6,7 @@ import ../state/tools
 import ./countries { Border, Changes, CountryNames, Washes }
 import ./highlights { CustomsPosts, OfferedTracts, Spotlight }
 import ./input
+import ./lettering
 import ./marker_stones { MarkerStones }
 import ./scenery { Countryside, Frame, Villages }
 import ./shapes { full_height, full_width, margin }
@@ -30,6 +31,12 @@ pub view FrontierMap() {
 }
 
 view Layers(on.use_key) {
+  live village_names = if reading.paper == :walk {
+    lettering.areas_clear_of_markers(proposal.sheet, proposal.survey)
+  } else {
+    proposal.sheet.villages.map(lettering.usual_area)
+  }
+
   <svg
     id="map"
     viewBox="-{margin} -{margin} {full_width} {full_height}"
@@ -58,7 +65,7 @@ view Layers(on.use_key) {
     if reading.paper != :walk {
       <MarkerStones markers={proposal.survey.markers} shows_numbers={false}/>
     }
-    <Villages villages={proposal.sheet.villages}/>
+    <Villages villages={proposal.sheet.villages} names={@village_names}/>
     if reading.paper == :walk {
       <MarkerStones markers={proposal.survey.markers} shows_numbers={true}/>
     }

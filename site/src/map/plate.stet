@@ -3,6 +3,7 @@ import ../atlas/sheet { Sheet }
 import ../rules/survey { Survey }
 import ./caption { PlateKey }
 import ./countries { Border, Changes, Washes }
+import ./lettering
 import ./marker_stones { MarkerStones }
 import ./scenery { Countryside, Frame, Villages }
 import ./shapes { full_height, full_width, margin }
@@ -19,7 +20,7 @@ pub view Plate(sheet: Sheet, survey: Survey) {
       <Countryside sheet={sheet}/>
       <Frame/>
       <Border survey={survey}/>
-      <Villages villages={sheet.villages}/>
+      <Villages villages={sheet.villages} names={lettering.areas_clear_of_markers(sheet, survey)}/>
       <MarkerStones markers={survey.markers} shows_numbers={true}/>
     </svg>
     <PlateKey/>

@@ -27,3 +27,6 @@ path { fill: none; stroke-linejoin: round; }
   paint-order: stroke;
 }
 .town text { font-size: 21px; font-style: normal; font-weight: 700; }
+.village .east { text-anchor: start; }
+.village .west { text-anchor: end; }
+.leader { stroke: var(--ink); stroke-width: 1.5; }

@@ -1,13 +1,13 @@
 // The parts of the map that no treaty changes.
 import ../atlas/sheet { Ground, Sheet, Village }
 import ../rules/grid { all_cells, columns, rows }
-import ./shapes { cell_size, land_height, land_width, middle_of }
+import ./lettering { Area }
+import ./shapes { Point, cell_size, land_height, land_width, middle_of }
 
 const trees = "m-7-15l7 15h-6v4h-2v-4h-6zm15 9l6 14h-5v4h-2v-4h-5z"
 const hills = "m-17 8q11-27 22 0m-5-9q8-12 16 9m-20-9l2 7m-6-5l1 6"
 const farmhouse = "m-7 5v-8l7-7l7 7v8z"
 const furrows = "m-12 9h24m-20 4h16"
-const town_size = 500
 
 pub view Frame() {
   <g class="frame">
@@ -49,16 +49,32 @@ pub view FarmSymbol() {
   </svg>
 }
 
-pub view Villages(villages: [Village]) {
-  for village in villages {
+// `names` has the place for each village's name.
+pub view Villages(villages: [Village], names: [Area]) {
+  for index, village in villages {
     at = middle_of(village.cell)
-    is_town = village.residents >= town_size
+    is_town = lettering.is_town(village)
     <g class="village" class.town={is_town} transform="translate({at.x} {at.y})">
+      <VillageName name={village.name} dot={at} area={names[index]}/>
       <circle r={if is_town { 11 } else { 7 }}/>
       <circle class="core" r={if is_town { 6 } else { 3 }}/>
-      <text y={if is_town { 33 } else { 27 }}>
-        {village.name}
-      </text>
     </g>
   }
+}
+
+// A name that's beside its dot keeps to that end of its area, and one that's far off has a line to it.
+view VillageName(name: Str, dot: Point, area: Area) {
+  near = area.nearest_to(dot)
+  (across, down) = (near.x - dot.x, near.y - dot.y)
+
+  if across.abs() + down.abs() > cell_size / 2 { <path class="leader" d="M0 0l{across} {down}"/> }
+  <text
+    class.east={across > 0}
+    class.west={across < 0}
+    x={if across == 0 { area.middle.x - dot.x } else { across }}
+    y={area.middle.y - dot.y}
+    dy="0.32em"
+  >
+    {name}
+  </text>
 }
