@@ -1,2 +1,2 @@
-h2 { font: 700 1.4rem var(--font-heading); }
+h2 { font: 700 1.4rem var(--font-heading); outline: none; }
 p { color: inherit; }

@@ -35,7 +35,8 @@ pub fn press_key(event: KeyEvent) {
 
 pub view HelpDialog(on.close) {
   <dialog.Dialog aria-label="How it works" on.close={on.close()}>
-    <h2>"You are the boundary commission"</h2>
+    // If Close had the focus, the help would open at its end.
+    <h2 tabindex="-1" autofocus>"You are the boundary commission"</h2>
     <p>
       "Paint each cell with its proposed owner. Both governments will sign once no enclaves or scraps are left, "
       "no road is tangled by crossing the border more than once, and the land and farms come out about even."
@@ -50,6 +51,25 @@ pub view HelpDialog(on.close) {
       "On the map, the arrow keys move, Space uses the tool, and Shift with an arrow paints as it goes."
     </p>
     <shortcuts.Sheet commands={@commands}/>
+    <BargainingHelp/>
     <footer><button on.click={on.close()}>"Close"</button></footer>
   </dialog.Dialog>
+}
+
+view BargainingHelp() {
+  <h2>"Bargaining over an offer"</h2>
+  <p>
+    {terms.how_to_get_an_offer}
+    " Each sheet keeps one offer, until you compare another or put it away."
+  </p>
+  <p>"The Offer tab lists the tracts from your proposal to theirs. " {terms.what_a_tract_is}</p>
+  <p>
+    "Tick those that you'd grant. The tab shows the terms as Mine, With ticked and Theirs, each measured from the old border. "
+    "Your proposal doesn't change until you press Accept ticked, which Undo takes back. "
+    "Any change of proposal, offer or sheet clears the ticks."
+  </p>
+  <p>{terms.keys_for_tracts}</p>
+  <p>
+    "The treaty has a clause for each tract from the old border to your proposal, and its map stripes that land."
+  </p>
 }

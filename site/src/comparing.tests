@@ -137,3 +137,12 @@ test "a damaged offer is no offer, and doesn't harm the proposal or the next Com
   compare(tab, theirs)
   expect summary(tab) == "5 tracts, 41 km² in all"
 }
+
+test "Help opens at its top, and says how to get an offer and bargain over it" {
+  tab = open_tab("/")
+  tab.click("Help")
+  expect tab.bounding_box(css("h2", text: "You are the boundary commission")).y > 0.0
+  for words in ["press Compare", "A tract is all the cells", "Accept ticked", "Space ticks"] {
+    expect tab.has_text(css("dialog"), words)
+  }
+}
