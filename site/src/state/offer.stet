@@ -8,6 +8,7 @@ import ../rules/territory { Country, Territory }
 import ../rules/tracts { Tract }
 import ../words/places
 import ./proposal
+import ./reading
 
 // Each sheet's offer is saved under its frontier's name.
 data Saved is Json { drawings: Map<Text, Text> = Map() }
@@ -42,9 +43,13 @@ live columns = [
   data_table.column("residents", "Residents", sortable: false),
 ]
 
+// A table follows its rows even when it isn't drawn, which would slow the brush. It keeps its ticks
+// while they're none.
+live lines_in_view: List<Line>? = if reading.paper == :offer { @lines } else { none }
+
 // The table holds the ticks. It's kept here, so that they outlast a look at the other papers.
 pub live table =
-  data_table.table(@lines, line => "{line.head}", @columns, is_paged: false, selectable: true)
+  data_table.table(@lines_in_view, line => "{line.head}", @columns, is_paged: false, selectable: true)
 
 pub live ticked = @differences.filter(tract => @table.selected.has("{tract.head}"))
 pub live with_ticked: Territory = tracts.accept(proposal.owners, @ticked)
