@@ -3,7 +3,7 @@
 import ./grid { Cell, all_cells, cell_count }
 import ./ledger { Census, Measure }
 import ./territory { Country, Territory }
-import ./regions
+import ./regions { Trail, are_joined }
 
 // `head` is the first of its cells in reading order, and `to` is the country that gets them.
 pub data Tract { head: Cell, to: Country, cells: List<Cell> }
@@ -12,10 +12,41 @@ pub fn Tract.amount(self, census: Census, measure: Measure) -> Int {
   @cells.sum(cell => Int(census[cell].amount(measure)))
 }
 
+// Whether there's a way from one cell to the other, across sides, on which every cell changes hands
+// as the first does.
+spec fn pass_together(before: Territory, after: Territory, from: Cell, to: Cell) -> Bool {
+  opaque
+  any trail: Trail {
+    trail.leads(:by_sides, from, to)
+      and every cell in trail.cells { before[cell] != after[cell] and after[cell] == after[from] }
+  }
+}
+
+spec fn is_whole_tract(before: Territory, after: Territory, tract: Tract) -> Bool {
+  tract.cells == all_cells().filter(cell => pass_together(before, after, tract.head, cell))
+    and tract.cells.has(tract.head)
+    and every cell in tract.cells { tract.head <= cell and after[cell] == tract.to }
+}
+
 pub fn between(before: Territory, after: Territory) -> List<Tract> {
+  claim never panics
+  claim terminates
+
+  // Every cell on which the paintings differ is in exactly one tract, and no other cell is in any.
+  claim every cell: Cell {
+    result.count(it => it.cells.has(cell)) == Int(before[cell] != after[cell])
+  }
+
+  claim every tract in result { is_whole_tract(before, after, tract) }
+  claim every i in 1..result.size { result[i - 1].head < result[i].head }
+
   heads = find_heads(before, after)
   var found = List<Tract>()
   for head in 0..cell_count {
+    invariant every cell: Cell {
+      found.count(it => it.cells.has(cell)) == Int(heads[cell] is some(first) and first < head)
+    }
+
     if heads[head] == head {
       cells = all_cells().filter(cell => heads[cell] == head)
       found.push(Tract { head, to: after[head], cells })
@@ -35,6 +66,24 @@ pub fn accept(take owners: Territory, chosen: [Tract]) -> Territory {
 
 // Returns the head of each cell's tract, or none for a cell that doesn't change hands.
 fn find_heads(before: Territory, after: Territory) -> List<Cell?> {
+  claim result.size == cell_count
+  claim every cell: Cell { (result[cell] is none) == (before[cell] == after[cell]) }
+  claim every cell: Cell {
+    if result[cell] is some(head) {
+      head <= cell and result[head] == head and after[head] == after[cell]
+    }
+  }
+
+  claim every a: Cell {
+    every b: Cell {
+      if before[a] != after[a] {
+        (result[a] == result[b]) == pass_together(before, after, a, b)
+      }
+    }
+  }
+
+  proof patches_are_tracts(:aldory, before, after)
+  proof patches_are_tracts(:brevia, before, after)
   to_aldory = regions.find_heads(:by_sides, only_gains(:aldory, before, after))
   to_brevia = regions.find_heads(:by_sides, only_gains(:brevia, before, after))
   List.filled_by(cell_count, cell => {
@@ -51,4 +100,15 @@ fn only_gains(country: Country, before: Territory, after: Territory) -> Territor
   List.filled_by(cell_count, cell => {
     if before[cell] == country { country.other() } else { after[cell] }
   })
+}
+
+proof fn patches_are_tracts(country: Country, before: Territory, after: Territory) {
+  claim every a: Cell {
+    every b: Cell {
+      if before[a] != country and after[a] == country {
+        are_joined(:by_sides, only_gains(country, before, after), a, b)
+          == pass_together(before, after, a, b)
+      }
+    }
+  }
 }
