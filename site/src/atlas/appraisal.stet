@@ -6,7 +6,12 @@ import ../rules/survey { Survey }
 import ../rules/territory { Territory }
 import ./sheet { Sheet }
 
-pub data Appraisal { survey: Survey, cut_off: List<Scrap>, accounts: Ledger, findings: List<Finding> }
+pub data Appraisal {
+  survey: Survey,
+  cut_off: List<Scrap>,
+  accounts: Ledger,
+  findings: List<Finding>,
+}
 
 pub fn Appraisal.new(sheet: Sheet, owners: Territory) -> Appraisal {
   survey = Survey(owners)

@@ -63,6 +63,8 @@ fn Area.overlaps(self, other: Area) -> Bool {
     and (@middle.y - other.middle.y).abs() < @down + other.down
 }
 
+fn Area.is_clear_of(self, others: [Area]) -> Bool { not others.any(it => @overlaps(it)) }
+
 fn Area.is_on_map(self) -> Bool {
   @across <= @middle.x <= land_width - @across and @down <= @middle.y <= land_height - @down
 }
@@ -78,7 +80,11 @@ pub fn Area.nearest_to(self, point: Point) -> Point {
 pub fn usual_area(village: Village) -> Area {
   (letter, down, drop) = if is_town(village) { (13, 12, 26) } else { (11, 11, 21) }
   dot = middle_of(village.cell)
-  Area { middle: Point { ..dot, y: dot.y + drop }, across: letter * village.name.char_count() / 2, down }
+  Area {
+    middle: Point { ..dot, y: dot.y + drop },
+    across: letter * village.name.char_count() / 2,
+    down,
+  }
 }
 
 // Each village's name moves to the nearest clear place if a numbered marker would cover it. If
@@ -91,11 +97,14 @@ pub fn areas_clear_of_markers(sheet: Sheet, survey: Survey) -> List<Area> {
     Area { middle: middle_of(spot), across: 5 * cell_size / 2, down: cell_size / 2 }
   })
 
+  fixed = markers + dots + countries
   var names = sheet.villages.map(usual_area)
   for at, village in sheet.villages {
-    if not markers.any(it => it.overlaps(names[at])) { continue }
-    taken = markers + dots + countries + names[..at] + names[at + 1..]
-    clear = areas_near(village).first_where(area => area.is_on_map() and not taken.any(it => it.overlaps(area)))
+    if names[at].is_clear_of(markers) { continue }
+    others = names[..at] + names[at + 1..]
+    clear = areas_near(village).first_where(
+      area => area.is_on_map() and area.is_clear_of(fixed) and area.is_clear_of(others)
+    )
     if clear is some(area) { names[at] = area }
   }
 

@@ -62,7 +62,8 @@ pub view Villages(villages: [Village], names: [Area]) {
   }
 }
 
-// A name that's beside its dot keeps to that end of its area, and one that's far off has a line to it.
+// A name that's beside its dot keeps to that end of its area, and one that's far off has a line to
+// it.
 view VillageName(name: Str, dot: Point, area: Area) {
   near = area.nearest_to(dot)
   (across, down) = (near.x - dot.x, near.y - dot.y)

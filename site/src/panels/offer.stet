@@ -43,7 +43,11 @@ view PackageButtons() {
   <div class="buttons">
     <button class="small" on.click={offer.tick_all()}>"Tick all"</button>
     <button class="small" on.click={offer.tick_none()}>"Tick none"</button>
-    <button class="small primary" disabled={offer.ticked.is_empty()} on.click={offer.accept_ticked()}>
+    <button
+      class="small primary"
+      disabled={offer.ticked.is_empty()}
+      on.click={offer.accept_ticked()}
+    >
       "Accept ticked"
     </button>
   </div>

@@ -48,8 +48,13 @@ live columns = [
 live lines_in_view: List<Line>? = if reading.paper == :offer { @lines } else { none }
 
 // The table holds the ticks. It's kept here, so that they outlast a look at the other papers.
-pub live table =
-  data_table.table(@lines_in_view, line => "{line.head}", @columns, is_paged: false, selectable: true)
+pub live table = data_table.table(
+  @lines_in_view,
+  line => "{line.head}",
+  @columns,
+  is_paged: false,
+  selectable: true,
+)
 
 pub live ticked = @differences.filter(tract => @table.selected.has("{tract.head}"))
 pub live with_ticked: Territory = tracts.accept(proposal.owners, @ticked)

@@ -35,8 +35,10 @@ pub const how_to_get_an_offer =
   "To get an offer, ask the other side to press Copy a link and send it to you. "
     + "Paint a proposal of your own first, then open their link and press Compare."
 
-pub const what_a_tract_is = "A tract is all the cells that would pass the same way and join across their sides. "
-  + "The map outlines each in violet, and dots it in the color of the country that would get it. Pick its name to find it there."
+pub const what_a_tract_is =
+  "A tract is all the cells that would pass the same way and join across their sides. "
+    + "The map outlines each in violet, and dots it in the color of the country that would get it. Pick its name to find it there."
 
-pub const keys_for_tracts = "In the list of tracts, the arrow keys move, Enter picks and Space ticks. "
-  + "Ctrl+Home and Ctrl+End go to the first and the last."
+pub const keys_for_tracts =
+  "In the list of tracts, the arrow keys move, Enter picks and Space ticks. "
+    + "Ctrl+Home and Ctrl+End go to the first and the last."
