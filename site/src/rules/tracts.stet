@@ -56,12 +56,23 @@ pub fn between(before: Territory, after: Territory) -> List<Tract> {
   found
 }
 
-pub fn accept(take owners: Territory, chosen: [Tract]) -> Territory {
-  for tract in chosen {
-    for cell in tract.cells { owners[cell] = tract.to }
-  }
+pub fn accept(owners: Territory, chosen: [Tract]) -> Territory {
+  List.filled_by(
+    cell_count,
+    cell => chosen.first_where(it => it.cells.has(cell))?.to else owners[cell],
+  )
+}
 
-  owners
+// Accepting any of the tracts changes each of their cells to the offer's owner, and no other cell.
+pub proof fn accepting_changes_just_those(mine: Territory, theirs: Territory, chosen: [Tract]) {
+  require every tract in chosen { between(mine, theirs).has(tract) }
+  claim every cell: Cell {
+    if any tract in chosen { tract.cells.has(cell) } {
+      accept(mine, chosen)[cell] == theirs[cell] and theirs[cell] != mine[cell]
+    } else {
+      accept(mine, chosen)[cell] == mine[cell]
+    }
+  }
 }
 
 // Returns the head of each cell's tract, or none for a cell that doesn't change hands.

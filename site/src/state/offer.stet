@@ -65,6 +65,8 @@ pub fn lay_on_table(offered: Territory) {
 }
 
 pub fn put_away() {
+  claim never uses proposal.save
+
   name = proposal.frontier.name
   @saved.change(it => { _ = it.drawings.swap_remove(name) })
 }

@@ -54,6 +54,8 @@ pub fn open_it() {
 }
 
 pub fn compare() {
+  claim never uses proposal.save
+
   offer.lay_on_table(@in_question else return)
   reading.turn_to(:offer)
   drop_link()
