@@ -39,6 +39,17 @@ pub fn Treaty.new(sheet: Sheet, survey: Survey) -> Treaty {
     every cell: Cell { can_walk_home(sheet.old_owners, survey.owners, cell) }
   }
 
+  // After the two cessions, the first article has a clause for each tract, and nothing more.
+  spec all_tracts = tracts.between(sheet.old_owners, survey.owners)
+  claim result.articles[0].paragraphs.size == 2 + all_tracts.size
+  claim every at, tract in all_tracts {
+    (name, owner) = (places.tract_name(sheet, tract), tract.to)
+    farms = tract.amount(sheet.census(), :farms).with_noun("farm", "farms")
+    residents = tract.amount(sheet.census(), :residents).with_noun("resident", "residents")
+    result.articles[0].paragraphs[2 + at]
+      == "{name} passes to {owner.title}: {tract.cells.size} km², {farms} and {residents}."
+  }
+
   // The second article has a clause for each enclave, which names the piece that surrounds it.
   claim every at, enclave in survey.enclaves {
     name = places.piece_name(sheet, survey.pieces, enclave.head)
@@ -112,7 +123,7 @@ fn cession(sheet: Sheet, survey: Survey, accounts: Ledger, giver: Country) -> Te
 fn tract_clauses(sheet: Sheet, survey: Survey) -> List<Text> {
   census = sheet.census()
   tracts.between(sheet.old_owners, survey.owners).map(tract => {
-    (name, land) = (places.tract_name(sheet, tract), tract.amount(census, :land))
+    (name, land) = (places.tract_name(sheet, tract), tract.cells.size)
     farms = tract.amount(census, :farms).with_noun("farm", "farms")
     residents = tract.amount(census, :residents).with_noun("resident", "residents")
     "{name} passes to {tract.to.title}: {land} km², {farms} and {residents}."
