@@ -32,7 +32,7 @@ proof fn passes_corner(owners: Territory, line: Section, cell: Cell) {
 
   corner = Corner { x: column_of(cell), y: row_of(cell) }
   walks_partner(owners, line, corner, :west_of(cell - columns))
-  walks_partner(owners, line, corner, :north_of(cell))
+  walks_partner(owners, line, corner, :north_of(cell))  // This one runs east from the corner.
   walks_partner(owners, line, corner, :north_of(cell - 1))  // This one runs west from the corner.
   walks_partner(owners, line, corner, :west_of(cell))  // That's all four of the corner's edges.
 }
@@ -128,7 +128,7 @@ proof fn loop_starts_at_a_head(found: Pieces, line: Section) {
   claim is_enclave(found, first_cell(line)) and line.walks(:north_of(first_cell(line)))
 
   head = first_cell(line)
-  leg_has_ends(found.owners, line.legs[0])
+  leg_has_ends(found.owners, line.legs[0])  // The first leg has a first edge, which the loop walks.
   prove line.walks(line.legs[0].first_edge())
   passes_corner(found.owners, line, head)
 
