@@ -13,12 +13,19 @@ It's a web page with no server, written in Stet. Stet's pages are experimental, 
 
 - Pick **Aldory** or **Brevia** and drag across the map. **Hand over** gives away a whole piece at a click, and **Restore** paints the old owner back. **Help** explains the map's symbols and lists the keys, which can paint too.
 - Both governments sign once the seven terms under the map are met. There are three sheets, and each can be solved.
-- Pick an enclave, a scrap, a road or a leg in the papers to see it on the map. **Walk it** goes through the legs in turn. A zoomed map pans to what you pick, and follows the arrow keys.
-- **Treaty** has the whole text, to print or download. **Copy a link** gives you the proposal to send to the other side.
+- Pick an enclave, a scrap, a tract, a road or a leg in the papers to see it on the map. **Walk it** goes through the legs in turn. A zoomed map pans to what you pick, and follows the arrow keys.
+- **Treaty** has the whole text, to print or download. It lists each tract that passes, and its map shows the old border and the ceded land, with a key. **Copy a link** gives you the proposal to send to the other side.
+
+To bargain over the other side's answer:
+
+1. With your own proposal painted, open their link and press **Compare**. That keeps yours, and lays theirs on the table as the offer.
+2. The **Offer** tab lists the tracts from yours to theirs, and follows your painting. The map outlines each in violet, and dots it in the color of the country that would get it.
+3. Tick the tracts that you'd grant. In the list, the arrow keys move, Ctrl+Home and Ctrl+End go to its ends, Enter picks and Space ticks. Below it are the seven terms as **Mine**, **With ticked** and **Theirs**, all measured from the old border. The rest of the page goes by your proposal alone.
+4. **Accept ticked** paints those tracts as the offer has them. **Put it away** removes the offer.
 
 ## The rules that it keeps
 
-The page shows a `Survey` of the painting, its scraps, a `Ledger` of the exchange and a `Treaty`, and the proofs reach as far as those. It's only tested that the page hands them the right sheet and painting, and draws what they hold.
+The page shows a `Survey` of the painting, its scraps and tracts, a `Ledger` of the exchange and a `Treaty`, and the proofs reach as far as those. It's only tested that the page hands them the right sheet and painting, and draws what they hold.
 
 **Following the written legs retraces every border edge exactly once.**
 - Proved, for any painting: its survey's legs run along each edge between the two countries once, and along no other, nor along the frame. Each leg's heading and length lead to its end, where the next leg of that line starts at a right angle. Aldory is always on the left, and Brevia on the right. There's a marker at each end of each leg and nowhere else, and no two have the same number.
@@ -40,6 +47,18 @@ The page shows a `Survey` of the painting, its scraps, a `Ledger` of the exchang
 - Proved, for any painting and old border: a cell is in one scrap if there's no way home from it and it isn't in an enclave, and otherwise it's in none. Each scrap is one whole patch, and they're in the order of their first cells. The treaty's article on enclaves ends with one clause for each, which gives its area and owner.
 - Only tested: choosing the scraps' names, drawing the list and showing one on the map. The treaty's clauses are compared with a plain list that's made another way, on generated maps and a chessboard of 652 scraps.
 
+**Every cell on which two paintings differ is in exactly one tract, and no other cell is.**
+- Proved, for any two paintings: that holds, each tract is whole and goes to the country that the second painting gives it, and they're in the order of their first cells. Each country's tracts add up to its gains in the ledger, in land, farms and residents. After its two cessions, the treaty's first article has one clause for each tract from the old border, with those figures, and nothing more.
+- Only tested: choosing the tracts' names, listing them in the Offer tab and marking them on the map. The tab and the treaty are compared with a plain list that's made another way.
+
+**Accepting changes just the ticked tracts' cells, and the terms are then what With ticked showed.**
+- Proved, for any choice of tracts: accepting gives each of their cells the offer's owner, and leaves every other cell alone.
+- Only tested: that the chosen tracts are the ticked ones, and that the terms agree. One function judges both the proposal and the package.
+
+**Comparing, ticking and putting an offer away never change the proposal.**
+- Checked as the page is built: neither the code for Compare nor that for Put it away can call the function that saves a proposal.
+- Only tested: that ticking changes nothing, and that each button runs the right code.
+
 **Under a sealed treaty, everyone can walk home.**
 - Proved: if the treaty counts as agreed, there's a way from every cell, across sides and within its country, to a cell at the frame that this country held before.
 
@@ -48,7 +67,7 @@ The page shows a `Survey` of the painting, its scraps, a `Ledger` of the exchang
 - Checked as the page is built: no road jumps a cell or doubles back.
 - Only tested: showing the figures and limits beside the terms, the page's announcement, the treaty's preamble and seals, and that each sheet can be solved.
 
-It's also proved that Hand over changes one whole piece and nothing else, and that making a survey, a list of scraps or a ledger always ends, without a panic. The other proofs are about calls that return, so it's only tested that those do. Brushes, double clicks, Start over, Undo, saving, links, the layout and the map's drawing are only tested.
+It's also proved that Hand over changes one whole piece and nothing else, and that making a survey, a list of scraps or tracts, or a ledger always ends, without a panic. The other proofs are about calls that return, so it's only tested that those do. Brushes, double clicks, Start over, Undo, saving, links, clearing ticks, the layout and the map's drawing are only tested.
 
 ## What the brief left open
 
@@ -73,6 +92,6 @@ It's also proved that Hand over changes one whole piece and nothing else, and th
 
 ## The code
 
-In site/src, rules/ has the rules and their proofs, atlas/ the three sheets and words/ the prose. None of those has a var or a view. The claims in rules/survey.stet sum up what's proved of a border, and each file in rules/proofs/ begins with its argument in words. state/ has the page's vars, and map/ and panels/ have its views.
+In site/src, rules/ has the rules and their proofs, atlas/ the three sheets and how a painting stands on one, and words/ the prose. None of those has a var or a view. The claims in rules/survey.stet sum up what's proved of a border, and each file in rules/proofs/ begins with its argument in words. state/ has the page's vars, and map/ and panels/ have its views.
 
-The page uses Stet's look, data_table, tree_view, zoomable, undo, icons, tabs, dialog, toasts, tooltips and shortcuts. It leaves out panes, because the map has a fixed shape and is already as large as fits, so a divider could only shrink it. It leaves out menus and combobox, because its few choices all fit in view.
+The page uses Stet's look, data_table and its grid, tree_view, zoomable, undo, icons, tabs, dialog, toasts, tooltips and shortcuts. It leaves out panes, because the map has a fixed shape and is already as large as fits, so a divider could only shrink it. It leaves out menus and combobox, because its few choices all fit in view.
