@@ -4,7 +4,8 @@ import test_tabs { BrowserTab, css, open_tab, role }
 import ./atlas/merrow
 import ./atlas/settlements { flip, sealed, theirs }
 import ./hands {
-  cells_in, compare, link_to, listed_tracts, open_comparison, point, start_over, stroke, tick_box,
+  cells_in, compare, link_to, listed_tracts, open_comparison, point, start_over, stroke,
+  terms_under, tick_box,
 }
 import ./rules/territory { Territory }
 import ./words/gazetteer
@@ -13,11 +14,6 @@ with test_tabs
 
 const my_terms = "0, 0, 0, Even, Aldory +1, 912, 27"
 const their_terms = "0, 0, 0, Aldory +3, Aldory +2 (unmet), 1,066 (unmet), 17"
-
-fn terms_under(tab: BrowserTab, heading: Str) -> Text {
-  at = tab.texts(css(".three-ways thead th")).find(heading) else panic("there's no such column")
-  tab.texts(css(".three-ways td:nth-child({at + 1})")).join(", ").replace(" (met)", "")
-}
 
 fn terms_under_map(tab: BrowserTab) -> Text {
   (figures, aims) = (tab.texts(css(".term b")), tab.texts(css(".term .aim")))

@@ -1,31 +1,13 @@
 // The map stays in view while the papers are used, in any window of at least 360 by 640.
-import random
-import test_tabs { BoundingBox, BrowserTab, css, open_blank_tab, role, wait }
+import test_tabs { BrowserTab, css, role, wait }
 import ./atlas/merrow
 import ./atlas/settlements { flip, sealed, theirs }
+import ./screens { Device, devices }
 import ./hands { cells_in, compare, link_to, tick_box }
 import ./rules/helpers { chessboard }
 import ./rules/link_code
 
 with test_tabs
-
-data Device { width: Int, height: Int, has_touch: Bool = false }
-
-fn Device.open(self, address: Str) -> BrowserTab {
-  tab = open_blank_tab()
-  if @has_touch { tab.add_touch_screen() }
-  tab.resize(@width, @height)
-  tab.visit(address)
-  tab
-}
-
-// Layout is in fractions of a pixel, and scrolling in whole ones.
-fn Device.shows(self, box: BoundingBox) -> Bool {
-  0.0 <= box.x.round()
-    and (box.x + box.width).round() <= F64(@width)
-    and 0.0 <= box.y.round()
-    and (box.y + box.height).round() <= F64(@height)
-}
 
 fn expect_map_and_leg(device: Device, tab: BrowserTab, index: Int) {
   leg = css("#leg-{index} [aria-pressed='true']")
@@ -48,17 +30,6 @@ test "on a tablet, Walk it shows the whole map and the words of the 21st leg, an
   last = tab.count(css(".passage li")) - 1
   wait(1s * (last - 20))
   expect_map_and_leg(device, tab, last)
-}
-
-// The smallest windows on each side of each change of layout, and some others.
-fn devices() -> List<Device> {
-  var all = [360, 672, 673, 991, 992].map(width => Device { width, height: 640, has_touch: true })
-  var rng = random.new(1)
-  for _ in 0..4 {
-    all.push(Device { width: 360 + rng.below(900), height: 640 + rng.below(500) })
-  }
-
-  all
 }
 
 test "in any window, the map stays in view for each kind of pick, and with each leg's words" {

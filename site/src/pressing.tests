@@ -1,0 +1,78 @@
+// One click or tap on a row that's in view acts on that row, however the papers are scrolled.
+import test_tabs { BrowserTab, css, role, wait }
+import ./atlas/settlements { sealed, theirs }
+import ./hands { cells_in, compare, link_to, terms_under, tick_box, ticked_tracts }
+import ./screens { Device, scroll }
+
+with test_tabs
+
+fn open_offer(device: Device) -> BrowserTab {
+  tab = device.open(link_to(sealed))
+  compare(tab, theirs)
+  tab
+}
+
+fn name_of(tract: Str) -> Text { css(".tract b", text: tract) }
+
+test "in a scrolled tab, one click ticks a tract and moves nothing, and the keys go on from there" {
+  set_time_limit(120s)
+  device = each(Device { width: 1366, height: 650 }, Device { width: 992, height: 700 })
+  tab = open_offer(device)
+  scroll(tab, ".paper header", each(80.0, 130.0))
+  before = tab.bounding_box(name_of("Parcel 9 E, 8 N"))
+  device.press(tab, tick_box("Parcel 9 E, 8 N"))
+  expect ticked_tracts(tab) == ["Parcel 9 E, 8 N"]
+  expect tab.bounding_box(name_of("Parcel 9 E, 8 N")) == before
+  expect terms_under(tab, "With ticked")
+    == "1 (unmet), 0, 0, Aldory +5 (unmet), Aldory +2 (unmet), 906, 25"
+
+  for key in ["ctrl+home", "space"] { tab.press(key) }
+  wait(1s)
+  expect ticked_tracts(tab) == ["Parcel 29 E, 17 N", "Parcel 9 E, 8 N"]
+  row = tab.bounding_box(css(".tracts tr", showing: "Parcel 29 E, 17 N"))
+  expect device.shows(row) and row.y + 1.0 > tab.bounding_box(css(".paper")).y
+}
+
+test "in a scrolled tab, one click on a name picks its tract" {
+  device = Device { width: 1280, height: 720 }
+  tab = open_offer(device)
+  scroll(tab, ".paper header", 100.0)
+  device.press(tab, name_of("Parcel 8 E, 6 N"))
+  expect tab.count(css(".spotlight")) == 1 and ticked_tracts(tab) == []
+  expect cells_in(tab, ".spotlight").size == 19
+}
+
+test "one click still ticks after Tick none" {
+  device = Device { width: 1280, height: 720 }
+  tab = open_offer(device)
+  tab.click(tick_box("Parcel 9 E, 8 N"))
+  tab.click("Tick none")
+  scroll(tab, ".paper header", 100.0)
+  device.press(tab, tick_box("Parcel 8 E, 6 N"))
+  expect ticked_tracts(tab) == ["Parcel 8 E, 6 N"]
+  expect terms_under(tab, "With ticked") == "0, 0, 0, Brevia +19 (unmet), Even, 906, 21"
+}
+
+test "one tap ticks or picks a tract while the end of the list is below the screen" {
+  set_time_limit(120s)
+  (width, height) = each((360, 640), (768, 1024))
+  device = Device { width, height, has_touch: true }
+  tab = open_offer(device)
+  tab.visit("/")
+  tab.tap(role(:tab, "Offer"))
+  row = tab.bounding_box(css(".tracts tr", showing: "Bellac"))
+  scroll(tab, ".caption", (row.y + row.height).ceil() - F64(height))
+  expect device.shows(tab.bounding_box(css(".tracts tr", showing: "Bellac")))
+  expect not device.shows(tab.bounding_box(name_of("Parcel 8 E, 6 N")))
+  if each(true, false) {
+    device.press(tab, tick_box("Bellac"))
+    expect ticked_tracts(tab) == ["Bellac"]
+    expect terms_under(tab, "With ticked")
+      == "0, 0, 0, Aldory +6 (unmet), Aldory +2 (unmet), 1,078 (unmet), 25"
+  } else {
+    device.press(tab, name_of("Bellac"))
+    expect tab.count(css(".spotlight")) == 1 and ticked_tracts(tab) == []
+    expect cells_in(tab, ".spotlight") == List.filled_by(6, n => (23 + n, 5))
+    expect device.shows(tab.bounding_box(css("#map")))
+  }
+}
