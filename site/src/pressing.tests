@@ -2,6 +2,7 @@
 import test_tabs { BrowserTab, css, role, wait }
 import ./atlas/settlements { sealed, theirs }
 import ./hands { cells_in, compare, link_to, terms_under, tick_box, ticked_tracts }
+import ./rules/helpers { chessboard }
 import ./screens { Device, scroll }
 
 with test_tabs
@@ -29,8 +30,24 @@ test "in a scrolled tab, one click ticks a tract and moves nothing, and the keys
   for key in ["ctrl+home", "space"] { tab.press(key) }
   wait(1s)
   expect ticked_tracts(tab) == ["Parcel 29 E, 17 N", "Parcel 9 E, 8 N"]
-  row = tab.bounding_box(css(".tracts tr", showing: "Parcel 29 E, 17 N"))
-  expect device.shows(row) and row.y + 1.0 > tab.bounding_box(css(".paper")).y
+  expect shows_first_row(device, tab)
+}
+
+fn shows_first_row(device: Device, tab: BrowserTab) -> Bool {
+  row = tab.bounding_boxes(css(".tracts tr:has(.tract)"))[0]
+  device.shows(row) and row.y + 1.0 > tab.bounding_box(css(".paper")).y
+}
+
+test "after a click on another row's box, Space and Enter don't act on a row that's out of sight" {
+  device = Device { width: 1366, height: 650 }
+  tab = open_offer(device)
+  scroll(tab, ".paper header", 130.0)
+  device.press(tab, tick_box("Parcel 9 E, 8 N"))
+  expect not shows_first_row(device, tab)
+  tab.press(each("space", "enter"))
+  wait(1s)
+  expect shows_first_row(device, tab)
+  expect ticked_tracts(tab).size + tab.count(css(".spotlight")) == 2
 }
 
 test "in a scrolled tab, one click on a name picks its tract" {
@@ -75,4 +92,18 @@ test "one tap ticks or picks a tract while the end of the list is below the scre
     expect cells_in(tab, ".spotlight") == List.filled_by(6, n => (23 + n, 5))
     expect device.shows(tab.bounding_box(css("#map")))
   }
+}
+
+test "one tap ticks a box that's more than half hidden under the list's headings" {
+  device = Device { width: 768, height: 1024, has_touch: true }
+  tab = device.open(link_to(sealed))
+  compare(tab, chessboard())
+  scroll(tab, ".tracts", 20.0)
+  (box, heading) = (
+    tab.bounding_box(tick_box("Parcel 1 E, 21 N")),
+    tab.bounding_box(css(".tracts th:first-child")),
+  )
+  expect box.y + box.height / 2.0 < heading.y + heading.height < box.y + box.height - 3.0
+  device.press_at(tab, box.x + box.width / 2.0, box.y + box.height - 2.0)
+  expect ticked_tracts(tab) == ["Parcel 1 E, 21 N"]
 }

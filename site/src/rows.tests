@@ -45,11 +45,11 @@ fn view_of(device: Device, tab: BrowserTab) -> (F64, F64) {
 fn wander(tab: BrowserTab, edit rng: random.Rng) {
   if rng.below(3) > 0 { tab.focus(css("#map")) }
   if tab.count(css(".passages, .tracts")) > 0 {
-    scroll(tab, ".passages, .tracts", F64(rng.below(500) - 200))
+    for pixels in [-5000, rng.below(500)] { scroll(tab, ".passages, .tracts", F64(pixels)) }
   }
 
-  scroll(tab, ".paper > :first-child", F64(rng.below(200)))
-  scroll(tab, ".caption", F64(rng.below(400) - 250))
+  for pixels in [-5000, rng.below(250)] { scroll(tab, ".paper > :first-child", F64(pixels)) }
+  for pixels in [5000, -rng.below(200)] { scroll(tab, ".caption", F64(pixels)) }
 }
 
 // Presses the first or last row in view, or any other, at its top or bottom. Returns false if

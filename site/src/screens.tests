@@ -46,7 +46,8 @@ pub fn Device.press_at(self, tab: BrowserTab, x: F64, y: F64) {
     tab.pointer_up()
   }
 
-  wait(1s)
+  // The next press mustn't count as the second of a double one.
+  wait(600ms)
 }
 
 pub fn Device.press(self, tab: BrowserTab, target: Str) {
@@ -54,7 +55,4 @@ pub fn Device.press(self, tab: BrowserTab, target: Str) {
   @press_at(tab, box.x + box.width / 2.0, box.y + box.height / 2.0)
 }
 
-pub fn scroll(tab: BrowserTab, over: Str, pixels: F64) {
-  tab.scroll_by(css(over), 0.0, pixels)
-  wait(1s)
-}
+pub fn scroll(tab: BrowserTab, over: Str, pixels: F64) { tab.scroll_by(css(over), 0.0, pixels) }

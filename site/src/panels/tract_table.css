@@ -8,6 +8,9 @@
 .tracts :global(th:nth-last-child(2)) { width: 2.75rem; }
 .tracts :global(th:last-child) { width: 4rem; }
 
+/* Chromium would move a tap onto the tick in the middle of a box, which may be out of sight. */
+.tracts :global(input::before), .tracts :global(input::after) { pointer-events: none; }
+
 /* The grid's line of news takes no room until it has some. */
 .tracts + :global([role="status"]:empty) { position: absolute; }
 
