@@ -107,3 +107,26 @@ test "one tap ticks a box that's more than half hidden under the list's headings
   device.press_at(tab, box.x + box.width / 2.0, box.y + box.height - 2.0)
   expect ticked_tracts(tab) == ["Parcel 1 E, 21 N"]
 }
+
+test "in a tab that's scrolled to its end, unticking doesn't move the list" {
+  device = Device { width: 1020, height: 800 }
+  tab = open_offer(device)
+  tab.click(tick_box("Bellac"))
+  tab.click(tick_box("Parcel 8 E, 6 N"))
+  tab.click(tick_box("Bellac"))
+  scroll(tab, ".paper header", 5000.0)
+  before = tab.bounding_box(css(".tracts"))
+  device.press(tab, tick_box("Parcel 8 E, 6 N"))
+  expect ticked_tracts(tab) == [] and tab.bounding_box(css(".tracts")) == before
+}
+
+test "during Walk it, a click that's held as the walk moves on picks its leg" {
+  set_time_limit(120s)
+  device = Device { width: 1366, height: 650 }
+  tab = device.open("/")
+  tab.click(role(:tab, "Walk"))
+  tab.click("Walk it")
+  wait(20900ms)
+  device.press(tab, css("#leg-18 button"))
+  expect tab.count(css("#leg-18 [aria-pressed='true']")) == 1 and tab.is_visible("Walk it")
+}
