@@ -1,10 +1,10 @@
 // In every paper and window, one click or tap on a row that's in view acts on that row, once.
 import random
-import test_tabs { BoundingBox, BrowserTab, css, role }
+import test_tabs { BoundingBox, BrowserTab, css, open_tab, role, wait }
 import ./atlas/merrow
 import ./atlas/settlements { flip, sealed, theirs }
 import ./hands { compare, link_to }
-import ./rules/helpers { chessboard }
+import ./rules/helpers { chessboard, sketch }
 import ./screens { Device, devices, scroll }
 
 with test_tabs
@@ -94,5 +94,36 @@ test "wherever the list, the tab and the page are scrolled to, a press acts on j
     }
 
     expect presses == 4
+  }
+}
+
+test "at any width, ticks don't change the height of what's in the Offer tab" {
+  set_time_limit(180s)
+  tab = open_tab(link_to(sealed))
+  compare(tab, each(theirs, sketch([]), chessboard()))
+  var heights = List<List<F64>>()
+  for button in ["Tick all", "Tick none"] {
+    tab.click(button)
+    heights.push([360, 375, 390, 412, 992, 1005, 1020, 1035, 1050, 1080].map(width => {
+      tab.resize(width, 640)
+      tab.bounding_box(css(".package")).height
+    }))
+  }
+
+  expect heights[0] == heights[1]
+}
+
+test "during Walk it, a press picks its leg at any moment of a step" {
+  set_time_limit(180s)
+  device = Device { width: 1366, height: 650, has_touch: each(false, true) }
+  tab = device.open("/")
+  tab.click(role(:tab, "Walk"))
+  for fifth in 0..5 {
+    leg = 20 + 10 * fifth
+    tab.click(css("#leg-{leg} button"))
+    tab.click("Walk it")
+    wait(6100ms + 200ms * fifth)
+    device.press(tab, css("#leg-{leg + 5} button"))
+    expect tab.count(css("#leg-{leg + 5} [aria-pressed=true]")) == 1 and tab.is_visible("Walk it")
   }
 }

@@ -28,7 +28,13 @@ pub view TractTable() {
     box.on_keydown(press => show_row(press.key), capture: true)
   }
 
-  <grid.Grid class="tracts" table={offer.table} cursor={@cursor} label="Tracts" on.mount={listen(element)}>
+  <grid.Grid
+    class="tracts"
+    table={offer.table}
+    cursor={@cursor}
+    label="Tracts"
+    on.mount={listen(element)}
+  >
     view cell(line, field) {
       if field == "name" {
         <Name line={line} on.click={pick(line, event.shift)}/>
