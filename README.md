@@ -87,7 +87,7 @@ It's also proved that Hand over changes one whole piece and nothing else, and th
 - With Hand over, a double click or double tap counts once. That's a press on the same cell within half a second of the last, with no change to the painting between them. Quick clicks on different cells each count, and so does each press of Space or Enter.
 - Start over asks first. Declining, or Escape, changes nothing. Accepting is one step that Undo takes back.
 - In any window of at least 360 × 640, the map stays in view when something is picked in the papers. During Walk it, so do the current leg's words. The map is drawn smaller where that's needed. One that's zoomed in stays so, and pans.
-- In any such window, one click or tap on a row that's in view acts on that row, once, however the page, the tab or the list is scrolled. Ticking a box scrolls nothing. A name that's partly hidden is uncovered once it's picked, and the keys bring their row into view.
+- In any such window, one click or tap on a row that's in view acts on that row, once, however the page, the tab or the list is scrolled. Ticking a box scrolls nothing, and Walk it pauses as soon as a leg is pressed. A name that's partly hidden is uncovered once it's picked, and the keys bring their row into view.
 - Escape, Undo, an interrupted touch or a change of sheet drops a stroke that's under way. Redo does nothing during one.
 - Each sheet's proposal is saved in the browser, where it outlasts a crash. A real crash has only been tried by hand. Undo's history isn't saved. When another tab changes a sheet, that sheet's history is cleared, and a stroke that's under way on it is dropped.
 

@@ -37,7 +37,8 @@ view Directions(passage: Passage) {
     <ol>
       for at, sentence in passage.legs key at {
         index = passage.first_leg + at
-        <li id="leg-{index}">
+        // If the walk went on during a press, the leg would scroll from under it.
+        <li id="leg-{index}" on.pointerdown={reading.pause_tour()}>
           <button
             class="plain choice"
             aria-pressed={reading.spotlight == some(:leg(index))}

@@ -46,6 +46,7 @@ task forget_tract {
 }
 
 pub fn toggle_tour() { @is_touring = not @is_touring }
+pub fn pause_tour() { @is_touring = false }
 
 // Shows each leg in turn, from the one that's picked.
 task tour {
