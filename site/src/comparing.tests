@@ -4,6 +4,7 @@ import ./atlas/atlas { Frontier }
 import ./atlas/settlements { flip, sealed, theirs }
 import ./hands { cells_in, compare, link_to, listed_tracts, open_comparison, start_over, stroke }
 import ./rules/helpers { chessboard }
+import ./rules/territory { Country }
 import ./words/gazetteer
 
 with test_tabs
@@ -47,6 +48,14 @@ test "the list is the same as a plain one that's made another way, on each sheet
   }
 
   expect seen.keys() == expected
+}
+
+test "thousands of residents are written with a comma, and their row fits a phone" {
+  tab = open_tab(link_to(sealed))
+  tab.resize(360, 640)
+  compare(tab, List.filled(704, Country.aldory))
+  expect listed_tracts(tab) == ["Montbrev to Aldory 346 31 4,026"]
+  expect not tab.overflows_horizontally(css("html, .paper, .data-table, th, td"))
 }
 
 test "the list follows my painting, until it matches the offer" {
