@@ -36,10 +36,10 @@ pub view TractTable() {
     on.mount={listen(element)}
   >
     view cell(line, field) {
-      if field == "name" {
-        <Name line={line} on.click={pick(line, event.shift)}/>
-      } else {
-        {offer.table.cell_text(line, field)}
+      match field {
+        "name" => <Name line={line} on.click={pick(line, event.shift)}/>
+        "residents" => "{line.residents.with_commas()}"
+        else => "{offer.table.cell_text(line, field)}"
       }
     }
   </grid.Grid>
