@@ -50,6 +50,23 @@ test "no village's name is under a numbered marker or another name, on the map o
   }
 }
 
+const numbered_maps = [("#map", "Walk"), ("dialog", "Treaty")]
+
+test "in the sealed treaty, marker 1 doesn't cover the frame's 10, and its neighbors stay" {
+  tab = open_tab(link_to(sealed))
+  for (drawing, button) in numbered_maps {
+    tab.click(css("button", text: button))
+    for (number, place) in [("1", "translate(400 880)"), ("27", "translate(1280 160)")] {
+      marker = css("{drawing} .marker", text: number)
+      expect tab.attribute(marker, "transform") == place
+      box = tab.bounding_box(marker)
+      expect tab.bounding_boxes(css("{drawing} .frame text")).filter(it => it.overlaps(box)) == []
+    }
+
+    expect tab.texts(css("{drawing} .frame text[y='895']:is([x='320'], [x='480'])")) == ["8", "12"]
+  }
+}
+
 test "a border can be wiped out, and a new one gets its markers and its words" {
   tab = open_walk()
   hands.hand_over_enclaves(tab)
