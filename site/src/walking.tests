@@ -2,7 +2,7 @@ import test_tabs { BrowserTab, css, open_tab, role, wait }
 import ./atlas/merrow
 import ./atlas/settlements { sealed }
 import ./hands { hand_over, link_to, stroke }
-import ./rules/helpers { at }
+import ./rules/helpers { at, chessboard, tangle }
 import ./rules/territory { Territory }
 import ./words/walker
 
@@ -64,6 +64,25 @@ test "in the sealed treaty, marker 1 doesn't cover the frame's 10, and its neigh
     }
 
     expect tab.texts(css("{drawing} .frame text[y='895']:is([x='320'], [x='480'])")) == ["8", "12"]
+  }
+}
+
+test "a grid number is left out just where a numbered marker would overlap it" {
+  set_time_limit(120s)
+  tab = open_tab(link_to(each(sealed, chessboard(), tangle(3), tangle(6), tangle(8))))
+  places = tab.bounding_boxes(css("#map .frame text"))
+  numbers = tab.texts(css("#map .frame text"))
+  expect numbers.size == 2 * 17 + 2 * 12
+
+  tab.click(role(:tab, "Walk"))
+  markers = tab.bounding_boxes(css("#map .marker"))
+  clear = List
+    .filled_by(numbers.size, at => at)
+    .filter(at => not markers.any(it => it.overlaps(places[at])))
+  expect tab.bounding_boxes(css("#map .frame text")) == clear.map(at => places[at])
+  tab.click("Treaty")
+  for (drawing, _) in numbered_maps {
+    expect tab.texts(css("{drawing} .frame text")) == clear.map(at => numbers[at])
   }
 }
 
