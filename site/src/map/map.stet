@@ -1,5 +1,6 @@
 // The map's layers.
 import extra/zoomable { Zoom, Zoomable }
+import ../rules/edges { Corner }
 import ../state/proposal
 import ../state/reading
 import ../state/tools
@@ -37,6 +38,8 @@ view Layers(on.use_key) {
     proposal.sheet.villages.map(lettering.usual_area)
   }
 
+  live numbered: List<Corner> = if reading.paper == :walk { proposal.survey.markers.numbers.keys() } else { [] }
+
   <svg
     id="map"
     viewBox="-{margin} -{margin} {full_width} {full_height}"
@@ -58,7 +61,7 @@ view Layers(on.use_key) {
     if reading.paper == :offer { <OfferedTracts/> }
     <Countryside sheet={proposal.sheet}/>
     <CountryNames sheet={proposal.sheet} owners={proposal.owners}/>
-    <Frame/>
+    <Frame numbered={@numbered}/>
     <Border survey={proposal.survey}/>
     <CustomsPosts/>
     // Names go over plain markers, but mustn't hide a numbered one.

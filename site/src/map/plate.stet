@@ -18,7 +18,7 @@ pub view Plate(sheet: Sheet, survey: Survey) {
       <Washes survey={survey} has_bands={false}/>
       <Changes before={sheet.old_owners} after={survey.owners} map_number={2}/>
       <Countryside sheet={sheet}/>
-      <Frame/>
+      <Frame numbered={survey.markers.numbers.keys()}/>
       <Border survey={survey}/>
       <Villages villages={sheet.villages} names={lettering.areas_clear_of_markers(sheet, survey)}/>
       <MarkerStones markers={survey.markers} shows_numbers={true}/>

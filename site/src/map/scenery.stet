@@ -1,5 +1,6 @@
 // The parts of the map that no treaty changes.
 import ../atlas/sheet { Ground, Sheet, Village }
+import ../rules/edges { Corner }
 import ../rules/grid { all_cells, columns, rows }
 import ./lettering { Area }
 import ./shapes { Point, cell_size, land_height, land_width, middle_of }
@@ -9,18 +10,23 @@ const hills = "m-17 8q11-27 22 0m-5-9q8-12 16 9m-20-9l2 7m-6-5l1 6"
 const farmhouse = "m-7 5v-8l7-7l7 7v8z"
 const furrows = "m-12 9h24m-20 4h16"
 
-pub view Frame() {
+// A grid number is left out where a numbered marker stands, since the two would overlap.
+pub view Frame(numbered: [Corner]) {
   <g class="frame">
     for x in 1..columns { <path class="grid" d="M{x * cell_size} 0v{land_height}"/> }
     for y in 1..rows { <path class="grid" d="M0 {y * cell_size}h{land_width}"/> }
     <rect width={land_width} height={land_height}/>
     for east in 0..=columns by 2 {
-      <text x={east * cell_size} y="-14">{east}</text>
-      <text x={east * cell_size} y={land_height + 15}>{east}</text>
+      for (y, outside) in [(0, -14), (rows, 15)] key y {
+        if numbered.has(Corner { x: east, y }) { continue }
+        <text x={east * cell_size} y={y * cell_size + outside}>{east}</text>
+      }
     }
     for north in 0..=rows by 2 {
-      <text x="-15" y={land_height - north * cell_size}>{north}</text>
-      <text x={land_width + 15} y={land_height - north * cell_size}>{north}</text>
+      for (x, outside) in [(0, -15), (columns, 15)] key x {
+        if numbered.has(Corner { x, y: rows - north }) { continue }
+        <text x={x * cell_size + outside} y={land_height - north * cell_size}>{north}</text>
+      }
     }
   </g>
 }
