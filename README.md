@@ -20,7 +20,7 @@ To bargain over the other side's answer:
 
 1. With your own proposal painted, open their link and press **Compare**. That keeps yours, and lays theirs on the table as the offer.
 2. The **Offer** tab lists the tracts from yours to theirs, and follows your painting. The map outlines each in violet, and dots it in the color of the country that would get it.
-3. Tick the tracts that you'd grant. In the list, the arrow keys move, Ctrl+Home and Ctrl+End go to its ends, Enter picks and Space ticks. Below it are the seven terms as **Mine**, **With ticked** and **Theirs**, all measured from the old border. The rest of the page goes by your proposal alone.
+3. Tick the tracts that you'd grant. In the list, the arrow keys move, Ctrl+Home and Ctrl+End go to its ends, Enter picks and Space ticks. On the map, each cell of a ticked tract has a check mark in place of its dots, in the same color. Below the list are the seven terms as **Mine**, **With ticked** and **Theirs**, all measured from the old border. The rest of the page goes by your proposal alone.
 4. **Accept ticked** paints those tracts as the offer has them. **Put it away** removes the offer.
 
 ## The rules that it keeps

@@ -7,7 +7,8 @@ import ./hands {
   cells_in, compare, link_to, listed_tracts, open_comparison, point, start_over, stroke,
   terms_under, tick_box,
 }
-import ./rules/territory { Territory }
+import ./rules/grid { all_cells }
+import ./rules/territory { Country, Territory }
 import ./words/gazetteer
 
 with test_tabs
@@ -58,6 +59,32 @@ test "a tick changes With ticked alone, and survives a look at the other papers"
   expect (tab.copied() else "").ends_with(link_to(sealed))
 }
 
+// How many cells the map gives to Aldory and to Brevia, with dots or with check marks.
+fn count_marked(tab: BrowserTab, kind: Str) -> List<Int> {
+  ["aldory", "brevia"].map(country => cells_in(tab, "#map .of-{country} .{kind}").size)
+}
+
+test "the map marks the ticked tracts while their tab is open, and the treaty's map never does" {
+  set_time_limit(120s)
+  tab = open_comparison()
+  outlines = tab.attribute(css(".of-aldory .tract-outline"), "d")
+  for name in ["Parcel 9 E, 8 N", "Parcel 8 E, 6 N"] { tick(tab, name) }
+  expect cells_in(tab, ".of-aldory .ticked") == [(9, 13), (10, 13), (9, 14), (10, 14), (11, 14)]
+  expect count_marked(tab, "ticked") == [5, 19] and count_marked(tab, "offered") == [17, 0]
+  expect tab.attribute(css(".of-aldory .tract-outline"), "d") == outlines
+  expect terms_under_map(tab) == my_terms and proposes(tab, sealed)
+
+  tab.click("Treaty")
+  expect tab.count(css("dialog .ceded")) == 2 and tab.count(css("dialog .ticked")) == 0
+  tab.click("Close")
+  tab.click(role(:tab, "Enclaves"))
+  expect tab.count(css(".ticked")) == 0
+  tab.click(role(:tab, "Offer"))
+  expect count_marked(tab, "ticked") == [5, 19]
+  tab.click("Tick none")
+  expect count_marked(tab, "ticked") == [0, 0] and count_marked(tab, "offered") == [22, 19]
+}
+
 fn read_treaty(tab: BrowserTab) -> (List<Text>, Text?) {
   tab.click("Treaty")
   tab.click("Download")
@@ -96,12 +123,13 @@ test "a package is accepted in one step that Undo takes back, even if it breaks 
   expect tab.texts(css("dialog h2")) == ["Draft treaty of the Vale of Merrow"]
 }
 
-test "any package changes just its own cells, and gives the terms that With ticked showed" {
+test "any package changes just the cells that the map marks, and gives the terms that With ticked showed" {
   set_time_limit(120s)
   var rng = random.new(each(1, 2)), mine = flip(merrow.map.old_owners, [(0, 0)])
   tab = open_tab(link_to(mine))
   compare(tab, theirs)
   for _ in 0..2 {
+    before = copy mine
     tab.press_in(css(`[role="grid"]`), "ctrl+home")
     for tract in gazetteer.tracts_on(merrow.map, mine, theirs) {
       if rng.below(2) == 0 {
@@ -110,6 +138,12 @@ test "any package changes just its own cells, and gives the terms that With tick
       }
 
       tab.press("down")
+    }
+
+    for country in Country.all {
+      marked = cells_in(tab, ".of-{country.name} .ticked").map(((column, row)) => row * 32 + column)
+      expect marked.sorted()
+        == all_cells().filter(cell => before[cell] != country and mine[cell] == country)
     }
 
     promised = terms_under(tab, "With ticked")

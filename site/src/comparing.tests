@@ -151,7 +151,13 @@ test "Help opens at its top, and says how to get an offer and bargain over it" {
   tab = open_tab("/")
   tab.click("Help")
   expect tab.bounding_box(css("h2", text: "You are the boundary commission")).y > 0.0
-  for words in ["press Compare", "A tract is all the cells", "Accept ticked", "Space ticks"] {
+  for words in [
+    "press Compare",
+    "A tract is all the cells",
+    "Accept ticked",
+    "Space ticks",
+    "check mark",
+  ] {
     expect tab.has_text(css("dialog"), words)
   }
 }

@@ -1,10 +1,13 @@
 // What the open paper points out on the map.
 import ../rules/grid { Cell }
 import ../rules/territory { Country }
+import ../rules/tracts
 import ../state/offer
 import ../state/proposal
 import ../state/reading
-import ./shapes { Point, middle_of, point_of }
+import ./shapes { Point, cell_size, middle_of, point_of }
+
+const check_mark = "M9 22l8 8l14-19"
 
 pub view Spotlight() {
   picked = reading.spotlight else return
@@ -51,15 +54,27 @@ pub fn spotlit_points() -> List<Point> {
   }
 }
 
-// Each tract is outlined, and dotted in the color of the country that would get it.
+// Each tract is outlined. Its cells have dots, or check marks once it's ticked, in the color of the
+// country that would get it.
 pub view OfferedTracts() {
   for country in Country.all {
-    cells = offer.differences.filter(it => it.to == country).flat_map(it => it.cells)
+    cells = tracts.cells_to(country, offer.differences)
+    ticked = tracts.cells_to(country, offer.ticked)
     <g class="of-{country.name}">
       <pattern id="dots-of-{country.name}" width="20" height="20" patternUnits="userSpaceOnUse">
         <circle class="dot" cx="10" cy="10" r="3.5"/>
       </pattern>
-      <path class="offered" d={shapes.squares(cells)}/>
+      <pattern
+        id="checks-of-{country.name}"
+        width={cell_size}
+        height={cell_size}
+        patternUnits="userSpaceOnUse"
+      >
+        <path class="check halo" d={check_mark}/>
+        <path class="check" d={check_mark}/>
+      </pattern>
+      <path class="offered" d={shapes.squares(cells.filter(cell => not ticked.has(cell)))}/>
+      <path class="ticked" d={shapes.squares(ticked)}/>
       <path class="tract-outline" d={shapes.outline(cells)}/>
     </g>
   }

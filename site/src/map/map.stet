@@ -38,7 +38,11 @@ view Layers(on.use_key) {
     proposal.sheet.villages.map(lettering.usual_area)
   }
 
-  live numbered: List<Corner> = if reading.paper == :walk { proposal.survey.markers.numbers.keys() } else { [] }
+  live numbered: List<Corner> = if reading.paper == :walk {
+    proposal.survey.markers.numbers.keys()
+  } else {
+    []
+  }
 
   <svg
     id="map"

@@ -67,6 +67,11 @@ pub fn accept(owners: Territory, chosen: [Tract]) -> Territory {
   )
 }
 
+// The cells of these tracts that go to this country.
+pub fn cells_to(country: Country, chosen: [Tract]) -> List<Cell> {
+  chosen.filter(it => it.to == country).flat_map(it => it.cells)
+}
+
 // Accepting any of the tracts changes each of their cells to the offer's owner, and no other cell.
 pub proof fn accepting_changes_just_those(mine: Territory, theirs: Territory, chosen: [Tract]) {
   require every tract in chosen { between(mine, theirs).has(tract) }

@@ -37,7 +37,9 @@ pub const how_to_get_an_offer =
 
 pub const what_a_tract_is =
   "A tract is all the cells that would pass the same way and join across their sides. "
-    + "The map outlines each in violet, and dots it in the color of the country that would get it. Pick its name to find it there."
+    + "The map outlines each in violet, and dots it in the color of the country that would get it. "
+    + "Once it's ticked, each of its cells has a check mark of that color in place of the dots. "
+    + "Pick its name to find it there, in gold."
 
 pub const keys_for_tracts =
   "In the list of tracts, the arrow keys move, Enter picks and Space ticks. "
