@@ -106,6 +106,7 @@ test "at any width, ticks don't change the height of what's in the Offer tab" {
     tab.click(button)
     heights.push([360, 375, 390, 412, 992, 1005, 1020, 1035, 1050, 1080].map(width => {
       tab.resize(width, 640)
+      expect not tab.overflows_horizontally(css(".paper, .data-table, th, td"))
       tab.bounding_box(css(".package")).height
     }))
   }
