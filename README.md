@@ -51,9 +51,9 @@ The page shows a `Survey` of the painting, its scraps and tracts, a `Ledger` of 
 - Proved, for any two paintings: that holds, each tract is whole and goes to the country that the second painting gives it, and they're in the order of their first cells. Each country's tracts add up to its gains in the ledger, in land, farms and residents. After its two cessions, the treaty's first article has one clause for each tract from the old border, with those figures, and nothing more.
 - Only tested: choosing the tracts' names, listing them in the Offer tab and marking them on the map. The tab and the treaty are compared with a plain list that's made another way.
 
-**Accepting changes just the ticked tracts' cells, and the terms are then what With ticked showed.**
-- Proved, for any choice of tracts: accepting gives each of their cells the offer's owner, and leaves every other cell alone.
-- Only tested: that the chosen tracts are the ticked ones, and that the terms agree. One function judges both the proposal and the package.
+**Accepting changes just the cells that the map marks as ticked, and the terms are then what With ticked showed.**
+- Proved, for any choice of tracts: accepting gives each of their cells the offer's owner, and leaves every other cell alone. The cells that are listed for a country's check marks are just those that accepting would pass to it.
+- Only tested: that the chosen tracts are the ticked ones, that the map draws a check mark on each listed cell, and that the terms agree. One function judges both the proposal and the package.
 
 **Comparing, ticking and putting an offer away never change the proposal.**
 - Checked as the page is built: neither the code for Compare nor that for Put it away can call the function that saves a proposal.

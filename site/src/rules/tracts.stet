@@ -69,6 +69,10 @@ pub fn accept(owners: Territory, chosen: [Tract]) -> Territory {
 
 // The cells of these tracts that go to this country.
 pub fn cells_to(country: Country, chosen: [Tract]) -> List<Cell> {
+  claim every cell: Cell {
+    result.has(cell) == any tract in chosen { tract.to == country and tract.cells.has(cell) }
+  }
+
   chosen.filter(it => it.to == country).flat_map(it => it.cells)
 }
 
@@ -82,6 +86,19 @@ pub proof fn accepting_changes_just_those(mine: Territory, theirs: Territory, ch
       accept(mine, chosen)[cell] == mine[cell]
     }
   }
+}
+
+// The cells that the map marks for a country are just those that accepting would pass to it.
+pub proof fn marking_shows_what_passes(mine: Territory, theirs: Territory, chosen: [Tract]) {
+  require every tract in chosen { between(mine, theirs).has(tract) }
+  claim every country: Country {
+    every cell: Cell {
+      cells_to(country, chosen).has(cell)
+        == (mine[cell] != country and accept(mine, chosen)[cell] == country)
+    }
+  }
+
+  accepting_changes_just_those(mine, theirs, chosen)
 }
 
 // Returns the head of each cell's tract, or none for a cell that doesn't change hands.
