@@ -109,7 +109,7 @@ test "one tap ticks a box that's more than half hidden under the list's headings
 }
 
 test "in a tab that's scrolled to its end, unticking doesn't move the list" {
-  device = Device { width: 1020, height: 800 }
+  device = Device { width: 1020, height: 900 }
   tab = open_offer(device)
   tab.click(tick_box("Bellac"))
   tab.click(tick_box("Parcel 8 E, 6 N"))
