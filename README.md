@@ -74,10 +74,13 @@ It's also proved that Hand over changes one whole piece and nothing else, and th
 - A cell is 1 km². Land that reaches the frame goes on beyond it, so it's never an enclave, and the frame isn't border.
 - Where four cells meet as on a chessboard, the north-west and south-east ones are joined into one piece, whichever country has them, and the map draws a neck there. Without some such rule, an enclave could be ringed by several pieces and surrounded by none. The walk passes that corner's one marker twice.
 - A patch is all the cells of one country that can be reached from one another across sides. Nobody walks through a corner, even at a neck. A patch leads home only if it has a cell at the frame that its country also held under the old border, since the land beyond the frame isn't being exchanged.
-- A scrap is a patch that doesn't lead home, and isn't an enclave or part of one. One scrap stops the treaty. It's named after its largest village, or else by its first cell, which is the westernmost in its northernmost row. Scraps are listed by that cell, north to south and then west to east.
+- A scrap is a patch that doesn't lead home, and isn't an enclave or part of one. One scrap stops the treaty. It's named after its largest village, or else after the nearest one. Scraps are listed by their first cells, north to south and then west to east. The first cell is the westernmost in the northernmost row.
 - Between two paintings, a tract is all the cells that pass the same way and can be reached from one another across sides. Tracts are named and ordered as scraps are. The treaty's first article ends with a clause for each tract from the old border to the proposal.
 - A road crosses repeatedly, or is "tangled", if it crosses more than once.
-- A farm has six residents. A piece is named after its largest village, or else by a grid reference, unless it's a country's mainland.
+- A farm has six residents. A piece is named after its largest village, or else after the nearest one, unless it's a country's mainland.
+- Land with no village is named after the nearest town or village of either country, as in "Land south of Lunel". That's measured in a straight line, from the middle of the village's cell to the middle of the land's nearest cell. Of villages that are equally near, the one with more residents is taken, and of cells that are equally near to it, the northernmost and then the westernmost. The direction from the village to that cell goes by the longer offset, and is north or south if they're equal. An enclave has the same name in the Enclaves tab, the walk and the treaty.
+- Separate lands in one list never share a name, since that would leave a treaty's clause in doubt. Where they would, each adds the reference of its nearest cell, as in "Land south of Lunel (12 E, 2 N)". The enclaves, the pieces that surround them and the scraps count as one list. The treaty's tracts are another, and so are the offer's.
+- In any window of at least 360 × 640, each name can be read in full, and wraps if it must.
 - A link has to name a known sheet, or its proposal isn't opened. Links have no check digit: one that's cut short is refused, but a changed digit opens a different proposal.
 - A link asks Open it, Compare or Keep mine only if it would replace your work. On a sheet that still has its old border, it just opens.
 - Each sheet has one offer at most, which is saved as its proposal is. Another Compare replaces it, and Put it away removes it. Nothing else changes it, not even Open it, Undo or Start over. Comparing, ticking and putting an offer away never change your proposal.
