@@ -28,6 +28,7 @@ pub data Sheet {
   name_spots: List<Cell>,  // Where there's room on the map for a country's name.
 }
   where ground.size == cell_count
+    and not villages.is_empty()
     and are_apart(villages)
     and have_own_names(villages)
     and roads.all(is_unbroken_path)
