@@ -46,11 +46,11 @@ test "with nothing ticked, With ticked is the same as Mine, and there's nothing 
 test "a tick changes With ticked alone, and survives a look at the other papers" {
   set_time_limit(120s)
   tab = open_comparison()
-  tick(tab, "Parcel 9 E, 8 N")
+  tick(tab, "Land east of Lunel")
   tab.click(role(:tab, "Enclaves"))
   expect tab.is_visible("No enclaves are left.")
   tab.click(role(:tab, "Offer"))
-  expect count_ticks(tab) == 1 and tab.is_checked(tick_box("Parcel 9 E, 8 N"))
+  expect count_ticks(tab) == 1 and tab.is_checked(tick_box("Land east of Lunel"))
   expect terms_under(tab, "With ticked")
     == "1 (unmet), 0, 0, Aldory +5 (unmet), Aldory +2 (unmet), 906, 25"
   expect terms_under(tab, "Mine") == my_terms and terms_under(tab, "Theirs") == their_terms
@@ -68,7 +68,7 @@ test "the map marks the ticked tracts while their tab is open, and the treaty's 
   set_time_limit(120s)
   tab = open_comparison()
   outlines = tab.attribute(css(".of-aldory .tract-outline"), "d")
-  for name in ["Parcel 9 E, 8 N", "Parcel 8 E, 6 N"] { tick(tab, name) }
+  for name in ["Land east of Lunel", "Land south of Lunel"] { tick(tab, name) }
   expect cells_in(tab, ".of-aldory .ticked") == [(9, 13), (10, 13), (9, 14), (10, 14), (11, 14)]
   expect count_marked(tab, "ticked") == [5, 19] and count_marked(tab, "offered") == [17, 0]
   expect tab.attribute(css(".of-aldory .tract-outline"), "d") == outlines
@@ -154,11 +154,11 @@ test "any package changes just the cells that the map marks, and gives the terms
 
 test "painting through a ticked tract splits it, and clears the tick" {
   tab = open_comparison()
-  tick(tab, "Parcel 12 E, 15 N")
+  tick(tab, "Land north of Vauclair")
   stroke(tab, [(15, 6)])
   expect count_ticks(tab) == 0 and tab.texts(css(".summary")) == ["6 tracts, 40 km² in all"]
   expect listed_tracts(tab)[2..4]
-    == ["Parcel 12 E, 15 N to Aldory 3 0 0", "Parcel 16 E, 15 N to Aldory 4 0 0"]
+    == ["Land north of Vauclair to Aldory 3 0 0", "Land south of Highmoor to Aldory 4 0 0"]
 }
 
 test "accepting in the middle of a stroke keeps the stroke, as a step of its own" {
@@ -216,7 +216,7 @@ test "ticks survive a pick, a stroke that changes nothing, and another tab's wor
   set_time_limit(120s)
   tab = open_comparison()
   tick(tab, "Bellac")
-  tab.click(css(".tract b", text: "Parcel 9 E, 8 N"))
+  tab.click(css(".tract b", text: "Land east of Lunel"))
   stroke(tab, [(0, 0)])
   other = open_tab(link_to(sealed).replace("merrow", "oxbow"))
   other.visit(link_to(theirs).replace("merrow", "oxbow"))

@@ -21,11 +21,11 @@ test "Compare keeps my proposal, and lists the tracts from it to theirs" {
   expect tab.is_visible("See it sealed") and tab.is_disabled("Undo")
   expect tab.address() == "/?sheet=merrow"
   expect listed_tracts(tab) == [
-    "Parcel 29 E, 17 N to Aldory 3 0 0",
+    "Land east of Bellac to Aldory 3 0 0",
     "Bellac to Aldory 6 1 166",
-    "Parcel 12 E, 15 N to Aldory 8 0 0",
-    "Parcel 9 E, 8 N to Aldory 5 1 6",
-    "Parcel 8 E, 6 N to Brevia 19 1 6",
+    "Land north of Vauclair to Aldory 8 0 0",
+    "Land east of Lunel to Aldory 5 1 6",
+    "Land south of Lunel to Brevia 19 1 6",
   ]
   expect summary(tab) == "5 tracts, 41 km² in all"
 }
@@ -62,7 +62,7 @@ test "the list follows my painting, until it matches the offer" {
   tab = open_tab(link_to(sealed))
   compare(tab, flip(sealed, [(12, 6), (13, 6)]))
   stroke(tab, [(12, 6)])
-  expect listed_tracts(tab) == ["Parcel 13 E, 15 N to Aldory 1 0 0"]
+  expect listed_tracts(tab) == ["Land north of Vauclair to Aldory 1 0 0"]
   expect summary(tab) == "1 tract, 1 km² in all"
   stroke(tab, [(13, 6)])
   expect summary(tab) == "Your proposal matches the offer." and listed_tracts(tab) == []
@@ -74,7 +74,7 @@ test "the map marks the tracts while their tab is open, and picking one shows ju
   expect cells_in(tab, ".of-brevia .offered").size == 19
 
   // This one shares a side with the last.
-  tab.click(css(".tract b", text: "Parcel 9 E, 8 N"))
+  tab.click(css(".tract b", text: "Land east of Lunel"))
   expect cells_in(tab, ".spotlight") == [(9, 13), (10, 13), (9, 14), (10, 14), (11, 14)]
   tab.press("down")
   tab.press("enter")

@@ -77,7 +77,7 @@ pub fn listed_tracts(tab: BrowserTab) -> List<Text> { tab.texts(css(".tracts tr:
 
 // Unlike `texts`, `in_row` tells a reference's spaces from plain ones.
 pub fn tick_box(tract: Str) -> Text {
-  in_row(tract.replace(" E, ", "\u{a0}E,\u{a0}").replace(" N", "\u{a0}N"), role(:checkbox))
+  in_row(tract.replace(" E, ", "\u{a0}E,\u{a0}").replace(" N)", "\u{a0}N)"), role(:checkbox))
 }
 
 pub fn terms_under(tab: BrowserTab, heading: Str) -> Text {

@@ -1,5 +1,5 @@
 // One click or tap on a row that's in view acts on that row, however the papers are scrolled.
-import test_tabs { BrowserTab, css, role, wait }
+import test_tabs { BoundingBox, BrowserTab, css, role, wait }
 import ./atlas/settlements { sealed, theirs }
 import ./hands { cells_in, compare, link_to, terms_under, tick_box, ticked_tracts }
 import ./rules/helpers { chessboard }
@@ -20,16 +20,16 @@ test "in a scrolled tab, one click ticks a tract and moves nothing, and the keys
   device = each(Device { width: 1366, height: 650 }, Device { width: 992, height: 700 })
   tab = open_offer(device)
   scroll(tab, ".paper header", each(80.0, 130.0))
-  before = tab.bounding_box(name_of("Parcel 9 E, 8 N"))
-  device.press(tab, tick_box("Parcel 9 E, 8 N"))
-  expect ticked_tracts(tab) == ["Parcel 9 E, 8 N"]
-  expect tab.bounding_box(name_of("Parcel 9 E, 8 N")) == before
+  before = tab.bounding_box(name_of("Land east of Lunel"))
+  device.press(tab, tick_box("Land east of Lunel"))
+  expect ticked_tracts(tab) == ["Land east of Lunel"]
+  expect tab.bounding_box(name_of("Land east of Lunel")) == before
   expect terms_under(tab, "With ticked")
     == "1 (unmet), 0, 0, Aldory +5 (unmet), Aldory +2 (unmet), 906, 25"
 
   for key in ["ctrl+home", "space"] { tab.press(key) }
   wait(1s)
-  expect ticked_tracts(tab) == ["Parcel 29 E, 17 N", "Parcel 9 E, 8 N"]
+  expect ticked_tracts(tab) == ["Land east of Bellac", "Land east of Lunel"]
   expect shows_first_row(device, tab)
 }
 
@@ -42,7 +42,7 @@ test "after a click on another row's box, Space and Enter don't act on a row tha
   device = Device { width: 1366, height: 650 }
   tab = open_offer(device)
   scroll(tab, ".paper header", 130.0)
-  device.press(tab, tick_box("Parcel 9 E, 8 N"))
+  device.press(tab, tick_box("Land east of Lunel"))
   expect not shows_first_row(device, tab)
   tab.press(each("space", "enter"))
   wait(1s)
@@ -54,7 +54,7 @@ test "in a scrolled tab, one click on a name picks its tract" {
   device = Device { width: 1280, height: 720 }
   tab = open_offer(device)
   scroll(tab, ".paper header", 100.0)
-  device.press(tab, name_of("Parcel 8 E, 6 N"))
+  device.press(tab, name_of("Land south of Lunel"))
   expect tab.count(css(".spotlight")) == 1 and ticked_tracts(tab) == []
   expect cells_in(tab, ".spotlight").size == 19
 }
@@ -62,12 +62,16 @@ test "in a scrolled tab, one click on a name picks its tract" {
 test "one click still ticks after Tick none" {
   device = Device { width: 1280, height: 720 }
   tab = open_offer(device)
-  tab.click(tick_box("Parcel 9 E, 8 N"))
+  tab.click(tick_box("Land east of Lunel"))
   tab.click("Tick none")
   scroll(tab, ".paper header", 100.0)
-  device.press(tab, tick_box("Parcel 8 E, 6 N"))
-  expect ticked_tracts(tab) == ["Parcel 8 E, 6 N"]
+  device.press(tab, tick_box("Land south of Lunel"))
+  expect ticked_tracts(tab) == ["Land south of Lunel"]
   expect terms_under(tab, "With ticked") == "0, 0, 0, Brevia +19 (unmet), Even, 906, 21"
+}
+
+fn bellac_row(tab: BrowserTab) -> BoundingBox {
+  tab.bounding_boxes(css(".tracts tr:has(.tract)"))[1]
 }
 
 test "one tap ticks or picks a tract while the end of the list is below the screen" {
@@ -77,10 +81,10 @@ test "one tap ticks or picks a tract while the end of the list is below the scre
   tab = open_offer(device)
   tab.visit("/")
   tab.tap(role(:tab, "Offer"))
-  row = tab.bounding_box(css(".tracts tr", showing: "Bellac"))
+  row = bellac_row(tab)
   scroll(tab, ".caption", (row.y + row.height).ceil() - F64(height))
-  expect device.shows(tab.bounding_box(css(".tracts tr", showing: "Bellac")))
-  expect not device.shows(tab.bounding_box(name_of("Parcel 8 E, 6 N")))
+  expect device.shows(bellac_row(tab))
+  expect not device.shows(tab.bounding_box(name_of("Land south of Lunel")))
   if each(true, false) {
     device.press(tab, tick_box("Bellac"))
     expect ticked_tracts(tab) == ["Bellac"]
@@ -100,23 +104,23 @@ test "one tap ticks a box that's more than half hidden under the list's headings
   compare(tab, chessboard())
   scroll(tab, ".tracts", 20.0)
   (box, heading) = (
-    tab.bounding_box(tick_box("Parcel 1 E, 21 N")),
+    tab.bounding_box(tick_box("Land west of Sorel (1 E, 21 N)")),
     tab.bounding_box(css(".tracts th:first-child")),
   )
   expect box.y + box.height / 2.0 < heading.y + heading.height < box.y + box.height - 3.0
   device.press_at(tab, box.x + box.width / 2.0, box.y + box.height - 2.0)
-  expect ticked_tracts(tab) == ["Parcel 1 E, 21 N"]
+  expect ticked_tracts(tab) == ["Land west of Sorel (1 E, 21 N)"]
 }
 
 test "in a tab that's scrolled to its end, unticking doesn't move the list" {
   device = Device { width: 1020, height: 900 }
   tab = open_offer(device)
   tab.click(tick_box("Bellac"))
-  tab.click(tick_box("Parcel 8 E, 6 N"))
+  tab.click(tick_box("Land south of Lunel"))
   tab.click(tick_box("Bellac"))
   scroll(tab, ".paper header", 5000.0)
   before = tab.bounding_box(css(".tracts"))
-  device.press(tab, tick_box("Parcel 8 E, 6 N"))
+  device.press(tab, tick_box("Land south of Lunel"))
   expect ticked_tracts(tab) == [] and tab.bounding_box(css(".tracts")) == before
 }
 

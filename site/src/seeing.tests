@@ -44,7 +44,7 @@ test "a scrap that's picked is shown on a zoomed map" {
 test "a tract that's picked is shown on a zoomed map" {
   tab = open_comparison()
   tab.click("Zoom in")
-  tab.click(css(".tract b", text: "Parcel 29 E, 17 N"))
+  tab.click(css(".tract b", text: "Land east of Bellac"))
   expect is_in_view(tab, ".spotlight")
 }
 

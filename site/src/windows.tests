@@ -95,8 +95,8 @@ test "the keys reach, pick and tick each end of 352 tracts, with neither the row
   tab = device.open(link_to(sealed))
   compare(tab, chessboard())
   for (key, name, cell) in [
-    ("ctrl+end", "Parcel 31 E, 0 N", (31, 21)),
-    ("ctrl+home", "Parcel 1 E, 21 N", (1, 0)),
+    ("ctrl+end", "Land east of Farthing (31 E, 0 N)", (31, 21)),
+    ("ctrl+home", "Land west of Sorel (1 E, 21 N)", (1, 0)),
   ] {
     tab.press_in(css(`[role="grid"]`), key)
     for next in ["enter", "space"] { tab.press(next) }

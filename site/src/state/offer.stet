@@ -27,13 +27,18 @@ pub live differences: List<Tract> = if @owners is some(owners) {
 pub data Line { head: Cell, name: Text, to: Country, land: Int, farms: Int, residents: Int }
 pub Line is fields.Fields
 
-live lines = @differences.map(tract => Line {
-  head: tract.head,
-  name: places.tract_name(proposal.sheet, tract),
-  to: tract.to,
-  land: tract.amount(proposal.census, :land),
-  farms: tract.amount(proposal.census, :farms),
-  residents: tract.amount(proposal.census, :residents),
+live names = places.tract_names(proposal.sheet, @differences)
+
+live lines = List.filled_by(@differences.size, at => {
+  tract = @differences[at]
+  Line {
+    head: tract.head,
+    name: @names[at],
+    to: tract.to,
+    land: tract.amount(proposal.census, :land),
+    farms: tract.amount(proposal.census, :farms),
+    residents: tract.amount(proposal.census, :residents),
+  }
 })
 
 live columns = [

@@ -54,12 +54,14 @@ pub data Tract { name: Text, to: Text, cells: List<Int>, farms: Int, residents: 
 
 pub fn tracts_on(map: Sheet, before: Territory, after: Territory) -> List<Tract> {
   labels = label_cells(after, sides.filter(((a, b)) => before[a] == before[b]))
-  every_cell.filter(cell => labels[cell] == cell and before[cell] != after[cell]).map(first => {
+  firsts = every_cell.filter(cell => labels[cell] == cell and before[cell] != after[cell])
+  listed = firsts.map(first => local_place(map, labels, first))
+  firsts.map(first => {
     cells = every_cell.filter(cell => labels[cell] == first)
     farms = cells.count(cell => map.ground[cell] == :farm)
     villagers = map.villages.filter(it => labels[it.cell] == first).sum(it => Int(it.residents))
     Tract {
-      name: local_name(map, labels, first),
+      name: name_in(listed, local_place(map, labels, first)),
       to: after[first].title,
       cells,
       farms,
@@ -92,6 +94,45 @@ fn local_name(map: Sheet, labels: [Int], label: Int) -> Text {
   }
 
   "Parcel {label % 32} E, {21 - label / 32} N"
+}
+
+// What land is called if it's alone, and the reference that tells it from others of that name.
+data Place { words: Text, reference: Text = "" }
+
+fn name_in(listed: [Place], place: Place) -> Text {
+  references = Set.of(listed.filter(it => it.words == place.words).map(it => it.reference))
+  if references.size == 1 { place.words } else { "{place.words} ({place.reference})" }
+}
+
+fn local_place(map: Sheet, labels: [Int], label: Int) -> Place {
+  villages = map.villages.sorted_by(it => -Int(it.residents))
+  for village in villages {
+    if labels[village.cell] == label { return Place { words: village.name } }
+  }
+
+  // Tries the larger villages first, and the cells from the north-west, and keeps the first best.
+  land = every_cell.filter(cell => labels[cell] == label)
+  var place = Place { words: "" }, shortest = 100.0
+  for village in villages {
+    for cell in land {
+      (east, north) = (cell % 32 - village.cell % 32, village.cell / 32 - cell / 32)
+      distance = F64(east * east + north * north).sqrt()
+      if distance >= shortest { continue }
+      shortest = distance
+      place = Place {
+        words: "Land {direction(east, north)} of {village.name}",
+        reference: "{cell % 32} E, {21 - cell / 32} N",
+      }
+    }
+  }
+
+  place
+}
+
+fn direction(east: Int, north: Int) -> Str {
+  if north >= east.abs() { return "north" }
+  if -north >= east.abs() { return "south" }
+  if east > 0 { "east" } else { "west" }
 }
 
 const every_cell: List<Int> = List.filled_by(704, cell => cell)

@@ -1,4 +1,5 @@
 // What the commission calls the places on a sheet.
+import ../atlas/bearing { Bearing }
 import ../atlas/sheet { Sheet, Village }
 import ../rules/edges { Corner }
 import ../rules/grid { Cell, all_cells, column_of, is_on_rim, row_of, rows }
@@ -38,8 +39,35 @@ pub fn scrap_name(sheet: Sheet, scrap: Scrap) -> Text {
   name_after(sheet.villages.filter(village => scrap.cells.has(village.cell)), scrap.head)
 }
 
-pub fn tract_name(sheet: Sheet, tract: Tract) -> Text {
-  name_after(sheet.villages.filter(village => tract.cells.has(village.cell)), tract.head)
+pub fn tract_names(sheet: Sheet, tracts: [Tract]) -> List<Text> {
+  labels = tracts.map(tract => label_of(sheet, tract.cells))
+  labels.map(label => name_among(labels, label))
+}
+
+// What land goes by, before it's told apart from the other lands in its list.
+type Label = own(Text) | near(Bearing)
+
+fn label_of(sheet: Sheet, land: [Cell]) -> Label {
+  villages = sheet.villages.filter(village => land.has(village.cell))
+  largest = villages.max_by(village => village.residents) else return :near(Bearing(sheet, land))
+  :own(largest.name)
+}
+
+// Separate lands can lie the same way from one village. A shared name would leave a treaty's clause
+// in doubt, so each of those adds the reference of its nearest cell.
+fn name_among(listed: [Label], label: Label) -> Text {
+  match label {
+    :own(name) => name
+    :near(bearing) => {
+      words = "Land {bearing.heading.name} of {bearing.village.name}"
+      is_shared = listed.any(it => it is :near(other) and are_confused(bearing, other))
+      if is_shared { "{words} ({cell_reference(bearing.cell)})" } else { words }
+    }
+  }
+}
+
+fn are_confused(a: Bearing, b: Bearing) -> Bool {
+  a.village.cell == b.village.cell and a.heading == b.heading and a.cell != b.cell
 }
 
 fn name_after(villages: [Village], head: Cell) -> Text {

@@ -43,7 +43,7 @@ pub fn Treaty.new(sheet: Sheet, survey: Survey) -> Treaty {
   spec all_tracts = tracts.between(sheet.old_owners, survey.owners)
   claim result.articles[0].paragraphs.size == 2 + all_tracts.size
   claim every at, tract in all_tracts {
-    (name, owner) = (places.tract_name(sheet, tract), tract.to)
+    (name, owner) = (places.tract_names(sheet, all_tracts)[at], tract.to)
     farms = tract.amount(sheet.census(), :farms).with_noun("farm", "farms")
     residents = tract.amount(sheet.census(), :residents).with_noun("resident", "residents")
     result.articles[0].paragraphs[2 + at]
@@ -122,11 +122,13 @@ fn cession(sheet: Sheet, survey: Survey, accounts: Ledger, giver: Country) -> Te
 
 fn tract_clauses(sheet: Sheet, survey: Survey) -> List<Text> {
   census = sheet.census()
-  tracts.between(sheet.old_owners, survey.owners).map(tract => {
-    (name, land) = (places.tract_name(sheet, tract), tract.cells.size)
+  passing = tracts.between(sheet.old_owners, survey.owners)
+  names = places.tract_names(sheet, passing)
+  List.filled_by(passing.size, at => {
+    tract = passing[at]
     farms = tract.amount(census, :farms).with_noun("farm", "farms")
     residents = tract.amount(census, :residents).with_noun("resident", "residents")
-    "{name} passes to {tract.to.title}: {land} km², {farms} and {residents}."
+    "{names[at]} passes to {tract.to.title}: {tract.cells.size} km², {farms} and {residents}."
   })
 }
 

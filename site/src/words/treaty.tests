@@ -1,5 +1,5 @@
 import ../atlas/atlas { Frontier }
-import ../atlas/settlements { sealed }
+import ../atlas/settlements { sealed, theirs }
 import ../atlas/sheet { read_owners }
 import ../rules/helpers { chessboard, dots, rings, sketch, tangle }
 import ../rules/territory { Territory }
@@ -75,12 +75,35 @@ fn totals(clauses: [Text], country: Str) -> List<Int> {
 test "the sealed treaty's twelve tracts add up to its cessions, and the old border has none" {
   clauses = article(:merrow, sealed, "Article 1. The exchange")[2..]
   expect clauses.size == 12
-  expect clauses[0] == "Parcel 15 E, 21 N passes to Aldory: 60 km², 3 farms and 18 residents."
+  expect clauses[0] == "Land north of Highmoor passes to Aldory: 60 km², 3 farms and 18 residents."
   expect clauses[1] == "Sorel passes to Aldory: 9 km², 1 farm and 96 residents."
   expect clauses[8] == "Eastwick passes to Brevia: 59 km², 7 farms and 622 residents."
-  expect clauses[11] == "Parcel 29 E, 3 N passes to Brevia: 1 km², 0 farms and 0 residents."
+  expect clauses[11] == "Land south of Montbrev passes to Brevia: 1 km², 0 farms and 0 residents."
   expect totals(clauses, "Aldory") == [109, 9, 144] and totals(clauses, "Brevia") == [109, 8, 768]
   expect article(:merrow, Frontier.merrow.sheet().old_owners, "Article 1. The exchange").size == 2
+}
+
+fn tract_names(owners: Territory) -> List<Text> {
+  clauses = article(:merrow, owners, "Article 1. The exchange")[2..]
+  clauses.map(clause => Text(clause.cut_text(" passes to ").0))
+}
+
+test "a tract with no village is named after the nearest" {
+  expect tract_names(theirs) == [
+    "Land north of Highmoor", "Sorel", "Bellac", "Land east of Bellac", "Thimble",
+    "Land north of Vauclair", "Land west of Vauclair", "Eastwick", "Land north of Lunel",
+    "Land south of Lunel", "Farthing", "Land south of Montbrev",
+  ]
+}
+
+test "the sealed treaty has two tracts north of Vauclair, and just those add a reference" {
+  expect tract_names(sealed).filter(it => it.contains("("))
+    == ["Land north of Vauclair (12 E, 15 N)", "Land north of Vauclair (11 E, 14 N)"]
+}
+
+test "no two tracts in a treaty have the same name" (seed: u32) {
+  names = tract_names(tangle(seed))
+  expect Set.of(names).size == names.size
 }
 
 test "the walk in any treaty retraces its border" (frontier: Frontier, seed: u32) {
@@ -107,7 +130,7 @@ test "a country can cede all that it has" {
     "Thimble passes to Brevia: 5 km², 0 farms and 30 residents.",
     "Nook passes to Brevia: 4 km², 0 farms and 40 residents.",
     "Farthing passes to Brevia: 8 km², 0 farms and 110 residents.",
-    "Parcel 29 E, 3 N passes to Brevia: 1 km², 0 farms and 0 residents.",
+    "Land south of Montbrev passes to Brevia: 1 km², 0 farms and 0 residents.",
   ]
   expect article(:merrow, sketch([]), "Article 4. The border")
     == ["No border runs through this map."]
