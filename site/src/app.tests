@@ -73,7 +73,8 @@ test "ten nested enclaves can all be read, even on a phone" {
   tab = open_tab("/?sheet=merrow&offer={link_code.write(rings())}")
   tab.resize(360, 740)
   tab.click(role(:tab, "Enclaves"))
-  expect tab.texts(css(`[aria-level="11"] small`)) == ["24 km² of Aldory, inside Parcel 9 E, 12 N"]
+  expect tab.texts(css(`[aria-level="11"] small`))
+    == ["24 km² of Aldory, inside Land south of Vauclair (11 E, 12 N)"]
   innermost = tab.bounding_box(css(`[aria-level="11"] .piece`))
   expect innermost.x + innermost.width <= 345.0
 }
@@ -84,7 +85,7 @@ test "the last of 150 enclaves can be reached" {
   expect tab.texts(css(".summary b")) == ["150 enclaves"]
   tab.press_in(css(`[role="tree"]`), "end")
   wait(1s)
-  last = tab.bounding_box(css(".piece b", text: "Parcel 29 E, 2 N"))
+  last = tab.bounding_box(css(".piece b", text: "Land east of Farthing (29 E, 2 N)"))
   expect 0.0 < last.y < 780.0
 }
 

@@ -34,13 +34,13 @@ test "every enclave is listed under the piece that surrounds it" {
     "Sorel 9 km² of Brevia, inside Mainland Aldory",
     "Lunel 29 km² of Brevia, inside Mainland Aldory",
     "Nook 4 km² of Aldory, inside Lunel",
-    "Parcel 12 E, 2 N 1 km² of Brevia, inside Mainland Aldory",
+    "Land south of Lunel 1 km² of Brevia, inside Mainland Aldory",
     "Mainland Brevia 274 km²",
     "Merrow 56 km² of Aldory, inside Mainland Brevia",
     "Bellac 33 km² of Brevia, inside Merrow",
     "Thimble 5 km² of Aldory, inside Bellac",
     "Farthing 8 km² of Aldory, inside Mainland Brevia",
-    "Parcel 29 E, 3 N 1 km² of Aldory, inside Mainland Brevia",
+    "Land south of Montbrev 1 km² of Aldory, inside Mainland Brevia",
   ]
   expect tab.texts(css(`[aria-level="4"] b`)) == ["Thimble"]
 }
@@ -80,8 +80,8 @@ test "a new enclave shows at once, even inside one that held none" {
   stroke(tab, [(25, 18), (26, 18)])
   tab.click("Brevia")
   stroke(tab, [(25, 17)])
-  expect tab.texts(css(".piece")).has("Parcel 25 E, 4 N 1 km² of Brevia, inside Farthing")
-  expect tab.texts(css(".piece.of-brevia b")).has("Parcel 25 E, 4 N")
+  expect tab.texts(css(".piece")).has("Land east of Farthing 1 km² of Brevia, inside Farthing")
+  expect tab.texts(css(".piece.of-brevia b")).has("Land east of Farthing")
 }
 
 test "with no enclaves, the list says so" {

@@ -37,10 +37,11 @@ test "picking a scrap shows just its cells, and not the rest of its piece" {
   tab = open_scraps(flip(cut_off, [(8, 11)]))
   expect tab.texts(css(".summary"))
     == ["No enclaves are left.", "2 cut-off scraps. Pick one to find it on the map."]
-  expect tab.texts(css(".piece")) == ["Merrow 40 km² of Aldory", "Parcel 8 E, 10 N 1 km² of Aldory"]
+  expect tab.texts(css(".piece"))
+    == ["Merrow 40 km² of Aldory", "Land north of Lunel 1 km² of Aldory"]
   tab.click(css(".piece b", text: "Merrow"))
   expect cells_in(tab, ".spotlight") == List.filled_by(40, n => (24 + n % 8, n / 8))
-  tab.click(css(".piece b", text: "Parcel 8 E, 10 N"))
+  tab.click(css(".piece b", text: "Land north of Lunel"))
   expect cells_in(tab, ".spotlight") == [(8, 11)]
 
   stroke(tab, [(9, 11)])
@@ -50,7 +51,7 @@ test "picking a scrap shows just its cells, and not the rest of its piece" {
 test "scraps are listed after the enclaves" {
   tab = open_scraps(flip(cut_off, [(7, 4)]))
   expect tab.texts(css(".summary b")) == ["1 enclave", "1 cut-off scrap"]
-  expect tab.texts(css(".piece b")) == ["Mainland Brevia", "Parcel 7 E, 17 N", "Merrow"]
+  expect tab.texts(css(".piece b")) == ["Mainland Brevia", "Land east of Sorel", "Merrow"]
 }
 
 test "the last of a chessboard's 652 scraps can be picked, and the treaty has a clause for each" {
@@ -64,7 +65,7 @@ test "the last of a chessboard's 652 scraps can be picked, and the treaty has a 
   }
 
   wait(1s)
-  last = css(".piece b", text: "Parcel 31 E, 0 N")
+  last = css(".piece b", text: "Land east of Farthing (31 E, 0 N)")
   expect 0.0 < tab.bounding_box(last).y < 780.0
   tab.click(last)
   expect cells_in(tab, ".spotlight") == [(31, 21)]

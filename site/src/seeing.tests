@@ -37,7 +37,7 @@ test "a scrap that's picked is shown on a zoomed map" {
   stroke(tab, [(31, 21)])
   tab.click("Zoom in")
   tab.click(role(:tab, "Enclaves"))
-  tab.click(css(".piece b", text: "Parcel 31 E, 0 N"))
+  tab.click(css(".piece b", text: "Land east of Farthing"))
   expect is_in_view(tab, ".spotlight")
 }
 

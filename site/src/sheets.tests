@@ -41,7 +41,7 @@ table Activity | paper: Str {
 fn begin(activity: Activity, tab: BrowserTab) {
   match activity {
     :close_branch => for key in ["home", "left"] { tab.press_in(css(`[role="tree"]`), key) }
-    :pick_enclave => tab.click(css(".piece b", text: "Parcel 1 E, 20 N"))
+    :pick_enclave => tab.click(css(".piece b", text: "Land west of Coudray"))
     :pick_road => tab.click(css(".choice", showing: "Ferry Road"))
     :pick_leg => tab.click(css("#leg-1 button"))
     :tour => tab.click("Walk it")

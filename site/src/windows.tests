@@ -39,7 +39,7 @@ test "in any window, the map stays in view for each kind of pick, and with each 
   tab = device.open("/?sheet=merrow&offer={link_code.write(with_scrap)}")
   for (paper, row) in [
     ("Enclaves", css(".piece b", text: "Sorel")),
-    ("Enclaves", css(".piece b", text: "Parcel 31 E, 0 N")),
+    ("Enclaves", css(".piece b", text: "Land east of Farthing")),
     ("Roads", css(".choice", showing: "Mill Road")),
     ("Walk", css("#leg-100 button")),
   ] {
@@ -65,7 +65,10 @@ test "the keys reach each end of 652 scraps, with neither the row nor the map hi
   device = Device { width: each(360, 900, 992), height: 640 }
   tab = device.open("/?sheet=merrow&offer={link_code.write(chessboard())}")
   tab.click(role(:tab, "Enclaves"))
-  for (key, name) in [("end", "Parcel 31 E, 0 N"), ("home", "Parcel 1 E, 21 N")] {
+  for (key, name) in [
+    ("end", "Land east of Farthing (31 E, 0 N)"),
+    ("home", "Land west of Sorel (1 E, 21 N)"),
+  ] {
     tab.press_in(css(`[role="tree"]`), key)
     tab.press("enter")
     wait(1s)

@@ -4,25 +4,23 @@ import ../rules/enclaves { Enclave, depth_of }
 import ../rules/grid { Cell }
 import ../state/proposal
 import ../state/reading
-import ../words/places
+import ../words/places { Names }
 import ../words/terms
 
-fn name_of(head: Cell) -> Text {
-  places.piece_name(proposal.sheet, proposal.survey.pieces, head)
-}
+live names = Names(proposal.sheet, proposal.survey)
 
 fn detail_of(head: Cell) -> Text {
   survey = proposal.survey
   area = "{survey.pieces.heads.count(it => it == head)} km²"
   enclave = survey.enclaves.first_where(it => it.head == head) else return area
-  "{area} of {survey.owners[head].title}, inside {name_of(enclave.host)}"
+  "{area} of {survey.owners[head].title}, inside {@names.pieces[enclave.host]}"
 }
 
 fn branch(head: Cell) -> Item {
   guests = proposal.survey.enclaves.filter(it => it.host == head)
   Item {
     id: "{head}",
-    label: name_of(head),
+    label: @names.pieces[head],
     detail: detail_of(head),
     children: guests.map(it => branch(it.head)),
   }
@@ -79,10 +77,13 @@ view EnclaveTree(found: [Enclave]) {
 }
 
 view Scraps() {
-  live items = proposal.cut_off.map(scrap => Item {
-    id: "{scrap.head}",
-    label: places.scrap_name(proposal.sheet, scrap),
-    detail: "{scrap.cells.size} km² of {proposal.owners[scrap.head].title}",
+  live items = List.filled_by(proposal.cut_off.size, at => {
+    scrap = proposal.cut_off[at]
+    Item {
+      id: "{scrap.head}",
+      label: @names.scraps[at],
+      detail: "{scrap.cells.size} km² of {proposal.owners[scrap.head].title}",
+    }
   })
 
   live selected: Text? = if reading.spotlight is some(:scrap(head)) { "{head}" } else { none }

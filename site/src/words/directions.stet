@@ -5,7 +5,7 @@ import ../rules/grid { cell_at, rows }
 import ../rules/survey { Survey }
 import ../rules/walk { Leg, Section }
 import ./amounts { listed }
-import ./places
+import ./places { Names }
 
 pub const how_to_read = "Aldory is always on the left hand, and Brevia on the right. "
   + "References are in km east and north of the map's south-west corner."
@@ -19,7 +19,7 @@ spec fn Passage.is_about(self, sheet: Sheet, survey: Survey, section: Section) -
   if @legs.size != section.legs.size { return false }
   if section.end().is_on_frame() { return @closing == "There the border leaves the map." }
   @closing == "That closes the loop." and any enclave in survey.enclaves {
-    name = places.piece_name(sheet, survey.pieces, enclave.head)
+    name = Names(sheet, survey).pieces[enclave.head]
     section.goes_round(survey.pieces, enclave) and @title == "Round {name}, {section.length()} km"
   }
 }
@@ -28,10 +28,11 @@ pub fn describe(sheet: Sheet, survey: Survey) -> List<Passage> {
   claim result.size == survey.sections.size
   claim every at, passage in result { passage.is_about(sheet, survey, survey.sections[at]) }
 
+  names = Names(sheet, survey)
   var passages = List<Passage>(), first_leg = 0
   for section in survey.sections {
     passages.push(Passage {
-      title: "{title(sheet, survey, section)}, {section.length()} km",
+      title: "{title(names, section)}, {section.length()} km",
       opening: "Begin at {marker_at(survey, section.start())}.",
       legs: List.filled_by(section.legs.size, at => describe_leg(sheet, survey, section, at)),
       closing: if section.is_loop() {
@@ -48,7 +49,7 @@ pub fn describe(sheet: Sheet, survey: Survey) -> List<Passage> {
   passages
 }
 
-fn title(sheet: Sheet, survey: Survey, section: Section) -> Text {
+fn title(names: Names, section: Section) -> Text {
   start = section.start()
   if not section.is_loop() {
     return "From the {side_of(start)} edge to the {side_of(section.end())}"
@@ -56,7 +57,7 @@ fn title(sheet: Sheet, survey: Survey, section: Section) -> Text {
 
   // A loop starts at the north-west corner of the head of the enclave that it goes round.
   head = cell_at(start.x, start.y) else panic("a loop starts inside the frame")
-  "Round {places.piece_name(sheet, survey.pieces, head)}"
+  "Round {names.pieces[head]}"
 }
 
 fn side_of(corner: Corner) -> Str {

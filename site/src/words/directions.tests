@@ -24,8 +24,8 @@ test "a loop is named after the enclave inside it, and says that it closes" {
   passages = passages_for(sketch(["#", "..###", "..#.#", "..###"]))
   expect passages.map(it => "{it.title}: {it.closing}") == [
     "From the western edge to the northern, 2 km: There the border leaves the map.",
-    "Round Parcel 2\u{a0}E,\u{a0}20\u{a0}N, 12 km: That closes the loop.",
-    "Round Parcel 3\u{a0}E,\u{a0}19\u{a0}N, 4 km: That closes the loop.",
+    "Round Land west of Sorel (4\u{a0}E,\u{a0}18\u{a0}N), 12 km: That closes the loop.",
+    "Round Land west of Sorel (3\u{a0}E,\u{a0}19\u{a0}N), 4 km: That closes the loop.",
   ]
 }
 

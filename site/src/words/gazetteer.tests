@@ -5,49 +5,64 @@ import ../rules/territory { Territory }
 
 pub data Entry { name: Text, owner: Text, host: Text, depth: Int, cells: List<Int> }
 
-// Works inward from the rim. A piece is surrounded by the one that it's first reached from.
 pub fn enclaves_on(map: Sheet, owners: Territory) -> List<Entry> {
-  labels = label_cells(owners, contacts)
+  (labels, listed) = (label_cells(owners, contacts), places_listed(map, owners))
+  nests_in(labels).map(it => Entry {
+    name: name_in(listed, piece_place(map, owners, labels, it.label)),
+    owner: owners[it.label].title,
+    host: name_in(listed, piece_place(map, owners, labels, it.host)),
+    depth: it.depth,
+    cells: every_cell.filter(cell => labels[cell] == it.label),
+  })
+}
+
+data Nest { label: Int, host: Int, depth: Int }
+
+// Works inward from the rim. A piece is surrounded by the one that it's first reached from.
+fn nests_in(labels: [Int]) -> List<Nest> {
   var reached = Set.of(rim.map(cell => labels[cell])).keys().map(label => (label, 0))
-  var entries = List<Entry>(), next = 0
+  var nests = List<Nest>(), next = 0
   while next < reached.size {
     (host, depth) = reached[next]
     for (outer, inner) in contacts {
       label = labels[inner]
       if labels[outer] != host or reached.any(it => it.0 == label) { continue }
       reached.push((label, depth + 1))
-      entries.push(Entry {
-        name: name_of(map, owners, labels, label),
-        owner: owners[label].title,
-        host: name_of(map, owners, labels, host),
-        depth: depth + 1,
-        cells: every_cell.filter(cell => labels[cell] == label),
-      })
+      nests.push(Nest { label, host, depth: depth + 1 })
     }
 
     next += 1
   }
 
-  entries.sorted_by(it => it.cells[0])
+  nests.sorted_by(it => it.label)
 }
 
 pub data Scrap { name: Text, owner: Text, cells: List<Int> }
 
 pub fn scraps_on(map: Sheet, owners: Territory) -> List<Scrap> {
   (pieces, patches) = (label_cells(owners, contacts), label_cells(owners, sides))
-  var found = List<Scrap>()
-  for first in every_cell.filter(cell => patches[cell] == cell) {
+  listed = places_listed(map, owners)
+  firsts_of_scraps(map, owners, pieces, patches).map(first => Scrap {
+    name: name_in(listed, local_place(map, patches, first)),
+    owner: owners[first].title,
+    cells: every_cell.filter(cell => patches[cell] == first),
+  })
+}
+
+fn firsts_of_scraps(map: Sheet, owners: Territory, pieces: [Int], patches: [Int]) -> List<Int> {
+  every_cell.filter(cell => patches[cell] == cell).filter(first => {
     leads_home = rim.any(cell => patches[cell] == first and map.old_owners[cell] == owners[first])
     is_in_enclave = rim.all(cell => pieces[cell] != pieces[first])
-    if leads_home or is_in_enclave { continue }
-    found.push(Scrap {
-      name: local_name(map, patches, first),
-      owner: owners[first].title,
-      cells: every_cell.filter(cell => patches[cell] == first),
-    })
-  }
+    not leads_home and not is_in_enclave
+  })
+}
 
-  found
+// All that the Enclaves tab lists.
+fn places_listed(map: Sheet, owners: Territory) -> List<Place> {
+  (pieces, patches) = (label_cells(owners, contacts), label_cells(owners, sides))
+  nested = nests_in(pieces).flat_map(it => [it.label, it.host])
+  nested.map(label => piece_place(map, owners, pieces, label))
+    + firsts_of_scraps(map, owners, pieces, patches).map(first => local_place(map, patches, first))
 }
 
 pub data Tract { name: Text, to: Text, cells: List<Int>, farms: Int, residents: Int }
@@ -81,27 +96,19 @@ fn label_cells(owners: Territory, pairs: [(Int, Int)]) -> List<Int> {
   labels
 }
 
-fn name_of(map: Sheet, owners: Territory, labels: [Int], label: Int) -> Text {
-  own = rim.count(cell => labels[cell] == label)
-  others = rim.count(cell => labels[cell] != label and owners[cell] == owners[label])
-  if own > others { return "Mainland {owners[label].title}" }
-  local_name(map, labels, label)
-}
-
-fn local_name(map: Sheet, labels: [Int], label: Int) -> Text {
-  for village in map.villages.sorted_by(it => -Int(it.residents)) {
-    if labels[village.cell] == label { return village.name }
-  }
-
-  "Parcel {label % 32} E, {21 - label / 32} N"
-}
-
 // What land is called if it's alone, and the reference that tells it from others of that name.
 data Place { words: Text, reference: Text = "" }
 
 fn name_in(listed: [Place], place: Place) -> Text {
   references = Set.of(listed.filter(it => it.words == place.words).map(it => it.reference))
   if references.size == 1 { place.words } else { "{place.words} ({place.reference})" }
+}
+
+fn piece_place(map: Sheet, owners: Territory, labels: [Int], label: Int) -> Place {
+  own = rim.count(cell => labels[cell] == label)
+  others = rim.count(cell => labels[cell] != label and owners[cell] == owners[label])
+  if own > others { return Place { words: "Mainland {owners[label].title}" } }
+  local_place(map, labels, label)
 }
 
 fn local_place(map: Sheet, labels: [Int], label: Int) -> Place {

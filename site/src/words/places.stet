@@ -1,10 +1,11 @@
 // What the commission calls the places on a sheet.
 import ../atlas/bearing { Bearing }
-import ../atlas/sheet { Sheet, Village }
+import ../atlas/sheet { Sheet }
 import ../rules/edges { Corner }
 import ../rules/grid { Cell, all_cells, column_of, is_on_rim, row_of, rows }
 import ../rules/pieces { Pieces }
-import ../rules/scraps { Scrap }
+import ../rules/scraps
+import ../rules/survey { Survey }
 import ../rules/territory { Territory }
 import ../rules/tracts { Tract }
 
@@ -30,13 +31,19 @@ pub fn describe_cell(sheet: Sheet, owners: Territory, cell: Cell) -> Text {
   "{name} at {cell_reference(cell)}{people}. It {fate}."
 }
 
-pub fn piece_name(sheet: Sheet, pieces: Pieces, head: Cell) -> Text {
-  if is_mainland(pieces, head) { return "Mainland {pieces.owners[head].title}" }
-  name_after(sheet.villages.filter(village => pieces.heads[village.cell] == head), head)
-}
+// The names of a painting's enclaves, the pieces that surround them and its scraps, which are
+// listed together. A piece is found by its head, and the scraps are in their own order.
+pub type Names { pub readonly pieces: Map<Cell, Text>, pub readonly scraps: List<Text> }
 
-pub fn scrap_name(sheet: Sheet, scrap: Scrap) -> Text {
-  name_after(sheet.villages.filter(village => scrap.cells.has(village.cell)), scrap.head)
+pub fn Names.new(sheet: Sheet, survey: Survey) -> Names {
+  heads = Set.of(survey.enclaves.flat_map(it => [it.host, it.head])).keys()
+  of_pieces = Map.of(heads, head => (head, piece_label(sheet, survey.pieces, head)))
+  of_scraps = scraps.find(sheet.old_owners, survey.pieces).map(it => label_of(sheet, it.cells))
+  listed = of_pieces.values() + of_scraps
+  Names {
+    pieces: Map.of(heads, head => (head, name_among(listed, of_pieces[head]))),
+    scraps: of_scraps.map(label => name_among(listed, label)),
+  }
 }
 
 pub fn tract_names(sheet: Sheet, tracts: [Tract]) -> List<Text> {
@@ -46,6 +53,11 @@ pub fn tract_names(sheet: Sheet, tracts: [Tract]) -> List<Text> {
 
 // What land goes by, before it's told apart from the other lands in its list.
 type Label = own(Text) | near(Bearing)
+
+fn piece_label(sheet: Sheet, pieces: Pieces, head: Cell) -> Label {
+  if is_mainland(pieces, head) { return :own("Mainland {pieces.owners[head].title}") }
+  label_of(sheet, pieces.cells_with(head))
+}
 
 fn label_of(sheet: Sheet, land: [Cell]) -> Label {
   villages = sheet.villages.filter(village => land.has(village.cell))
@@ -68,10 +80,6 @@ fn name_among(listed: [Label], label: Label) -> Text {
 
 fn are_confused(a: Bearing, b: Bearing) -> Bool {
   a.village.cell == b.village.cell and a.heading == b.heading and a.cell != b.cell
-}
-
-fn name_after(villages: [Village], head: Cell) -> Text {
-  villages.max_by(village => village.residents)?.name else "Parcel {cell_reference(head)}"
 }
 
 // A country's mainland is the piece that has most of its share of the rim.

@@ -9,7 +9,7 @@ import ../rules/territory { Country }
 import ../rules/tracts
 import ./amounts { listed, times }
 import ./directions
-import ./places
+import ./places { Names }
 
 pub data Article { title: Text, paragraphs: List<Text> }
 pub data Treaty { title: Text, is_agreed: Bool, preamble: Text, articles: List<Article> }
@@ -51,9 +51,9 @@ pub fn Treaty.new(sheet: Sheet, survey: Survey) -> Treaty {
   }
 
   // The second article has a clause for each enclave, which names the piece that surrounds it.
+  spec names = Names(sheet, survey)
   claim every at, enclave in survey.enclaves {
-    name = places.piece_name(sheet, survey.pieces, enclave.head)
-    host = places.piece_name(sheet, survey.pieces, enclave.host)
+    (name, host) = (names.pieces[enclave.head], names.pieces[enclave.host])
     result.articles[1].paragraphs[at]
       == "{name} belongs to {survey.owners[enclave.head].title}, and is surrounded by {host}."
   }
@@ -62,7 +62,7 @@ pub fn Treaty.new(sheet: Sheet, survey: Survey) -> Treaty {
   spec first_on_scraps = max(survey.enclaves.size, 1)
   claim result.articles[1].paragraphs.size == first_on_scraps + all_scraps.size
   claim every at, scrap in all_scraps {
-    (name, owner) = (places.scrap_name(sheet, scrap), survey.owners[scrap.head])
+    (name, owner) = (names.scraps[at], survey.owners[scrap.head])
     result.articles[1].paragraphs[first_on_scraps + at]
       == "{name}, {scrap.cells.size} km², is cut off from the rest of {owner.title}."
   }
@@ -85,6 +85,7 @@ pub fn Treaty.new(sheet: Sheet, survey: Survey) -> Treaty {
 }
 
 fn articles(sheet: Sheet, survey: Survey, cut_off: [Scrap], accounts: Ledger) -> List<Article> {
+  names = Names(sheet, survey)
   var all: List<Article> = [
     Article {
       title: "The exchange",
@@ -93,7 +94,7 @@ fn articles(sheet: Sheet, survey: Survey, cut_off: [Scrap], accounts: Ledger) ->
     },
     Article {
       title: "Enclaves",
-      paragraphs: enclave_clauses(sheet, survey) + scrap_clauses(sheet, survey, cut_off),
+      paragraphs: enclave_clauses(names, survey) + scrap_clauses(names, survey, cut_off),
     },
     Article { title: "Roads", paragraphs: road_clauses(sheet, survey) },
     Article { title: "The border", paragraphs: border_clauses(survey) },
@@ -132,18 +133,18 @@ fn tract_clauses(sheet: Sheet, survey: Survey) -> List<Text> {
   })
 }
 
-fn enclave_clauses(sheet: Sheet, survey: Survey) -> List<Text> {
+fn enclave_clauses(names: Names, survey: Survey) -> List<Text> {
   if survey.enclaves.is_empty() { return ["Neither country keeps an enclave in the other."] }
   survey.enclaves.map(enclave => {
-    name = places.piece_name(sheet, survey.pieces, enclave.head)
-    host = places.piece_name(sheet, survey.pieces, enclave.host)
+    (name, host) = (names.pieces[enclave.head], names.pieces[enclave.host])
     "{name} belongs to {survey.owners[enclave.head].title}, and is surrounded by {host}."
   })
 }
 
-fn scrap_clauses(sheet: Sheet, survey: Survey, cut_off: [Scrap]) -> List<Text> {
-  cut_off.map(scrap => {
-    (name, owner) = (places.scrap_name(sheet, scrap), survey.owners[scrap.head])
+fn scrap_clauses(names: Names, survey: Survey, cut_off: [Scrap]) -> List<Text> {
+  List.filled_by(cut_off.size, at => {
+    scrap = cut_off[at]
+    (name, owner) = (names.scraps[at], survey.owners[scrap.head])
     "{name}, {scrap.cells.size} km², is cut off from the rest of {owner.title}."
   })
 }
