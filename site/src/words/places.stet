@@ -2,6 +2,7 @@
 import ../atlas/bearing { Bearing }
 import ../atlas/sheet { Sheet }
 import ../rules/edges { Corner }
+import ../rules/enclaves { Enclave }
 import ../rules/grid { Cell, all_cells, column_of, is_on_rim, row_of, rows }
 import ../rules/pieces { Pieces }
 import ../rules/scraps
@@ -31,24 +32,73 @@ pub fn describe_cell(sheet: Sheet, owners: Territory, cell: Cell) -> Text {
   "{name} at {cell_reference(cell)}{people}. It {fate}."
 }
 
+// If the land has no village, its name gives the nearest one and the true direction from there. Any
+// reference in it is that of the nearest cell.
+spec fn is_true_name(sheet: Sheet, land: [Cell], name: Str) -> Bool {
+  sheet.villages.any(village => land.has(village.cell)) or any bearing: Bearing {
+    words = "Land {bearing.heading.name} of {bearing.village.name}"
+    bearing.is_nearest(sheet, land)
+      and bearing.points_true()
+      and (name == words or name == "{words} ({cell_reference(bearing.cell)})")
+  }
+}
+
 // The names of a painting's enclaves, the pieces that surround them and its scraps, which are
 // listed together. A piece is found by its head, and the scraps are in their own order.
 pub type Names { pub readonly pieces: Map<Cell, Text>, pub readonly scraps: List<Text> }
 
 pub fn Names.new(sheet: Sheet, survey: Survey) -> Names {
-  heads = Set.of(survey.enclaves.flat_map(it => [it.host, it.head])).keys()
-  of_pieces = Map.of(heads, head => (head, piece_label(sheet, survey.pieces, head)))
-  of_scraps = scraps.find(sheet.old_owners, survey.pieces).map(it => label_of(sheet, it.cells))
-  listed = of_pieces.values() + of_scraps
-  Names {
-    pieces: Map.of(heads, head => (head, name_among(listed, of_pieces[head]))),
-    scraps: of_scraps.map(label => name_among(listed, label)),
+  claim every enclave in survey.enclaves {
+    result.pieces.has(enclave.head) and result.pieces.has(enclave.host)
   }
+
+  claim every head, name in result.pieces {
+    is_mainland(survey.pieces, head) or is_true_name(sheet, survey.pieces.cells_with(head), name)
+  }
+
+  spec all_scraps = scraps.find(sheet.old_owners, survey.pieces)
+  claim result.scraps.size == all_scraps.size
+  claim every at, scrap in all_scraps { is_true_name(sheet, scrap.cells, result.scraps[at]) }
+
+  heads = heads_listed(survey.enclaves)
+  cut_off = scraps.find(sheet.old_owners, survey.pieces)
+  labels = heads.map(head => piece_label(sheet, survey.pieces, head))
+    + cut_off.map(scrap => label_of(sheet, scrap.cells))
+  names = tell_apart(labels)
+
+  var pieces = Map<Cell, Text>()
+  for at, head in heads {
+    invariant every done in heads[..at] { pieces.has(done) }
+    invariant every done, name in pieces {
+      is_mainland(survey.pieces, done) or is_true_name(sheet, survey.pieces.cells_with(done), name)
+    }
+
+    pieces[head] = names[at]
+  }
+
+  prove every at, scrap in cut_off { is_true_name(sheet, scrap.cells, names[heads.size + at]) }
+  Names { pieces, scraps: names[heads.size..] }
+}
+
+fn heads_listed(enclaves: [Enclave]) -> List<Cell> {
+  claim every enclave in enclaves { result.has(enclave.head) and result.has(enclave.host) }
+
+  var heads = Set<Cell>()
+  for at, enclave in enclaves {
+    invariant every done in enclaves[..at] { heads.has(done.head) and heads.has(done.host) }
+
+    heads.add(enclave.host)
+    heads.add(enclave.head)
+  }
+
+  heads.keys()
 }
 
 pub fn tract_names(sheet: Sheet, tracts: [Tract]) -> List<Text> {
-  labels = tracts.map(tract => label_of(sheet, tract.cells))
-  labels.map(label => name_among(labels, label))
+  claim result.size == tracts.size
+  claim every at, tract in tracts { is_true_name(sheet, tract.cells, result[at]) }
+
+  tell_apart(tracts.map(tract => label_of(sheet, tract.cells)))
 }
 
 // What land goes by, before it's told apart from the other lands in its list.
@@ -64,6 +114,8 @@ fn label_of(sheet: Sheet, land: [Cell]) -> Label {
   largest = villages.max_by(village => village.residents) else return :near(Bearing(sheet, land))
   :own(largest.name)
 }
+
+fn tell_apart(labels: [Label]) -> List<Text> { labels.map(label => name_among(labels, label)) }
 
 // Separate lands can lie the same way from one village. A shared name would leave a treaty's clause
 // in doubt, so each of those adds the reference of its nearest cell.
