@@ -31,7 +31,7 @@ proof fn passes_corner(owners: Territory, line: Section, cell: Cell) {
   claim if owners[cell] == owners[cell - columns - 1] { north == east }
 
   corner = Corner { x: column_of(cell), y: row_of(cell) }
-  walks_partner(owners, line, corner, :west_of(cell - columns))
+  walks_partner(owners, line, corner, :west_of(cell - columns))  // This one runs north.
   walks_partner(owners, line, corner, :north_of(cell))  // This one runs east from the corner.
   walks_partner(owners, line, corner, :north_of(cell - 1))  // This one runs west from the corner.
   walks_partner(owners, line, corner, :west_of(cell))  // That's all four of the corner's edges.
