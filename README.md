@@ -41,15 +41,23 @@ The page shows a `Survey` of the painting, its scraps and tracts, a `Ledger` of 
 **Every enclave is listed with the piece that surrounds it, however deeply they're nested.**
 - Proved, for any painting: in its survey, no piece is split or merged with another, each enclave is found once, and nothing else is. The piece that it's listed with is the other country's, touches it, and lies across every way from it to the edge of the map. The treaty has one clause for each enclave, which gives its owner and that piece.
 - Checked as the page is built: no two villages on a sheet share a name.
-- Only tested: choosing the pieces' names and keeping them distinct, drawing the list, and showing and downloading the treaty. The treaty's text is compared with a plain list that's made another way, on generated maps, ten nested rings and 150 enclaves.
+- Only tested: keeping the pieces' names distinct, drawing the list, and showing and downloading the treaty. The treaty's text is compared with a plain list that's made another way, on generated maps, ten nested rings and 150 enclaves.
 
 **Every scrap is listed once, and nothing else is listed as one.**
 - Proved, for any painting and old border: a cell is in one scrap if there's no way home from it and it isn't in an enclave, and otherwise it's in none. Each scrap is one whole patch, and they're in the order of their first cells. The treaty's article on enclaves ends with one clause for each, which gives its area and owner.
-- Only tested: choosing the scraps' names, drawing the list and showing one on the map. The treaty's clauses are compared with a plain list that's made another way, on generated maps and a chessboard of 652 scraps.
+- Only tested: keeping the scraps' names distinct, drawing the list and showing one on the map. The treaty's clauses are compared with a plain list that's made another way, on generated maps and a chessboard of 652 scraps.
 
 **Every cell on which two paintings differ is in exactly one tract, and no other cell is.**
 - Proved, for any two paintings: that holds, each tract is whole and goes to the country that the second painting gives it, and they're in the order of their first cells. Each country's tracts add up to its gains in the ledger, in land, farms and residents. After its two cessions, the treaty's first article has one clause for each tract from the old border, with those figures, and nothing more.
-- Only tested: choosing the tracts' names, listing them in the Offer tab and marking them on the map. The tab and the treaty are compared with a plain list that's made another way.
+- Only tested: keeping the tracts' names distinct, listing the tracts in the Offer tab and marking them on the map. The tab and the treaty are compared with a plain list that's made another way.
+
+**The village in a name such as "Land south of Lunel" is really the nearest, and the direction is true.**
+- Proved, for any sheet and painting: each enclave, surrounding piece, scrap and tract that has no village, and isn't a mainland, is given such a name. No village is nearer to any of its cells, ties are settled as below, and the direction leads from the village to the nearest cell. Any reference in the name is that cell's.
+- Only tested: which piece is a mainland, naming land after its own largest village, and adding a reference just where a name would be shared. The names are compared with plain ones that are made another way, on generated maps.
+
+**An enclave has the same name in the Enclaves tab, the walk and the treaty.**
+- Proved: the title of its loop and its clause in the treaty both have the name from one list, which depends only on the sheet and the painting.
+- Only tested: that the Enclaves tab shows that list's names, and that each name fits a small window.
 
 **Accepting changes just the cells that the map marks as ticked, and the terms are then what With ticked showed.**
 - Proved, for any choice of tracts: accepting gives each of their cells the offer's owner, and leaves every other cell alone. The cells that are listed for a country's check marks are just those that accepting would pass to it.
@@ -79,7 +87,7 @@ It's also proved that Hand over changes one whole piece and nothing else, and th
 - A road crosses repeatedly, or is "tangled", if it crosses more than once.
 - A farm has six residents. A piece is named after its largest village, or else after the nearest one, unless it's a country's mainland.
 - Land with no village is named after the nearest town or village of either country, as in "Land south of Lunel". That's measured in a straight line, from the middle of the village's cell to the middle of the land's nearest cell. Of villages that are equally near, the one with more residents is taken, and of cells that are equally near to it, the northernmost and then the westernmost. The direction from the village to that cell goes by the longer offset, and is north or south if they're equal. An enclave has the same name in the Enclaves tab, the walk and the treaty.
-- Separate lands in one list never share a name, since that would leave a treaty's clause in doubt. Where they would, each adds the reference of its nearest cell, as in "Land south of Lunel (12 E, 2 N)". The enclaves, the pieces that surround them and the scraps count as one list. The treaty's tracts are another, and so are the offer's.
+- Separate lands in one list never share a name, since that would leave a treaty's clause in doubt. Where they would, each adds the reference of its nearest cell, as in "Land south of Lunel (12 E, 2 N)". The enclaves, the pieces that surround them and the scraps count as one list. The treaty's tracts are another, and so are the offer's. So in a draft, a tract in the first article may have the name of other land in the second. A sealed treaty has no enclave or scrap, so there it can't.
 - In any window of at least 360 × 640, each name can be read in full, and wraps if it must.
 - A link has to name a known sheet, or its proposal isn't opened. Links have no check digit: one that's cut short is refused, but a changed digit opens a different proposal.
 - A link asks Open it, Compare or Keep mine only if it would replace your work. On a sheet that still has its old border, it just opens.
