@@ -25,46 +25,45 @@ To bargain over the other side's answer:
 
 ## The rules that it keeps
 
-The page shows a `Survey` of the painting, its scraps and tracts, a `Ledger` of the exchange and a `Treaty`, and the proofs reach as far as those. It's only tested that the page hands them the right sheet and painting, and draws what they hold.
+The proofs hold for any painting, and cover what the page works out from it. A piece is a joined stretch of one country's land, and the next section defines scraps and tracts. These parts are only tested, for every rule:
+- That the page works from the right sheet and painting, and puts the right answer in each place on the map, in the tabs and in the treaty that's shown or downloaded.
+- That separate lands in one list have different names. It's checked as the page is built that no two villages on a sheet share one.
+- That a grid reference, such as "12 E, 2 N", is the right one for its cell or marker.
 
 **Following the written legs retraces every border edge exactly once.**
-- Proved, for any painting: its survey's legs run along each edge between the two countries once, and along no other, nor along the frame. Each leg's heading and length lead to its end, where the next leg of that line starts at a right angle. Aldory is always on the left, and Brevia on the right. There's a marker at each end of each leg and nowhere else, and no two have the same number.
-- Proved: each line either closes, or runs from frame to frame. Each loop starts at the north-west corner of an enclave's first cell, and runs along just the edges between that enclave and the piece that surrounds it. Every enclave has such a loop.
-- Proved, of the words: each line has a passage, with as many directions as it has legs. Its last words say rightly whether it has closed or left the map, and a loop's title names the enclave that it goes round.
-- Only tested: the other sentences and titles, the order of the markers' numbers, and copying the passages into the treaty. A walker that has just the words follows them on generated maps and treaties, on the page and in a download. It checks each turn, reference, landmark, title and ending.
+- Proved: the legs run along each edge between the two countries once, and along no other, nor along the frame. Each leg's heading and length lead to its end, where the next leg of that line starts at a right angle. Aldory is always on the left, and Brevia on the right. There's a marker at each end of each leg and nowhere else, and no two have the same number.
+- Proved: each line of border either closes in a loop, or runs from frame to frame. Each loop starts at the north-west corner of an enclave's first cell, and runs along just the edges between that enclave and the piece that surrounds it. Every enclave has such a loop.
+- Proved: the written walk has one sentence for each leg. It says rightly whether each line closes or leaves the map, and a loop's title names its enclave.
+- Only tested: what each leg's sentence says, including its turn, heading, distance, marker and landmarks. So are the other titles and opening words, the order of the markers' numbers, and copying the walk into the treaty. The tests follow the words alone, on generated maps, on the page and in a download.
 
 **What one country gains always equals what the other gives up.**
-- Proved: each country's account is added up separately, and the two agree for land, farms and residents. In each of those, a gain is the total on the cells that pass that way, from the old owners to the new, and the countries together have as much afterward as before. A sheet's census counts each of its farms and villagers.
-- Checked as the page is built: no two villages on a sheet share a cell, which the census relies on.
-- Only tested: putting the right figure in each place on the page and in the treaty, and naming the villages that change hands.
+- Proved: each country's account is added up separately, and the two agree for land, farms and residents. Each gain is the total on the cells that pass that way, with every farm and villager counted. The countries together have as much afterward as before.
+- Checked as the page is built: no two villages on a sheet share a cell, which that count relies on.
+- Only tested: the treaty's two sentences on what each country cedes, and naming the villages that change hands.
 
 **Every enclave is listed with the piece that surrounds it, however deeply they're nested.**
-- Proved, for any painting: in its survey, no piece is split or merged with another, each enclave is found once, and nothing else is. The piece that it's listed with is the other country's, touches it, and lies across every way from it to the edge of the map. The treaty has one clause for each enclave, which gives its owner and that piece.
-- Checked as the page is built: no two villages on a sheet share a name.
-- Only tested: keeping the pieces' names distinct, drawing the list, and showing and downloading the treaty. The treaty's text is compared with a plain list that's made another way, on generated maps, ten nested rings and 150 enclaves.
+- Proved: each enclave is found whole and once, and nothing else is. The piece that it's listed with is the other country's, touches it, and lies across every way from it to the edge of the map. The treaty has one clause for each enclave, which gives its owner and that piece.
 
 **Every scrap is listed once, and nothing else is listed as one.**
-- Proved, for any painting and old border: a cell is in one scrap if there's no way home from it and it isn't in an enclave, and otherwise it's in none. Each scrap is one whole patch, and they're in the order of their first cells. The treaty's article on enclaves ends with one clause for each, which gives its area and owner.
-- Only tested: keeping the scraps' names distinct, drawing the list and showing one on the map. The treaty's clauses are compared with a plain list that's made another way, on generated maps and a chessboard of 652 scraps.
+- Proved: a cell is in one scrap if there's no way home from it and it isn't in an enclave, and otherwise it's in none. Each scrap is whole, and they're in the order of their first cells. The treaty's article on enclaves ends with one clause for each, which gives its area and owner.
 
 **Every cell on which two paintings differ is in exactly one tract, and no other cell is.**
-- Proved, for any two paintings: that holds, each tract is whole and goes to the country that the second painting gives it, and they're in the order of their first cells. Each country's tracts add up to its gains in the ledger, in land, farms and residents. After its two cessions, the treaty's first article has one clause for each tract from the old border, with those figures, and nothing more.
-- Only tested: keeping the tracts' names distinct, listing the tracts in the Offer tab and marking them on the map. The tab and the treaty are compared with a plain list that's made another way.
+- Proved: that holds for any two paintings. Each tract is whole and goes to the country that the second painting gives it, and they're in the order of their first cells. A country's tracts add up to its gains in land, farms and residents. The treaty's first article ends with one clause for each tract from the old border, with its figures.
 
 **The village in a name such as "Land south of Lunel" is really the nearest, and the direction is true.**
-- Proved, for any sheet and painting: each enclave, surrounding piece, scrap and tract that has no village, and isn't a mainland, is given such a name. No village is nearer to any of its cells, ties are settled as below, and the direction leads from the village to the nearest cell. Any reference in the name is that cell's.
-- Only tested: which piece is a mainland, naming land after its own largest village, and adding a reference just where a name would be shared. The names are compared with plain ones that are made another way, on generated maps.
+- Proved: each enclave, surrounding piece, scrap and tract that has no village, and isn't a mainland, is given such a name. No village is nearer to the land, ties are settled as the next section says, and the direction leads from the village to the land's nearest cell. If the name adds a grid reference, it's for that cell.
+- Only tested: which piece is a mainland, naming land after its own largest village, and adding a reference just where a name would be shared.
 
 **An enclave has the same name in the Enclaves tab, the walk and the treaty.**
-- Proved: the title of its loop and its clause in the treaty both have the name from one list, which depends only on the sheet and the painting.
-- Only tested: that the Enclaves tab shows that list's names, and that each name fits a small window.
+- Proved: the title of its loop and its clause in the treaty give it the same name, which depends only on the sheet and the painting.
+- Only tested: that the Enclaves tab gives it that name too.
 
 **Accepting changes just the cells that the map marks as ticked, and the terms are then what With ticked showed.**
-- Proved, for any choice of tracts: accepting gives each of their cells the offer's owner, and leaves every other cell alone. The cells that are listed for a country's check marks are just those that accepting would pass to it.
-- Only tested: that the chosen tracts are the ticked ones, that the map draws a check mark on each listed cell, and that the terms agree. One function judges both the proposal and the package.
+- Proved, for any choice of tracts: accepting gives each of their cells the offer's owner, and leaves every other cell alone. The cells that are due a country's check mark are just those that would pass to it.
+- Only tested: that the chosen tracts are the ticked ones, and that the terms are then what With ticked showed.
 
 **Comparing, ticking and putting an offer away never change the proposal.**
-- Checked as the page is built: neither the code for Compare nor that for Put it away can call the function that saves a proposal.
+- Checked as the page is built: the code for Compare and for Put it away can't call the code that saves a proposal.
 - Only tested: that ticking changes nothing, and that each button runs the right code.
 
 **Under a sealed treaty, everyone can walk home.**
@@ -73,9 +72,9 @@ The page shows a `Survey` of the painting, its scraps and tracts, a `Ledger` of 
 **Both governments sign when all seven terms are met, and only then.**
 - Proved: the treaty counts as agreed just when there's no enclave, scrap or tangled road, neither country is left short of more land or farms than the sheet allows, and the residents who move and the markers are within its limits. A road's crossings are just the places where its owner changes, and it's tangled if it has two or more. The figure that each term is judged by is the true one.
 - Checked as the page is built: no road jumps a cell or doubles back.
-- Only tested: showing the figures and limits beside the terms, the page's announcement, the treaty's preamble and seals, and that each sheet can be solved.
+- Only tested: the page's "Both governments agree!", the treaty's preamble and seals, and that each sheet can be solved.
 
-It's also proved that Hand over changes one whole piece and nothing else, and that making a survey, a list of scraps or tracts, or a ledger always ends, without a panic. The other proofs are about calls that return, so it's only tested that those do. Brushes, double clicks, Start over, Undo, saving, links, clearing ticks, clicks and taps on rows, the layout and the map's drawing are only tested.
+It's also proved that Hand over changes one whole piece and nothing else, and that finding the border, enclaves, scraps, tracts and totals never fails or hangs. It's only tested that the other work, such as naming land and writing the treaty, always finishes. Brushes, double clicks, Start over, Undo, saving, links, clearing ticks, clicks and taps on rows, and the layout are only tested too.
 
 ## What the brief left open
 
