@@ -1,6 +1,8 @@
 // What a person does to the map, and sees on it.
 import test_tabs { BrowserTab, css, in_row, open_tab, role }
-import ./atlas/settlements { sealed, theirs }
+import ./atlas/settlements { flip, sealed, theirs }
+import ./rules/grid { all_cells, column_of, row_of }
+import ./rules/helpers { sketch }
 import ./rules/link_code
 import ./rules/territory { Territory }
 
@@ -28,6 +30,17 @@ pub fn cells_in(tab: BrowserTab, selector: Str) -> List<(Int, Int)> {
 
 pub fn ceded_by(tab: BrowserTab, country: Str) -> List<(Int, Int)> {
   cells_in(tab, ".of-{country} .ceded")
+}
+
+// The proposal, as the map shows it.
+pub fn painting(tab: BrowserTab) -> Territory {
+  flip(sketch([]), cells_in(tab, "#map .of-aldory .land"))
+}
+
+// The cells on which the map differs from a painting.
+pub fn changes_from(tab: BrowserTab, before: Territory) -> List<(Int, Int)> {
+  shown = painting(tab)
+  all_cells().filter(it => shown[it] != before[it]).map(it => (column_of(it), row_of(it)))
 }
 
 pub fn hand_over(tab: BrowserTab, cells: [(Int, Int)]) {

@@ -31,28 +31,60 @@ pub fn devices() -> List<Device> {
   all
 }
 
-// Holds the mouse's button or a finger on a point of the window, for a fifth of a second. `click`
-// and `tap` would scroll to their target first, which a person doesn't.
+// Puts the mouse's button or a finger down on a point of the window. `click` and `tap` would scroll
+// to their target first, which a person doesn't.
+pub fn Device.hold_at(self, tab: BrowserTab, x: F64, y: F64) {
+  foremost = css(if tab.count(css("dialog")) > 0 { "dialog" } else { "html" })
+  box = tab.bounding_box(foremost)
+  if @has_touch { return tab.finger_down(foremost, x - box.x, y - box.y) }
+  tab.point_at(foremost, x - box.x, y - box.y)
+  tab.pointer_down()
+}
+
+pub fn Device.release(self, tab: BrowserTab) {
+  if @has_touch { tab.finger_up() } else { tab.pointer_up() }
+}
+
 pub fn Device.press_at(self, tab: BrowserTab, x: F64, y: F64) {
-  page = tab.bounding_box(css("html"))
-  if @has_touch {
-    tab.finger_down(css("html"), x - page.x, y - page.y)
-    wait(200ms)
-    tab.finger_up()
-  } else {
-    tab.point_at(css("html"), x - page.x, y - page.y)
-    tab.pointer_down()
-    wait(200ms)
-    tab.pointer_up()
-  }
+  @hold_at(tab, x, y)
+  wait(200ms)
+  @release(tab)
 
   // The next press mustn't count as the second of a double one.
   wait(600ms)
 }
 
 pub fn Device.press(self, tab: BrowserTab, target: Str) {
-  box = tab.bounding_box(target)
-  @press_at(tab, box.x + box.width / 2.0, box.y + box.height / 2.0)
+  (x, y) = middle_of(tab.bounding_box(target))
+  @press_at(tab, x, y)
+}
+
+// Presses each of these points of the window in turn, 120 ms apart, and then waits for a second.
+pub fn Device.press_quickly(self, tab: BrowserTab, points: [(F64, F64)]) {
+  for (x, y) in points {
+    @hold_at(tab, x, y)
+    wait(40ms)
+    @release(tab)
+    wait(80ms)
+  }
+
+  wait(1s)
+}
+
+pub fn Device.double_press(self, tab: BrowserTab, target: Str) {
+  middle = middle_of(tab.bounding_box(target))
+  @press_quickly(tab, [middle, middle])
+}
+
+pub fn middle_of(box: BoundingBox) -> (F64, F64) {
+  (box.x + box.width / 2.0, box.y + box.height / 2.0)
+}
+
+// Where the middle of a cell is in the window.
+pub fn place_of(tab: BrowserTab, column: Int, row: Int) -> (F64, F64) {
+  map = tab.bounding_box(css("#map"))
+  scale = map.width / 1340.0
+  (map.x + scale * F64(column * 40 + 50), map.y + scale * F64(row * 40 + 50))
 }
 
 pub fn scroll(tab: BrowserTab, over: Str, pixels: F64) { tab.scroll_by(css(over), 0.0, pixels) }
