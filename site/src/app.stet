@@ -1,9 +1,11 @@
+import browser
 import icons { Icon }
 import widgets/dialog
 import widgets/toasts
 import widgets/tooltips
 import ./atlas/atlas { Frontier }
 import ./commands { HelpDialog }
+import ./double_press
 import ./link_dialog { LinkDialog }
 import ./map/caption { Caption }
 import ./map/map { FrontierMap }
@@ -18,7 +20,7 @@ var shows_help = false
 var shows_treaty = false
 
 view Page() {
-  <div class="desk" on.keydown={commands.press_key(event)}>
+  <div class="desk" on.mount={double_press.listen(element)} on.keydown={commands.press_key(event)}>
     <Masthead/>
     <main>
       <section class="chart" aria-label="The frontier">
