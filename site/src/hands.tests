@@ -6,6 +6,11 @@ import ./rules/helpers { sketch }
 import ./rules/link_code
 import ./rules/territory { Territory }
 
+// The cells of an enclave on the Vale of Merrow's old border.
+pub const sorel: List<(Int, Int)> = [
+  (4, 2), (5, 2), (6, 2), (3, 3), (4, 3), (5, 3), (6, 3), (4, 4), (5, 4),
+]
+
 pub fn point(tab: BrowserTab, column: Int, row: Int) {
   tab.point_at(css("#map"), F64(column * 40 + 20), F64(row * 40 + 20))
 }

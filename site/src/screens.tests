@@ -41,6 +41,12 @@ pub fn Device.hold_at(self, tab: BrowserTab, x: F64, y: F64) {
   tab.pointer_down()
 }
 
+pub fn Device.slide_to(self, tab: BrowserTab, x: F64, y: F64) {
+  page = tab.bounding_box(css("html"))
+  if @has_touch { return tab.finger_move(css("html"), x - page.x, y - page.y) }
+  tab.point_at(css("html"), x - page.x, y - page.y)
+}
+
 pub fn Device.release(self, tab: BrowserTab) {
   if @has_touch { tab.finger_up() } else { tab.pointer_up() }
 }
