@@ -27,6 +27,7 @@ pub fn listen(page: HTMLElement) {
 fn press(event: MouseEvent) {
   @is_repeat = @answered_at is some((x, y))
     and (event.client_x - x).hypot(event.client_y - y) <= farthest_slip_pixels
+  if not @is_repeat { @answered_at = none }
   drop_repeat(event)
 }
 
