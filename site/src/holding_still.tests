@@ -1,5 +1,5 @@
 // The map holds still under a press, so that the press acts only on what it pointed at.
-import test_tabs { BrowserTab, css, role }
+import test_tabs { BrowserTab, css, role, wait }
 import ./atlas/merrow
 import ./atlas/settlements { sealed, theirs }
 import ./hands { changes_from, compare, link_to }
@@ -48,4 +48,58 @@ test "there, a double tap on a tab opens it and paints nothing" {
   scroll_to_end(tab)
   device.double_press(tab, role(:tab, "Enclaves"))
   expect tab.is_visible("No enclaves are left.") and changes_from(tab, sealed) == []
+}
+
+// Short and tall windows, on each side of each change of layout.
+const windows = [
+  (360, 640), (360, 1200), (700, 1100), (800, 1280), (991, 640), (991, 1400), (992, 640),
+]
+
+test "in any window, however it's scrolled, neither painting nor turning the papers moves the map" {
+  set_time_limit(180s)
+  (width, height) = windows[each(0..windows.size)]
+  tab = Device { width, height }.open(link_to(sealed))
+  compare(tab, theirs)
+  hands.start_over(tab)
+  for pixels in [40.0, 200.0, 5000.0] {
+    for paper in ["Exchange", "Enclaves", "Roads", "Walk", "Offer"] {
+      for distance in [-5000.0, pixels] { scroll(tab, ".caption", distance) }
+      before = tab.bounding_box(css("#map"))
+      tab.fire_event(role(:tab, paper), "click")
+      expect tab.attribute(role(:tab, paper), "aria-selected") == "true"
+      expect (pixels, paper, tab.bounding_box(css("#map"))) == (pixels, paper, before)
+
+      // Between the old border and the sealed proposal, nearly all that's under the map changes.
+      for (key, banners) in [("ctrl+z", 1), ("ctrl+shift+z", 0)] {
+        tab.press(key)
+        expect tab.count(css(".accord")) == banners
+        expect (pixels, paper, tab.bounding_box(css("#map"))) == (pixels, paper, before)
+      }
+    }
+  }
+}
+
+test "nor does Walk it move the map under a press that's held" {
+  set_time_limit(120s)
+  (device, is_zoomed) = each(
+    (Device { width: 1280, height: 800 }, true),
+    (Device { width: 800, height: 1280, has_touch: true }, false),
+  )
+  tab = device.open("/")
+  if is_zoomed { tab.click("Zoom in") }
+  tab.click(role(:tab, "Walk"))
+  tab.click("Walk it")
+  wait(if is_zoomed { 1500ms } else { 20500ms })
+  scroll(tab, ".caption", -5000.0)
+
+  // This cell is Brevia's already, so the press itself changes nothing.
+  tab.press("b")
+  before = tab.bounding_box(css("#map"))
+  (x, y) = place_of(tab, 20, 15)
+  device.hold_at(tab, x, y)
+  wait(20s)
+  expect tab.bounding_box(css("#map")) == before
+  device.slide_to(tab, x + 1.0, y)
+  device.release(tab)
+  expect changes_from(tab, merrow.map.old_owners) == []
 }
