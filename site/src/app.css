@@ -65,7 +65,8 @@ hgroup p { margin: 0; font: italic 0.95rem/1.3 var(--font-heading); }
 }
 
 /* On a phone or a tablet the page scrolls under the map, so that what's picked in the papers can be
-   seen. The map leaves room for them, and they're never taller than that, so it can't hide them. */
+   seen. The map leaves room for them, and they're always just that tall. So it can't hide them, and
+   the page never shrinks far enough to move the map under a press. */
 @media screen and (width < 62rem) and (min-height: 40rem) {
   main {
     --tallest-map: calc(100dvh - 21rem);

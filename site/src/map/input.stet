@@ -3,6 +3,7 @@ import ../rules/edges { Heading }
 import ../rules/grid { Spot }
 import ../rules/territory { Territory }
 import ../state/proposal
+import ../state/reading
 import ../state/tools
 import ./shapes { cell_size, full_height, full_width, margin }
 
@@ -37,6 +38,9 @@ pub fn press(event: PointerEvent) {
   event.stop_propagation()
   if event.button != 0 or (@painter is some(painter) and painter != event.id) { return }
   @painter = event.id
+
+  // If the walk went on, it would move the map under the press.
+  reading.pause_tour()
   if tools.tool == :hand_over { hand_over_once(event) } else { tools.press(spot_under(event)) }
 }
 

@@ -1,9 +1,9 @@
 .folder {
   display: flex;
-  flex: 1;
+  flex: 1 1 auto;
   flex-direction: column;
+  height: var(--room-for-papers, auto);
   min-height: 0;
-  max-height: var(--room-for-papers, none);
   border: 1px solid var(--rule);
   border-radius: var(--radius);
   background: var(--leaf);
