@@ -103,3 +103,17 @@ test "nor does Walk it move the map under a press that's held" {
   device.release(tab)
   expect changes_from(tab, merrow.map.old_owners) == []
 }
+
+// A pan, a zoom or a turn of the wheel takes a moment to finish, so a press can begin during one.
+test "if the map moves all the same, a press that stays on its spot paints only its own cell" {
+  device = Device { width: 800, height: 1280, has_touch: each(true, false) }
+  tab = device.open(link_to(sealed))
+  (x, y) = place_of(tab, 25, 15)
+  device.hold_at(tab, x, y)
+  tab.fire_event("Zoom in", "click")
+  wait(1s)
+  expect place_of(tab, 25, 15).0 > x + 40.0
+  device.slide_to(tab, x + 1.0, y)
+  device.release(tab)
+  expect changes_from(tab, sealed) == [(25, 15)]
+}
