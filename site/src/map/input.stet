@@ -10,8 +10,11 @@ import ./shapes { cell_size, full_height, full_width, margin }
 // No screen reaches this many cells from the map.
 const farthest = 10_000
 
-// The pointer that's painting. A second finger is ignored until this one lifts.
-var painter: Int? = none
+// The press that's painting. A second finger is ignored until this one lifts.
+var painter: PointerEvent? = none
+
+// A pointer that's this near to where it came down may only have slipped.
+const slip_pixels = 16.0
 
 // A pointer's press has no click count, so the page times double clicks itself.
 const double_click_ms = 500.0
@@ -36,8 +39,8 @@ pub fn press(event: PointerEvent) {
   // The zoomable frame round the map only hears a press while Move is the tool.
   if tools.tool == :pan { return }
   event.stop_propagation()
-  if event.button != 0 or (@painter is some(painter) and painter != event.id) { return }
-  @painter = event.id
+  if event.button != 0 or (@painter is some(painter) and painter.id != event.id) { return }
+  @painter = event
 
   // If the walk went on, it would move the map under the press.
   reading.pause_tour()
@@ -59,11 +62,21 @@ fn point(event: PointerEvent) { tools.point_at(spot_under(event).cell()) }
 
 pub fn move(event: PointerEvent) {
   point(event)
-  if @painter == event.id { proposal.extend_stroke(spot_under(event)) }
+  if @painter is some(painter) and painter.id == event.id {
+    proposal.extend_stroke(spot_reached(painter, event))
+  }
+}
+
+// The map may have been gliding when it was pressed. So a slip is measured on the map as it was
+// then, or it would paint all that has passed under the pointer since.
+fn spot_reached(start: PointerEvent, event: PointerEvent) -> Spot {
+  (across, down) = (event.client_x - start.client_x, event.client_y - start.client_y)
+  if across.hypot(down) > slip_pixels { return spot_under(event) }
+  spot_under(PointerEvent { ..start, x: start.x + across, y: start.y + down })
 }
 
 pub fn lift(event: PointerEvent, is_canceled: Bool = false) {
-  if @painter != event.id { return }
+  if @painter?.id != event.id { return }
   @painter = none
   if is_canceled { proposal.cancel_stroke() } else { proposal.end_stroke() }
 }
