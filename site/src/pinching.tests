@@ -1,7 +1,9 @@
 // A pinch leaves the proposal, Undo and Redo as they were, whichever tool is in hand.
+import random
 import test_tabs { BrowserTab, css, wait }
 import ./atlas/merrow
-import ./hands { changes_from }
+import ./atlas/settlements { sealed }
+import ./hands { changes_from, link_to, start_over }
 import ./screens { Device, place_of }
 
 with test_tabs
@@ -41,4 +43,51 @@ test "with Move, a pinch zooms" {
   wait(1s)
   expect tab.bounding_box(css("#map")).width > 2.0 * whole.width
   expect changes_from(tab, merrow.map.old_owners) == []
+}
+
+// Most of these are on the map, and the rest are on the caption under it.
+fn anywhere(tab: BrowserTab, edit rng: random.Rng) -> (F64, F64) {
+  place_of(tab, rng.below(24), if rng.below(4) == 0 { 24 } else { rng.below(22) })
+}
+
+// Up to three fingers come, move and go at random, until the last has lifted. Two are down at once
+// before any lifts.
+fn touch_with_several(tab: BrowserTab, edit rng: random.Rng) {
+  var down = List<Int>(), arrivals = 0
+  while arrivals == 0 or not down.is_empty() {
+    (x, y) = anywhere(tab, edit rng)
+    step = if down.is_empty() { 0 } else { rng.below(3) }
+    if step == 0 and down.size < 3 and arrivals < 4 {
+      arrivals += 1
+      down.push(arrivals)
+      tab.finger_down(css("html"), x, y, finger: arrivals)
+    } else if step == 1 {
+      tab.finger_move(css("html"), x, y, finger: down[rng.below(down.size)])
+    } else if arrivals > 1 {
+      tab.finger_up(finger: down.remove(rng.below(down.size)))
+    }
+  }
+}
+
+test "whatever several fingers do, with any tool, the proposal and its history stay as they were" {
+  set_time_limit(180s)
+  (tool, seed) = each(("Aldory", 1), ("Brevia", 2), ("Hand over", 3), ("Restore", 4))
+  tab = phone.open(link_to(sealed))
+  start_over(tab)
+  tab.click("Undo")
+  saved = tab.stored(:unsent, "proposals")
+  tab.click(tool)
+  var rng = random.new(seed)
+  for _ in 0..5 {
+    touch_with_several(tab, edit rng)
+    expect changes_from(tab, sealed) == [] and tab.stored(:unsent, "proposals") == saved
+  }
+
+  old_border = merrow.map.old_owners
+  for (button, expected) in [("Redo", old_border), ("Undo", sealed), ("Undo", old_border)] {
+    tab.click(button)
+    expect changes_from(tab, expected) == []
+  }
+
+  expect tab.is_disabled("Undo")
 }
