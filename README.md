@@ -100,6 +100,7 @@ It's also proved that Hand over changes one whole piece and nothing else, and th
 - In any window of at least 360 × 640, the map stays in view when something is picked in the papers. During Walk it, so do the current leg's words. The map is drawn smaller where that's needed. One that's zoomed in stays so, and pans.
 - In any such window, however it's scrolled, neither painting nor opening another paper moves the map. For that, the papers under the map are always the same height. A press with a brush or Hand over pauses Walk it. If the map is still gliding from a pan or a zoom, a press that slips by 16 pixels or less goes by where the map was when it came down.
 - In any such window, one click or tap on a row that's in view acts on that row, once, however the page, the tab or the list is scrolled. Ticking a box scrolls nothing, and Walk it pauses as soon as a leg is pressed. A name that's partly hidden is uncovered once it's picked, and the keys bring their row into view.
+- A pinch never paints, and zooms only with Move. A second finger drops whatever the first has done since it came down, even if one of them has missed the map, and no finger paints until all have lifted. So Hand over by a finger is a stroke too, which is kept when it lifts.
 - Escape, Undo, an interrupted touch or a change of sheet drops a stroke that's under way. Redo does nothing during one.
 - Each sheet's proposal is saved in the browser, where it outlasts a crash. A real crash has only been tried by hand. Undo's history isn't saved. When another tab changes a sheet, that sheet's history is cleared, and a stroke that's under way on it is dropped.
 

@@ -9,6 +9,7 @@ import ./double_press
 import ./link_dialog { LinkDialog }
 import ./map/caption { Caption }
 import ./map/map { FrontierMap }
+import ./map/pinch
 import ./panels/papers { Papers }
 import ./panels/terms { Terms }
 import ./panels/treaty { TreatyDialog }
@@ -19,8 +20,13 @@ import ./toolbar { Toolbar }
 var shows_help = false
 var shows_treaty = false
 
+fn listen(page: HTMLElement) {
+  double_press.listen(page)
+  pinch.listen(page)
+}
+
 view Page() {
-  <div class="desk" on.mount={double_press.listen(element)} on.keydown={commands.press_key(event)}>
+  <div class="desk" on.mount={listen(element)} on.keydown={commands.press_key(event)}>
     <Masthead/>
     <main>
       <section class="chart" aria-label="The frontier">

@@ -91,12 +91,21 @@ test "a stroke paints just the cells under its path, wherever that goes" {
   }
 }
 
-test "a second finger doesn't paint, and an interrupted stroke is dropped" {
+test "a second finger drops the first one's stroke, and neither paints until both have lifted" {
   tab = open_tab("/")
   tab.finger_down(css("#map"), 700.0, 20.0)
+  expect ceded_by(tab, "brevia") == [(17, 0)]
   tab.finger_down(css("#map"), 900.0, 20.0, finger: 2)
+  expect ceded_by(tab, "brevia") == []
   tab.finger_move(css("#map"), 1000.0, 20.0, finger: 2)
   tab.finger_up(finger: 2)
+  tab.finger_move(css("#map"), 740.0, 20.0)
+  expect ceded_by(tab, "brevia") == []
+}
+
+test "an interrupted stroke is dropped" {
+  tab = open_tab("/")
+  tab.finger_down(css("#map"), 700.0, 20.0)
   tab.finger_move(css("#map"), 740.0, 20.0)
   expect ceded_by(tab, "brevia") == [(17, 0), (18, 0)]
   tab.cancel_touch()

@@ -45,9 +45,11 @@ test "with Move, a pinch zooms" {
   expect changes_from(tab, merrow.map.old_owners) == []
 }
 
-// Most of these are on the map, and the rest are on the caption under it.
+// Most of these are on the map, and the rest are on the caption under it. A finger there may scroll
+// the page, so they're measured from the page's top.
 fn anywhere(tab: BrowserTab, edit rng: random.Rng) -> (F64, F64) {
-  place_of(tab, rng.below(24), if rng.below(4) == 0 { 24 } else { rng.below(22) })
+  (x, y) = place_of(tab, rng.below(24), if rng.below(4) == 0 { 24 } else { rng.below(22) })
+  (x, y - tab.bounding_box(css("html")).y)
 }
 
 // Up to three fingers come, move and go at random, until the last has lifted. Two are down at once

@@ -10,7 +10,7 @@ import ./shapes { cell_size, full_height, full_width, margin }
 // No screen reaches this many cells from the map.
 const farthest = 10_000
 
-// The press that's painting. A second finger is ignored until this one lifts.
+// The press that's painting. Any other is ignored until this one lifts.
 var painter: PointerEvent? = none
 
 // A pointer that's this near to where it came down may only have slipped.
@@ -55,6 +55,9 @@ fn hand_over_once(event: PointerEvent) {
     and event.time_stamp - last.time_stamp <= double_click_ms
     and last.owners == proposal.owners
   if not is_repeat { tools.press(at) }
+
+  // A finger's work isn't kept until it lifts, since it may be half of a pinch.
+  if not event.touch { proposal.end_stroke() }
   @last_hand_over = HandOver { at, time_stamp: event.time_stamp, owners: proposal.owners }
 }
 
@@ -79,6 +82,11 @@ pub fn lift(event: PointerEvent, is_canceled: Bool = false) {
   if @painter?.id != event.id { return }
   @painter = none
   if is_canceled { proposal.cancel_stroke() } else { proposal.end_stroke() }
+}
+
+// Takes back whatever a finger has done since it came down.
+pub fn drop_touch() {
+  if @painter is some(painter) and painter.touch { lift(painter, is_canceled: true) }
 }
 
 // Each sheet has a new map, which may never hear the release of a press on the last one.

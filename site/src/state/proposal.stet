@@ -7,11 +7,12 @@ import widgets/dialog
 import ../atlas/appraisal { Appraisal }
 import ../atlas/atlas { Frontier }
 import ../rules/brush { Brush }
-import ../rules/grid { Cell, Spot }
+import ../rules/grid { Cell, Spot, spot_of }
 import ../rules/territory { Territory }
 
-// A stroke paints its own copy of the proposal, so it can be kept or dropped as a whole.
-data Stroke { brush: Brush, last: Spot, owners: Territory }
+// A stroke paints its own copy of the proposal, so it can be kept or dropped as a whole. Hand over
+// makes one that has no brush.
+data Stroke { brush: Brush?, last: Spot, owners: Territory }
 
 // Each sheet's proposal is saved under its frontier's name.
 data Saved is Json { drawings: Map<Text, Text> = Map() }
@@ -53,8 +54,8 @@ pub fn begin_stroke(chosen: Brush, at: Spot) {
 
 pub fn extend_stroke(to: Spot) {
   old_owners = @sheet.old_owners
-  if edit @stroke is some(stroke) {
-    stroke.brush.drag(edit stroke.owners, old_owners, stroke.last, to)
+  if edit @stroke is some(stroke) and stroke.brush is some(held) {
+    held.drag(edit stroke.owners, old_owners, stroke.last, to)
     stroke.last = to
   }
 }
@@ -62,7 +63,10 @@ pub fn extend_stroke(to: Spot) {
 pub fn end_stroke() { propose(@owners) }
 pub fn cancel_stroke() { @stroke = none }
 
-pub fn hand_over(member: Cell) { propose(brush.hand_over(@survey.pieces, member)) }
+pub fn begin_hand_over(member: Cell) {
+  handed = brush.hand_over(@survey.pieces, member)
+  @stroke = Stroke { brush: none, last: spot_of(member), owners: handed }
+}
 
 pub action start_over() {
   skip if running

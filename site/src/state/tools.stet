@@ -31,7 +31,7 @@ pub fn point_at(cell: Cell?) { @cursor = cell }
 
 pub fn press(at: Spot) {
   if @held_brush is some(held) { proposal.begin_stroke(held, at) }
-  if @tool == :hand_over and at.cell() is some(cell) { proposal.hand_over(cell) }
+  if @tool == :hand_over and at.cell() is some(cell) { proposal.begin_hand_over(cell) }
 }
 
 pub fn use_at_cursor() {
