@@ -2,7 +2,7 @@
 import test_tabs { BrowserTab, css, open_tab, wait }
 import ./atlas/merrow
 import ./atlas/settlements { theirs }
-import ./hands { ceded_by, changes_from, link_to, stroke }
+import ./hands { ceded_by, changes_from, link_to, painting, start_over, stroke }
 
 with test_tabs
 
@@ -39,4 +39,51 @@ test "if that work is on another sheet, the link opens, and the work is kept" {
   expect changes_from(tab, theirs) == []
   tab.click("Oxbow Meadows")
   expect ceded_by(tab, "brevia") == [(30, 20)]
+}
+
+type Work = nothing | on_merrow | on_oxbow | cleared | opened_theirs
+
+// `column` is where to paint, so that each session's work is its own.
+fn do_work(tab: BrowserTab, work: Work, column: Int) {
+  tab.visit(if work == :on_oxbow { "/?sheet=oxbow" } else { "/" })
+  if work != :nothing { stroke(tab, [(column, 20)]) }
+  if work == :cleared { start_over(tab) }
+  if work == :opened_theirs {
+    tab.visit(link_to(theirs))
+    tab.click("Open it")
+  }
+}
+
+test "whatever a crash took and left, a link is opened or asked about, and no work is lost" {
+  set_time_limit(180s)
+  (earlier, latest) = (Work.all[each(0..Work.all.size)], Work.all[each(1..Work.all.size)])
+  tab = open_tab("/")
+  do_work(tab, earlier, 28)
+  on_disk = tab.stored(:unsent, "proposals")
+  do_work(tab, latest, 30)
+  tab.visit("/?sheet=oxbow")
+  on_oxbow = painting(tab)
+  tab.click("The Vale of Merrow")
+  mine = painting(tab)
+
+  crash_and_visit(tab, on_disk, link_to(theirs))
+  if mine != merrow.map.old_owners and mine != theirs {
+    expect changes_from(tab, mine) == [] and tab.is_visible("Open it")
+  }
+
+  // The page may also have asked about work that the crash had left, and that's since been cleared.
+  if tab.is_visible("Open it") { tab.click("Open it") }
+  tab.reload()
+  expect changes_from(tab, theirs) == []
+  tab.click("Oxbow Meadows")
+  expect changes_from(tab, on_oxbow) == []
+}
+
+test "another tab's later work doesn't bring back a link that has been opened" {
+  first = open_tab(link_to(theirs))
+  wait(each(0s, 1h))
+  second = open_tab("/")
+  if each(true, false) { start_over(second) } else { stroke(second, [(30, 20)]) }
+  expect first.count(css("dialog")) == 0 and first.address() == "/?sheet=merrow"
+  expect changes_from(first, painting(second)) == [] and painting(first) != theirs
 }
