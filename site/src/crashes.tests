@@ -1,8 +1,9 @@
 // After a crash, a good link is still opened or asked about, and costs no work.
 import test_tabs { BrowserTab, css, open_tab, wait }
 import ./atlas/merrow
-import ./atlas/settlements { theirs }
+import ./atlas/settlements { sealed, theirs }
 import ./hands { ceded_by, changes_from, link_to, painting, start_over, stroke }
+import ./rules/territory
 
 with test_tabs
 
@@ -86,4 +87,16 @@ test "another tab's later work doesn't bring back a link that has been opened" {
   if each(true, false) { start_over(second) } else { stroke(second, [(30, 20)]) }
   expect first.count(css("dialog")) == 0 and first.address() == "/?sheet=merrow"
   expect changes_from(first, painting(second)) == [] and painting(first) != theirs
+}
+
+test "a link asks even if the recovered work has no date, or the clock has since been put back" {
+  tab = open_tab(link_to(theirs))
+  date = each("", `,"saved_at":"2099-01-01T00:00:00.000Z"`)
+  drawing = territory.write(sealed)
+  tab.store(
+    :unsent,
+    "proposals",
+    `{"drawings":{"merrow":"D"}T}`.replace("T", date).replace("D", drawing),
+  )
+  expect changes_from(tab, sealed) == [] and tab.is_visible("Open it")
 }

@@ -15,14 +15,20 @@ import ../rules/territory { Territory }
 data Stroke { brush: Brush?, last: Spot, owners: Territory }
 
 // Each sheet's proposal is saved under its frontier's name.
-data Saved is Json { drawings: Map<Text, Text> = Map() }
+data Saved is Json { drawings: Map<Text, Text> = Map(), saved_at: Moment? = none }
 
 var stroke: Stroke? = none
 var histories = Frontier.all.map(_ => undo.History<Territory>.new())
 
+var page_opened_at = Clock.now()
+
+// This counts up when the work that a crash took comes back. That's a moment after the page opens,
+// and it replaces anything that has been saved meanwhile.
+pub var recoveries = 0
+
 // This area outlasts a crash of the browser.
 live saved =
-  storage.slot("proposals", Saved {}, area: :unsent, on.outside_change: forget_overtaken_work())
+  storage.slot("proposals", Saved {}, area: :unsent, on.outside_change: take_outside_change())
 
 // Earlier versions of the page saved here. It's read for any sheet that hasn't been saved since.
 live saved_earlier = storage.slot("proposals", Saved {}, on.outside_change: forget_overtaken_work())
@@ -110,8 +116,18 @@ fn saved_proposal(of: Frontier) -> Territory {
 
 fn save(next: Territory) {
   @last_seen[Int(@frontier)] = next
-  (name, drawing) = (@frontier.name, territory.write(next))
-  @saved.change(it => it.drawings[name] = copy drawing)
+  (name, drawing, now) = (@frontier.name, territory.write(next), Clock.now())
+  @saved.change(it => {
+    it.drawings[name] = copy drawing
+    it.saved_at = now
+  })
+}
+
+// Recovered work comes just as another tab's does, but it wasn't saved while this page was open.
+fn take_outside_change() {
+  forget_overtaken_work()
+  is_recent = @saved.value.saved_at is some(time) and @page_opened_at <= time <= Clock.now()
+  if not is_recent { @recoveries += 1 }
 }
 
 // Where another tab has changed a sheet, going on from anything older would erase its work.

@@ -2,6 +2,7 @@
 import browser
 import router
 import widgets/toasts
+import ../atlas/atlas { Frontier }
 import ../rules/link_code
 import ../rules/territory { Territory }
 import ./offer
@@ -25,11 +26,23 @@ live code = router.query("offer")
 // A link's proposal, while the person is being asked what to do with it.
 pub var in_question: Territory? = none
 
+// The sheet and the proposal of the link that this page has opened.
+var opened: (Frontier, Territory)? = none
+
 task receive_link {
   restart on @code, proposal.frontier
 
   @in_question = none
   if @code is some(code) { receive(code) }
+}
+
+// Work that's recovered from a crash undoes the opening of a link, so the link is received again.
+task restore_link {
+  restart on proposal.recoveries
+
+  if proposal.recoveries > 0 and @opened.take() is some((frontier, offered)) {
+    router.replace("?sheet={frontier.name}&offer={link_code.write(offered)}")
+  }
 }
 
 fn receive(text: Str) {
@@ -40,7 +53,7 @@ fn receive(text: Str) {
       return
     }
 
-    proposal.propose(offered)
+    open(offered)
   } else {
     toasts.show("That link is damaged, so its proposal wasn't opened.", kind: :error)
   }
@@ -48,8 +61,13 @@ fn receive(text: Str) {
   drop_link()
 }
 
+fn open(offered: Territory) {
+  proposal.propose(offered)
+  @opened = (proposal.frontier, offered)
+}
+
 pub fn open_it() {
-  proposal.propose(@in_question else return)
+  open(@in_question else return)
   drop_link()
 }
 
