@@ -41,6 +41,18 @@ test "a scrap that's picked is shown on a zoomed map" {
   expect is_in_view(tab, ".spotlight")
 }
 
+test "Sorel is shown again when it's picked again, at the same zoom" {
+  tab = open_tab("/")
+  tab.click(role(:tab, "Enclaves"))
+  tab.click(css(".piece b", text: "Sorel"))
+  for _ in 0..3 { tab.click("Zoom in") }
+  expect not is_in_view(tab, ".spotlight")
+  zoomed = tab.bounding_box(css("#map")).width
+  tab.click(css(".piece b", text: "Sorel"))
+  expect is_in_view(tab, ".spotlight") and tab.bounding_box(css("#map")).width == zoomed
+  expect tab.texts(css("[aria-selected=true] .piece b")) == ["Sorel"]
+}
+
 test "a tract that's picked is shown on a zoomed map" {
   tab = open_comparison()
   tab.click("Zoom in")
