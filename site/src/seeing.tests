@@ -53,6 +53,33 @@ test "Sorel is shown again when it's picked again, at the same zoom" {
   expect tab.texts(css("[aria-selected=true] .piece b")) == ["Sorel"]
 }
 
+test "each pick of an enclave or a scrap shows it, by a click, a tap or Enter, wherever the map is" {
+  set_time_limit(120s)
+  how = each("click", "tap", "enter")
+  tab = open_tab("/")
+  tab.click("Brevia")
+  stroke(tab, [(0, 21)])
+  tab.click(role(:tab, "Enclaves"))
+  tab.click("Zoom in")
+
+  // Lunel has an enclave inside it, and the last is a scrap.
+  for name in ["Sorel", "Lunel", "Land south of Nook"] {
+    row = css(".piece b", text: name)
+    tab.click(row)
+    for button in ["Zoom out", "Zoom in"] { tab.click(button) }
+    expect not is_in_view(tab, ".spotlight")
+    zoomed = tab.bounding_box(css("#map")).width
+    match how {
+      "click" => tab.click(row)
+      "tap" => tab.tap(row)
+      else => tab.press_in(css("[role=tree]:has([aria-selected=true])"), "enter")
+    }
+
+    expect is_in_view(tab, ".spotlight") and tab.bounding_box(css("#map")).width == zoomed
+    expect tab.texts(css("[aria-selected=true] .piece b")) == [name]
+  }
+}
+
 test "a tract that's picked is shown on a zoomed map" {
   tab = open_comparison()
   tab.click("Zoom in")
