@@ -13,7 +13,7 @@ It's a web page with no server, written in Stet. Stet's pages are experimental, 
 
 - Pick **Aldory** or **Brevia** and drag across the map. **Hand over** gives away a whole piece at a click, and **Restore** paints the old owner back. **Help** explains the map's symbols and lists the keys, which can paint too.
 - Both governments sign once the seven terms under the map are met. There are three sheets, and each can be solved.
-- Pick an enclave, a scrap, a tract, a road or a leg in the papers to see it on the map. **Walk it** goes through the legs in turn. A zoomed map pans to what you pick, and follows the arrow keys.
+- Pick an enclave, a scrap, a tract, a road or a leg in the papers to see it on the map. **Walk it** goes through the legs in turn. A zoomed map pans to what you pick, even to an enclave or a scrap that's picked already, and follows the arrow keys.
 - **Treaty** has the whole text, to print or download. It lists each tract that passes, and its map shows the old border and the ceded land, with a key. **Copy a link** gives you the proposal to send to the other side.
 
 To bargain over the other side's answer:

@@ -17,7 +17,7 @@ pub view FrontierMap() {
   var zoom = Zoom.new()
 
   task follow_spotlight {
-    restart on reading.spotlight
+    restart on reading.spotlight, reading.picks
 
     bring_into_view(edit @zoom, highlights.spotlit_points())
   }

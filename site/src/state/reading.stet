@@ -18,6 +18,9 @@ pub var paper = Paper.exchange
 pub var spotlight: Spotlight? = none
 pub var is_touring = false
 
+// This counts up at each pick, so that the map can follow even one that's made again.
+pub var picks = 0
+
 pub fn turn_to(chosen: Paper) {
   @paper = chosen
   show(none)
@@ -26,6 +29,7 @@ pub fn turn_to(chosen: Paper) {
 pub fn show(picked: Spotlight?) {
   @is_touring = false
   @spotlight = picked
+  @picks += 1
 }
 
 pub fn toggle(picked: Spotlight) {
