@@ -1,0 +1,31 @@
+// A figure has its thousands marked, and stays on one line with its km or km².
+import test_tabs { css, open_tab, role }
+import ./atlas/settlements { sealed }
+import ./hands { link_to }
+
+with test_tabs
+
+// Its border winds up and down the whole map, in one line.
+const winding = "/?sheet=merrow&offer=00000001{"2aaaaaab55555555".repeat(10)}ffffffff"
+
+test "a line's title has a comma in its length, in the walk, the treaty and its download" {
+  set_time_limit(120s)
+  title = "From the western edge to the northern, 1,202 km"
+  tab = open_tab(winding)
+  tab.click(role(:tab, "Walk"))
+  expect tab.texts(css(".passage h3")).has(title)
+  tab.click("Treaty")
+  expect tab.texts(css("dialog h3")).has("Article 5. {title}")
+  tab.click("Download")
+  expect tab.downloads()[0].text().contains("Article 5. {title}\n")
+}
+
+test "the treaty keeps 7 with its km² on a phone, and its download has a plain space" {
+  tab = open_tab(link_to(sealed))
+  tab.resize(360, 640)
+  tab.click("Treaty")
+  expect tab.count(css(".clause", showing: "Land north of Bellac passes to Aldory: 7\u{a0}km²"))
+    == 1
+  tab.click("Download")
+  expect tab.downloads()[0].text().contains("Land north of Bellac passes to Aldory: 7 km²")
+}
