@@ -1,7 +1,7 @@
 // A figure has its thousands marked, and stays on one line with its km or km².
-import test_tabs { css, open_tab, role }
-import ./atlas/settlements { sealed }
-import ./hands { link_to }
+import test_tabs { BrowserTab, css, open_tab, role }
+import ./atlas/settlements { cut_off, sealed, theirs }
+import ./hands { compare, link_to }
 
 with test_tabs
 
@@ -28,4 +28,32 @@ test "the treaty keeps 7 with its km² on a phone, and its download has a plain 
     == 1
   tab.click("Download")
   expect tab.downloads()[0].text().contains("Land north of Bellac passes to Aldory: 7 km²")
+}
+
+// `showing` tells a plain space from one that doesn't break.
+fn count_units_after(tab: BrowserTab, space: Str) -> Int {
+  "0123456789".bytes.sum(digit => tab.count(css("body", showing: "{Char(digit)}{space}km")))
+}
+
+fn has_four_digits_in_a_row(text: Str) -> Bool {
+  var run = 0
+  for byte in text.bytes {
+    run = if byte.is_digit() { run + 1 } else { 0 }
+    if run == 4 { return true }
+  }
+
+  false
+}
+
+test "no figure in any paper or in the treaty lacks its comma, or can part from its unit" {
+  set_time_limit(180s)
+  tab = open_tab(each(winding, link_to(cut_off)))
+  compare(tab, theirs)
+  for button in ["Exchange", "Enclaves", "Roads", "Walk", "Offer", "Treaty"] {
+    tab.click(css("button", text: button))
+    expect (button, count_units_after(tab, " ")) == (button, 0)
+    expect (button, tab.screen().lines().filter(has_four_digits_in_a_row)) == (button, [])
+  }
+
+  expect count_units_after(tab, "\u{a0}") > 0
 }
