@@ -94,7 +94,7 @@ It's also proved that Hand over changes one whole piece and nothing else, and th
 - Each sheet has one offer at most, which is saved as its proposal is. Another Compare replaces it, and Put it away removes it. Nothing else changes it, not even Open it, Undo or Start over. Comparing, ticking and putting an offer away never change your proposal.
 - Accept ticked changes just the ticked tracts' cells, in one step that Undo takes back. It needs at least one tick, and may break a term.
 - Ticks aren't saved. They survive a look at the other papers, and any change of proposal, offer or sheet clears them, even from another browser tab. A stroke counts as soon as it changes a cell, even if it's then dropped.
-- Each country is named once on the map, if it has five cells in a row anywhere. A village's name moves aside for numbered markers, if there's a clear place nearby. A grid number on the frame is left out where a numbered marker would overlap it. A grid reference never breaks across lines on the page, and has plain spaces in a download.
+- Each country is named once on the map, if it has five cells in a row anywhere. A village's name moves aside for numbered markers, if there's a clear place nearby. A grid number on the frame is left out where a numbered marker would overlap it. A grid reference never breaks across lines on the page, and nor does a figure with its km or km². Both have plain spaces in a download.
 - With Hand over, a double click or double tap counts once. That's a press on the same cell within half a second of the last, with no change to the painting between them. Quick clicks on different cells each count, and so does each press of Space or Enter.
 - A double click or double tap on a dialog's button counts once, and so does one beside a dialog that closes it. After such a click, a press is ignored if it comes within half a second and 40 pixels of the last, whatever is under it.
 - Start over asks first. Declining, or Escape, changes nothing. Accepting is one step that Undo takes back.

@@ -4,6 +4,7 @@ import ../rules/enclaves { Enclave, depth_of }
 import ../rules/grid { Cell }
 import ../state/proposal
 import ../state/reading
+import ../words/amounts { square_km }
 import ../words/places { Names }
 import ../words/terms
 
@@ -11,7 +12,7 @@ live names = Names(proposal.sheet, proposal.survey)
 
 fn detail_of(head: Cell) -> Text {
   survey = proposal.survey
-  area = "{survey.pieces.heads.count(it => it == head)} km²"
+  area = square_km(survey.pieces.heads.count(it => it == head))
   enclave = survey.enclaves.first_where(it => it.head == head) else return area
   "{area} of {survey.owners[head].title}, inside {@names.pieces[enclave.host]}"
 }
@@ -82,7 +83,7 @@ view Scraps() {
     Item {
       id: "{scrap.head}",
       label: @names.scraps[at],
-      detail: "{scrap.cells.size} km² of {proposal.owners[scrap.head].title}",
+      detail: "{square_km(scrap.cells.size)} of {proposal.owners[scrap.head].title}",
     }
   })
 

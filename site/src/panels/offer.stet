@@ -1,6 +1,7 @@
 // How the offer differs from the proposal, and what a package of its tracts would do.
 import ../rules/territory { Territory }
 import ../state/offer
+import ../words/amounts { square_km }
 import ../words/terms
 import ./three_ways { TermsThreeWays }
 import ./tract_table { TractTable }
@@ -23,7 +24,7 @@ view Comparison(offered: Territory) {
         "Your proposal matches the offer."
       } else {
         <b>{offer.differences.size.with_noun("tract", "tracts")}</b>
-        ", {@area} km² in all"
+        ", {square_km(@area)} in all"
       }
     </p>
     <button class="small" on.click={offer.put_away()}>"Put it away"</button>

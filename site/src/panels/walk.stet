@@ -2,6 +2,7 @@
 import icons { Icon }
 import ../state/proposal
 import ../state/reading
+import ../words/amounts { km }
 import ../words/directions { Passage }
 
 pub view WalkPanel() {
@@ -12,7 +13,7 @@ pub view WalkPanel() {
   } else {
     <header>
       <p class="summary">
-        <b>"{proposal.survey.border_length().with_commas()} km"</b>
+        <b>{km(proposal.survey.border_length())}</b>
         " and {proposal.survey.markers.numbers.size} markers"
       </p>
       <button class="small" on.click={reading.toggle_tour()}>

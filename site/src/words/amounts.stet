@@ -6,6 +6,10 @@ pub table measure_title(measure: Measure) -> Str {
   :residents => "Residents"
 }
 
+// A figure stays on one line with its unit.
+pub fn km(length: Int) -> Text { "{length.with_commas()}\u{a0}km" }
+pub fn square_km(area: Int) -> Text { "{area.with_commas()}\u{a0}km²" }
+
 pub fn balance(exchange: Exchange) -> Text {
   net = exchange.aldory.net()
   if net == 0 { return "Even" }

@@ -4,7 +4,7 @@ import ../rules/edges { Corner, Heading }
 import ../rules/grid { cell_at, rows }
 import ../rules/survey { Survey }
 import ../rules/walk { Leg, Section }
-import ./amounts { listed }
+import ./amounts { km, listed }
 import ./places { Names }
 
 pub const how_to_read = "Aldory is always on the left hand, and Brevia on the right. "
@@ -20,7 +20,8 @@ spec fn Passage.is_about(self, sheet: Sheet, survey: Survey, section: Section) -
   if section.end().is_on_frame() { return @closing == "There the border leaves the map." }
   @closing == "That closes the loop." and any enclave in survey.enclaves {
     name = Names(sheet, survey).pieces[enclave.head]
-    section.goes_round(survey.pieces, enclave) and @title == "Round {name}, {section.length()} km"
+    section.goes_round(survey.pieces, enclave)
+      and @title == "Round {name}, {section.length().with_commas()}\u{a0}km"
   }
 }
 
@@ -32,7 +33,7 @@ pub fn describe(sheet: Sheet, survey: Survey) -> List<Passage> {
   var passages = List<Passage>(), first_leg = 0
   for section in survey.sections {
     passages.push(Passage {
-      title: "{title(names, section)}, {section.length()} km",
+      title: "{title(names, section)}, {km(section.length())}",
       opening: "Begin at {marker_at(survey, section.start())}.",
       legs: List.filled_by(section.legs.size, at => describe_leg(sheet, survey, section, at)),
       closing: if section.is_loop() {
@@ -79,7 +80,7 @@ fn describe_leg(sheet: Sheet, survey: Survey, section: Section, at: Int) -> Text
   }
 
   sights = landmarks(sheet, leg).map(sight => ", {sight}").join("")
-  "{go} {leg.heading.name} {leg.length} km to {marker_at(survey, leg.to)}{sights}."
+  "{go} {leg.heading.name} {km(leg.length)} to {marker_at(survey, leg.to)}{sights}."
 }
 
 table turn(from: Heading, to: Heading) -> Str {

@@ -23,16 +23,17 @@ test "that holds with no border at all, and on a chessboard, where every edge is
 test "a loop is named after the enclave inside it, and says that it closes" {
   passages = passages_for(sketch(["#", "..###", "..#.#", "..###"]))
   expect passages.map(it => "{it.title}: {it.closing}") == [
-    "From the western edge to the northern, 2 km: There the border leaves the map.",
-    "Round Land west of Sorel (4\u{a0}E,\u{a0}18\u{a0}N), 12 km: That closes the loop.",
-    "Round Land west of Sorel (3\u{a0}E,\u{a0}19\u{a0}N), 4 km: That closes the loop.",
+    "From the western edge to the northern, 2\u{a0}km: There the border leaves the map.",
+    "Round Land west of Sorel (4\u{a0}E,\u{a0}18\u{a0}N), 12\u{a0}km: That closes the loop.",
+    "Round Land west of Sorel (3\u{a0}E,\u{a0}19\u{a0}N), 4\u{a0}km: That closes the loop.",
   ]
 }
 
 test "a leg names the roads that it crosses and the villages beside it" {
   passages = passages_for(merrow.map.old_owners)
   expect passages[0].title.starts_with("From the southern edge to the northern, ")
-  nook = passages.first_where(it => it.title == "Round Nook, 8 km") else panic("Nook has a loop")
+  nook =
+    passages.first_where(it => it.title == "Round Nook, 8\u{a0}km") else panic("Nook has a loop")
   expect nook.legs[0].ends_with(
     "(5\u{a0}E,\u{a0}4\u{a0}N), crossing the Mill Road, passing Nook on the left."
   )

@@ -7,7 +7,7 @@ import ../rules/scraps { Scrap, can_walk_home }
 import ../rules/survey { Survey }
 import ../rules/territory { Country }
 import ../rules/tracts
-import ./amounts { listed, times }
+import ./amounts { km, listed, square_km, times }
 import ./directions
 import ./places { Names }
 
@@ -47,7 +47,7 @@ pub fn Treaty.new(sheet: Sheet, survey: Survey) -> Treaty {
     farms = tract.amount(sheet.census(), :farms).with_noun("farm", "farms")
     residents = tract.amount(sheet.census(), :residents).with_noun("resident", "residents")
     result.articles[0].paragraphs[2 + at]
-      == "{name} passes to {owner.title}: {tract.cells.size} km², {farms} and {residents}."
+      == "{name} passes to {owner.title}: {tract.cells.size.with_commas()}\u{a0}km², {farms} and {residents}."
   }
 
   // The second article has a clause for each enclave, which names the piece that surrounds it.
@@ -64,7 +64,7 @@ pub fn Treaty.new(sheet: Sheet, survey: Survey) -> Treaty {
   claim every at, scrap in all_scraps {
     (name, owner) = (names.scraps[at], survey.owners[scrap.head])
     result.articles[1].paragraphs[first_on_scraps + at]
-      == "{name}, {scrap.cells.size} km², is cut off from the rest of {owner.title}."
+      == "{name}, {scrap.cells.size.with_commas()}\u{a0}km², is cut off from the rest of {owner.title}."
   }
 
   accounts = Ledger(sheet.census(), sheet.old_owners, survey.owners)
@@ -118,7 +118,7 @@ fn cession(sheet: Sheet, survey: Survey, accounts: Ledger, giver: Country) -> Te
   residents = accounts.residents.side(giver).gives_up.with_noun("resident", "residents")
   villages = sheet.villages_passing_to(giver.other(), survey.owners)
   including = if villages.is_empty() { "" } else { " That includes {listed(villages)}." }
-  "{giver.title} cedes {land} km² to {giver.other().title}, with {farms} and {residents}.{including}"
+  "{giver.title} cedes {square_km(land)} to {giver.other().title}, with {farms} and {residents}.{including}"
 }
 
 fn tract_clauses(sheet: Sheet, survey: Survey) -> List<Text> {
@@ -129,7 +129,7 @@ fn tract_clauses(sheet: Sheet, survey: Survey) -> List<Text> {
     tract = passing[at]
     farms = tract.amount(census, :farms).with_noun("farm", "farms")
     residents = tract.amount(census, :residents).with_noun("resident", "residents")
-    "{names[at]} passes to {tract.to.title}: {tract.cells.size} km², {farms} and {residents}."
+    "{names[at]} passes to {tract.to.title}: {square_km(tract.cells.size)}, {farms} and {residents}."
   })
 }
 
@@ -145,7 +145,7 @@ fn scrap_clauses(names: Names, survey: Survey, cut_off: [Scrap]) -> List<Text> {
   List.filled_by(cut_off.size, at => {
     scrap = cut_off[at]
     (name, owner) = (names.scraps[at], survey.owners[scrap.head])
-    "{name}, {scrap.cells.size} km², is cut off from the rest of {owner.title}."
+    "{name}, {square_km(scrap.cells.size)}, is cut off from the rest of {owner.title}."
   })
 }
 
@@ -160,7 +160,7 @@ fn road_clauses(sheet: Sheet, survey: Survey) -> List<Text> {
 
 fn border_clauses(survey: Survey) -> List<Text> {
   if survey.legs.is_empty() { return ["No border runs through this map."] }
-  extent = "The border runs for {survey.border_length().with_commas()} km, and has {survey.markers.numbers.size} markers."
+  extent = "The border runs for {km(survey.border_length())}, and has {survey.markers.numbers.size} markers."
   [extent, directions.how_to_read]
 }
 

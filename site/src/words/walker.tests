@@ -28,11 +28,11 @@ pub fn expect_to_retrace(lines: [Text], map: Sheet, owners: Territory) {
     title = lines[first - 1].cut_text(". ").1 else lines[first - 1][..]
     if start == end {
       name = enclave_within(steps, enclaves)
-      expect title == "Round {name}, {steps.size} km"
+      expect title == "Round {name}, {steps.size.with_commas()} km"
       expect lines[last + 1] == "That closes the loop."
       rounded.push(name)
     } else {
-      expect title == "From the {side(start)} edge to the {side(end)}, {steps.size} km"
+      expect title == "From the {side(start)} edge to the {side(end)}, {steps.size.with_commas()} km"
       expect lines[last + 1] == "There the border leaves the map."
     }
   }
