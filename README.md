@@ -74,7 +74,7 @@ The proofs hold for any painting, and cover what the page works out from it. A p
 - Checked as the page is built: no road jumps a cell or doubles back.
 - Only tested: the page's "Both governments agree!", the treaty's preamble and seals, and that each sheet can be solved.
 
-It's also proved that Hand over changes one whole piece and nothing else, and that finding the border, enclaves, scraps, tracts and totals never fails or hangs. It's only tested that the other work, such as naming land and writing the treaty, always finishes. Brushes, double clicks, Start over, Undo, saving, links, clearing ticks, clicks and taps on rows, and the layout are only tested too.
+It's also proved that Hand over changes one whole piece and nothing else, and that finding the border, enclaves, scraps, tracts and totals never fails or hangs. It's only tested that the other work, such as naming land and writing the treaty, always finishes. Brushes, double clicks, pinches, Start over, Undo, saving, links, recovery from a crash, clearing ticks, clicks and taps on rows, and the layout are only tested too.
 
 ## What the brief left open
 
@@ -103,10 +103,13 @@ It's also proved that Hand over changes one whole piece and nothing else, and th
 - In any such window, one click or tap on a row that's in view acts on that row, once, however the page, the tab or the list is scrolled. Ticking a box scrolls nothing, and Walk it pauses as soon as a leg is pressed. A name that's partly hidden is uncovered once it's picked, and the keys bring their row into view.
 - A pinch never paints, and zooms only with Move. A second finger drops whatever the first has done since it came down, even if one of them has missed the map, and no finger paints until all have lifted. So Hand over by a finger is a stroke too, which is kept when it lifts.
 - Escape, Undo, an interrupted touch or a change of sheet drops a stroke that's under way. Redo does nothing during one.
+- A stroke goes on past the edge of a zoomed map, where it paints out of sight.
+- The tools' keys don't work in the list of enclaves, where typing goes to a row.
+- Only the treaty prints the whole walk. The browser's own Print gives just the legs that fit the Walk tab.
 - Each sheet's proposal is saved in the browser, where it outlasts a crash. A real crash has only been tried by hand. Undo's history isn't saved. When another tab changes a sheet, that sheet's history is cleared, and a stroke that's under way on it is dropped.
 
 ## The code
 
 In site/src, rules/ has the rules and their proofs, atlas/ the three sheets and how a painting stands on one, and words/ the prose. None of those has a var or a view. The claims in rules/survey.stet sum up what's proved of a border, and each file in rules/proofs/ begins with its argument in words. state/ has the page's vars, and map/ and panels/ have its views.
 
-The page uses Stet's look, data_table and its grid, tree_view, zoomable, undo, icons, tabs, dialog, toasts, tooltips and shortcuts. It leaves out panes, because the map has a fixed shape and is already as large as fits, so a divider could only shrink it. It leaves out menus and combobox, because its few choices all fit in view.
+The page uses Stet's look, data_table and its grid, tree_view, zoomable, undo, icons, tabs, dialog, toasts, tooltips and shortcuts. It leaves out panes, because the map has a fixed shape and is already as large as fits, so a divider could only shrink it. It leaves out gestures, because the double click that matters is on a dialog that has gone, and a pinch's other finger may be off the map. It leaves out menus and combobox, because its few choices all fit in view.
