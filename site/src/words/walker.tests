@@ -32,7 +32,8 @@ pub fn expect_to_retrace(lines: [Text], map: Sheet, owners: Territory) {
       expect lines[last + 1] == "That closes the loop."
       rounded.push(name)
     } else {
-      expect title == "From the {side(start)} edge to the {side(end)}, {steps.size.with_commas()} km"
+      expect title
+        == "From the {side(start)} edge to the {side(end)}, {steps.size.with_commas()} km"
       expect lines[last + 1] == "There the border leaves the map."
     }
   }
