@@ -57,7 +57,7 @@ test "Oxbow Meadows has two enclaves with no village" {
 test "on the Bishop's Wager, land is named from its nearest cell, even after a village inside it" {
   set_time_limit(120s)
   tab = open_enclaves("/?sheet=wager")
-  expect tab.is_visible("22 km² of Aldory, inside Mainland Brevia")
+  expect tab.is_visible("22\u{a0}km² of Aldory, inside Mainland Brevia")
   for (name, first, size) in [
     ("Land south of Ruff", (21, 15), 22),
     ("Land west of Aldminster", (3, 17), 4),
@@ -101,5 +101,5 @@ test "two enclaves that lie the same way from a village are told apart everywher
   }
 
   tab.click("Undo")
-  expect tab.is_visible("Round Land south of Montbrev, 4 km")
+  expect tab.is_visible("Round Land south of Montbrev, 4\u{a0}km")
 }

@@ -17,7 +17,7 @@ test "nobody signs while land is cut off" {
   tab.click("Treaty")
   expect tab.texts(css("dialog h2")) == ["Draft treaty of the Vale of Merrow"]
   expect tab.has_text(css(".preamble"), "They don't yet agree on scraps.")
-  expect tab.is_visible("Merrow, 40 km², is cut off from the rest of Aldory.")
+  expect tab.is_visible("Merrow, 40\u{a0}km², is cut off from the rest of Aldory.")
   expect tab.count(css(".seal")) == 0
 }
 

@@ -62,7 +62,7 @@ test "the treaty is sealed for just as long as every term is met" {
   tab.click("See it sealed")
   expect tab.texts(css("dialog h2")) == ["Treaty of the Vale of Merrow"]
   expect tab.count(css(".seal")) == 2 and tab.count(css("dialog .marker")) == 27
-  expect tab.is_visible("The border runs for 68 km, and has 27 markers.")
+  expect tab.is_visible("The border runs for 68\u{a0}km, and has 27 markers.")
   tab.click("Close")
   tab.click("Undo")
   expect not tab.is_visible("See it sealed")
