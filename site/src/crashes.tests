@@ -100,3 +100,9 @@ test "a link asks even if the recovered work has no date, or the clock has since
   )
   expect changes_from(tab, sealed) == [] and tab.is_visible("Open it")
 }
+
+test "erasing the site's data doesn't bring back a link that has been opened" {
+  tab = open_tab(link_to(theirs))
+  tab.store(:unsent, "proposals", none)
+  expect changes_from(tab, merrow.map.old_owners) == [] and tab.stored(:unsent, "proposals") is none
+}

@@ -126,7 +126,8 @@ fn save(next: Territory) {
 // Recovered work comes just as another tab's does, but it wasn't saved while this page was open.
 fn take_outside_change() {
   forget_overtaken_work()
-  is_recent = @saved.value.saved_at is some(time) and @page_opened_at <= time <= Clock.now()
+  arrived = @saved.found else return
+  is_recent = arrived.saved_at is some(time) and @page_opened_at <= time <= Clock.now()
   if not is_recent { @recoveries += 1 }
 }
 
