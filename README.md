@@ -91,6 +91,7 @@ It's also proved that Hand over changes one whole piece and nothing else, and th
 - A link has to name a known sheet, or its proposal isn't opened. Links have no check digit: one that's cut short is refused, but a changed digit opens a different proposal.
 - A link asks Open it, Compare or Keep mine only if it would replace your work. On a sheet that still has its old border, it just opens.
 - After a crash, the latest work comes back a moment after the page opens. A link that has opened meanwhile is then taken afresh, so it asks if it would replace that work. Recovered work is told from another tab's by when it was saved.
+- A stroke or a Compare that's made in the moment before a crash's work comes back can be overwritten.
 - Each sheet has one offer at most, which is saved as its proposal is. Another Compare replaces it, and Put it away removes it. Nothing else changes it, not even Open it, Undo or Start over. Comparing, ticking and putting an offer away never change your proposal.
 - Accept ticked changes just the ticked tracts' cells, in one step that Undo takes back. It needs at least one tick, and may break a term.
 - Ticks aren't saved. They survive a look at the other papers, and any change of proposal, offer or sheet clears them, even from another browser tab. A stroke counts as soon as it changes a cell, even if it's then dropped.
