@@ -1,8 +1,8 @@
 import test_tabs { css, open_tab, role, wait }
 import ./atlas/settlements { sealed }
-import ./hands { compare, link_to }
 import ./rules/helpers { chessboard, dots, rings, sketch }
 import ./rules/link_code
+import ./tests/helpers/links { compare, link_to }
 
 with test_tabs
 

@@ -3,12 +3,11 @@ import random
 import test_tabs { BrowserTab, css, open_tab, role }
 import ./atlas/merrow
 import ./atlas/settlements { flip, sealed, theirs }
-import ./hands {
-  cells_in, compare, link_to, listed_tracts, open_comparison, point, start_over, stroke,
-  terms_under, tick_box,
-}
 import ./rules/grid { all_cells }
 import ./rules/territory { Country, Territory }
+import ./tests/helpers/links { compare, link_to, open_comparison }
+import ./tests/helpers/map { cells_in, point, start_over, stroke }
+import ./tests/helpers/offer_tab { listed_tracts, terms_under, tick_box }
 import ./words/gazetteer
 
 with test_tabs

@@ -2,9 +2,11 @@
 import test_tabs { BrowserTab, css, open_tab, role }
 import ./atlas/atlas { Frontier }
 import ./atlas/settlements { flip, sealed, theirs }
-import ./hands { cells_in, compare, link_to, listed_tracts, open_comparison, start_over, stroke }
 import ./rules/helpers { chessboard }
 import ./rules/territory { Country }
+import ./tests/helpers/links { compare, link_to, open_comparison }
+import ./tests/helpers/map { cells_in, start_over, stroke }
+import ./tests/helpers/offer_tab { listed_tracts }
 import ./words/gazetteer
 
 with test_tabs

@@ -2,8 +2,9 @@
 import test_tabs { BrowserTab, css, open_tab, wait }
 import ./atlas/merrow
 import ./atlas/settlements { sealed, theirs }
-import ./hands { ceded_by, changes_from, link_to, painting, start_over, stroke }
 import ./rules/territory
+import ./tests/helpers/links { link_to }
+import ./tests/helpers/map { ceded_by, changes_from, painting, start_over, stroke }
 
 with test_tabs
 

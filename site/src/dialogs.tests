@@ -3,8 +3,10 @@ import random
 import test_tabs { BrowserTab, css, wait }
 import ./atlas/merrow
 import ./atlas/settlements { sealed, theirs }
-import ./hands { changes_from, link_to, listed_tracts, ticked_tracts }
-import ./screens { Device, middle_of, place_of }
+import ./tests/helpers/devices { Device, middle_of, place_of }
+import ./tests/helpers/links { link_to }
+import ./tests/helpers/map { changes_from }
+import ./tests/helpers/offer_tab { listed_tracts, ticked_tracts }
 
 with test_tabs
 

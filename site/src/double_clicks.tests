@@ -1,11 +1,11 @@
 import random
 import test_tabs { BrowserTab, css, open_tab, wait }
 import ./atlas/merrow
-import ./hands { ceded_by, cells_in, point, stroke }
 import ./rules/brush
 import ./rules/helpers { at }
 import ./rules/pieces { Pieces }
 import ./rules/territory { Territory }
+import ./tests/helpers/map { ceded_by, cells_in, point, stroke }
 
 with test_tabs
 

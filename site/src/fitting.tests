@@ -2,9 +2,9 @@
 import test_tabs { BrowserTab, css, open_tab, role, wait }
 import ./atlas/settlements { flip }
 import ./atlas/wager
-import ./hands { link_to, open_comparison }
 import ./rules/helpers { at, rings }
 import ./rules/territory { Territory }
+import ./tests/helpers/links { link_to, open_comparison }
 
 with test_tabs
 

@@ -2,8 +2,9 @@
 import test_tabs { BrowserTab, css, role, wait }
 import ./atlas/merrow
 import ./atlas/settlements { sealed, theirs }
-import ./hands { changes_from, compare, link_to }
-import ./screens { Device, place_of, scroll }
+import ./tests/helpers/devices { Device, place_of, scroll }
+import ./tests/helpers/links { compare, link_to }
+import ./tests/helpers/map { changes_from, sorel, start_over }
 
 with test_tabs
 
@@ -22,9 +23,9 @@ test "at the end of a tablet's page, a double press on Sorel hands over just Sor
   tab = device.open("/")
   tab.click("Hand over")
   scroll_to_end(tab)
-  sorel = place_of(tab, 5, 3)
-  device.press_quickly(tab, [sorel, sorel])
-  expect changes_from(tab, merrow.map.old_owners) == hands.sorel
+  place = place_of(tab, 5, 3)
+  device.press_quickly(tab, [place, place])
+  expect changes_from(tab, merrow.map.old_owners) == sorel
   tab.click("Undo")
   expect changes_from(tab, merrow.map.old_owners) == [] and tab.is_disabled("Undo")
 }
@@ -60,7 +61,7 @@ test "in any window, however it's scrolled, neither painting nor turning the pap
   (width, height) = windows[each(0..windows.size)]
   tab = Device { width, height }.open(link_to(sealed))
   compare(tab, theirs)
-  hands.start_over(tab)
+  start_over(tab)
   for pixels in [40.0, 200.0, 5000.0] {
     for paper in ["Exchange", "Enclaves", "Roads", "Walk", "Offer"] {
       for distance in [-5000.0, pixels] { scroll(tab, ".caption", distance) }

@@ -1,5 +1,5 @@
 import test_tabs { css, open_tab }
-import ./hands { ceded_by, point, stroke }
+import ./tests/helpers/map { ceded_by, point, stroke }
 
 with test_tabs
 

@@ -1,7 +1,8 @@
 // Land with no village is named after the nearest one, in each paper and in the treaty.
 import test_tabs { BrowserTab, css, open_tab, role }
 import ./atlas/settlements { theirs }
-import ./hands { cells_in, link_to, stroke }
+import ./tests/helpers/links { link_to }
+import ./tests/helpers/map { cells_in, stroke }
 
 with test_tabs
 

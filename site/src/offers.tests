@@ -1,5 +1,5 @@
 import test_tabs { open_tab }
-import ./hands { ceded_by, stroke }
+import ./tests/helpers/map { ceded_by, stroke }
 
 with test_tabs
 

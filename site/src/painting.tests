@@ -1,9 +1,10 @@
 import random
 import test_tabs { css, open_tab, wait }
 import ./atlas/settlements { sealed }
-import ./hands { ceded_by, cells_in, point, start_over, stroke }
 import ./rules/helpers { sketch }
 import ./rules/link_code
+import ./tests/helpers/links { link_to }
+import ./tests/helpers/map { ceded_by, cells_in, point, start_over, stroke }
 
 with test_tabs
 
@@ -136,13 +137,13 @@ test "a double click with the brush paints, and doesn't zoom" {
 
 test "each country is named once, and never across the other's land" {
   tab = open_tab("/")
-  if each(true, false) { stroke(tab, [(26, 0)]) } else { tab.visit(hands.link_to(sealed)) }
+  if each(true, false) { stroke(tab, [(26, 0)]) } else { tab.visit(link_to(sealed)) }
   expect tab.texts(css(".country-name")) == ["Aldory", "Brevia"]
   for country in ["aldory", "brevia"] {
     name = css(".country-name.of-{country}")
     place =
       ["x", "y"].map(it => (tab.attribute(name, it)?.to_int() else panic("it has a place")) / 40)
-    land = hands.cells_in(tab, ".of-{country} .land")
+    land = cells_in(tab, ".of-{country} .land")
     for across in -2..=2 { expect land.has((place[0] + across, place[1])) }
   }
 }

@@ -1,9 +1,9 @@
 // The figures here were counted from the drawings in atlas/merrow.stet.
 import test_tabs { css, in_row, open_tab, role }
 import ./atlas/atlas { Frontier }
-import ./hands { cells_in, hand_over, stroke }
 import ./rules/helpers { rings }
 import ./rules/link_code
+import ./tests/helpers/map { cells_in, hand_over, hand_over_enclaves, stroke }
 import ./words/gazetteer
 
 with test_tabs
@@ -87,7 +87,7 @@ test "a new enclave shows at once, even inside one that held none" {
 test "with no enclaves, the list says so" {
   tab = open_tab("/")
   tab.click(role(:tab, "Enclaves"))
-  hands.hand_over_enclaves(tab)
+  hand_over_enclaves(tab)
   expect tab.texts(css(".summary")) == ["No enclaves are left."] and tab.count(css(".piece")) == 0
 }
 
@@ -95,7 +95,7 @@ test "each road's crossings are counted, and marked on the map" {
   tab = open_tab("/")
   tab.click(role(:tab, "Roads"))
   expect tab.texts(css(".summary b")) == ["4 roads"] and tab.count(css(".post.repeated")) == 19
-  hands.hand_over_enclaves(tab)
+  hand_over_enclaves(tab)
   expect tab.texts(css(".summary b")) == ["1 road"]
   expect tab.texts(css(".choice")) == [
     "Salt Road Crosses once Under the old border: 7 times",

@@ -3,8 +3,9 @@ import random
 import test_tabs { BrowserTab, css, wait }
 import ./atlas/merrow
 import ./atlas/settlements { sealed }
-import ./hands { changes_from, link_to, start_over }
-import ./screens { Device, place_of }
+import ./tests/helpers/devices { Device, place_of }
+import ./tests/helpers/links { link_to }
+import ./tests/helpers/map { changes_from, sorel, start_over }
 
 with test_tabs
 
@@ -32,7 +33,7 @@ test "a pinch paints and saves nothing, and a tap afterward hands over as usual"
   tab.click("Hand over")
   (x, y) = place_of(tab, 5, 3)
   phone.press_at(tab, x, y)
-  expect changes_from(tab, merrow.map.old_owners) == hands.sorel and tab.is_enabled("Undo")
+  expect changes_from(tab, merrow.map.old_owners) == sorel and tab.is_enabled("Undo")
 }
 
 test "with Move, a pinch zooms" {

@@ -1,9 +1,11 @@
 // One click or tap on a row that's in view acts on that row, however the papers are scrolled.
 import test_tabs { BoundingBox, BrowserTab, css, role, wait }
 import ./atlas/settlements { sealed, theirs }
-import ./hands { cells_in, compare, link_to, terms_under, tick_box, ticked_tracts }
 import ./rules/helpers { chessboard }
-import ./screens { Device, scroll }
+import ./tests/helpers/devices { Device, scroll }
+import ./tests/helpers/links { compare, link_to }
+import ./tests/helpers/map { cells_in }
+import ./tests/helpers/offer_tab { terms_under, tick_box, ticked_tracts }
 
 with test_tabs
 

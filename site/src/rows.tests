@@ -3,9 +3,9 @@ import random
 import test_tabs { BoundingBox, BrowserTab, css, open_tab, role, wait }
 import ./atlas/merrow
 import ./atlas/settlements { flip, sealed, theirs }
-import ./hands { compare, link_to }
 import ./rules/helpers { chessboard, sketch }
-import ./screens { Device, devices, scroll }
+import ./tests/helpers/devices { Device, devices, scroll }
+import ./tests/helpers/links { compare, link_to }
 
 with test_tabs
 

@@ -1,5 +1,5 @@
 import test_tabs { BrowserTab, TabStorageArea, css, open_blank_tab, open_tab, role }
-import ./hands { ceded_by, point, start_over, stroke }
+import ./tests/helpers/map { ceded_by, point, start_over, stroke }
 
 with test_tabs
 

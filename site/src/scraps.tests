@@ -1,9 +1,9 @@
 import test_tabs { BrowserTab, css, open_tab, role, wait }
 import ./atlas/settlements { cut_off, flip }
-import ./hands { cells_in, stroke }
 import ./rules/helpers { chessboard }
 import ./rules/link_code
 import ./rules/territory { Territory }
+import ./tests/helpers/map { cells_in, stroke }
 
 with test_tabs
 

@@ -1,6 +1,7 @@
 // Whatever the page points at can be seen, with or without a mouse.
 import test_tabs { BrowserTab, css, open_tab, role, wait }
-import ./hands { open_comparison, point, stroke }
+import ./tests/helpers/links { open_comparison }
+import ./tests/helpers/map { point, stroke }
 
 with test_tabs
 

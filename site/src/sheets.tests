@@ -1,8 +1,8 @@
 // Nothing that's done on one sheet is carried over to the next.
-import test_tabs { BrowserTab, css, open_tab, role, wait }
-import ./hands { ceded_by, point }
+import test_tabs { BrowserTab, css, open_tab, role }
 import ./rules/helpers { sketch }
 import ./rules/territory
+import ./tests/helpers/map { ceded_by, point }
 
 with test_tabs
 

@@ -1,9 +1,9 @@
 import test_tabs { css, open_tab }
 import ./atlas/merrow
 import ./atlas/settlements { sealed }
-import ./hands { cells_in, hand_over, settle_merrow }
 import ./rules/helpers { dots }
 import ./rules/link_code
+import ./tests/helpers/map { cells_in, hand_over, settle_merrow }
 import ./words/gazetteer
 import ./words/walker
 

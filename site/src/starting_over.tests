@@ -1,7 +1,7 @@
 import test_tabs { BrowserTab, css, open_tab }
 import ./atlas/settlements { sealed }
-import ./hands { ceded_by, start_over, stroke }
 import ./rules/link_code
+import ./tests/helpers/map { ceded_by, start_over, stroke }
 
 with test_tabs
 

@@ -1,7 +1,7 @@
 // Two tabs share the saved proposals, and each has its own Undo.
 import random
-import test_tabs { BrowserTab, css, open_tab }
-import ./hands { ceded_by, point, start_over, stroke }
+import test_tabs { BrowserTab, open_tab }
+import ./tests/helpers/map { ceded_by, point, start_over, stroke }
 
 with test_tabs
 

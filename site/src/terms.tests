@@ -1,7 +1,7 @@
 import test_tabs { BrowserTab, css, open_tab }
 import ./atlas/settlements { flip, sealed }
-import ./hands { hand_over, settle_merrow, stroke }
 import ./rules/link_code
+import ./tests/helpers/map { hand_over, settle_merrow, stroke }
 
 with test_tabs
 

@@ -1,9 +1,10 @@
 import test_tabs { BrowserTab, css, open_tab, role, wait }
 import ./atlas/merrow
 import ./atlas/settlements { sealed }
-import ./hands { hand_over, link_to, stroke }
 import ./rules/helpers { at, chessboard, tangle }
 import ./rules/territory { Territory }
+import ./tests/helpers/links { link_to }
+import ./tests/helpers/map { hand_over, hand_over_enclaves, stroke }
 import ./words/walker
 
 with test_tabs
@@ -88,7 +89,7 @@ test "a grid number is left out just where a numbered marker would overlap it" {
 
 test "a border can be wiped out, and a new one gets its markers and its words" {
   tab = open_walk()
-  hands.hand_over_enclaves(tab)
+  hand_over_enclaves(tab)
   hand_over(tab, [(0, 0)])
   expect tab.is_visible("One country has the whole map, so there's no border to walk.")
   tab.click("Aldory")

@@ -2,10 +2,12 @@
 import test_tabs { BrowserTab, css, role, wait }
 import ./atlas/merrow
 import ./atlas/settlements { flip, sealed, theirs }
-import ./screens { Device, devices }
-import ./hands { cells_in, compare, link_to, tick_box }
 import ./rules/helpers { chessboard }
 import ./rules/link_code
+import ./tests/helpers/devices { Device, devices }
+import ./tests/helpers/links { compare, link_to }
+import ./tests/helpers/map { cells_in }
+import ./tests/helpers/offer_tab { tick_box }
 
 with test_tabs
 

@@ -1,10 +1,9 @@
 // What a person does to the map, and sees on it.
-import test_tabs { BrowserTab, css, in_row, open_tab, role }
-import ./atlas/settlements { flip, sealed, theirs }
-import ./rules/grid { all_cells, column_of, row_of }
-import ./rules/helpers { sketch }
-import ./rules/link_code
-import ./rules/territory { Territory }
+import test_tabs { BrowserTab, css }
+import ../../atlas/settlements { flip }
+import ../../rules/grid { all_cells, column_of, row_of }
+import ../../rules/helpers { sketch }
+import ../../rules/territory { Territory }
 
 // The cells of an enclave on the Vale of Merrow's old border.
 pub const sorel: List<(Int, Int)> = [
@@ -75,34 +74,4 @@ pub fn settle_merrow(tab: BrowserTab) {
   stroke(tab, [(11, 13), (14, 13), (14, 14), (12, 14)])
   stroke(tab, [(11, 16), (10, 16), (10, 17), (12, 17)])
   hand_over(tab, [(0, 0)])
-}
-
-pub fn link_to(owners: Territory) -> Text { "/?sheet=merrow&offer={link_code.write(owners)}" }
-
-pub fn compare(tab: BrowserTab, offered: Territory) {
-  tab.visit(link_to(offered))
-  tab.click("Compare")
-}
-
-// Opens the sealed proposal, with the other side's answer to it on the table.
-pub fn open_comparison() -> BrowserTab {
-  tab = open_tab(link_to(sealed))
-  compare(tab, theirs)
-  tab
-}
-
-pub fn listed_tracts(tab: BrowserTab) -> List<Text> { tab.texts(css(".tracts tr:has(.tract)")) }
-
-// Unlike `texts`, `in_row` tells a reference's spaces from plain ones.
-pub fn tick_box(tract: Str) -> Text {
-  in_row(tract.replace(" E, ", "\u{a0}E,\u{a0}").replace(" N)", "\u{a0}N)"), role(:checkbox))
-}
-
-pub fn terms_under(tab: BrowserTab, heading: Str) -> Text {
-  at = tab.texts(css(".three-ways thead th")).find(heading) else panic("there's no such column")
-  tab.texts(css(".three-ways td:nth-child({at + 1})")).join(", ").replace(" (met)", "")
-}
-
-pub fn ticked_tracts(tab: BrowserTab) -> List<Text> {
-  tab.texts(css(".tracts tr:has(:checked) .tract b"))
 }
