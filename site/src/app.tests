@@ -1,8 +1,7 @@
 import test_tabs { css, open_tab, role, wait }
 import ./atlas/settlements { sealed }
 import ./rules/helpers { chessboard, dots, rings, sketch }
-import ./rules/link_code
-import ./tests/helpers/links { compare, link_to }
+import ./tests/helpers/links { compare, open_proposal }
 
 with test_tabs
 
@@ -37,7 +36,7 @@ test "the page fits a phone, and a small laptop shows all of the terms" {
 }
 
 test "all seven terms fit a small laptop and a phone, even with their widest figures" {
-  tab = open_tab("/?sheet=merrow&offer={link_code.write(each(sketch([]), dots()))}")
+  tab = open_proposal(each(sketch([]), dots()))
   tab.resize(1366, 700)
   terms = tab.bounding_boxes(css(".term"))
   expect terms.size == 7 and terms.all(it => it.y + it.height <= 700.0)
@@ -50,7 +49,7 @@ test "all seven terms fit a small laptop and a phone, even with their widest fig
 test "the tabs and tables fit their panel, even with their widest figures" {
   set_time_limit(120s)
   (mine, offered) = each((sealed, chessboard()), (sketch([]), dots()), (dots(), sealed))
-  tab = open_tab(link_to(mine))
+  tab = open_proposal(mine)
   compare(tab, offered)
   for paper in ["Offer", "Exchange"] {
     tab.click(role(:tab, paper))
@@ -70,7 +69,7 @@ test "the legend fits under the map" {
 }
 
 test "ten nested enclaves can all be read, even on a phone" {
-  tab = open_tab("/?sheet=merrow&offer={link_code.write(rings())}")
+  tab = open_proposal(rings())
   tab.resize(360, 740)
   tab.click(role(:tab, "Enclaves"))
   expect tab.texts(css(`[aria-level="11"] small`))
@@ -80,7 +79,7 @@ test "ten nested enclaves can all be read, even on a phone" {
 }
 
 test "the last of 150 enclaves can be reached" {
-  tab = open_tab("/?sheet=merrow&offer={link_code.write(dots())}")
+  tab = open_proposal(dots())
   tab.click(role(:tab, "Enclaves"))
   expect tab.texts(css(".summary b")) == ["150 enclaves"]
   tab.press_in(css(`[role="tree"]`), "end")

@@ -5,7 +5,7 @@ import ./atlas/merrow
 import ./atlas/settlements { flip, sealed, theirs }
 import ./rules/grid { all_cells }
 import ./rules/territory { Country, Territory }
-import ./tests/helpers/links { compare, link_to, open_comparison }
+import ./tests/helpers/links { compare, link_to, open_comparison, open_proposal }
 import ./tests/helpers/map { cells_in, point, start_over, stroke }
 import ./tests/helpers/offer_tab { listed_tracts, terms_under, tick_box }
 import ./words/gazetteer
@@ -93,7 +93,7 @@ fn read_treaty(tab: BrowserTab) -> (List<Text>, Text?) {
 
 test "the treaty is the same with or without an offer and its ticks" {
   set_time_limit(120s)
-  tab = open_tab(link_to(sealed))
+  tab = open_proposal(sealed)
   alone = read_treaty(tab)
   compare(tab, theirs)
   tab.click("Tick all")
@@ -125,7 +125,7 @@ test "a package is accepted in one step that Undo takes back, even if it breaks 
 test "any package changes just the cells that the map marks, and gives the terms that With ticked showed" {
   set_time_limit(120s)
   var rng = random.new(each(1, 2)), mine = flip(merrow.map.old_owners, [(0, 0)])
-  tab = open_tab(link_to(mine))
+  tab = open_proposal(mine)
   compare(tab, theirs)
   for _ in 0..2 {
     before = copy mine
@@ -217,8 +217,7 @@ test "ticks survive a pick, a stroke that changes nothing, and another tab's wor
   tick(tab, "Bellac")
   tab.click(css(".tract b", text: "Land east of Lunel"))
   stroke(tab, [(0, 0)])
-  other = open_tab(link_to(sealed).replace("merrow", "oxbow"))
-  other.visit(link_to(theirs).replace("merrow", "oxbow"))
-  other.click("Compare")
+  other = open_proposal(sealed, on: :oxbow)
+  compare(other, theirs, on: :oxbow)
   expect count_ticks(tab) == 1 and tab.is_checked(tick_box("Bellac"))
 }

@@ -4,7 +4,7 @@ import ./atlas/atlas { Frontier }
 import ./atlas/settlements { flip, sealed, theirs }
 import ./rules/helpers { chessboard }
 import ./rules/territory { Country }
-import ./tests/helpers/links { compare, link_to, open_comparison }
+import ./tests/helpers/links { compare, link_to, open_comparison, open_proposal }
 import ./tests/helpers/map { cells_in, start_over, stroke }
 import ./tests/helpers/offer_tab { listed_tracts }
 import ./words/gazetteer
@@ -35,9 +35,8 @@ test "Compare keeps my proposal, and lists the tracts from it to theirs" {
 test "the list is the same as a plain one that's made another way, on each sheet" {
   frontier = each(Frontier.merrow, Frontier.oxbow, Frontier.wager)
   mine = flip(frontier.sheet().old_owners, [(0, 0)])
-  tab = open_tab(link_to(mine).replace("merrow", frontier.name))
-  tab.visit(link_to(theirs).replace("merrow", frontier.name))
-  tab.click("Compare")
+  tab = open_proposal(mine, on: frontier)
+  compare(tab, theirs, on: frontier)
   expected = gazetteer.tracts_on(frontier.sheet(), mine, theirs).map(it => {
     "{it.name} to {it.to} {it.cells.size} {it.farms} {it.residents.with_commas()}"
   })
@@ -53,7 +52,7 @@ test "the list is the same as a plain one that's made another way, on each sheet
 }
 
 test "thousands of residents are written with a comma, and their row fits a phone" {
-  tab = open_tab(link_to(sealed))
+  tab = open_proposal(sealed)
   tab.resize(360, 640)
   compare(tab, List.filled(704, Country.aldory))
   expect listed_tracts(tab) == ["Montbrev to Aldory 346 31 4,026"]
@@ -61,7 +60,7 @@ test "thousands of residents are written with a comma, and their row fits a phon
 }
 
 test "the list follows my painting, until it matches the offer" {
-  tab = open_tab(link_to(sealed))
+  tab = open_proposal(sealed)
   compare(tab, flip(sealed, [(12, 6), (13, 6)]))
   stroke(tab, [(12, 6)])
   expect listed_tracts(tab) == ["Land north of Vauclair to Aldory 1 0 0"]
@@ -104,7 +103,7 @@ test "an offer stays on its own sheet through a reload, Start over and Undo, unt
 }
 
 test "another Compare replaces the offer, and neither that nor putting it away saves a proposal" {
-  tab = open_tab(link_to(sealed))
+  tab = open_proposal(sealed)
   proposals = tab.stored(:unsent, "proposals") else panic("the proposal was saved")
   for offered in [theirs, chessboard()] { compare(tab, offered) }
   expect summary(tab) == "352 tracts, 352 km² in all"
@@ -114,8 +113,8 @@ test "another Compare replaces the offer, and neither that nor putting it away s
 
 test "putting one sheet's offer away leaves another's, which outlasts a crash" {
   tab = open_comparison()
-  for owners in [sealed, theirs] { tab.visit(link_to(owners).replace("merrow", "oxbow")) }
-  tab.click("Compare")
+  tab.visit(link_to(sealed, on: :oxbow))
+  compare(tab, theirs, on: :oxbow)
   tab.click("Put it away")
   for key in tab.stored_keys(:local) { tab.store(:local, key, none, is_heard: false) }
   tab.visit("/")

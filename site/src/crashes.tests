@@ -3,7 +3,7 @@ import test_tabs { BrowserTab, css, open_tab, wait }
 import ./atlas/merrow
 import ./atlas/settlements { sealed, theirs }
 import ./rules/territory
-import ./tests/helpers/links { link_to }
+import ./tests/helpers/links { link_to, open_proposal }
 import ./tests/helpers/map { ceded_by, changes_from, painting, start_over, stroke }
 
 with test_tabs
@@ -82,7 +82,7 @@ test "whatever a crash took and left, a link is opened or asked about, and no wo
 }
 
 test "another tab's later work doesn't bring back a link that has been opened" {
-  first = open_tab(link_to(theirs))
+  first = open_proposal(theirs)
   wait(each(0s, 1h))
   second = open_tab("/")
   if each(true, false) { start_over(second) } else { stroke(second, [(30, 20)]) }
@@ -91,7 +91,7 @@ test "another tab's later work doesn't bring back a link that has been opened" {
 }
 
 test "a link asks even if the recovered work has no date, or the clock has since been put back" {
-  tab = open_tab(link_to(theirs))
+  tab = open_proposal(theirs)
   date = each("", `,"saved_at":"2099-01-01T00:00:00.000Z"`)
   drawing = territory.write(sealed)
   tab.store(
@@ -103,7 +103,7 @@ test "a link asks even if the recovered work has no date, or the clock has since
 }
 
 test "erasing the site's data doesn't bring back a link that has been opened" {
-  tab = open_tab(link_to(theirs))
+  tab = open_proposal(theirs)
   tab.store(:unsent, "proposals", none)
   expect changes_from(tab, merrow.map.old_owners) == [] and tab.stored(:unsent, "proposals") is none
 }

@@ -3,19 +3,16 @@ import random
 import test_tabs { BrowserTab, css, wait }
 import ./atlas/merrow
 import ./atlas/settlements { sealed, theirs }
-import ./tests/helpers/devices { Device, middle_of, place_of }
+import ./tests/helpers/devices { Device, laptop, middle_of, place_of, small_phone }
 import ./tests/helpers/links { link_to }
 import ./tests/helpers/map { changes_from }
 import ./tests/helpers/offer_tab { listed_tracts, ticked_tracts }
 
 with test_tabs
 
-const laptop = Device { width: 1280, height: 800 }
-const phone = Device { width: 360, height: 640, has_touch: true }
-
 test "a double press on an answer to a link doesn't paint, and a press a second later does" {
   set_time_limit(120s)
-  device = each(laptop, phone)
+  device = each(laptop, small_phone)
   (answer, kept) = each(("Compare", sealed), ("Keep mine", sealed), ("Open it", theirs))
   tab = device.open(link_to(sealed))
   tab.visit(link_to(theirs))
@@ -33,7 +30,7 @@ test "a double press on an answer to a link doesn't paint, and a press a second 
 
 test "a double press on an answer to Start over hands nothing over" {
   set_time_limit(120s)
-  device = each(laptop, phone)
+  device = each(laptop, small_phone)
   tab = device.open(link_to(sealed))
   for button in ["Hand over", "Start over"] { device.press(tab, button) }
   device.double_press(tab, "Keep it")
@@ -80,7 +77,7 @@ fn outcome(device: Device, tab: BrowserTab, points: [(F64, F64)]) -> Outcome {
 
 test "on each button of each dialog, quick presses that slip a little do just what one press does" {
   set_time_limit(180s)
-  (device, dialog) = (each(laptop, phone), Dialog.all[each(0..Dialog.all.size)])
+  (device, dialog) = (each(laptop, small_phone), Dialog.all[each(0..Dialog.all.size)])
   tab = device.open("/")
   var rng = random.new(Int(dialog))
   open(tab, dialog)

@@ -1,12 +1,12 @@
 // A figure has its thousands marked, and stays on one line with its km or km².
 import test_tabs { BrowserTab, css, open_tab, role }
 import ./atlas/settlements { cut_off, sealed, theirs }
-import ./tests/helpers/links { compare, link_to }
+import ./tests/helpers/links { compare, link_to, link_with, open_proposal }
 
 with test_tabs
 
 // Its border winds up and down the whole map, in one line.
-const winding = "/?sheet=merrow&offer=00000001{"2aaaaaab55555555".repeat(10)}ffffffff"
+const winding = link_with("00000001{"2aaaaaab55555555".repeat(10)}ffffffff")
 
 test "a line's title has a comma in its length, in the walk, the treaty and its download" {
   set_time_limit(120s)
@@ -21,7 +21,7 @@ test "a line's title has a comma in its length, in the walk, the treaty and its 
 }
 
 test "the treaty keeps 7 with its km² on a phone, and its download has a plain space" {
-  tab = open_tab(link_to(sealed))
+  tab = open_proposal(sealed)
   tab.resize(360, 640)
   tab.click("Treaty")
   expect tab.count(css(".clause", showing: "Land north of Bellac passes to Aldory: 7\u{a0}km²"))

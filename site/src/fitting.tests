@@ -1,14 +1,12 @@
 // Each name can be read in full, with nothing cut off or scrolling sideways.
-import test_tabs { BrowserTab, css, open_tab, role, wait }
+import test_tabs { BrowserTab, css, role, wait }
 import ./atlas/settlements { flip }
 import ./atlas/wager
 import ./rules/helpers { at, rings }
 import ./rules/territory { Territory }
-import ./tests/helpers/links { link_to, open_comparison }
+import ./tests/helpers/links { compare, open_comparison, open_proposal }
 
 with test_tabs
-
-fn on_wager(owners: Territory) -> Text { link_to(owners).replace("merrow", "wager") }
 
 // The papers are at their narrowest in these windows.
 const widths = [360, 992]
@@ -43,7 +41,7 @@ test "the longest names fit the Enclaves tab, however deeply they're nested" {
     (wager.map.old_owners, "Land south of Trumpington"),
     (deepest(), "Land south of Trumpington (19 E, 11 N)"),
   )
-  tab = open_tab(on_wager(owners))
+  tab = open_proposal(owners, on: :wager)
   tab.click(role(:tab, "Enclaves"))
   expect tab.texts(css(".piece b")).has(name)
   expect_to_fit(tab, "[role=treeitem]", ".piece")
@@ -51,7 +49,7 @@ test "the longest names fit the Enclaves tab, however deeply they're nested" {
 
 test "they fit the walk and the treaty" {
   set_time_limit(120s)
-  tab = open_tab(on_wager(deepest()))
+  tab = open_proposal(deepest(), on: :wager)
   tab.click(role(:tab, "Walk"))
   expect tab.texts(css(".passage h3")).has("Round Land south of Trumpington (19 E, 11 N), 4 km")
   for width in widths {
@@ -70,9 +68,8 @@ test "each of the offer's five tracts fits its cell" {
 
 test "so do the longest names of tracts" {
   mine = flip(wager.map.old_owners, [(0, 0)])
-  tab = open_tab(on_wager(mine))
-  tab.visit(on_wager(flip(mine, [(19, 4), (19, 9), (20, 10)])))
-  tab.click("Compare")
+  tab = open_proposal(mine, on: :wager)
+  compare(tab, flip(mine, [(19, 4), (19, 9), (20, 10)]), on: :wager)
   expect tab.texts(css(".tract b")) == [
     "Land north of Trumpington",
     "Land south of Trumpington (19 E, 12 N)",

@@ -1,9 +1,9 @@
 // The map holds still under a press, so that the press acts only on what it pointed at.
 import test_tabs { BrowserTab, css, role, wait }
 import ./atlas/merrow
-import ./atlas/settlements { sealed, theirs }
-import ./tests/helpers/devices { Device, place_of, scroll }
-import ./tests/helpers/links { compare, link_to }
+import ./atlas/settlements { sealed }
+import ./tests/helpers/devices { Device, laptop, place_of, scroll }
+import ./tests/helpers/links { link_to, open_comparison }
 import ./tests/helpers/map { changes_from, sorel, start_over }
 
 with test_tabs
@@ -43,8 +43,7 @@ test "there, a press with a brush that slips by a pixel paints one cell" {
 
 test "there, a double tap on a tab opens it and paints nothing" {
   device = Device { width: 820, height: 1180, has_touch: true }
-  tab = device.open(link_to(sealed))
-  compare(tab, theirs)
+  tab = open_comparison(device: device)
   tab.click("Brevia")
   scroll_to_end(tab)
   device.double_press(tab, role(:tab, "Enclaves"))
@@ -59,8 +58,7 @@ const windows = [
 test "in any window, however it's scrolled, neither painting nor turning the papers moves the map" {
   set_time_limit(180s)
   (width, height) = windows[each(0..windows.size)]
-  tab = Device { width, height }.open(link_to(sealed))
-  compare(tab, theirs)
+  tab = open_comparison(device: Device { width, height })
   start_over(tab)
   for pixels in [40.0, 200.0, 5000.0] {
     for paper in ["Exchange", "Enclaves", "Roads", "Walk", "Offer"] {
@@ -82,10 +80,8 @@ test "in any window, however it's scrolled, neither painting nor turning the pap
 
 test "nor does Walk it move the map under a press that's held" {
   set_time_limit(120s)
-  (device, is_zoomed) = each(
-    (Device { width: 1280, height: 800 }, true),
-    (Device { width: 800, height: 1280, has_touch: true }, false),
-  )
+  (device, is_zoomed) =
+    each((laptop, true), (Device { width: 800, height: 1280, has_touch: true }, false))
   tab = device.open("/")
   if is_zoomed { tab.click("Zoom in") }
   tab.click(role(:tab, "Walk"))

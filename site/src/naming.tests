@@ -1,7 +1,7 @@
 // Land with no village is named after the nearest one, in each paper and in the treaty.
 import test_tabs { BrowserTab, css, open_tab, role }
 import ./atlas/settlements { theirs }
-import ./tests/helpers/links { link_to }
+import ./tests/helpers/links { open_proposal }
 import ./tests/helpers/map { cells_in, stroke }
 
 with test_tabs
@@ -83,7 +83,7 @@ test "a scrap is named after the nearest village" {
 }
 
 test "so is a tract in the treaty, on the page and in the download" {
-  expect_in_treaty(open_tab(link_to(theirs)), [
+  expect_in_treaty(open_proposal(theirs), [
     "Land west of Vauclair passes to Aldory: 8 km², 1 farm and 6 residents.",
   ])
 }

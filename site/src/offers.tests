@@ -1,4 +1,5 @@
 import test_tabs { open_tab }
+import ./tests/helpers/links { link_with }
 import ./tests/helpers/map { ceded_by, stroke }
 
 with test_tabs
@@ -35,7 +36,7 @@ test "a link asks before it replaces someone's own work" {
 }
 
 test "a link that was cut short changes nothing" {
-  tab = open_tab("/?sheet=oxbow&offer=00ff")
+  tab = open_tab(link_with("00ff", on: :oxbow))
   expect tab.is_visible("That link is damaged, so its proposal wasn't opened.")
   expect tab.is_disabled("Start over")
 }

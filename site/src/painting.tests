@@ -2,8 +2,7 @@ import random
 import test_tabs { css, open_tab, wait }
 import ./atlas/settlements { sealed }
 import ./rules/helpers { sketch }
-import ./rules/link_code
-import ./tests/helpers/links { link_to }
+import ./tests/helpers/links { link_to, open_proposal }
 import ./tests/helpers/map { ceded_by, cells_in, point, start_over, stroke }
 
 with test_tabs
@@ -75,7 +74,7 @@ fn clearance(cell: (Int, Int), from: (Int, Int), to: (Int, Int)) -> Int {
 
 test "a stroke paints just the cells under its path, wherever that goes" {
   set_time_limit(120s)
-  tab = open_tab("/?sheet=merrow&offer={link_code.write(sketch([]))}")
+  tab = open_proposal(sketch([]))
   var rng = random.new(1)
   for _ in 0..25 {
     var path: List<(Int, Int)> = [(rng.below(34) - 1, rng.below(24) - 1)]

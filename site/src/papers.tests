@@ -2,7 +2,7 @@
 import test_tabs { css, in_row, open_tab, role }
 import ./atlas/atlas { Frontier }
 import ./rules/helpers { rings }
-import ./rules/link_code
+import ./tests/helpers/links { open_proposal }
 import ./tests/helpers/map { cells_in, hand_over, hand_over_enclaves, stroke }
 import ./words/gazetteer
 
@@ -51,7 +51,7 @@ test "the list has each enclave at its own depth, on the other sheets and in ten
     (Frontier.wager, Frontier.wager.sheet().old_owners),
     (Frontier.merrow, rings()),
   )
-  tab = open_tab("/?sheet={frontier.name}&offer={link_code.write(owners)}")
+  tab = open_proposal(owners, on: frontier)
   tab.click(role(:tab, "Enclaves"))
   entries = gazetteer.enclaves_on(frontier.sheet(), owners)
   for depth in 1..=11 {

@@ -3,13 +3,11 @@ import random
 import test_tabs { BrowserTab, css, wait }
 import ./atlas/merrow
 import ./atlas/settlements { sealed }
-import ./tests/helpers/devices { Device, place_of }
+import ./tests/helpers/devices { phone, place_of }
 import ./tests/helpers/links { link_to }
 import ./tests/helpers/map { changes_from, sorel, start_over }
 
 with test_tabs
-
-const phone = Device { width: 390, height: 844, has_touch: true }
 
 // Puts a finger on 20 E, 8 N and another 40 pixels from it, spreads them, and lifts them in turn.
 fn pinch(tab: BrowserTab, first_up: Int) {

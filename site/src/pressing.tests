@@ -1,26 +1,20 @@
 // One click or tap on a row that's in view acts on that row, however the papers are scrolled.
 import test_tabs { BoundingBox, BrowserTab, css, role, wait }
-import ./atlas/settlements { sealed, theirs }
+import ./atlas/settlements { sealed }
 import ./rules/helpers { chessboard }
 import ./tests/helpers/devices { Device, scroll }
-import ./tests/helpers/links { compare, link_to }
+import ./tests/helpers/links { compare, link_to, open_comparison }
 import ./tests/helpers/map { cells_in }
 import ./tests/helpers/offer_tab { terms_under, tick_box, ticked_tracts }
 
 with test_tabs
-
-fn open_offer(device: Device) -> BrowserTab {
-  tab = device.open(link_to(sealed))
-  compare(tab, theirs)
-  tab
-}
 
 fn name_of(tract: Str) -> Text { css(".tract b", text: tract) }
 
 test "in a scrolled tab, one click ticks a tract and moves nothing, and the keys go on from there" {
   set_time_limit(120s)
   device = each(Device { width: 1366, height: 650 }, Device { width: 992, height: 700 })
-  tab = open_offer(device)
+  tab = open_comparison(device: device)
   scroll(tab, ".paper header", each(80.0, 130.0))
   before = tab.bounding_box(name_of("Land east of Lunel"))
   device.press(tab, tick_box("Land east of Lunel"))
@@ -42,7 +36,7 @@ fn shows_first_row(device: Device, tab: BrowserTab) -> Bool {
 
 test "after a click on another row's box, Space and Enter don't act on a row that's out of sight" {
   device = Device { width: 1366, height: 650 }
-  tab = open_offer(device)
+  tab = open_comparison(device: device)
   scroll(tab, ".paper header", 130.0)
   device.press(tab, tick_box("Land east of Lunel"))
   expect not shows_first_row(device, tab)
@@ -54,7 +48,7 @@ test "after a click on another row's box, Space and Enter don't act on a row tha
 
 test "in a scrolled tab, one click on a name picks its tract" {
   device = Device { width: 1280, height: 720 }
-  tab = open_offer(device)
+  tab = open_comparison(device: device)
   scroll(tab, ".paper header", 100.0)
   device.press(tab, name_of("Land south of Lunel"))
   expect tab.count(css(".spotlight")) == 1 and ticked_tracts(tab) == []
@@ -63,7 +57,7 @@ test "in a scrolled tab, one click on a name picks its tract" {
 
 test "one click still ticks after Tick none" {
   device = Device { width: 1280, height: 720 }
-  tab = open_offer(device)
+  tab = open_comparison(device: device)
   tab.click(tick_box("Land east of Lunel"))
   tab.click("Tick none")
   scroll(tab, ".paper header", 100.0)
@@ -80,7 +74,7 @@ test "one tap ticks or picks a tract while the end of the list is below the scre
   set_time_limit(120s)
   (width, height) = each((360, 640), (768, 1024))
   device = Device { width, height, has_touch: true }
-  tab = open_offer(device)
+  tab = open_comparison(device: device)
   tab.visit("/")
   tab.tap(role(:tab, "Offer"))
   row = bellac_row(tab)
@@ -116,7 +110,7 @@ test "one tap ticks a box that's more than half hidden under the list's headings
 
 test "in a tab that's scrolled to its end, unticking doesn't move the list" {
   device = Device { width: 1020, height: 900 }
-  tab = open_offer(device)
+  tab = open_comparison(device: device)
   tab.click(tick_box("Bellac"))
   tab.click(tick_box("Land south of Lunel"))
   tab.click(tick_box("Bellac"))

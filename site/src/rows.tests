@@ -1,11 +1,11 @@
 // In every paper and window, one click or tap on a row that's in view acts on that row, once.
 import random
-import test_tabs { BoundingBox, BrowserTab, css, open_tab, role, wait }
+import test_tabs { BoundingBox, BrowserTab, css, role, wait }
 import ./atlas/merrow
 import ./atlas/settlements { flip, sealed, theirs }
 import ./rules/helpers { chessboard, sketch }
 import ./tests/helpers/devices { Device, devices, scroll }
-import ./tests/helpers/links { compare, link_to }
+import ./tests/helpers/links { compare, link_to, open_proposal }
 
 with test_tabs
 
@@ -99,7 +99,7 @@ test "wherever the list, the tab and the page are scrolled to, a press acts on j
 
 test "at any width, ticks don't change the height of what's in the Offer tab" {
   set_time_limit(180s)
-  tab = open_tab(link_to(sealed))
+  tab = open_proposal(sealed)
   compare(tab, each(theirs, sketch([]), chessboard()))
   var heights = List<List<F64>>()
   for button in ["Tick all", "Tick none"] {

@@ -1,18 +1,14 @@
 import test_tabs { BrowserTab, css, open_tab, role, wait }
 import ./atlas/settlements { cut_off, flip }
 import ./rules/helpers { chessboard }
-import ./rules/link_code
 import ./rules/territory { Territory }
+import ./tests/helpers/links { open_proposal }
 import ./tests/helpers/map { cells_in, stroke }
 
 with test_tabs
 
-fn open_merrow(owners: Territory) -> BrowserTab {
-  open_tab("/?sheet=merrow&offer={link_code.write(owners)}")
-}
-
 test "nobody signs while land is cut off" {
-  tab = open_merrow(each(cut_off, flip(cut_off, [(8, 11)])))
+  tab = open_proposal(each(cut_off, flip(cut_off, [(8, 11)])))
   expect not tab.is_visible("Both governments agree!")
   tab.click("Treaty")
   expect tab.texts(css("dialog h2")) == ["Draft treaty of the Vale of Merrow"]
@@ -28,7 +24,7 @@ test "no old border has a scrap" {
 }
 
 fn open_scraps(owners: Territory) -> BrowserTab {
-  tab = open_merrow(owners)
+  tab = open_proposal(owners)
   tab.click(css(".term", showing: "Cut-off scraps"))
   tab
 }

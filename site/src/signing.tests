@@ -2,7 +2,7 @@ import test_tabs { css, open_tab }
 import ./atlas/merrow
 import ./atlas/settlements { sealed }
 import ./rules/helpers { dots }
-import ./rules/link_code
+import ./tests/helpers/links { link_to, open_proposal }
 import ./tests/helpers/map { cells_in, hand_over, settle_merrow }
 import ./words/gazetteer
 import ./words/walker
@@ -42,7 +42,7 @@ test "the walk in a downloaded treaty retraces the border" {
 }
 
 test "the treaty on the page lists all 150 enclaves, and the download says just the same" {
-  tab = open_tab("/?sheet=merrow&offer={link_code.write(dots())}")
+  tab = open_proposal(dots())
   tab.click("Treaty")
   shown = tab.texts(css("dialog article :is(h2, h3, p)"))
   expect shown.filter(it => it.contains("surrounded"))
@@ -71,7 +71,7 @@ test "the treaty is sealed for just as long as every term is met" {
 test "the treaty's map has the old border, the ceded land and a key, in print too" {
   tab = open_tab("/")
   old_border = tab.attribute(css(".border"), "d")
-  tab.visit("/?sheet=merrow&offer={link_code.write(sealed)}")
+  tab.visit(link_to(sealed))
   tab.click("Treaty")
   tab.set_printing(each(false, true))
   expect tab.attribute(css("dialog .old-border"), "d") == old_border

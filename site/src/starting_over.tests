@@ -1,21 +1,19 @@
-import test_tabs { BrowserTab, css, open_tab }
+import test_tabs { css }
 import ./atlas/settlements { sealed }
-import ./rules/link_code
+import ./tests/helpers/links { open_proposal }
 import ./tests/helpers/map { ceded_by, start_over, stroke }
 
 with test_tabs
 
-fn open_sealed() -> BrowserTab { open_tab("/?sheet=merrow&offer={link_code.write(sealed)}") }
-
 test "a press of Start over and a reload don't lose the proposal" {
-  tab = open_sealed()
+  tab = open_proposal(sealed)
   tab.click("Start over")
   tab.reload()
   expect tab.is_visible("See it sealed")
 }
 
 test "declining changes nothing, and nor does Escape or a second Enter" {
-  tab = open_sealed()
+  tab = open_proposal(sealed)
   tab.press_in("Start over", "enter")
   expect tab.is_visible("Start over from the old border?")
   answer = each("Keep it", "escape", "enter")
@@ -26,7 +24,7 @@ test "declining changes nothing, and nor does Escape or a second Enter" {
 }
 
 test "accepting brings the old border back, in one step that Undo takes back" {
-  tab = open_sealed()
+  tab = open_proposal(sealed)
   tab.reload()
   start_over(tab)
   expect ceded_by(tab, "aldory") == [] and ceded_by(tab, "brevia") == []
@@ -35,7 +33,7 @@ test "accepting brings the old border back, in one step that Undo takes back" {
 }
 
 test "the question isn't carried to another sheet" {
-  tab = open_sealed()
+  tab = open_proposal(sealed)
   tab.click("Oxbow Meadows")
   stroke(tab, [(0, 21)])
   tab.click("Start over")
@@ -46,7 +44,7 @@ test "the question isn't carried to another sheet" {
 test "no control changes a saved proposal at one click, or at a double click" {
   set_time_limit(180s)
   is_double = each(false, true)
-  tab = open_sealed()
+  tab = open_proposal(sealed)
   tab.reload()
   saved = tab.stored(:unsent, "proposals") else panic("the offer was saved")
   controls = tab.bounding_boxes(css("a, button, input"))

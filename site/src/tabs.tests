@@ -69,13 +69,13 @@ test "a sheet's steps can be undone and redone until another tab changes that sh
 
 test "another tab's save drops a stroke just if it's to the same sheet" {
   set_time_limit(120s)
-  (mine, theirs) = (each("merrow", "wager"), each("merrow", "wager"))
-  (first, second) = (open_tab("/?sheet={mine}"), open_tab("/?sheet={theirs}"))
+  (mine, other) = (each("merrow", "wager"), each("merrow", "wager"))
+  (first, second) = (open_tab("/?sheet={mine}"), open_tab("/?sheet={other}"))
   stroke(first, [(18, 21)])
   first.reload()
   point(first, 20, 21)
   first.pointer_down()
   stroke(second, [(22, 21)])
   first.pointer_up()
-  expect ceded_by(first, "brevia") == [(18, 21), (if mine == theirs { 22 } else { 20 }, 21)]
+  expect ceded_by(first, "brevia") == [(18, 21), (if mine == other { 22 } else { 20 }, 21)]
 }

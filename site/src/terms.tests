@@ -1,6 +1,6 @@
-import test_tabs { BrowserTab, css, open_tab }
+import test_tabs { css, open_tab }
 import ./atlas/settlements { flip, sealed }
-import ./rules/link_code
+import ./tests/helpers/links { open_proposal }
 import ./tests/helpers/map { hand_over, settle_merrow, stroke }
 
 with test_tabs
@@ -68,13 +68,9 @@ test "nobody signs while Aldory is too far ahead in land, or in farms" {
   expect tab.count(css(".seal")) == 0
 }
 
-// Opens the border that `settle_merrow` paints, with these cells given to the other country.
-fn open_settlement_but(flipped: [(Int, Int)]) -> BrowserTab {
-  open_tab("/?sheet=merrow&offer={link_code.write(flip(sealed, flipped))}")
-}
-
+// Opens the sealed proposal, with these cells given to the other country.
 fn expect_sole_objection(flipped: [(Int, Int)], term: Str, name: Str, paper: Str) {
-  tab = open_settlement_but(flipped)
+  tab = open_proposal(flip(sealed, flipped))
   expect tab.texts(css(".term:not(.met)")) == [term]
   expect not tab.is_visible("Both governments agree!")
   tab.click(css(".term:not(.met)"))
@@ -85,7 +81,7 @@ fn expect_sole_objection(flipped: [(Int, Int)], term: Str, name: Str, paper: Str
 }
 
 test "with no objection, both governments agree" {
-  expect open_settlement_but([]).is_visible("Both governments agree!")
+  expect open_proposal(sealed).is_visible("Both governments agree!")
 }
 
 // Giving this cell away saves two markers, which leaves enough to go round another.
@@ -100,7 +96,7 @@ test "one scrap is enough to stop the treaty" {
 }
 
 test "a lone cell at the frame is no objection if its country held it before" {
-  tab = open_settlement_but([(31, 0)])
+  tab = open_proposal(flip(sealed, [(31, 0)]))
   expect tab.texts(css(".term"))[6] == "Markers 30 Met: at most 30"
   tab.click("See it sealed")
   expect tab.count(css(".seal")) == 2

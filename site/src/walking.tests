@@ -3,7 +3,7 @@ import ./atlas/merrow
 import ./atlas/settlements { sealed }
 import ./rules/helpers { at, chessboard, tangle }
 import ./rules/territory { Territory }
-import ./tests/helpers/links { link_to }
+import ./tests/helpers/links { link_to, open_proposal }
 import ./tests/helpers/map { hand_over, hand_over_enclaves, stroke }
 import ./words/walker
 
@@ -54,7 +54,7 @@ test "no village's name is under a numbered marker or another name, on the map o
 const numbered_maps = [("#map", "Walk"), ("dialog", "Treaty")]
 
 test "in the sealed treaty, marker 1 doesn't cover the frame's 10, and its neighbors stay" {
-  tab = open_tab(link_to(sealed))
+  tab = open_proposal(sealed)
   for (drawing, button) in numbered_maps {
     tab.click(css("button", text: button))
     for (number, place) in [("1", "translate(400 880)"), ("27", "translate(1280 160)")] {
@@ -70,7 +70,7 @@ test "in the sealed treaty, marker 1 doesn't cover the frame's 10, and its neigh
 
 test "a grid number is left out just where a numbered marker would overlap it" {
   set_time_limit(120s)
-  tab = open_tab(link_to(each(sealed, chessboard(), tangle(3), tangle(6), tangle(8))))
+  tab = open_proposal(each(sealed, chessboard(), tangle(3), tangle(6), tangle(8)))
   places = tab.bounding_boxes(css("#map .frame text"))
   numbers = tab.texts(css("#map .frame text"))
   expect numbers.size == 2 * 17 + 2 * 12

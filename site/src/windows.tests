@@ -1,11 +1,10 @@
 // The map stays in view while the papers are used, in any window of at least 360 by 640.
 import test_tabs { BrowserTab, css, role, wait }
 import ./atlas/merrow
-import ./atlas/settlements { flip, sealed, theirs }
+import ./atlas/settlements { flip, sealed }
 import ./rules/helpers { chessboard }
-import ./rules/link_code
-import ./tests/helpers/devices { Device, devices }
-import ./tests/helpers/links { compare, link_to }
+import ./tests/helpers/devices { Device, devices, small_phone }
+import ./tests/helpers/links { compare, link_to, open_comparison }
 import ./tests/helpers/map { cells_in }
 import ./tests/helpers/offer_tab { tick_box }
 
@@ -38,7 +37,7 @@ test "in any window, the map stays in view for each kind of pick, and with each 
   set_time_limit(180s)
   device = devices()[each(0..devices().size)]
   with_scrap = flip(merrow.map.old_owners, [(31, 21)])
-  tab = device.open("/?sheet=merrow&offer={link_code.write(with_scrap)}")
+  tab = device.open(link_to(with_scrap))
   for (paper, row) in [
     ("Enclaves", css(".piece b", text: "Sorel")),
     ("Enclaves", css(".piece b", text: "Land east of Farthing")),
@@ -65,7 +64,7 @@ test "in any window, the map stays in view for each kind of pick, and with each 
 test "the keys reach each end of 652 scraps, with neither the row nor the map hidden" {
   set_time_limit(180s)
   device = Device { width: each(360, 900, 992), height: 640 }
-  tab = device.open("/?sheet=merrow&offer={link_code.write(chessboard())}")
+  tab = device.open(link_to(chessboard()))
   tab.click(role(:tab, "Enclaves"))
   for (key, name) in [
     ("end", "Land east of Farthing (31 E, 0 N)"),
@@ -81,10 +80,8 @@ test "the keys reach each end of 652 scraps, with neither the row nor the map hi
 
 test "Compare brings its tab into view, which fits its panel, and a tract is picked with the map in view" {
   set_time_limit(120s)
-  device =
-    each(Device { width: 360, height: 640, has_touch: true }, Device { width: 992, height: 700 })
-  tab = device.open(link_to(sealed))
-  compare(tab, theirs)
+  device = each(small_phone, Device { width: 992, height: 700 })
+  tab = open_comparison(device: device)
   wait(1s)
   (map, tabs) = (tab.bounding_box(css(".sheet")), tab.bounding_box(css(`[role="tablist"]`)))
   expect device.shows(tabs) and not map.overlaps(tabs)

@@ -4,6 +4,11 @@ import test_tabs { BoundingBox, BrowserTab, css, open_blank_tab, wait }
 
 pub data Device { width: Int, height: Int, has_touch: Bool = false }
 
+// This is the window that `open_tab` gives.
+pub const laptop = Device { width: 1280, height: 800 }
+pub const phone = Device { width: 390, height: 844, has_touch: true }
+pub const small_phone = Device { width: 360, height: 640, has_touch: true }
+
 pub fn Device.open(self, address: Str) -> BrowserTab {
   tab = open_blank_tab()
   if @has_touch { tab.add_touch_screen() }
