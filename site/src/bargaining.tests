@@ -4,10 +4,11 @@ import test_tabs { BrowserTab, css, open_tab, role }
 import ./atlas/merrow
 import ./atlas/settlements { flip, sealed, theirs }
 import ./rules/grid { all_cells }
-import ./rules/territory { Country, Territory }
+import ./rules/territory { Country }
 import ./tests/helpers/links { compare, link_to, open_comparison, open_proposal }
-import ./tests/helpers/map { cells_in, point, start_over, stroke }
-import ./tests/helpers/offer_tab { listed_tracts, terms_under, tick_box }
+import ./tests/helpers/map { cells_in, painting, point, start_over, stroke }
+import ./tests/helpers/offer_tab { listed_tracts, terms_under, tick_box, ticked_tracts }
+import ./tests/helpers/saves { save_of }
 import ./words/gazetteer
 
 with test_tabs
@@ -23,18 +24,12 @@ fn terms_under_map(tab: BrowserTab) -> Text {
 }
 
 fn tick(tab: BrowserTab, name: Str) { tab.click(tick_box(name)) }
-fn count_ticks(tab: BrowserTab) -> Int { tab.count(css(".tracts td :checked")) }
-
-fn proposes(tab: BrowserTab, owners: Territory) -> Bool {
-  cells_in(tab, "#map .of-aldory .land").map(((column, row)) => row * 32 + column)
-    == List.filled_by(704, cell => cell).filter(cell => owners[cell] == :aldory)
-}
 
 test "with nothing ticked, With ticked is the same as Mine, and there's nothing to accept" {
   tab = open_comparison()
   if each(false, true) {
     tab.click("Tick all")
-    expect count_ticks(tab) == 5 and terms_under(tab, "With ticked") == their_terms
+    expect ticked_tracts(tab).size == 5 and terms_under(tab, "With ticked") == their_terms
     tab.click("Tick none")
   }
 
@@ -49,11 +44,11 @@ test "a tick changes With ticked alone, and survives a look at the other papers"
   tab.click(role(:tab, "Enclaves"))
   expect tab.is_visible("No enclaves are left.")
   tab.click(role(:tab, "Offer"))
-  expect count_ticks(tab) == 1 and tab.is_checked(tick_box("Land east of Lunel"))
+  expect ticked_tracts(tab) == ["Land east of Lunel"]
   expect terms_under(tab, "With ticked")
     == "1 (unmet), 0, 0, Aldory +5 (unmet), Aldory +2 (unmet), 906, 25"
   expect terms_under(tab, "Mine") == my_terms and terms_under(tab, "Theirs") == their_terms
-  expect terms_under_map(tab) == my_terms and proposes(tab, sealed) and tab.is_disabled("Undo")
+  expect terms_under_map(tab) == my_terms and painting(tab) == sealed and tab.is_disabled("Undo")
   tab.click("Copy a link")
   expect (tab.copied() else "").ends_with(link_to(sealed))
 }
@@ -71,7 +66,7 @@ test "the map marks the ticked tracts while their tab is open, and the treaty's 
   expect cells_in(tab, ".of-aldory .ticked") == [(9, 13), (10, 13), (9, 14), (10, 14), (11, 14)]
   expect count_marked(tab, "ticked") == [5, 19] and count_marked(tab, "offered") == [17, 0]
   expect tab.attribute(css(".of-aldory .tract-outline"), "d") == outlines
-  expect terms_under_map(tab) == my_terms and proposes(tab, sealed)
+  expect terms_under_map(tab) == my_terms and painting(tab) == sealed
 
   tab.click("Treaty")
   expect tab.count(css("dialog .ceded")) == 2 and tab.count(css("dialog .ticked")) == 0
@@ -112,12 +107,12 @@ test "a package is accepted in one step that Undo takes back, even if it breaks 
   expect listed_tracts(tab) == ["Bellac to Aldory 6 1 166"]
 
   tab.press("ctrl+z")
-  expect proposes(tab, sealed) and tab.is_disabled("Undo")
-  expect listed_tracts(tab).size == 5 and count_ticks(tab) == 0
+  expect painting(tab) == sealed and tab.is_disabled("Undo")
+  expect listed_tracts(tab).size == 5 and ticked_tracts(tab) == []
 
   tab.click("Tick all")
   tab.click("Accept ticked")
-  expect proposes(tab, theirs) and tab.is_visible("Your proposal matches the offer.")
+  expect painting(tab) == theirs and tab.is_visible("Your proposal matches the offer.")
   tab.click("Treaty")
   expect tab.texts(css("dialog h2")) == ["Draft treaty of the Vale of Merrow"]
 }
@@ -147,7 +142,7 @@ test "any package changes just the cells that the map marks, and gives the terms
 
     promised = terms_under(tab, "With ticked")
     tab.click("Accept ticked")
-    expect proposes(tab, mine) and terms_under_map(tab) == promised
+    expect painting(tab) == mine and terms_under_map(tab) == promised
   }
 }
 
@@ -155,7 +150,7 @@ test "painting through a ticked tract splits it, and clears the tick" {
   tab = open_comparison()
   tick(tab, "Land north of Vauclair")
   stroke(tab, [(15, 6)])
-  expect count_ticks(tab) == 0 and tab.texts(css(".summary")) == ["6 tracts, 40 km² in all"]
+  expect ticked_tracts(tab) == [] and tab.texts(css(".summary")) == ["6 tracts, 40 km² in all"]
   expect listed_tracts(tab)[2..4]
     == ["Land north of Vauclair to Aldory 3 0 0", "Land south of Highmoor to Aldory 4 0 0"]
 }
@@ -166,9 +161,9 @@ test "accepting in the middle of a stroke keeps the stroke, as a step of its own
   tab.pointer_down()
   for button in ["Tick all", "Accept ticked"] { tab.press_in(button, "enter") }
   tab.pointer_up()
-  expect proposes(tab, theirs)
+  expect painting(tab) == theirs
   tab.click("Undo")
-  expect proposes(tab, flip(sealed, [(20, 20)]))
+  expect painting(tab) == flip(sealed, [(20, 20)])
 }
 
 type Change =
@@ -184,11 +179,7 @@ test "any change of proposal, offer or sheet clears the ticks, even while anothe
   set_time_limit(120s)
   tab = open_tab("/")
   for (key, owners) in [("proposals", sealed), ("offers", theirs)] {
-    tab.store(
-      :unsent,
-      key,
-      `{"drawings":{"merrow":"D","oxbow":"D"}}`.replace("D", territory.write(owners)),
-    )
+    tab.store(:unsent, key, save_of(owners, [:merrow, :oxbow]))
   }
 
   tab.click(role(:tab, "Offer"))
@@ -207,7 +198,7 @@ test "any change of proposal, offer or sheet clears the ticks, even while anothe
   }
 
   tab.click(role(:tab, "Offer"))
-  expect count_ticks(tab) == 0 and tab.is_disabled("Accept ticked")
+  expect ticked_tracts(tab) == [] and tab.is_disabled("Accept ticked")
   expect terms_under(tab, "With ticked") == terms_under_map(tab)
 }
 
@@ -219,5 +210,5 @@ test "ticks survive a pick, a stroke that changes nothing, and another tab's wor
   stroke(tab, [(0, 0)])
   other = open_proposal(sealed, on: :oxbow)
   compare(other, theirs, on: :oxbow)
-  expect count_ticks(tab) == 1 and tab.is_checked(tick_box("Bellac"))
+  expect ticked_tracts(tab) == ["Bellac"]
 }

@@ -2,9 +2,9 @@
 import test_tabs { BrowserTab, css, open_tab, wait }
 import ./atlas/merrow
 import ./atlas/settlements { sealed, theirs }
-import ./rules/territory
 import ./tests/helpers/links { link_to, open_proposal }
 import ./tests/helpers/map { ceded_by, changes_from, painting, start_over, stroke }
+import ./tests/helpers/saves { save_of }
 
 with test_tabs
 
@@ -92,13 +92,8 @@ test "another tab's later work doesn't bring back a link that has been opened" {
 
 test "a link asks even if the recovered work has no date, or the clock has since been put back" {
   tab = open_proposal(theirs)
-  date = each("", `,"saved_at":"2099-01-01T00:00:00.000Z"`)
-  drawing = territory.write(sealed)
-  tab.store(
-    :unsent,
-    "proposals",
-    `{"drawings":{"merrow":"D"}T}`.replace("T", date).replace("D", drawing),
-  )
+  date = each(none, some("2099-01-01T00:00:00.000Z"))
+  tab.store(:unsent, "proposals", save_of(sealed, [:merrow], saved_at: date))
   expect changes_from(tab, sealed) == [] and tab.is_visible("Open it")
 }
 

@@ -1,5 +1,8 @@
 import test_tabs { BrowserTab, TabStorageArea, css, open_blank_tab, open_tab, role }
+import ./atlas/settlements { flip }
+import ./rules/helpers { sketch }
 import ./tests/helpers/map { ceded_by, point, start_over, stroke }
+import ./tests/helpers/saves { save_of }
 
 with test_tabs
 
@@ -87,8 +90,7 @@ test "a stroke outlasts a crash of the browser" {
 
 test "proposals that an earlier version saved are kept, and don't come back after Start over" {
   tab = open_blank_tab()
-  drawing = ".".repeat(703) + "#"
-  tab.store(:local, "proposals", `{"drawings":{"merrow":"D","oxbow":"D"}}`.replace("D", drawing))
+  tab.store(:local, "proposals", save_of(flip(sketch([]), [(31, 21)]), [:merrow, :oxbow]))
   tab.visit("/")
   expect ceded_by(tab, "brevia") == [(31, 21)]
   start_over(tab)

@@ -1,8 +1,8 @@
 // Nothing that's done on one sheet is carried over to the next.
 import test_tabs { BrowserTab, css, open_tab, role }
 import ./rules/helpers { sketch }
-import ./rules/territory
 import ./tests/helpers/map { ceded_by, point }
+import ./tests/helpers/saves { save_of }
 
 with test_tabs
 
@@ -56,9 +56,8 @@ fn begin(activity: Activity, tab: BrowserTab) {
 test "whatever was under way on the last sheet, the next is as it would be in a new tab" {
   set_time_limit(120s)
   activity = Activity.all[each(0..Activity.all.size)]
-  drawing = territory.write(sketch(["", ".#"]))
   tab = open_tab("/")
-  tab.store(:unsent, "proposals", `{"drawings":{"merrow":"D","oxbow":"D"}}`.replace("D", drawing))
+  tab.store(:unsent, "proposals", save_of(sketch(["", ".#"]), [:merrow, :oxbow]))
   tab.click("Oxbow Meadows")
   tab.click(role(:tab, activity.paper))
   begin(activity, tab)

@@ -1,5 +1,5 @@
 import ../atlas/merrow
-import ../rules/helpers { sketch, tangle }
+import ../rules/helpers { chessboard, sketch, tangle }
 import ../rules/territory { Territory }
 import ./walker
 
@@ -16,8 +16,7 @@ test "following the written legs retraces every border edge exactly once" (seed:
 
 test "that holds with no border at all, and on a chessboard, where every edge is one" {
   follow(sketch([]))
-  lines = List.filled_by(rows, row => (if row % 2 == 0 { "#." } else { ".#" }).repeat(16))
-  follow(sketch(lines.map(line => line[..])))
+  follow(chessboard())
 }
 
 test "a loop is named after the enclave inside it, and says that it closes" {
