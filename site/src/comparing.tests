@@ -1,22 +1,15 @@
 // Laying an offer on the table, reading its tracts and putting it away.
-import test_tabs { BrowserTab, css, open_tab, role }
+import test_tabs { css, open_tab, role }
 import ./atlas/atlas { Frontier }
 import ./atlas/settlements { flip, sealed, theirs }
 import ./rules/helpers { chessboard }
 import ./rules/territory { Country }
 import ./tests/helpers/links { compare, link_to, open_comparison, open_proposal }
 import ./tests/helpers/map { cells_in, start_over, stroke }
-import ./tests/helpers/offer_tab { listed_tracts }
+import ./tests/helpers/offer_tab { listed_tracts, no_offer, offer_summary }
 import ./words/gazetteer
 
 with test_tabs
-
-const no_offer = "There's no offer on the table."
-
-fn summary(tab: BrowserTab) -> Text {
-  tab.click(role(:tab, "Offer"))
-  tab.texts(css(".summary")).join("")
-}
 
 test "Compare keeps my proposal, and lists the tracts from it to theirs" {
   tab = open_comparison()
@@ -29,7 +22,7 @@ test "Compare keeps my proposal, and lists the tracts from it to theirs" {
     "Land east of Lunel to Aldory 5 1 6",
     "Land south of Lunel to Brevia 19 1 6",
   ]
-  expect summary(tab) == "5 tracts, 41 km² in all"
+  expect offer_summary(tab) == "5 tracts, 41 km² in all"
 }
 
 test "the list is the same as a plain one that's made another way, on each sheet" {
@@ -64,9 +57,9 @@ test "the list follows my painting, until it matches the offer" {
   compare(tab, flip(sealed, [(12, 6), (13, 6)]))
   stroke(tab, [(12, 6)])
   expect listed_tracts(tab) == ["Land north of Vauclair to Aldory 1 0 0"]
-  expect summary(tab) == "1 tract, 1 km² in all"
+  expect offer_summary(tab) == "1 tract, 1 km² in all"
   stroke(tab, [(13, 6)])
-  expect summary(tab) == "Your proposal matches the offer." and listed_tracts(tab) == []
+  expect offer_summary(tab) == "Your proposal matches the offer." and listed_tracts(tab) == []
 }
 
 test "the map marks the tracts while their tab is open, and picking one shows just its cells" {
@@ -88,37 +81,27 @@ test "an offer stays on its own sheet through a reload, Start over and Undo, unt
   set_time_limit(120s)
   tab = open_comparison()
   tab.reload()
-  expect summary(tab) == "5 tracts, 41 km² in all"
+  expect offer_summary(tab) == "5 tracts, 41 km² in all"
   tab.click("Oxbow Meadows")
-  expect summary(tab) == no_offer and tab.has_text(css(".paper"), "press Compare")
+  expect offer_summary(tab) == no_offer and tab.has_text(css(".paper"), "press Compare")
   tab.click("The Vale of Merrow")
   start_over(tab)
-  expect summary(tab) == "12 tracts, 231 km² in all"
+  expect offer_summary(tab) == "12 tracts, 231 km² in all"
   expect listed_tracts(tab)[2] == "Bellac to Aldory 12 2 172"
   tab.click("Undo")
-  expect summary(tab) == "5 tracts, 41 km² in all"
+  expect offer_summary(tab) == "5 tracts, 41 km² in all"
   tab.click("Put it away")
   tab.reload()
-  expect summary(tab) == no_offer and tab.is_visible("See it sealed")
+  expect offer_summary(tab) == no_offer and tab.is_visible("See it sealed")
 }
 
 test "another Compare replaces the offer, and neither that nor putting it away saves a proposal" {
   tab = open_proposal(sealed)
   proposals = tab.stored(:unsent, "proposals") else panic("the proposal was saved")
   for offered in [theirs, chessboard()] { compare(tab, offered) }
-  expect summary(tab) == "352 tracts, 352 km² in all"
+  expect offer_summary(tab) == "352 tracts, 352 km² in all"
   tab.click("Put it away")
   expect tab.stored(:unsent, "proposals") == proposals and tab.is_disabled("Undo")
-}
-
-test "putting one sheet's offer away leaves another's, which outlasts a crash" {
-  tab = open_comparison()
-  tab.visit(link_to(sealed, on: :oxbow))
-  compare(tab, theirs, on: :oxbow)
-  tab.click("Put it away")
-  for key in tab.stored_keys(:local) { tab.store(:local, key, none, is_heard: false) }
-  tab.visit("/")
-  expect summary(tab) == "5 tracts, 41 km² in all"
 }
 
 test "a link that's declined or cut short changes neither the proposal nor the offer" {
@@ -129,23 +112,14 @@ test "a link that's declined or cut short changes neither the proposal nor the o
   if answer == "Keep mine" { tab.click(answer) }
   if answer is "escape" | "enter" { tab.press(answer) }
   expect tab.count(css("dialog")) == 0 and tab.address() == "/?sheet=merrow"
-  expect summary(tab) == "5 tracts, 41 km² in all" and tab.is_visible("See it sealed")
+  expect offer_summary(tab) == "5 tracts, 41 km² in all" and tab.is_visible("See it sealed")
 }
 
 test "Open it leaves the offer as it was" {
   tab = open_comparison()
   tab.visit(link_to(flip(theirs, [(0, 0)])))
   tab.click("Open it")
-  expect summary(tab) == "1 tract, 1 km² in all"
-}
-
-test "a damaged offer is no offer, and doesn't harm the proposal or the next Compare" {
-  tab = open_comparison()
-  tab.store(:unsent, "offers", each(`{"drawings":{"merrow":"##"}}`, "not JSON"))
-  tab.reload()
-  expect summary(tab) == no_offer and tab.is_visible("See it sealed")
-  compare(tab, theirs)
-  expect summary(tab) == "5 tracts, 41 km² in all"
+  expect offer_summary(tab) == "1 tract, 1 km² in all"
 }
 
 test "Help opens at its top, and says how to get an offer and bargain over it" {

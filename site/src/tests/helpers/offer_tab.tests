@@ -16,3 +16,11 @@ pub fn terms_under(tab: BrowserTab, heading: Str) -> Text {
 pub fn ticked_tracts(tab: BrowserTab) -> List<Text> {
   tab.texts(css(".tracts tr:has(:checked) .tract b"))
 }
+
+pub const no_offer = "There's no offer on the table."
+
+// Opens the tab, and reads its first line.
+pub fn offer_summary(tab: BrowserTab) -> Text {
+  tab.click(role(:tab, "Offer"))
+  tab.texts(css(".summary")).join("")
+}

@@ -1,9 +1,38 @@
-// Two tabs share the saved proposals, and each has its own Undo.
+// Two of the browser's tabs share the saved proposals, and each has its own Undo.
 import random
 import test_tabs { BrowserTab, open_tab }
-import ./tests/helpers/map { ceded_by, point, start_over, stroke }
+import ../helpers/map { ceded_by, point, start_over, stroke }
 
 with test_tabs
+
+test "neither a stroke nor Undo erases what another tab has painted meanwhile" {
+  (first, second) = (open_tab("/"), open_tab("/"))
+  stroke(first, [(20, 0)])
+  point(first, 24, 0)
+  first.pointer_down()
+  stroke(second, [(22, 0)])
+  first.pointer_up()
+  expect ceded_by(first, "brevia") == [(20, 0), (22, 0)] and first.is_disabled("Undo")
+}
+
+test "Undo doesn't erase another tab's work on a sheet that wasn't in view" {
+  (first, second) = (open_tab("/"), open_tab("/"))
+  stroke(first, [(20, 0)])
+  first.click("Oxbow Meadows")
+  stroke(second, [(22, 0)])
+  first.click("The Vale of Merrow")
+  expect ceded_by(first, "brevia") == [(20, 0), (22, 0)] and first.is_disabled("Undo")
+}
+
+test "Start over can still be undone after another tab has painted a different sheet" {
+  (first, second) = (open_tab("/"), open_tab("/?sheet=oxbow"))
+  stroke(first, [(20, 0)])
+  start_over(first)
+  stroke(second, [(0, 21)])
+  expect first.is_enabled("Undo")
+  first.click("Undo")
+  expect ceded_by(first, "brevia") == [(20, 0)]
+}
 
 type Move = paint | start_over | undo | redo | turn_sheet
 

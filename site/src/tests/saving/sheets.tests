@@ -1,10 +1,35 @@
-// Nothing that's done on one sheet is carried over to the next.
+// Each sheet has its own work, and nothing that's done on one is carried over to the next.
 import test_tabs { BrowserTab, css, open_tab, role }
-import ./rules/helpers { sketch }
-import ./tests/helpers/map { ceded_by, point }
-import ./tests/helpers/saves { save_of }
+import ../../rules/helpers { sketch }
+import ../helpers/map { ceded_by, point, stroke }
+import ../helpers/saves { save_of }
 
 with test_tabs
+
+test "each sheet keeps its own proposal and history, and a reload keeps the proposals" {
+  tab = open_tab("/")
+  stroke(tab, [(20, 0)])
+  tab.click("Oxbow Meadows")
+  expect ceded_by(tab, "brevia") == [] and tab.is_disabled("Undo")
+  stroke(tab, [(0, 21)])
+  tab.back()
+  expect ceded_by(tab, "brevia") == [(20, 0)]
+  tab.click("Undo")
+  tab.reload()
+  expect ceded_by(tab, "brevia") == []
+  tab.click("Oxbow Meadows")
+  expect tab.texts(css("h2")) == ["Oxbow Meadows"] and ceded_by(tab, "brevia") == [(0, 21)]
+}
+
+test "going back in the middle of a stroke doesn't carry it to the other sheet" {
+  tab = open_tab("/")
+  tab.click("Oxbow Meadows")
+  point(tab, 0, 21)
+  tab.pointer_down()
+  tab.back()
+  tab.pointer_up()
+  expect ceded_by(tab, "brevia") == [] and ceded_by(tab, "aldory") == []
+}
 
 test "closing a branch on one sheet hides no enclave on another" {
   tab = open_tab("/")

@@ -1,12 +1,36 @@
-// After a crash, a good link is still opened or asked about, and costs no work.
+// A crash costs no work, and a good link is still opened or asked about after one.
 import test_tabs { BrowserTab, css, open_tab, wait }
-import ./atlas/merrow
-import ./atlas/settlements { sealed, theirs }
-import ./tests/helpers/links { link_to, open_proposal }
-import ./tests/helpers/map { ceded_by, changes_from, painting, start_over, stroke }
-import ./tests/helpers/saves { save_of }
+import ../../atlas/merrow
+import ../../atlas/settlements { sealed, theirs }
+import ../helpers/links { compare, link_to, open_comparison, open_proposal }
+import ../helpers/map { ceded_by, changes_from, painting, start_over, stroke }
+import ../helpers/offer_tab { offer_summary }
+import ../helpers/saves { save_of }
 
 with test_tabs
+
+// A browser that's killed can lose its last minute of saves in the area :local.
+fn crash(tab: BrowserTab) {
+  for key in tab.stored_keys(:local) { tab.store(:local, key, none, is_heard: false) }
+  tab.reload()
+}
+
+test "a stroke outlasts a crash of the browser" {
+  tab = open_tab("/")
+  stroke(tab, [(20, 0)])
+  crash(tab)
+  expect ceded_by(tab, "brevia") == [(20, 0)]
+}
+
+test "putting one sheet's offer away leaves another's, which outlasts a crash" {
+  tab = open_comparison()
+  tab.visit(link_to(sealed, on: :oxbow))
+  compare(tab, theirs, on: :oxbow)
+  tab.click("Put it away")
+  crash(tab)
+  tab.visit("/")
+  expect offer_summary(tab) == "5 tracts, 41 km² in all"
+}
 
 // A browser that's killed starts again with older saves, which are `on_disk`. The latest come back
 // a moment after the page opens, in place of anything that it has saved meanwhile.
