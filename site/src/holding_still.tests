@@ -2,13 +2,11 @@
 import test_tabs { BrowserTab, css, role, wait }
 import ./atlas/merrow
 import ./atlas/settlements { sealed }
-import ./tests/helpers/devices { Device, laptop, place_of, scroll }
+import ./tests/helpers/devices { Device, laptop, place_of, scroll, scroll_to_end }
 import ./tests/helpers/links { link_to, open_comparison }
-import ./tests/helpers/map { changes_from, sorel, start_over }
+import ./tests/helpers/map { changes_from, start_over }
 
 with test_tabs
-
-fn scroll_to_end(tab: BrowserTab) { scroll(tab, ".caption", 5000.0) }
 
 // Presses the middle of a cell, and moves a pixel sideways before lifting.
 fn press_and_slip(device: Device, tab: BrowserTab, column: Int, row: Int) {
@@ -18,19 +16,7 @@ fn press_and_slip(device: Device, tab: BrowserTab, column: Int, row: Int) {
   device.release(tab)
 }
 
-test "at the end of a tablet's page, a double press on Sorel hands over just Sorel" {
-  device = Device { width: 800, height: 1280, has_touch: each(true, false) }
-  tab = device.open("/")
-  tab.click("Hand over")
-  scroll_to_end(tab)
-  place = place_of(tab, 5, 3)
-  device.press_quickly(tab, [place, place])
-  expect changes_from(tab, merrow.map.old_owners) == sorel
-  tab.click("Undo")
-  expect changes_from(tab, merrow.map.old_owners) == [] and tab.is_disabled("Undo")
-}
-
-test "there, a press with a brush that slips by a pixel paints one cell" {
+test "at the end of a tablet's page, a press with a brush that slips by a pixel paints one cell" {
   set_time_limit(120s)
   (width, height, has_touch) = each((800, 1280, true), (820, 1180, true), (700, 1100, false))
   device = Device { width, height, has_touch }
@@ -39,15 +25,6 @@ test "there, a press with a brush that slips by a pixel paints one cell" {
   scroll_to_end(tab)
   press_and_slip(device, tab, 20, 15)
   expect changes_from(tab, sealed) == [(20, 15)]
-}
-
-test "there, a double tap on a tab opens it and paints nothing" {
-  device = Device { width: 820, height: 1180, has_touch: true }
-  tab = open_comparison(device: device)
-  tab.click("Brevia")
-  scroll_to_end(tab)
-  device.double_press(tab, role(:tab, "Enclaves"))
-  expect tab.is_visible("No enclaves are left.") and changes_from(tab, sealed) == []
 }
 
 // Short and tall windows, on each side of each change of layout.

@@ -88,12 +88,6 @@ test "a tract that's picked is shown on a zoomed map" {
   expect is_in_view(tab, ".spotlight")
 }
 
-test "with Hand over, the map shows where the keys have got to within a piece" {
-  tab = open_tab("/")
-  for key in ["h", "right"] { tab.press_in(css("#map"), key) }
-  expect tab.count(css("#map path[d='M680 440h40v40h-40z']")) == 1
-}
-
 test "the cursor's cell is drawn and in view all round the map, with any tool and zoom" {
   set_time_limit(180s)
   tab = open_zoomed()

@@ -99,3 +99,4 @@ pub fn place_of(tab: BrowserTab, column: Int, row: Int) -> (F64, F64) {
 }
 
 pub fn scroll(tab: BrowserTab, over: Str, pixels: F64) { tab.scroll_by(css(over), 0.0, pixels) }
+pub fn scroll_to_end(tab: BrowserTab) { scroll(tab, ".caption", 5000.0) }

@@ -1,13 +1,25 @@
 // A pinch leaves the proposal, Undo and Redo as they were, whichever tool is in hand.
 import random
-import test_tabs { BrowserTab, css, wait }
-import ./atlas/merrow
-import ./atlas/settlements { sealed }
-import ./tests/helpers/devices { phone, place_of }
-import ./tests/helpers/links { link_to }
-import ./tests/helpers/map { changes_from, sorel, start_over }
+import test_tabs { BrowserTab, css, open_tab, wait }
+import ../../atlas/merrow
+import ../../atlas/settlements { sealed }
+import ../helpers/devices { phone, place_of }
+import ../helpers/links { link_to }
+import ../helpers/map { ceded_by, changes_from, sorel, start_over }
 
 with test_tabs
+
+test "a second finger drops the first one's stroke, and neither paints until both have lifted" {
+  tab = open_tab("/")
+  tab.finger_down(css("#map"), 700.0, 20.0)
+  expect ceded_by(tab, "brevia") == [(17, 0)]
+  tab.finger_down(css("#map"), 900.0, 20.0, finger: 2)
+  expect ceded_by(tab, "brevia") == []
+  tab.finger_move(css("#map"), 1000.0, 20.0, finger: 2)
+  tab.finger_up(finger: 2)
+  tab.finger_move(css("#map"), 740.0, 20.0)
+  expect ceded_by(tab, "brevia") == []
+}
 
 // Puts a finger on 20 E, 8 N and another 40 pixels from it, spreads them, and lifts them in turn.
 fn pinch(tab: BrowserTab, first_up: Int) {

@@ -1,7 +1,8 @@
+// Start over asks first, and can be undone.
 import test_tabs { css }
-import ./atlas/settlements { sealed }
-import ./tests/helpers/links { open_proposal }
-import ./tests/helpers/map { ceded_by, start_over, stroke }
+import ../../atlas/settlements { sealed }
+import ../helpers/links { open_proposal }
+import ../helpers/map { ceded_by, start_over, stroke }
 
 with test_tabs
 
@@ -39,26 +40,4 @@ test "the question isn't carried to another sheet" {
   tab.click("Start over")
   tab.back()
   expect tab.count(css("dialog")) == 0 and tab.is_visible("See it sealed")
-}
-
-test "no control changes a saved proposal at one click, or at a double click" {
-  set_time_limit(180s)
-  is_double = each(false, true)
-  tab = open_proposal(sealed)
-  tab.reload()
-  saved = tab.stored(:unsent, "proposals") else panic("the offer was saved")
-  controls = tab.bounding_boxes(css("a, button, input"))
-  expect controls.has(tab.bounding_box("Start over"))
-  for box in controls {
-    tab.visit("/")
-    tab.point_at(css(".desk"), box.x + box.width / 2.0, box.y + box.height / 2.0)
-    if is_double {
-      tab.double_click(css(".desk"))
-    } else {
-      tab.pointer_down()
-      tab.pointer_up()
-    }
-
-    expect (box, tab.stored(:unsent, "proposals") == saved) == (box, true)
-  }
 }

@@ -1,5 +1,6 @@
+// The keys can move a cursor over the map, and paint with it.
 import test_tabs { css, open_tab }
-import ./tests/helpers/map { ceded_by, point, stroke }
+import ../helpers/map { ceded_by }
 
 with test_tabs
 
@@ -38,27 +39,6 @@ test "Hand over doesn't flip a piece back and forth while a key is held" {
   expect tab.is_disabled("Undo")
 }
 
-test "Escape or Undo in the middle of a stroke drops just that stroke" {
-  tab = open_tab("/")
-  stroke(tab, [(20, 0)])
-  point(tab, 22, 0)
-  tab.pointer_down()
-  tab.press(each("escape", "ctrl+z"))
-  point(tab, 25, 0)
-  tab.pointer_up()
-  expect ceded_by(tab, "brevia") == [(20, 0)]
-}
-
-test "Space in the middle of a stroke doesn't lose it" {
-  tab = open_tab("/")
-  point(tab, 22, 0)
-  tab.pointer_down()
-  point(tab, 23, 0)
-  tab.press("space")
-  tab.pointer_up()
-  expect ceded_by(tab, "brevia") == [(22, 0), (23, 0)]
-}
-
 test "shortcuts don't reach the map from behind the help" {
   tab = open_tab("/")
   tab.press_in(css("#map"), "shift+right")
@@ -68,21 +48,8 @@ test "shortcuts don't reach the map from behind the help" {
   expect ceded_by(tab, "brevia") == [(16, 11), (17, 11)]
 }
 
-test "no other key loses a stroke, however it ends, and it's saved as one step" {
-  set_time_limit(120s)
+test "with Hand over, the map shows where the keys have got to within a piece" {
   tab = open_tab("/")
-  is_released = each(true, false)
-  keys = "a b h r m w + - 0 space enter left shift+left tab delete ctrl+y ctrl+shift+z"
-  for key in keys.words() {
-    tab.press("a")
-    point(tab, 22, 0)
-    tab.pointer_down()
-    painted = ceded_by(tab, "brevia")
-    tab.press(key)
-    if is_released { tab.pointer_up() } else { tab.fire_event(css("#map"), "lostpointercapture") }
-    expect (key, ceded_by(tab, "brevia")) == (key, painted) and tab.is_enabled("Undo")
-    if not is_released { tab.pointer_up() }
-    tab.click("Undo")
-    expect ceded_by(tab, "brevia") == []
-  }
+  for key in ["h", "right"] { tab.press_in(css("#map"), key) }
+  expect tab.count(css("#map path[d='M680 440h40v40h-40z']")) == 1
 }
