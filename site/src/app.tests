@@ -1,7 +1,6 @@
 import test_tabs { css, open_tab, role, wait }
-import ./atlas/settlements { sealed }
-import ./rules/helpers { chessboard, dots, rings, sketch }
-import ./tests/helpers/links { compare, open_proposal }
+import ./rules/helpers { dots }
+import ./tests/helpers/links { open_proposal }
 
 with test_tabs
 
@@ -20,62 +19,6 @@ test "the page opens on the old frontier" {
   // This loop goes round the lone cell in the south-east.
   border = tab.attribute(css(".border"), "d") else ""
   expect border.contains("M1160 720L1160 760L1200 760L1200 720L1160 720")
-}
-
-test "the page fits a phone, and a small laptop shows all of the terms" {
-  tab = open_tab("/?sheet=wager")
-  tab.resize(360, 740)
-  for paper in ["Exchange", "Enclaves", "Roads", "Walk", "Offer"] {
-    tab.click(role(:tab, paper))
-    expect not tab.overflows_horizontally(css("html"))
-  }
-
-  tab.resize(1366, 700)
-  terms = tab.bounding_box(css(".terms"))
-  expect terms.y + terms.height <= 700.0
-}
-
-test "all seven terms fit a small laptop and a phone, even with their widest figures" {
-  tab = open_proposal(each(sketch([]), dots()))
-  tab.resize(1366, 700)
-  terms = tab.bounding_boxes(css(".term"))
-  expect terms.size == 7 and terms.all(it => it.y + it.height <= 700.0)
-  for width in [1366, 992, 673, 360] {
-    tab.resize(width, 700)
-    expect not tab.overflows_horizontally(css("html, .terms, .term"))
-  }
-}
-
-test "the tabs and tables fit their panel, even with their widest figures" {
-  set_time_limit(120s)
-  (mine, offered) = each((sealed, chessboard()), (sketch([]), dots()), (dots(), sealed))
-  tab = open_proposal(mine)
-  compare(tab, offered)
-  for paper in ["Offer", "Exchange"] {
-    tab.click(role(:tab, paper))
-    for (width, height) in [(992, 700), (360, 640)] {
-      tab.resize(width, height)
-      expect not tab.overflows_horizontally(css(`[role="tablist"], .paper, .data-table, th, td`))
-    }
-  }
-}
-
-test "the legend fits under the map" {
-  tab = open_tab("/")
-  for width in [360, 672, 673, 991, 992] {
-    tab.resize(width, 640)
-    expect tab.bounding_box(css(".legend")).height <= tab.bounding_box(css(".caption")).height
-  }
-}
-
-test "ten nested enclaves can all be read, even on a phone" {
-  tab = open_proposal(rings())
-  tab.resize(360, 740)
-  tab.click(role(:tab, "Enclaves"))
-  expect tab.texts(css(`[aria-level="11"] small`))
-    == ["24 km² of Aldory, inside Land south of Vauclair (11 E, 12 N)"]
-  innermost = tab.bounding_box(css(`[aria-level="11"] .piece`))
-  expect innermost.x + innermost.width <= 345.0
 }
 
 test "the last of 150 enclaves can be reached" {

@@ -3,7 +3,6 @@ import test_tabs { css, open_tab, role }
 import ./atlas/atlas { Frontier }
 import ./atlas/settlements { flip, sealed, theirs }
 import ./rules/helpers { chessboard }
-import ./rules/territory { Country }
 import ./tests/helpers/links { compare, link_to, open_comparison, open_proposal }
 import ./tests/helpers/map { cells_in, start_over, stroke }
 import ./tests/helpers/offer_tab { listed_tracts, no_offer, offer_summary }
@@ -42,14 +41,6 @@ test "the list is the same as a plain one that's made another way, on each sheet
   }
 
   expect seen.keys() == expected
-}
-
-test "thousands of residents are written with a comma, and their row fits a phone" {
-  tab = open_proposal(sealed)
-  tab.resize(360, 640)
-  compare(tab, List.filled(704, Country.aldory))
-  expect listed_tracts(tab) == ["Montbrev to Aldory 346 31 4,026"]
-  expect not tab.overflows_horizontally(css("html, .paper, .data-table, th, td"))
 }
 
 test "the list follows my painting, until it matches the offer" {

@@ -1,7 +1,7 @@
-// Whatever the page points at can be seen, with or without a mouse.
+// A zoomed map pans to whatever the page points at, and is painted as any other is.
 import test_tabs { BrowserTab, css, open_tab, role, wait }
-import ./tests/helpers/links { open_comparison }
-import ./tests/helpers/map { point, stroke }
+import ../helpers/links { open_comparison }
+import ../helpers/map { ceded_by, point, stroke }
 
 with test_tabs
 
@@ -138,11 +138,15 @@ test "enclaves, roads and the ends of the tour's legs all come into a zoomed vie
   }
 }
 
-test "the map's symbols can be looked up once the keys or a finger have put the cursor on it" {
+test "painting finds the right cell while zoomed in, and only Move drags the map" {
   tab = open_tab("/")
-  symbols = tab.texts(css(".legend span"))
-  if each(true, false) { tab.press_in(css("#map"), "right") } else { tab.tap(css("#map")) }
-  tab.press_in("Help", "enter")
-  expect symbols.size == 6 and symbols.has("Single crossing")
-  expect tab.texts(css(".legend span")) == symbols
+  tab.click("Zoom in")
+  wait(1s)
+  zoomed = tab.bounding_box(css("#map"))
+  stroke(tab, [(17, 9), (18, 9)])
+  expect tab.bounding_box(css("#map")) == zoomed
+  tab.click("Move")
+  stroke(tab, [(20, 12), (22, 12)])
+  expect tab.bounding_box(css("#map")).x > zoomed.x
+  expect ceded_by(tab, "brevia") == [(17, 9), (18, 9)]
 }

@@ -1,10 +1,10 @@
 // The map holds still under a press, so that the press acts only on what it pointed at.
 import test_tabs { BrowserTab, css, role, wait }
-import ./atlas/merrow
-import ./atlas/settlements { sealed }
-import ./tests/helpers/devices { Device, laptop, place_of, scroll, scroll_to_end }
-import ./tests/helpers/links { link_to, open_comparison }
-import ./tests/helpers/map { changes_from, start_over }
+import ../../atlas/merrow
+import ../../atlas/settlements { sealed }
+import ../helpers/devices { Device, laptop, place_of, scroll, scroll_to_end }
+import ../helpers/links { link_to, open_comparison }
+import ../helpers/map { changes_from, start_over }
 
 with test_tabs
 
