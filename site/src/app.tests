@@ -1,6 +1,5 @@
-import test_tabs { css, open_tab, role, wait }
-import ./rules/helpers { dots }
-import ./tests/helpers/links { open_proposal }
+// The page as a whole. Its other tests are in tests/, by subject.
+import test_tabs { css, open_tab }
 
 with test_tabs
 
@@ -19,16 +18,6 @@ test "the page opens on the old frontier" {
   // This loop goes round the lone cell in the south-east.
   border = tab.attribute(css(".border"), "d") else ""
   expect border.contains("M1160 720L1160 760L1200 760L1200 720L1160 720")
-}
-
-test "the last of 150 enclaves can be reached" {
-  tab = open_proposal(dots())
-  tab.click(role(:tab, "Enclaves"))
-  expect tab.texts(css(".summary b")) == ["150 enclaves"]
-  tab.press_in(css(`[role="tree"]`), "end")
-  wait(1s)
-  last = tab.bounding_box(css(".piece b", text: "Land east of Farthing (29 E, 2 N)"))
-  expect 0.0 < last.y < 780.0
 }
 
 test "nothing that a person does at random breaks the page" {

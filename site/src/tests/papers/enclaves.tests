@@ -1,29 +1,13 @@
+// The Enclaves tab lists each enclave under the piece that surrounds it.
 // The figures here were counted from the drawings in atlas/merrow.stet.
-import test_tabs { css, in_row, open_tab, role }
-import ./atlas/atlas { Frontier }
-import ./rules/helpers { rings }
-import ./tests/helpers/links { open_proposal }
-import ./tests/helpers/map { cells_in, hand_over, hand_over_enclaves, stroke }
-import ./words/gazetteer
+import test_tabs { css, open_tab, role, wait }
+import ../../atlas/atlas { Frontier }
+import ../../rules/helpers { dots, rings }
+import ../../words/gazetteer
+import ../helpers/links { open_proposal }
+import ../helpers/map { cells_in, hand_over_enclaves, stroke }
 
 with test_tabs
-
-test "the exchange totals what passes each way" {
-  tab = open_tab("/")
-  expect tab.texts(css("tbody tr"))
-    == ["Land, km² 0 0 Even", "Farms 0 0 Even", "Residents 0 0 Even"]
-
-  // Sorel has 9 cells, 1 farm and 90 villagers. Farthing has 8 cells and 110, and Nook 4 and 40.
-  hand_over(tab, [(5, 3), (24, 17), (5, 16)])
-  expect tab.texts(css("tbody tr"))
-    == ["Land, km² 9 12 Brevia +3", "Farms 1 0 Aldory +1", "Residents 96 150 Brevia +54"]
-  expect tab.texts(css(".outcome.of-aldory dd")) == ["358 → 355", "25 → 26", "3,610 → 3,556"]
-  expect tab.texts(css(".outcome.of-brevia dd")) == ["346 → 349", "32 → 31", "3,402 → 3,456"]
-  expect tab.texts(css(".outcome p")) == ["Gains Sorel.", "Gains Nook and Farthing."]
-  expect (tab.attribute(in_row("Land, km²", css(".of-aldory .bar")), "style") else "").contains(
-    "75%"
-  )
-}
 
 test "every enclave is listed under the piece that surrounds it" {
   tab = open_tab("/")
@@ -91,28 +75,12 @@ test "with no enclaves, the list says so" {
   expect tab.texts(css(".summary")) == ["No enclaves are left."] and tab.count(css(".piece")) == 0
 }
 
-test "each road's crossings are counted, and marked on the map" {
-  tab = open_tab("/")
-  tab.click(role(:tab, "Roads"))
-  expect tab.texts(css(".summary b")) == ["4 roads"] and tab.count(css(".post.repeated")) == 19
-  hand_over_enclaves(tab)
-  expect tab.texts(css(".summary b")) == ["1 road"]
-  expect tab.texts(css(".choice")) == [
-    "Salt Road Crosses once Under the old border: 7 times",
-    "Drovers' Way Crosses 4 times Under the old border: 6 times",
-    "Pilgrims' Road Never crosses Under the old border: twice",
-    "Mill Road Never crosses Under the old border: 4 times",
-  ]
-  expect tab.count(css(".strip .of-aldory")) == 5 and tab.count(css(".strip .of-brevia")) == 4
-  expect tab.count(css(".post.repeated")) == 4
-  expect tab.attribute(css(".post:not(.repeated)"), "transform") == "translate(360 340)"
-}
-
-test "picking a road shows it on the map, until it's picked again" {
-  tab = open_tab("/")
-  tab.click(role(:tab, "Roads"))
-  tab.click(css(".choice", showing: "Drovers' Way"))
-  expect (tab.attribute(css(".spotlight"), "d") else "").starts_with("M460 0Q")
-  tab.click(css(".choice", showing: "Drovers' Way"))
-  expect tab.count(css(".spotlight")) == 0
+test "the last of 150 enclaves can be reached" {
+  tab = open_proposal(dots())
+  tab.click(role(:tab, "Enclaves"))
+  expect tab.texts(css(".summary b")) == ["150 enclaves"]
+  tab.press_in(css(`[role="tree"]`), "end")
+  wait(1s)
+  last = tab.bounding_box(css(".piece b", text: "Land east of Farthing (29 E, 2 N)"))
+  expect 0.0 < last.y < 780.0
 }

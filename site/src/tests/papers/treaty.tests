@@ -1,11 +1,12 @@
+// The treaty, on the page, in print and in its download.
 import test_tabs { css, open_tab }
-import ./atlas/merrow
-import ./atlas/settlements { sealed }
-import ./rules/helpers { dots }
-import ./tests/helpers/links { link_to, open_proposal }
-import ./tests/helpers/map { cells_in, hand_over, settle_merrow }
-import ./words/gazetteer
-import ./words/walker
+import ../../atlas/merrow
+import ../../atlas/settlements { sealed }
+import ../../rules/helpers { dots }
+import ../../words/gazetteer
+import ../../words/walker
+import ../helpers/links { link_to, open_proposal }
+import ../helpers/map { cells_in, hand_over, settle_merrow }
 
 with test_tabs
 

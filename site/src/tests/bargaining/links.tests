@@ -1,6 +1,10 @@
-import test_tabs { open_tab }
-import ./tests/helpers/links { link_with }
-import ./tests/helpers/map { ceded_by, stroke }
+// Copying a link to a proposal, and opening one.
+import test_tabs { css, open_tab }
+import ../../atlas/settlements { flip, theirs }
+import ../../rules/helpers { chessboard }
+import ../helpers/links { link_to, link_with, open_comparison }
+import ../helpers/map { ceded_by, stroke }
+import ../helpers/offer_tab { offer_summary }
 
 with test_tabs
 
@@ -61,4 +65,22 @@ test "a link that has lost a character, or its end, saves nothing" {
 
   tab.visit(link)
   expect tab.stored(:unsent, "proposals") is not none
+}
+
+test "a link that's declined or cut short changes neither the proposal nor the offer" {
+  set_time_limit(120s)
+  (tab, link) = (open_comparison(), link_to(chessboard()))
+  answer = each("cut short", "Keep mine", "escape", "enter")
+  tab.visit(if answer == "cut short" { link[..link.size - 1] } else { link[..] })
+  if answer == "Keep mine" { tab.click(answer) }
+  if answer is "escape" | "enter" { tab.press(answer) }
+  expect tab.count(css("dialog")) == 0 and tab.address() == "/?sheet=merrow"
+  expect offer_summary(tab) == "5 tracts, 41 km² in all" and tab.is_visible("See it sealed")
+}
+
+test "Open it leaves the offer as it was" {
+  tab = open_comparison()
+  tab.visit(link_to(flip(theirs, [(0, 0)])))
+  tab.click("Open it")
+  expect offer_summary(tab) == "1 tract, 1 km² in all"
 }

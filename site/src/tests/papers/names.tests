@@ -1,8 +1,8 @@
 // Land with no village is named after the nearest one, in each paper and in the treaty.
 import test_tabs { BrowserTab, css, open_tab, role }
-import ./atlas/settlements { theirs }
-import ./tests/helpers/links { open_proposal }
-import ./tests/helpers/map { cells_in, stroke }
+import ../../atlas/settlements { theirs }
+import ../helpers/links { open_proposal }
+import ../helpers/map { cells_in, stroke }
 
 with test_tabs
 

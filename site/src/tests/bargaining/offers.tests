@@ -1,12 +1,12 @@
 // Laying an offer on the table, reading its tracts and putting it away.
 import test_tabs { css, open_tab, role }
-import ./atlas/atlas { Frontier }
-import ./atlas/settlements { flip, sealed, theirs }
-import ./rules/helpers { chessboard }
-import ./tests/helpers/links { compare, link_to, open_comparison, open_proposal }
-import ./tests/helpers/map { cells_in, start_over, stroke }
-import ./tests/helpers/offer_tab { listed_tracts, no_offer, offer_summary }
-import ./words/gazetteer
+import ../../atlas/atlas { Frontier }
+import ../../atlas/settlements { flip, sealed, theirs }
+import ../../rules/helpers { chessboard }
+import ../../words/gazetteer
+import ../helpers/links { compare, open_comparison, open_proposal }
+import ../helpers/map { cells_in, start_over, stroke }
+import ../helpers/offer_tab { listed_tracts, no_offer, offer_summary }
 
 with test_tabs
 
@@ -93,24 +93,6 @@ test "another Compare replaces the offer, and neither that nor putting it away s
   expect offer_summary(tab) == "352 tracts, 352 km² in all"
   tab.click("Put it away")
   expect tab.stored(:unsent, "proposals") == proposals and tab.is_disabled("Undo")
-}
-
-test "a link that's declined or cut short changes neither the proposal nor the offer" {
-  set_time_limit(120s)
-  (tab, link) = (open_comparison(), link_to(chessboard()))
-  answer = each("cut short", "Keep mine", "escape", "enter")
-  tab.visit(if answer == "cut short" { link[..link.size - 1] } else { link[..] })
-  if answer == "Keep mine" { tab.click(answer) }
-  if answer is "escape" | "enter" { tab.press(answer) }
-  expect tab.count(css("dialog")) == 0 and tab.address() == "/?sheet=merrow"
-  expect offer_summary(tab) == "5 tracts, 41 km² in all" and tab.is_visible("See it sealed")
-}
-
-test "Open it leaves the offer as it was" {
-  tab = open_comparison()
-  tab.visit(link_to(flip(theirs, [(0, 0)])))
-  tab.click("Open it")
-  expect offer_summary(tab) == "1 tract, 1 km² in all"
 }
 
 test "Help opens at its top, and says how to get an offer and bargain over it" {

@@ -1,15 +1,15 @@
 // Ticking a package of the offer's tracts, and accepting it.
 import random
 import test_tabs { BrowserTab, css, open_tab, role }
-import ./atlas/merrow
-import ./atlas/settlements { flip, sealed, theirs }
-import ./rules/grid { all_cells }
-import ./rules/territory { Country }
-import ./tests/helpers/links { compare, link_to, open_comparison, open_proposal }
-import ./tests/helpers/map { cells_in, painting, point, start_over, stroke }
-import ./tests/helpers/offer_tab { listed_tracts, terms_under, tick_box, ticked_tracts }
-import ./tests/helpers/saves { save_of }
-import ./words/gazetteer
+import ../../atlas/merrow
+import ../../atlas/settlements { flip, sealed, theirs }
+import ../../rules/grid { all_cells }
+import ../../rules/territory { Country }
+import ../../words/gazetteer
+import ../helpers/links { compare, link_to, open_comparison, open_proposal }
+import ../helpers/map { cells_in, painting, point, start_over, stroke }
+import ../helpers/offer_tab { listed_tracts, terms_under, tick_box, ticked_tracts }
+import ../helpers/saves { save_of }
 
 with test_tabs
 

@@ -1,7 +1,8 @@
+// Both governments agree just when all seven terms are met.
 import test_tabs { css, open_tab }
-import ./atlas/settlements { flip, sealed }
-import ./tests/helpers/links { open_proposal }
-import ./tests/helpers/map { hand_over, settle_merrow, stroke }
+import ../../atlas/settlements { flip, sealed }
+import ../helpers/links { open_proposal }
+import ../helpers/map { hand_over, settle_merrow, stroke }
 
 with test_tabs
 

@@ -1,9 +1,10 @@
+// The Enclaves tab lists each scrap too, and one scrap stops the treaty.
 import test_tabs { BrowserTab, css, open_tab, role, wait }
-import ./atlas/settlements { cut_off, flip }
-import ./rules/helpers { chessboard }
-import ./rules/territory { Territory }
-import ./tests/helpers/links { open_proposal }
-import ./tests/helpers/map { cells_in, stroke }
+import ../../atlas/settlements { cut_off, flip }
+import ../../rules/helpers { chessboard }
+import ../../rules/territory { Territory }
+import ../helpers/links { open_proposal }
+import ../helpers/map { cells_in, stroke }
 
 with test_tabs
 

@@ -1,9 +1,10 @@
+// The Walk tab writes the border out leg by leg, and Walk it goes through the legs.
 import test_tabs { BrowserTab, css, open_tab, role, wait }
-import ./atlas/merrow
-import ./rules/helpers { at }
-import ./rules/territory { Territory }
-import ./tests/helpers/map { hand_over, hand_over_enclaves, stroke }
-import ./words/walker
+import ../../atlas/merrow
+import ../../rules/helpers { at }
+import ../../rules/territory { Territory }
+import ../../words/walker
+import ../helpers/map { hand_over, hand_over_enclaves, stroke }
 
 with test_tabs
 

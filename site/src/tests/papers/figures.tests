@@ -1,7 +1,7 @@
 // A figure has its thousands marked, and stays on one line with its km or km².
 import test_tabs { BrowserTab, css, open_tab, role }
-import ./atlas/settlements { cut_off, sealed, theirs }
-import ./tests/helpers/links { compare, link_to, link_with, open_proposal }
+import ../../atlas/settlements { cut_off, sealed, theirs }
+import ../helpers/links { compare, link_to, link_with, open_proposal }
 
 with test_tabs
 
