@@ -1,9 +1,10 @@
 // Copying a link to a proposal, and opening one.
 import test_tabs { css, open_tab }
-import ../../atlas/settlements { flip, theirs }
+import ../../atlas/settlements { flip, sealed, theirs }
 import ../../rules/helpers { chessboard }
-import ../helpers/links { link_to, link_with, open_comparison }
-import ../helpers/map { ceded_by, stroke }
+import ../../rules/link_code
+import ../helpers/links { link_to, link_with, open_comparison, open_proposal }
+import ../helpers/map { ceded_by, painting, stroke }
 import ../helpers/offer_tab { offer_summary }
 
 with test_tabs
@@ -83,4 +84,21 @@ test "Open it leaves the offer as it was" {
   tab.visit(link_to(flip(theirs, [(0, 0)])))
   tab.click("Open it")
   expect offer_summary(tab) == "1 tract, 1 km² in all"
+}
+
+test "a link to the proposal that's there asks nothing, and one in capitals is as good as any" {
+  tab = open_proposal(sealed)
+  tab.visit(link_to(sealed))
+  expect tab.count(css("dialog")) == 0 and tab.address() == "/?sheet=merrow"
+  expect tab.is_disabled("Undo") and painting(tab) == sealed
+  tab.visit(link_with(link_code.write(theirs).upper_ascii()))
+  expect tab.is_visible("Open the proposal in this link?")
+  tab.click("Open it")
+  expect painting(tab) == theirs
+}
+
+test "Copy a link says that it has copied one" {
+  tab = open_tab("/")
+  tab.click("Copy a link")
+  expect tab.is_visible("A link to this proposal has been copied.")
 }

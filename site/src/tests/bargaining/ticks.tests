@@ -1,11 +1,12 @@
 // Ticking a package of the offer's tracts, and accepting it.
 import random
-import test_tabs { BrowserTab, css, open_tab, role }
+import test_tabs { BrowserTab, css, open_tab, role, wait }
 import ../../atlas/merrow
 import ../../atlas/settlements { flip, sealed, theirs }
 import ../../rules/grid { all_cells }
 import ../../rules/territory { Country }
 import ../../words/gazetteer
+import ../helpers/devices { phone, place_of }
 import ../helpers/links { compare, link_to, open_comparison, open_proposal }
 import ../helpers/map { cells_in, painting, point, start_over, stroke }
 import ../helpers/offer_tab { listed_tracts, terms_under, tick_box, ticked_tracts }
@@ -211,4 +212,18 @@ test "ticks survive a pick, a stroke that changes nothing, and another tab's wor
   other = open_proposal(sealed, on: :oxbow)
   compare(other, theirs, on: :oxbow)
   expect ticked_tracts(tab) == ["Bellac"]
+}
+
+// The first of these cells is Aldory's already, and the second is Brevia's.
+test "a pinch clears the ticks just if its first finger changed a cell" {
+  set_time_limit(120s)
+  (column, row, ticks) = each((2, 3, 5), (20, 13, 0))
+  tab = open_comparison(device: phone)
+  tab.click("Tick all")
+  wait(1s)
+  (x, y) = place_of(tab, column, row)
+  phone.hold_at(tab, x, y)
+  tab.finger_down(css("#map"), 1000.0, 400.0, finger: 2)
+  for finger in [1, 2] { tab.finger_up(finger: finger) }
+  expect ticked_tracts(tab).size == ticks and painting(tab) == sealed
 }

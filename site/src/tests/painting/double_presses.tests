@@ -199,3 +199,13 @@ test "on each button of each dialog, quick presses that slip a little do just wh
     expect outcome(device, tab, points) == once
   }
 }
+
+test "after Keep mine, a quick click 30 pixels away is ignored, and one 60 pixels away paints" {
+  tab = laptop.open(link_to(sealed))
+  tab.visit(link_to(theirs))
+  pixels = each(30.0, 60.0)
+  (x, y) = middle_of(tab.bounding_box("Keep mine"))
+  laptop.press_quickly(tab, [(x, y), (x + pixels, y)])
+  expect tab.count(css("dialog")) == 0
+  expect changes_from(tab, sealed) == if pixels == 30.0 { [] } else { [(26, 14)] }
+}

@@ -1,6 +1,8 @@
 // What keeps a press that's still held, and what drops it.
 import test_tabs { css, open_tab }
-import ../helpers/map { ceded_by, point, stroke }
+import ../../atlas/merrow
+import ../helpers/devices { phone, place_of }
+import ../helpers/map { ceded_by, changes_from, point, sorel, stroke }
 
 with test_tabs
 
@@ -70,4 +72,31 @@ test "a stroke ends, and is kept, if the browser lets go of the pointer without 
   tab.fire_event(css("#map"), "lostpointercapture")
   point(tab, 25, 0)
   expect ceded_by(tab, "brevia") == [(22, 0)] and tab.is_enabled("Undo")
+}
+
+test "Hand over by the mouse is kept as soon as it's pressed, so Escape doesn't drop it" {
+  tab = open_tab("/")
+  tab.click("Hand over")
+  point(tab, 5, 3)
+  tab.pointer_down()
+  expect changes_from(tab, merrow.map.old_owners) == sorel and tab.is_enabled("Undo")
+  tab.press("escape")
+  tab.pointer_up()
+  expect changes_from(tab, merrow.map.old_owners) == sorel
+}
+
+test "Hand over by a finger shows at once, and is kept only when it lifts, wherever it has slid" {
+  tab = phone.open("/")
+  tab.click("Hand over")
+  (x, y) = place_of(tab, 5, 3)
+  phone.hold_at(tab, x, y)
+  expect changes_from(tab, merrow.map.old_owners) == sorel and tab.is_disabled("Undo")
+  if each(true, false) {
+    tab.cancel_touch()
+    expect changes_from(tab, merrow.map.old_owners) == [] and tab.is_disabled("Undo")
+  } else {
+    phone.slide_to(tab, place_of(tab, 20, 3).0, y)
+    phone.release(tab)
+    expect changes_from(tab, merrow.map.old_owners) == sorel and tab.is_enabled("Undo")
+  }
 }

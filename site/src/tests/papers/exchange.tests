@@ -1,7 +1,7 @@
 // The Exchange tab totals what passes each way.
 // The figures here were counted from the drawings in atlas/merrow.stet.
 import test_tabs { css, in_row, open_tab }
-import ../helpers/map { hand_over }
+import ../helpers/map { hand_over, point }
 
 with test_tabs
 
@@ -20,4 +20,18 @@ test "the exchange totals what passes each way" {
   expect (tab.attribute(in_row("Land, km²", css(".of-aldory .bar")), "style") else "").contains(
     "75%"
   )
+}
+
+test "the caption, the advice and each country's gains follow a piece that's handed over" {
+  tab = open_tab("/")
+  place = "Sorel at 5 E, 18 N, with 90 residents."
+  point(tab, 5, 3)
+  expect tab.texts(css(".reading")) == ["{place} It stays in Brevia."]
+  expect tab.texts(css(".advice"))[0].starts_with("Redraw the border")
+  expect tab.texts(css(".outcome p")) == ["Gains no town or village.", "Gains no town or village."]
+
+  hand_over(tab, [(5, 3)])
+  expect tab.texts(css(".reading")) == ["{place} It passes from Brevia to Aldory."]
+  expect tab.count(css(".advice")) == 0
+  expect tab.texts(css(".outcome.of-aldory p")) == ["Gains Sorel."]
 }

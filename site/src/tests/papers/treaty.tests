@@ -88,3 +88,14 @@ test "the treaty's map has the old border, the ceded land and a key, in print to
     expect tab.count(css("#map #{stripes}")) == 0
   }
 }
+
+test "each of the other sheets has its own draft, which downloads under its own name" {
+  (name, title) = each(("oxbow", "Oxbow Meadows"), ("wager", "the Bishop's Wager"))
+  tab = open_tab("/?sheet={name}")
+  tab.click("Treaty")
+  expect tab.texts(css("dialog h2")) == ["Draft treaty of {title}"]
+  preamble = tab.texts(css(".preamble"))[0]
+  expect preamble.ends_with("They don't yet agree on enclaves, roads and markers.")
+  tab.click("Download")
+  expect tab.downloads().map(it => it.name) == ["treaty-{name}.txt"]
+}
