@@ -4,6 +4,7 @@ import widgets/dialog
 import widgets/toasts
 import widgets/tooltips
 import ./atlas/atlas { Frontier }
+import ./clipboard { BrowserClipboard, Copier }
 import ./commands { HelpDialog }
 import ./double_press
 import ./link_dialog { LinkDialog }
@@ -16,6 +17,8 @@ import ./panels/treaty { TreatyDialog }
 import ./state/proposal
 import ./state/sharing
 import ./toolbar { Toolbar }
+
+with Copier = BrowserClipboard {}
 
 var shows_help = false
 var shows_treaty = false

@@ -3,6 +3,7 @@ import browser
 import router
 import widgets/toasts
 import ../atlas/atlas { Frontier }
+import ../clipboard { Copier }
 import ../rules/link_code
 import ../rules/territory { Territory }
 import ./offer
@@ -14,7 +15,7 @@ pub action copy_link() {
 
   page_address = "{window.location.origin}{window.location.pathname}"
   link = "{page_address}?sheet={proposal.frontier.name}&offer={link_code.write(proposal.owners)}"
-  if await Clipboard.write(link) {
+  if await Copier.copy_text(link) is :copied {
     toasts.show("A link to this proposal has been copied.", kind: :success)
   } else {
     toasts.show("This browser wouldn't copy the link.", kind: :error)

@@ -1,6 +1,7 @@
 // Copying a link to a proposal, and opening one.
 import test_tabs { css, open_tab }
 import ../../atlas/settlements { flip, sealed, theirs }
+import ../../clipboard { Copier }
 import ../../rules/helpers { chessboard }
 import ../../rules/link_code
 import ../helpers/links { link_to, link_with, open_comparison, open_proposal }
@@ -101,4 +102,17 @@ test "Copy a link says that it has copied one" {
   tab = open_tab("/")
   tab.click("Copy a link")
   expect tab.is_visible("A link to this proposal has been copied.")
+}
+
+type RefusingClipboard {}
+
+RefusingClipboard is Copier {
+  fn copy_text(self, _text: Str) -> Copier.copy_text { :refused }
+}
+
+test "Copy a link says so if the browser refuses" with Copier = RefusingClipboard {} {
+  tab = open_tab("/")
+  tab.click("Copy a link")
+  expect tab.is_visible("This browser wouldn't copy the link.") and tab.copied() is none
+  expect not tab.is_visible("A link to this proposal has been copied.")
 }
