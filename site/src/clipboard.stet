@@ -1,4 +1,5 @@
-// A test's browser never refuses to copy, so the page copies through a port that a test can replace.
+// A test's browser never refuses to copy, so the page copies through a port that a test can
+// replace.
 
 pub port Copier {
   copy_text(text: Str) within forever -> copied | refused

@@ -9,6 +9,7 @@ import ../atlas/atlas { Frontier }
 import ../rules/brush { Brush }
 import ../rules/grid { Cell, Spot, spot_of }
 import ../rules/territory { Territory }
+import ./recovery
 
 // A stroke paints its own copy of the proposal, so it can be kept or dropped as a whole. Hand over
 // makes one that has no brush.
@@ -19,12 +20,6 @@ data Saved is Json { drawings: Map<Text, Text> = Map(), saved_at: Moment? = none
 
 var stroke: Stroke? = none
 var histories = Frontier.all.map(_ => undo.History<Territory>.new())
-
-var page_opened_at = Clock.now()
-
-// This counts up when the work that a crash took comes back. That's a moment after the page opens,
-// and it replaces anything that has been saved meanwhile.
-pub var recoveries = 0
 
 // This area outlasts a crash of the browser.
 live saved =
@@ -123,12 +118,9 @@ fn save(next: Territory) {
   })
 }
 
-// Recovered work comes just as another tab's does, but it wasn't saved while this page was open.
 fn take_outside_change() {
   forget_overtaken_work()
-  arrived = @saved.found else return
-  is_recent = arrived.saved_at is some(time) and @page_opened_at <= time <= Clock.now()
-  if not is_recent { @recoveries += 1 }
+  if @saved.found is some(arrived) { recovery.note_outside_save(arrived.saved_at) }
 }
 
 // Where another tab has changed a sheet, going on from anything older would erase its work.

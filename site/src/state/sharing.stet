@@ -1,21 +1,22 @@
-// A proposal goes to the other side as a link, which holds the whole of it.
+// A proposal goes to the other side as a link.
 import browser
 import router
 import widgets/toasts
-import ../atlas/atlas { Frontier }
 import ../clipboard { Copier }
 import ../rules/link_code
 import ../rules/territory { Territory }
+import ./link { Link }
 import ./offer
 import ./proposal
 import ./reading
+import ./recovery
 
 pub action copy_link() {
   skip if running
 
   page_address = "{window.location.origin}{window.location.pathname}"
-  link = "{page_address}?sheet={proposal.frontier.name}&offer={link_code.write(proposal.owners)}"
-  if await Copier.copy_text(link) is :copied {
+  mine = Link { frontier: proposal.frontier, owners: proposal.owners }
+  if await Copier.copy_text("{page_address}{mine.query()}") is :copied {
     toasts.show("A link to this proposal has been copied.", kind: :success)
   } else {
     toasts.show("This browser wouldn't copy the link.", kind: :error)
@@ -27,23 +28,12 @@ live code = router.query("offer")
 // A link's proposal, while the person is being asked what to do with it.
 pub var in_question: Territory? = none
 
-// The sheet and the proposal of the link that this page has opened.
-var opened: (Frontier, Territory)? = none
-
+// The address has a link when someone follows one, and when recovery.stet puts one back.
 task receive_link {
   restart on @code, proposal.frontier
 
   @in_question = none
   if @code is some(code) { receive(code) }
-}
-
-// Work that's recovered from a crash undoes the opening of a link, so the link is received again.
-task restore_link {
-  restart on proposal.recoveries
-
-  if proposal.recoveries > 0 and @opened.take() is some((frontier, offered)) {
-    router.replace("?sheet={frontier.name}&offer={link_code.write(offered)}")
-  }
 }
 
 fn receive(text: Str) {
@@ -64,7 +54,7 @@ fn receive(text: Str) {
 
 fn open(offered: Territory) {
   proposal.propose(offered)
-  @opened = (proposal.frontier, offered)
+  recovery.note_opening(Link { frontier: proposal.frontier, owners: offered })
 }
 
 pub fn open_it() {

@@ -1,7 +1,7 @@
 // A crash costs no work, and a good link is still opened or asked about after one.
 import test_tabs { BrowserTab, css, open_tab, wait }
 import ../../atlas/merrow
-import ../../atlas/settlements { sealed, theirs }
+import ../../atlas/settlements { cut_off, sealed, theirs }
 import ../helpers/links { compare, link_to, open_comparison, open_proposal }
 import ../helpers/map { ceded_by, changes_from, painting, start_over, stroke }
 import ../helpers/offer_tab { offer_summary }
@@ -125,4 +125,21 @@ test "erasing the site's data doesn't bring back a link that has been opened" {
   tab = open_proposal(theirs)
   tab.store(:unsent, "proposals", none)
   expect changes_from(tab, merrow.map.old_owners) == [] and tab.stored(:unsent, "proposals") is none
+}
+
+test "a link that's taken afresh goes back to its sheet, and stays in the address until it's answered" {
+  tab = open_proposal(theirs)
+  tab.click("Oxbow Meadows")
+  tab.store(:unsent, "proposals", save_of(sealed, [:merrow]))
+  expect tab.address() == link_to(theirs) and tab.is_visible("Open it")
+  tab.click("Keep mine")
+  expect tab.address() == "/?sheet=merrow" and painting(tab) == sealed
+}
+
+test "if Open it is the first to find the recovered work, the link opens, and leaves the address" {
+  tab = open_proposal(sealed)
+  tab.visit(link_to(theirs))
+  tab.store(:unsent, "proposals", save_of(cut_off, [:merrow]), is_heard: false)
+  tab.click("Open it")
+  expect tab.address() == "/?sheet=merrow" and painting(tab) == theirs
 }
