@@ -1,6 +1,5 @@
 // The other side's offer, which lies on the table beside the proposal.
 import fields
-import json { Json }
 import storage
 import extra/data_table
 import ../rules/grid { Cell }
@@ -9,14 +8,12 @@ import ../rules/tracts { Tract }
 import ../words/places
 import ./proposal
 import ./reading
-
-// Each sheet's offer is saved under its frontier's name.
-data Saved is Json { drawings: Map<Text, Text> = Map() }
+import ./saved { Saved }
+import ./saved_proposals
 
 live saved = storage.slot("offers", Saved {}, area: :unsent)
 
-pub live owners: Territory? =
-  territory.read(@saved.value.drawings.get(proposal.frontier.name) else "")
+pub live owners: Territory? = @saved.value.get(proposal.frontier)
 
 pub live differences: List<Tract> = if @owners is some(owners) {
   tracts.between(proposal.owners, owners)
@@ -65,15 +62,15 @@ pub live ticked = @differences.filter(tract => @table.selected.has("{tract.head}
 pub live with_ticked: Territory = tracts.accept(proposal.owners, @ticked)
 
 pub fn lay_on_table(offered: Territory) {
-  (name, drawing) = (proposal.frontier.name, territory.write(offered))
-  @saved.change(it => it.drawings[name] = copy drawing)
+  frontier = proposal.frontier
+  @saved.change(it => it.put(frontier, offered))
 }
 
 pub fn put_away() {
-  claim never uses proposal.save
+  claim never uses saved_proposals.save
 
-  name = proposal.frontier.name
-  @saved.change(it => { _ = it.drawings.swap_remove(name) })
+  frontier = proposal.frontier
+  @saved.change(it => it.remove(frontier))
 }
 
 pub fn tick_all() { @table.select_all() }

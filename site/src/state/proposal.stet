@@ -1,7 +1,5 @@
 // The proposal that's on the table, and its history.
-import json { Json }
 import router
-import storage
 import extra/undo
 import widgets/dialog
 import ../atlas/appraisal { Appraisal }
@@ -9,32 +7,19 @@ import ../atlas/atlas { Frontier }
 import ../rules/brush { Brush }
 import ../rules/grid { Cell, Spot, spot_of }
 import ../rules/territory { Territory }
-import ./recovery
+import ./saved_proposals
 
 // A stroke paints its own copy of the proposal, so it can be kept or dropped as a whole. Hand over
 // makes one that has no brush.
 data Stroke { brush: Brush?, last: Spot, owners: Territory }
 
-// Each sheet's proposal is saved under its frontier's name.
-data Saved is Json { drawings: Map<Text, Text> = Map(), saved_at: Moment? = none }
-
 var stroke: Stroke? = none
 var histories = Frontier.all.map(_ => undo.History<Territory>.new())
-
-// This area outlasts a crash of the browser.
-live saved =
-  storage.slot("proposals", Saved {}, area: :unsent, on.outside_change: take_outside_change())
-
-// Earlier versions of the page saved here. It's read for any sheet that hasn't been saved since.
-live saved_earlier = storage.slot("proposals", Saved {}, on.outside_change: forget_overtaken_work())
-
-// Each sheet's proposal as this tab last knew it, which shows what another tab has changed.
-var last_seen = Frontier.all.map(it => saved_proposal(it))
 
 pub live frontier = Frontier.from_name(router.query("sheet") else "") else :merrow
 pub live sheet = @frontier.sheet()
 
-live settled: Territory = saved_proposal(@frontier)
+live settled: Territory = saved_proposals.load(@frontier)
 
 pub live owners: Territory = @stroke?.owners else @settled
 pub live appraisal = Appraisal(@sheet, @owners)
@@ -87,51 +72,25 @@ pub fn propose(take next: Territory) {
   cancel_stroke()
   if next == @settled { return }
   @histories[Int(@frontier)].record(@settled)
-  save(next)
+  saved_proposals.save(@frontier, next)
 }
 
 // In the middle of a stroke, this takes back just the stroke.
 pub fn step_back() {
   if @stroke is not none { return cancel_stroke() }
   var next: Territory = copy @settled
-  if @histories[Int(@frontier)].undo(edit next) { save(next) }
+  if @histories[Int(@frontier)].undo(edit next) { saved_proposals.save(@frontier, next) }
 }
 
 pub fn step_forward() {
   if @stroke is not none { return }
   var next: Territory = copy @settled
-  if @histories[Int(@frontier)].redo(edit next) { save(next) }
+  if @histories[Int(@frontier)].redo(edit next) { saved_proposals.save(@frontier, next) }
 }
 
-fn saved_proposal(of: Frontier) -> Territory {
-  drawing =
-    @saved.value.drawings.get(of.name) else @saved_earlier.value.drawings.get(of.name) else ""
-  territory.read(drawing) else of.sheet().old_owners
-}
-
-fn save(next: Territory) {
-  @last_seen[Int(@frontier)] = next
-  (name, drawing, now) = (@frontier.name, territory.write(next), Clock.now())
-  @saved.change(it => {
-    it.drawings[name] = copy drawing
-    it.saved_at = now
-  })
-}
-
-fn take_outside_change() {
-  forget_overtaken_work()
-  if @saved.found is some(arrived) { recovery.note_outside_save(arrived.saved_at) }
-}
-
-// Where another tab has changed a sheet, going on from anything older would erase its work.
-fn forget_overtaken_work() {
-  for other in Frontier.all {
-    latest = saved_proposal(other)
-    if latest == @last_seen[Int(other)] { continue }
-    @last_seen[Int(other)] = latest
-    @histories[Int(other)].clear()
-    if other == @frontier { cancel_stroke() }
-  }
+pub fn forget_steps(on: Frontier) {
+  @histories[Int(on)].clear()
+  if on == @frontier { cancel_stroke() }
 }
 
 // A stroke belongs to the sheet that it began on.

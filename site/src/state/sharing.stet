@@ -10,6 +10,7 @@ import ./offer
 import ./proposal
 import ./reading
 import ./recovery
+import ./saved_proposals
 
 pub action copy_link() {
   skip if running
@@ -63,7 +64,7 @@ pub fn open_it() {
 }
 
 pub fn compare() {
-  claim never uses proposal.save
+  claim never uses saved_proposals.save
 
   offer.lay_on_table(@in_question else return)
   reading.turn_to(:offer)
