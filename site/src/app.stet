@@ -6,11 +6,10 @@ import widgets/tooltips
 import ./atlas/atlas { Frontier }
 import ./clipboard { BrowserClipboard, Copier }
 import ./commands { HelpDialog }
-import ./double_press
+import ./input/pointer
 import ./link_dialog { LinkDialog }
 import ./map/caption { Caption }
 import ./map/map { FrontierMap }
-import ./map/pinch
 import ./panels/papers { Papers }
 import ./panels/terms { Terms }
 import ./panels/treaty { TreatyDialog }
@@ -23,13 +22,8 @@ with Copier = BrowserClipboard {}
 var shows_help = false
 var shows_treaty = false
 
-fn listen(page: HTMLElement) {
-  double_press.listen(page)
-  pinch.listen(page)
-}
-
 view Page() {
-  <div class="desk" on.mount={listen(element)} on.keydown={commands.press_key(event)}>
+  <div class="desk" on.mount={pointer.listen(element)} on.keydown={commands.press_key(event)}>
     <Masthead/>
     <main>
       <section class="chart" aria-label="The frontier">

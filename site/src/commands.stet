@@ -2,11 +2,12 @@
 import widgets/dialog
 import widgets/shortcuts { Command }
 import ./map/caption { Legend }
+import ./state/press
 import ./state/proposal
 import ./state/tools { Tool }
 import ./words/terms
 
-type Order = choose(Tool) | toggle_width | undo | redo | cancel_stroke
+type Order = choose(Tool) | toggle_width | undo | redo | drop_press
 
 live commands: List<Command<Order>> = [
   Command { id: Order.choose(:aldory), label: "Paint for Aldory", keys: "a" },
@@ -17,7 +18,7 @@ live commands: List<Command<Order>> = [
   Command { id: Order.toggle_width, label: "Change the brush's width", keys: "w" },
   Command { id: Order.undo, label: "Undo", keys: "mod+z" },
   Command { id: Order.redo, label: "Redo", keys: "mod+shift+z" },
-  Command { id: Order.cancel_stroke, label: "Drop the stroke that you're making", keys: "escape" },
+  Command { id: Order.drop_press, label: "Drop the stroke that you're making", keys: "escape" },
 ]
 
 var listener = shortcuts.Listener()
@@ -29,7 +30,7 @@ pub fn press_key(event: KeyEvent) {
     :toggle_width => tools.toggle_width()
     :undo => proposal.step_back()
     :redo => proposal.step_forward()
-    :cancel_stroke => proposal.cancel_stroke()
+    :drop_press => press.drop()
   }
 }
 

@@ -1,12 +1,13 @@
 // The map's layers.
 import extra/zoomable { Zoom, Zoomable }
+import ../input/map_keys
+import ../input/pointer
 import ../rules/edges { Corner }
 import ../state/proposal
 import ../state/reading
 import ../state/tools
 import ./countries { Border, Changes, CountryNames, Washes }
 import ./highlights { CustomsPosts, OfferedTracts, Spotlight }
-import ./input
 import ./lettering
 import ./marker_stones { MarkerStones }
 import ./scenery { Countryside, Frame, Villages }
@@ -51,12 +52,12 @@ view Layers(on.use_key) {
     tabindex="0"
     class.pans={tools.tool == :pan}
     aria-label="Map. The arrow keys move, and Space paints."
-    on.keydown={if input.press_key(event) { on.use_key() }}
-    on.pointerdown={input.press(event)}
-    on.pointermove={input.move(event)}
-    on.pointerup={input.lift(event)}
-    on.pointercancel={input.lift(event, is_canceled: true)}
-    on.lostpointercapture={input.lift(event)}
+    on.keydown={if map_keys.press_key(event) { on.use_key() }}
+    on.pointerdown={pointer.come_down(event)}
+    on.pointermove={pointer.move(event)}
+    on.pointerup={pointer.lift(event)}
+    on.pointercancel={pointer.cancel(event)}
+    on.lostpointercapture={pointer.lift(event)}
     on.pointerleave={if not event.touch { tools.point_at(none) }}
   >
     <Washes survey={proposal.survey}/>

@@ -6,6 +6,7 @@ import ../rules/grid { Cell }
 import ../rules/territory { Country, Territory }
 import ../rules/tracts { Tract }
 import ../words/places
+import ./press
 import ./proposal
 import ./reading
 import ./saved { Saved }
@@ -79,8 +80,8 @@ pub fn tick_none() { @table.clear_selection() }
 pub fn accept_ticked() {
   accepted = @with_ticked
 
-  // A stroke that's still held is a step of its own, so that Undo takes back just the tracts.
-  proposal.end_stroke()
+  // A press that's still held is a step of its own, so that Undo takes back just the tracts.
+  press.keep()
   proposal.propose(accepted)
 }
 
@@ -89,4 +90,11 @@ task forget_ticks {
   restart on proposal.owners, @owners, proposal.frontier
 
   tick_none()
+}
+
+// A tract that was picked may be gone from the next offer.
+task forget_picked_tract {
+  restart on @owners
+
+  if reading.paper == :offer { reading.show(none) }
 }

@@ -1,6 +1,5 @@
 // Which of the commission's papers is open, and what has been picked from it to show on the map.
 import ../rules/grid { Cell }
-import ./offer
 import ./proposal
 
 pub table Paper | title: Str {
@@ -41,12 +40,6 @@ task forget_spotlight {
   restart on proposal.owners, proposal.frontier
 
   show(none)
-}
-
-task forget_tract {
-  restart on offer.owners
-
-  if @paper == :offer { show(none) }
 }
 
 pub fn toggle_tour() { @is_touring = not @is_touring }
