@@ -2,8 +2,8 @@
 import widgets/dialog
 import widgets/shortcuts { Command }
 import ./map/caption { Legend }
+import ./state/history
 import ./state/press
-import ./state/proposal
 import ./state/tools { Tool }
 import ./words/terms
 
@@ -28,8 +28,8 @@ pub fn press_key(event: KeyEvent) {
   match order {
     :choose(tool) => tools.choose(tool)
     :toggle_width => tools.toggle_width()
-    :undo => proposal.step_back()
-    :redo => proposal.step_forward()
+    :undo => history.step_back()
+    :redo => history.step_forward()
     :drop_press => press.drop()
   }
 }

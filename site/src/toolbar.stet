@@ -1,4 +1,6 @@
 import icons { Icon }
+import widgets/dialog
+import ./state/history
 import ./state/proposal
 import ./state/tools { Tool }
 
@@ -40,14 +42,27 @@ view ToolButton(tool: Tool, tip: Literal, children: view()) {
   </button>
 }
 
+action start_over() {
+  skip if running
+
+  is_sure = await dialog.confirm(
+    "Start over from the old border?",
+    detail: "That clears your proposal for this sheet. Undo brings it back, until you leave or reload the page.",
+    accept: "Clear it",
+    decline: "Keep it",
+    is_destructive: true,
+  )
+  if is_sure { history.propose(proposal.sheet.old_owners) }
+}
+
 view History() {
   <div class="history">
     <button
       class="ghost icon"
       aria-label="Undo"
       data-tip="Undo"
-      disabled={not proposal.can_undo}
-      on.click={proposal.step_back()}
+      disabled={not history.can_undo}
+      on.click={history.step_back()}
     >
       <Icon name={icons.undo_2}/>
     </button>
@@ -55,8 +70,8 @@ view History() {
       class="ghost icon"
       aria-label="Redo"
       data-tip="Redo"
-      disabled={not proposal.can_redo}
-      on.click={proposal.step_forward()}
+      disabled={not history.can_redo}
+      on.click={history.step_forward()}
     >
       <Icon name={icons.redo_2}/>
     </button>
@@ -65,7 +80,7 @@ view History() {
       aria-label="Start over"
       data-tip="Start over"
       disabled={not proposal.is_changed}
-      on.click={proposal.start_over()}
+      on.click={start_over()}
     >
       <Icon name={icons.trash_2}/>
     </button>

@@ -6,6 +6,7 @@ import ../rules/grid { Cell }
 import ../rules/territory { Country, Territory }
 import ../rules/tracts { Tract }
 import ../words/places
+import ./history
 import ./press
 import ./proposal
 import ./reading
@@ -82,7 +83,7 @@ pub fn accept_ticked() {
 
   // A press that's still held is a step of its own, so that Undo takes back just the tracts.
   press.keep()
-  proposal.propose(accepted)
+  history.propose(accepted)
 }
 
 // After any of these changes, a tract with the same head may be other land.

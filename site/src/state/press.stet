@@ -3,6 +3,7 @@
 import ../rules/brush { Brush }
 import ../rules/grid { Spot }
 import ../rules/territory { Territory }
+import ./history
 import ./proposal
 import ./tools { Tool }
 
@@ -58,7 +59,7 @@ pub fn paint_line(from: Spot, to: Spot) {
   keep()
 }
 
-pub fn keep() { proposal.propose(proposal.owners) }
+pub fn keep() { history.propose(proposal.owners) }
 pub fn drop() { @held = none }
 
 // A press belongs to the sheet that it began on.

@@ -2,7 +2,7 @@
 import storage
 import ../atlas/atlas { Frontier }
 import ../rules/territory { Territory }
-import ./proposal
+import ./history
 import ./recovery
 import ./saved { Saved }
 
@@ -42,6 +42,6 @@ fn forget_overtaken_work() {
     owners = load(frontier)
     if owners == @last_seen[Int(frontier)] { continue }
     @last_seen[Int(frontier)] = owners
-    proposal.forget_steps(frontier)
+    history.forget(frontier)
   }
 }

@@ -5,6 +5,7 @@ import widgets/toasts
 import ../clipboard { Copier }
 import ../rules/link_code
 import ../rules/territory { Territory }
+import ./history
 import ./link { Link }
 import ./offer
 import ./proposal
@@ -54,7 +55,7 @@ fn receive(text: Str) {
 }
 
 fn open(offered: Territory) {
-  proposal.propose(offered)
+  history.propose(offered)
   recovery.note_opening(Link { frontier: proposal.frontier, owners: offered })
 }
 
