@@ -1,15 +1,9 @@
 import ../rules/grid { all_cells, column_of, row_of }
-import ../rules/ledger { Ledger }
-import ../rules/scraps
-import ../rules/survey { Survey }
 import ../rules/territory { Country, Territory }
+import ./appraisal { Appraisal }
 
 fn meets_terms(frontier: Frontier, owners: Territory) -> Bool {
-  map = frontier.sheet()
-  accounts = Ledger(map.census(), map.old_owners, owners)
-  survey = Survey(owners)
-  cut_off = scraps.find(map.old_owners, survey.pieces)
-  map.mandate.judge(survey, cut_off, accounts, map.roads).all(it => it.is_met())
+  Appraisal(frontier.sheet(), owners).is_agreed
 }
 
 fn aldory_where(has: fn(Int, Int) -> Bool) -> Territory {

@@ -8,7 +8,7 @@ import ../words/amounts { square_km }
 import ../words/places { Names }
 import ../words/terms
 
-live names = Names(proposal.sheet, proposal.survey)
+live names = Names(proposal.appraisal)
 
 fn detail_of(head: Cell) -> Text {
   survey = proposal.survey

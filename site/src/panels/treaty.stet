@@ -11,7 +11,7 @@ fn download(text: Treaty) {
 }
 
 pub view TreatyDialog(on.close) {
-  live text = Treaty(proposal.sheet, proposal.survey)
+  live text = Treaty(proposal.appraisal)
 
   <dialog.Dialog class="treaty light" aria-label="The treaty" on.close={on.close()}>
     <div class="actions">

@@ -6,7 +6,7 @@ import ../words/amounts { km }
 import ../words/directions { Passage }
 
 pub view WalkPanel() {
-  live passages = directions.describe(proposal.sheet, proposal.survey)
+  live passages = directions.describe(proposal.appraisal)
 
   if @passages.is_empty() {
     <p class="summary">"One country has the whole map, so there's no border to walk."</p>

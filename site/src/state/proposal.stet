@@ -19,5 +19,5 @@ pub live cut_off = @appraisal.cut_off
 pub live census = @sheet.census()
 pub live accounts = @appraisal.accounts
 pub live findings = @appraisal.findings
-pub live is_agreed = @findings.all(it => it.is_met())
+pub live is_agreed = @appraisal.is_agreed
 pub live is_changed = @owners != @sheet.old_owners

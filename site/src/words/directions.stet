@@ -1,4 +1,5 @@
 // The border, written as a walk from marker to marker.
+import ../atlas/appraisal { Appraisal }
 import ../atlas/sheet { Sheet }
 import ../rules/edges { Corner, Heading }
 import ../rules/grid { cell_at, rows }
@@ -15,21 +16,22 @@ pub data Passage { title: Text, opening: Text, legs: List<Text>, closing: Text, 
 
 // There's a sentence for each leg. A loop is named after the enclave that it goes round, and the
 // last words say whether the line has closed or left the map.
-spec fn Passage.is_about(self, sheet: Sheet, survey: Survey, section: Section) -> Bool {
+spec fn Passage.is_about(self, appraisal: Appraisal, section: Section) -> Bool {
   if @legs.size != section.legs.size { return false }
   if section.end().is_on_frame() { return @closing == "There the border leaves the map." }
-  @closing == "That closes the loop." and any enclave in survey.enclaves {
-    name = Names(sheet, survey).pieces[enclave.head]
-    section.goes_round(survey.pieces, enclave)
+  @closing == "That closes the loop." and any enclave in appraisal.survey.enclaves {
+    name = Names(appraisal).pieces[enclave.head]
+    section.goes_round(appraisal.survey.pieces, enclave)
       and @title == "Round {name}, {section.length().with_commas()}\u{a0}km"
   }
 }
 
-pub fn describe(sheet: Sheet, survey: Survey) -> List<Passage> {
-  claim result.size == survey.sections.size
-  claim every at, passage in result { passage.is_about(sheet, survey, survey.sections[at]) }
+pub fn describe(appraisal: Appraisal) -> List<Passage> {
+  claim result.size == appraisal.survey.sections.size
+  claim every at, passage in result { passage.is_about(appraisal, appraisal.survey.sections[at]) }
 
-  names = Names(sheet, survey)
+  Appraisal { sheet, survey, .. } = appraisal
+  names = Names(appraisal)
   var passages = List<Passage>(), first_leg = 0
   for section in survey.sections {
     passages.push(Passage {

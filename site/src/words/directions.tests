@@ -3,7 +3,7 @@ import ../rules/helpers { chessboard, sketch, tangle }
 import ../rules/territory { Territory }
 import ./walker
 
-fn passages_for(owners: Territory) -> List<Passage> { describe(merrow.map, Survey(owners)) }
+fn passages_for(owners: Territory) -> List<Passage> { describe(Appraisal(merrow.map, owners)) }
 
 fn follow(owners: Territory) {
   lines = passages_for(owners).flat_map(it => [it.title, it.opening] + it.legs + [it.closing])

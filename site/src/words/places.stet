@@ -1,12 +1,11 @@
 // What the commission calls the places on a sheet.
+import ../atlas/appraisal { Appraisal }
 import ../atlas/bearing { Bearing }
 import ../atlas/sheet { Sheet }
 import ../rules/edges { Corner }
 import ../rules/enclaves { Enclave }
 import ../rules/grid { Cell, all_cells, column_of, is_on_rim, row_of, rows }
 import ../rules/pieces { Pieces }
-import ../rules/scraps
-import ../rules/survey { Survey }
 import ../rules/territory { Territory }
 import ../rules/tracts { Tract }
 
@@ -47,21 +46,23 @@ spec fn is_true_name(sheet: Sheet, land: [Cell], name: Str) -> Bool {
 // listed together. A piece is found by its head, and the scraps are in their own order.
 pub type Names { pub readonly pieces: Map<Cell, Text>, pub readonly scraps: List<Text> }
 
-pub fn Names.new(sheet: Sheet, survey: Survey) -> Names {
-  claim every enclave in survey.enclaves {
+pub fn Names.new(appraisal: Appraisal) -> Names {
+  claim every enclave in appraisal.survey.enclaves {
     result.pieces.has(enclave.head) and result.pieces.has(enclave.host)
   }
 
   claim every head, name in result.pieces {
-    is_mainland(survey.pieces, head) or is_true_name(sheet, survey.pieces.cells_with(head), name)
+    is_mainland(appraisal.survey.pieces, head)
+      or is_true_name(appraisal.sheet, appraisal.survey.pieces.cells_with(head), name)
   }
 
-  spec all_scraps = scraps.find(sheet.old_owners, survey.pieces)
-  claim result.scraps.size == all_scraps.size
-  claim every at, scrap in all_scraps { is_true_name(sheet, scrap.cells, result.scraps[at]) }
+  claim result.scraps.size == appraisal.cut_off.size
+  claim every at, scrap in appraisal.cut_off {
+    is_true_name(appraisal.sheet, scrap.cells, result.scraps[at])
+  }
 
+  Appraisal { sheet, survey, cut_off, .. } = appraisal
   heads = heads_listed(survey.enclaves)
-  cut_off = scraps.find(sheet.old_owners, survey.pieces)
   labels = heads.map(head => piece_label(sheet, survey.pieces, head))
     + cut_off.map(scrap => label_of(sheet, scrap.cells))
   names = tell_apart(labels)

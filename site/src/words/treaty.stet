@@ -1,9 +1,8 @@
 // The text of the treaty, which is a draft until every term is met.
+import ../atlas/appraisal { Appraisal }
 import ../atlas/sheet { Sheet }
-import ../rules/grid { Cell }
 import ../rules/ledger { Ledger }
-import ../rules/mandate { Term }
-import ../rules/scraps { Scrap, can_walk_home }
+import ../rules/scraps { Scrap }
 import ../rules/survey { Survey }
 import ../rules/territory { Country }
 import ../rules/tracts
@@ -14,30 +13,10 @@ import ./places { Names }
 pub data Article { title: Text, paragraphs: List<Text> }
 pub data Treaty { title: Text, is_agreed: Bool, preamble: Text, articles: List<Article> }
 
-pub fn Treaty.new(sheet: Sheet, survey: Survey) -> Treaty {
-  spec all_scraps = scraps.find(sheet.old_owners, survey.pieces)
-  claim result.is_agreed == every term: Term {
-    sheet.mandate.is_kept(
-      term,
-      survey,
-      all_scraps,
-      Ledger(sheet.census(), sheet.old_owners, survey.owners),
-      sheet.roads,
-    )
-  }
-
-  // Counted straight from the two maps, neither government signs away more land than it allowed.
-  claim if result.is_agreed {
-    every country: Country {
-      sheet.old_owners.count(it => it == country) - survey.owners.count(it => it == country)
-        <= sheet.mandate.land
-    }
-  }
-
-  // A sealed treaty leaves nobody cut off from their country.
-  claim if result.is_agreed {
-    every cell: Cell { can_walk_home(sheet.old_owners, survey.owners, cell) }
-  }
+pub fn Treaty.new(appraisal: Appraisal) -> Treaty {
+  spec sheet = appraisal.sheet
+  spec survey = appraisal.survey
+  claim result.is_agreed == appraisal.is_agreed
 
   // After the two cessions, the first article has a clause for each tract, and nothing more.
   spec all_tracts = tracts.between(sheet.old_owners, survey.owners)
@@ -51,7 +30,7 @@ pub fn Treaty.new(sheet: Sheet, survey: Survey) -> Treaty {
   }
 
   // The second article has a clause for each enclave, which names the piece that surrounds it.
-  spec names = Names(sheet, survey)
+  spec names = Names(appraisal)
   claim every at, enclave in survey.enclaves {
     (name, host) = (names.pieces[enclave.head], names.pieces[enclave.host])
     result.articles[1].paragraphs[at]
@@ -59,6 +38,7 @@ pub fn Treaty.new(sheet: Sheet, survey: Survey) -> Treaty {
   }
 
   // If there's none, one clause says so. The article ends with a clause for each scrap.
+  spec all_scraps = scraps.find(sheet.old_owners, survey.pieces)
   spec first_on_scraps = max(survey.enclaves.size, 1)
   claim result.articles[1].paragraphs.size == first_on_scraps + all_scraps.size
   claim every at, scrap in all_scraps {
@@ -67,25 +47,25 @@ pub fn Treaty.new(sheet: Sheet, survey: Survey) -> Treaty {
       == "{name}, {scrap.cells.size.with_commas()}\u{a0}km², is cut off from the rest of {owner.title}."
   }
 
-  accounts = Ledger(sheet.census(), sheet.old_owners, survey.owners)
-  cut_off = scraps.find(sheet.old_owners, survey.pieces)
-  unmet = sheet.mandate.judge(survey, cut_off, accounts, sheet.roads).filter(it => not it.is_met())
-  verdict = if unmet.is_empty() {
+  is_agreed = appraisal.is_agreed
+  unmet = appraisal.findings.filter(it => not it.is_met())
+  verdict = if is_agreed {
     "have agreed as follows, and set their seals to it."
   } else {
     "have this draft before them. They don't yet agree on {listed(unmet.map(it => Text(it.term.name)))}."
   }
 
   Treaty {
-    title: "{if unmet.is_empty() { "Treaty" } else { "Draft treaty" }} of {sheet.title.replace("The ", "the ")}",
-    is_agreed: unmet.is_empty(),
+    title: "{if is_agreed { "Treaty" } else { "Draft treaty" }} of {appraisal.sheet.title.replace("The ", "the ")}",
+    is_agreed,
     preamble: "The Kingdom of Aldory and the Republic of Brevia, wishing to know where each of them ends, {verdict}",
-    articles: articles(sheet, survey, cut_off, accounts),
+    articles: articles(appraisal),
   }
 }
 
-fn articles(sheet: Sheet, survey: Survey, cut_off: [Scrap], accounts: Ledger) -> List<Article> {
-  names = Names(sheet, survey)
+fn articles(appraisal: Appraisal) -> List<Article> {
+  Appraisal { sheet, survey, cut_off, accounts, .. } = appraisal
+  names = Names(appraisal)
   var all: List<Article> = [
     Article {
       title: "The exchange",
@@ -100,7 +80,7 @@ fn articles(sheet: Sheet, survey: Survey, cut_off: [Scrap], accounts: Ledger) ->
     Article { title: "The border", paragraphs: border_clauses(survey) },
   ]
 
-  for passage in directions.describe(sheet, survey) {
+  for passage in directions.describe(appraisal) {
     all.push(Article {
       title: passage.title,
       paragraphs: [passage.opening] + passage.legs + [passage.closing],

@@ -8,7 +8,7 @@ import ./walker
 
 // The lines under one heading of the text that's downloaded.
 fn article(frontier: Frontier, owners: Territory, heading: Str) -> List<Text> {
-  text = Treaty(frontier.sheet(), Survey(owners)).plain_text()
+  text = Treaty(Appraisal(frontier.sheet(), owners)).plain_text()
   rest = text.cut_text("\n{heading}\n").1 else panic("there's no such article")
   rest.cut_text("\n\n").0.lines().map(line => Text(line))
 }
@@ -107,7 +107,7 @@ test "no two tracts in a treaty have the same name" (seed: u32) {
 }
 
 test "the walk in any treaty retraces its border" (frontier: Frontier, seed: u32) {
-  text = Treaty(frontier.sheet(), Survey(tangle(seed))).plain_text()
+  text = Treaty(Appraisal(frontier.sheet(), tangle(seed))).plain_text()
   walker.expect_to_retrace(text.lines().map(line => Text(line)), frontier.sheet(), tangle(seed))
 }
 
