@@ -78,13 +78,10 @@ view EnclaveTree(found: [Enclave]) {
 }
 
 view Scraps() {
-  live items = List.filled_by(proposal.cut_off.size, at => {
-    scrap = proposal.cut_off[at]
-    Item {
-      id: "{scrap.head}",
-      label: @names.scraps[at],
-      detail: "{square_km(scrap.cells.size)} of {proposal.owners[scrap.head].title}",
-    }
+  live items = proposal.cut_off.map(scrap => Item {
+    id: "{scrap.head}",
+    label: @names.scraps[scrap.head],
+    detail: "{square_km(scrap.cells.size)} of {proposal.owners[scrap.head].title}",
   })
 
   live selected: Text? = if reading.spotlight is some(:scrap(head)) { "{head}" } else { none }

@@ -43,8 +43,8 @@ spec fn is_true_name(sheet: Sheet, land: [Cell], name: Str) -> Bool {
 }
 
 // The names of a painting's enclaves, the pieces that surround them and its scraps, which are
-// listed together. A piece is found by its head, and the scraps are in their own order.
-pub type Names { pub readonly pieces: Map<Cell, Text>, pub readonly scraps: List<Text> }
+// listed together. Each is found by its head, which a scrap may share with the piece that it's in.
+pub type Names { pub readonly pieces: Map<Cell, Text>, pub readonly scraps: Map<Cell, Text> }
 
 pub fn Names.new(appraisal: Appraisal) -> Names {
   claim every enclave in appraisal.survey.enclaves {
@@ -57,8 +57,8 @@ pub fn Names.new(appraisal: Appraisal) -> Names {
   }
 
   claim result.scraps.size == appraisal.cut_off.size
-  claim every at, scrap in appraisal.cut_off {
-    is_true_name(appraisal.sheet, scrap.cells, result.scraps[at])
+  claim every scrap in appraisal.cut_off {
+    result.scraps.get(scrap.head) is some(name) and is_true_name(appraisal.sheet, scrap.cells, name)
   }
 
   Appraisal { sheet, survey, cut_off, .. } = appraisal
@@ -78,7 +78,18 @@ pub fn Names.new(appraisal: Appraisal) -> Names {
   }
 
   prove every at, scrap in cut_off { is_true_name(sheet, scrap.cells, names[heads.size + at]) }
-  Names { pieces, scraps: names[heads.size..] }
+  var scraps = Map<Cell, Text>()
+  for at, scrap in cut_off {
+    invariant scraps.size == at
+    invariant every head, _ in scraps { head <= cut_off[at - 1].head }
+    invariant every done in cut_off[..at] {
+      scraps.get(done.head) is some(name) and is_true_name(sheet, done.cells, name)
+    }
+
+    scraps[scrap.head] = names[heads.size + at]
+  }
+
+  Names { pieces, scraps }
 }
 
 fn heads_listed(enclaves: [Enclave]) -> List<Cell> {

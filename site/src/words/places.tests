@@ -25,14 +25,14 @@ test "no two pieces have the same name, nor two scraps, nor a scrap and an encla
   appraisal = Appraisal(frontier.sheet(), tangle(seed))
   names = Names(appraisal)
   expect Set.of(names.pieces.values()).size == names.pieces.size
-  listed = appraisal.survey.enclaves.map(it => names.pieces[it.head]) + names.scraps
+  listed = appraisal.survey.enclaves.map(it => names.pieces[it.head]) + names.scraps.values()
   expect Set.of(listed).size == listed.size
 }
 
 // The names south of Nook, once these cells of Merrow's old border have changed hands.
 fn south_of_nook(cells: [(Int, Int)]) -> List<Text> {
   names = Names(Appraisal(merrow.map, flip(merrow.map.old_owners, cells)))
-  all = (names.pieces.values() + names.scraps).map(it => it.replace(no_break_space, " "))
+  all = (names.pieces.values() + names.scraps.values()).map(it => it.replace(no_break_space, " "))
   all.filter(it => it.starts_with("Land south of Nook"))
 }
 
@@ -47,5 +47,5 @@ test "enclaves and scraps that would share a name each add their nearest cell's 
 test "a scrap that surrounds an enclave is listed twice, and needs no reference" {
   ring = [(0, 19), (1, 19), (2, 19), (0, 20), (2, 20), (0, 21), (1, 21), (2, 21)]
   names = Names(Appraisal(merrow.map, flip(merrow.map.old_owners, ring)))
-  expect names.scraps.size == 1 and names.scraps[0] == names.pieces[at(0, 19)]
+  expect names.scraps.size == 1 and names.scraps[at(0, 19)] == names.pieces[at(0, 19)]
 }

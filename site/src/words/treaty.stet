@@ -42,7 +42,7 @@ pub fn Treaty.new(appraisal: Appraisal) -> Treaty {
   spec first_on_scraps = max(survey.enclaves.size, 1)
   claim result.articles[1].paragraphs.size == first_on_scraps + all_scraps.size
   claim every at, scrap in all_scraps {
-    (name, owner) = (names.scraps[at], survey.owners[scrap.head])
+    (name, owner) = (names.scraps[scrap.head], survey.owners[scrap.head])
     result.articles[1].paragraphs[first_on_scraps + at]
       == "{name}, {scrap.cells.size.with_commas()}\u{a0}km², is cut off from the rest of {owner.title}."
   }
@@ -122,9 +122,8 @@ fn enclave_clauses(names: Names, survey: Survey) -> List<Text> {
 }
 
 fn scrap_clauses(names: Names, survey: Survey, cut_off: [Scrap]) -> List<Text> {
-  List.filled_by(cut_off.size, at => {
-    scrap = cut_off[at]
-    (name, owner) = (names.scraps[at], survey.owners[scrap.head])
+  cut_off.map(scrap => {
+    (name, owner) = (names.scraps[scrap.head], survey.owners[scrap.head])
     "{name}, {square_km(scrap.cells.size)}, is cut off from the rest of {owner.title}."
   })
 }
