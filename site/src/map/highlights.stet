@@ -2,6 +2,7 @@
 import ../rules/grid { Cell }
 import ../rules/territory { Country }
 import ../rules/tracts
+import ../rules/walk { Leg }
 import ../state/offer
 import ../state/proposal
 import ../state/reading
@@ -9,48 +10,41 @@ import ./shapes { Point, cell_size, middle_of, point_of }
 
 const check_mark = "M9 22l8 8l14-19"
 
-pub view Spotlight() {
-  picked = reading.spotlight else return
+type Lit = land(List<Cell>) | road(List<Cell>) | leg(Int, Leg)
 
+// Where the pick lies on the map. What's picked may just have been painted away.
+live lit: Lit? = if reading.spotlight is some(picked) { find(picked) } else { none }
+
+fn find(picked: reading.Spotlight) -> Lit? {
   match picked {
-    :leg(index) => if proposal.survey.legs.get(index) is some(leg) {
+    :piece(head) => :land(proposal.survey.pieces.cells_with(head))
+    :scrap(head) => :land(try proposal.cut_off.first_where(it => it.head == head)?.cells)
+    :tract(head) => :land(try offer.differences.first_where(it => it.head == head)?.cells)
+    :road(index) => :road(try proposal.sheet.roads.get(index)?.cells)
+    :leg(index) => :leg(index, try proposal.survey.legs.get(index))
+  }
+}
+
+pub view Spotlight() {
+  shown = @lit else return
+
+  match shown {
+    :land(cells) => <path class="spotlight area" d={shapes.squares(cells)}/>
+    :road(cells) => <path class="spotlight line" d={shapes.road_line(cells)}/>
+    :leg(index, leg) => {
       if reading.is_touring {
         <path class="trodden" d={shapes.leg_lines(proposal.survey.legs[..index])}/>
       }
       <path class="spotlight line leg" key={index} pathLength="1" d={shapes.leg_lines([leg])}/>
     }
-    :road(index) => if proposal.sheet.roads.get(index) is some(road) {
-      <path class="spotlight line" d={shapes.road_line(road.cells)}/>
-    }
-    :piece(head) => <path
-      class="spotlight area"
-      d={shapes.squares(proposal.survey.pieces.cells_with(head))}
-    />
-    :scrap(head) => <path class="spotlight area" d={shapes.squares(scrap_cells(head))}/>
-    :tract(head) => <path class="spotlight area" d={shapes.squares(tract_cells(head))}/>
   }
 }
 
-// A scrap that's picked may just have been painted away.
-fn scrap_cells(head: Cell) -> List<Cell> {
-  proposal.cut_off.first_where(it => it.head == head)?.cells else []
-}
-
-fn tract_cells(head: Cell) -> List<Cell> {
-  offer.differences.first_where(it => it.head == head)?.cells else []
-}
-
 pub fn spotlit_points() -> List<Point> {
-  picked = reading.spotlight else return []
-  match picked {
-    :leg(index) => {
-      leg = proposal.survey.legs.get(index) else return []
-      [point_of(leg.from), point_of(leg.to)]
-    }
-    :road(index) => proposal.sheet.roads.get(index)?.cells.map(middle_of) else []
-    :piece(head) => proposal.survey.pieces.cells_with(head).map(middle_of)
-    :scrap(head) => scrap_cells(head).map(middle_of)
-    :tract(head) => tract_cells(head).map(middle_of)
+  shown = @lit else return []
+  match shown {
+    :land(cells) | :road(cells) => cells.map(middle_of)
+    :leg(_, leg) => [point_of(leg.from), point_of(leg.to)]
   }
 }
 

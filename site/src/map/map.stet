@@ -8,9 +8,8 @@ import ../state/reading
 import ../state/tools
 import ./countries { Border, Changes, CountryNames, Washes }
 import ./highlights { CustomsPosts, OfferedTracts, Spotlight }
-import ./lettering
-import ./marker_stones { MarkerStones }
-import ./scenery { Countryside, Frame, Villages }
+import ./marker_stones { NumberedMarkersAndVillages, PlainMarkersAndVillages }
+import ./scenery { Countryside, Frame }
 import ./shapes { full_height, full_width, margin }
 import ./viewport { bring_into_view }
 
@@ -33,13 +32,9 @@ pub view FrontierMap() {
 }
 
 view Layers(on.use_key) {
-  live village_names = if reading.paper == :walk {
-    lettering.areas_clear_of_markers(proposal.sheet, proposal.survey)
-  } else {
-    proposal.sheet.villages.map(lettering.usual_area)
-  }
-
-  live numbered: List<Corner> = if reading.paper == :walk {
+  // The numbers would crowd a tangled border, so they're only shown beside the walk that uses them.
+  live are_markers_numbered = reading.paper == :walk
+  live numbered: List<Corner> = if @are_markers_numbered {
     proposal.survey.markers.numbers.keys()
   } else {
     []
@@ -69,13 +64,10 @@ view Layers(on.use_key) {
     <Frame numbered={@numbered}/>
     <Border survey={proposal.survey}/>
     <CustomsPosts/>
-    // Names go over plain markers, but mustn't hide a numbered one.
-    if reading.paper != :walk {
-      <MarkerStones markers={proposal.survey.markers} shows_numbers={false}/>
-    }
-    <Villages villages={proposal.sheet.villages} names={@village_names}/>
-    if reading.paper == :walk {
-      <MarkerStones markers={proposal.survey.markers} shows_numbers={true}/>
+    if @are_markers_numbered {
+      <NumberedMarkersAndVillages sheet={proposal.sheet} survey={proposal.survey}/>
+    } else {
+      <PlainMarkersAndVillages sheet={proposal.sheet} markers={proposal.survey.markers}/>
     }
     <path class="reach" d={shapes.squares(tools.reach)}/>
     if tools.cursor is some(cell) { <path class="cursor" d={shapes.squares([cell])}/> }

@@ -3,9 +3,8 @@ import ../atlas/sheet { Sheet }
 import ../rules/survey { Survey }
 import ./caption { PlateKey }
 import ./countries { Border, Changes, Washes }
-import ./lettering
-import ./marker_stones { MarkerStones }
-import ./scenery { Countryside, Frame, Villages }
+import ./marker_stones { NumberedMarkersAndVillages }
+import ./scenery { Countryside, Frame }
 import ./shapes { full_height, full_width, margin }
 
 pub view Plate(sheet: Sheet, survey: Survey) {
@@ -20,8 +19,7 @@ pub view Plate(sheet: Sheet, survey: Survey) {
       <Countryside sheet={sheet}/>
       <Frame numbered={survey.markers.numbers.keys()}/>
       <Border survey={survey}/>
-      <Villages villages={sheet.villages} names={lettering.areas_clear_of_markers(sheet, survey)}/>
-      <MarkerStones markers={survey.markers} shows_numbers={true}/>
+      <NumberedMarkersAndVillages sheet={sheet} survey={survey}/>
     </svg>
     <PlateKey/>
   </figure>
