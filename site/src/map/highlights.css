@@ -2,12 +2,8 @@
 .spotlight.line { fill: none; stroke: var(--gold); stroke-width: 20; stroke-linecap: round; stroke-linejoin: round; }
 
 .dot { fill: var(--deep); fill-opacity: 0.8; }
-.of-aldory .offered { fill: url(#dots-of-aldory); }
-.of-brevia .offered { fill: url(#dots-of-brevia); }
 .check { fill: none; stroke: var(--deep); stroke-width: 7; stroke-linecap: round; stroke-linejoin: round; }
 .check.halo { stroke: white; stroke-width: 12; }
-.of-aldory .ticked { fill: url(#checks-of-aldory); }
-.of-brevia .ticked { fill: url(#checks-of-brevia); }
 .tract-outline { fill: none; stroke: #7b35c9; stroke-width: 7; stroke-linecap: round; }
 
 .post circle { fill: #55606b; stroke: white; stroke-width: 1.5; }

@@ -6,6 +6,7 @@ import ../rules/walk { Leg }
 import ../state/offer
 import ../state/proposal
 import ../state/reading
+import ./drawing { Drawing }
 import ./shapes { Point, cell_size, middle_of, point_of }
 
 const check_mark = "M9 22l8 8l14-19"
@@ -50,25 +51,25 @@ pub fn spotlit_points() -> List<Point> {
 
 // Each tract is outlined. Its cells have dots, or check marks once it's ticked, in the color of the
 // country that would get it.
-pub view OfferedTracts() {
+pub view OfferedTracts(drawing: Drawing) {
   for country in Country.all {
+    id = drawing.id_number(country)
     cells = tracts.cells_to(country, offer.differences)
     ticked = tracts.cells_to(country, offer.ticked)
     <g class="of-{country.name}">
-      <pattern id="dots-of-{country.name}" width="20" height="20" patternUnits="userSpaceOnUse">
+      <pattern id="dots-{id}" width="20" height="20" patternUnits="userSpaceOnUse">
         <circle class="dot" cx="10" cy="10" r="3.5"/>
       </pattern>
-      <pattern
-        id="checks-of-{country.name}"
-        width={cell_size}
-        height={cell_size}
-        patternUnits="userSpaceOnUse"
-      >
+      <pattern id="checks-{id}" width={cell_size} height={cell_size} patternUnits="userSpaceOnUse">
         <path class="check halo" d={check_mark}/>
         <path class="check" d={check_mark}/>
       </pattern>
-      <path class="offered" d={shapes.squares(cells.filter(cell => not ticked.has(cell)))}/>
-      <path class="ticked" d={shapes.squares(ticked)}/>
+      <path
+        class="offered"
+        fill="url(#dots-{id})"
+        d={shapes.squares(cells.filter(cell => not ticked.has(cell)))}
+      />
+      <path class="ticked" fill="url(#checks-{id})" d={shapes.squares(ticked)}/>
       <path class="tract-outline" d={shapes.outline(cells)}/>
     </g>
   }

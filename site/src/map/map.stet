@@ -6,7 +6,7 @@ import ../rules/edges { Corner }
 import ../state/proposal
 import ../state/reading
 import ../state/tools
-import ./countries { Border, Changes, CountryNames, Washes }
+import ./countries { BandedWashes, Border, Changes, CountryNames }
 import ./highlights { CustomsPosts, OfferedTracts, Spotlight }
 import ./marker_stones { NumberedMarkersAndVillages, PlainMarkersAndVillages }
 import ./scenery { Countryside, Frame }
@@ -55,10 +55,10 @@ view Layers(on.use_key) {
     on.lostpointercapture={pointer.lift(event)}
     on.pointerleave={if not event.touch { tools.point_at(none) }}
   >
-    <Washes survey={proposal.survey}/>
-    <Changes before={proposal.sheet.old_owners} after={proposal.owners} map_number={1}/>
+    <BandedWashes survey={proposal.survey} drawing={:chart}/>
+    <Changes before={proposal.sheet.old_owners} after={proposal.owners} drawing={:chart}/>
     <Spotlight/>
-    if reading.paper == :offer { <OfferedTracts/> }
+    if reading.paper == :offer { <OfferedTracts drawing={:chart}/> }
     <Countryside sheet={proposal.sheet}/>
     <CountryNames sheet={proposal.sheet} owners={proposal.owners}/>
     <Frame numbered={@numbered}/>

@@ -14,8 +14,8 @@ pub view Plate(sheet: Sheet, survey: Survey) {
       role="img"
       aria-label="The border and its markers, with the old border and the ceded land"
     >
-      <Washes survey={survey} has_bands={false}/>
-      <Changes before={sheet.old_owners} after={survey.owners} map_number={2}/>
+      <Washes survey={survey}/>
+      <Changes before={sheet.old_owners} after={survey.owners} drawing={:plate}/>
       <Countryside sheet={sheet}/>
       <Frame numbered={survey.markers.numbers.keys()}/>
       <Border survey={survey}/>
