@@ -5,8 +5,8 @@ import ../../clipboard { Copier }
 import ../../rules/helpers { chessboard }
 import ../../rules/link_code
 import ../helpers/links { link_to, link_with, open_comparison, open_proposal }
-import ../helpers/map { ceded_by, painting, stroke }
 import ../helpers/offer_tab { offer_summary }
+import ../helpers/on_the_map { ceded_by, painting, stroke }
 
 with test_tabs
 

@@ -5,8 +5,8 @@ import ../../atlas/settlements { flip, sealed, theirs }
 import ../../rules/helpers { chessboard }
 import ../../words/gazetteer
 import ../helpers/links { compare, open_comparison, open_proposal }
-import ../helpers/map { cells_in, start_over, stroke }
 import ../helpers/offer_tab { listed_tracts, no_offer, offer_summary }
+import ../helpers/on_the_map { cells_in, start_over, stroke }
 
 with test_tabs
 

@@ -8,8 +8,8 @@ import ../../rules/territory { Country }
 import ../../words/gazetteer
 import ../helpers/devices { phone, place_of }
 import ../helpers/links { compare, link_to, open_comparison, open_proposal }
-import ../helpers/map { cells_in, painting, point, start_over, stroke }
 import ../helpers/offer_tab { listed_tracts, terms_under, tick_box, ticked_tracts }
+import ../helpers/on_the_map { cells_in, painting, point, start_over, stroke }
 import ../helpers/saves { save_of }
 
 with test_tabs

@@ -8,8 +8,8 @@ import ../../rules/helpers { at, chessboard, dots, rings, sketch }
 import ../../rules/territory { Country, Territory }
 import ../helpers/devices { Device, devices, small_phone }
 import ../helpers/links { compare, link_to, open_comparison, open_proposal }
-import ../helpers/map { cells_in }
 import ../helpers/offer_tab { listed_tracts, tick_box }
+import ../helpers/on_the_map { cells_in }
 
 with test_tabs
 

@@ -4,7 +4,7 @@ import ../../atlas/merrow
 import ../../atlas/settlements { sealed }
 import ../helpers/devices { Device, laptop, place_of, scroll, scroll_to_end }
 import ../helpers/links { link_to, open_comparison }
-import ../helpers/map { changes_from, start_over }
+import ../helpers/on_the_map { changes_from, start_over }
 
 with test_tabs
 

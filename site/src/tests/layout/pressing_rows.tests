@@ -7,8 +7,8 @@ import ../../atlas/settlements { flip, sealed, theirs }
 import ../../rules/helpers { chessboard, sketch }
 import ../helpers/devices { Device, devices, scroll }
 import ../helpers/links { compare, link_to, open_comparison, open_proposal }
-import ../helpers/map { cells_in }
 import ../helpers/offer_tab { terms_under, tick_box, ticked_tracts }
+import ../helpers/on_the_map { cells_in }
 
 with test_tabs
 

@@ -3,7 +3,7 @@ import test_tabs { css, open_tab, role }
 import ../../atlas/settlements { sealed }
 import ../../rules/helpers { chessboard, tangle }
 import ../helpers/links { link_to, open_proposal }
-import ../helpers/map { cells_in, stroke }
+import ../helpers/on_the_map { cells_in, stroke }
 
 with test_tabs
 

@@ -1,7 +1,7 @@
 // What the map shows besides its lettering, and how that's explained.
 import test_tabs { css, open_tab }
 import ../helpers/links { open_comparison }
-import ../helpers/map { stroke }
+import ../helpers/on_the_map { stroke }
 
 with test_tabs
 

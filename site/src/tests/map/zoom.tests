@@ -1,7 +1,7 @@
 // A zoomed map pans to whatever the page points at, and is painted as any other is.
 import test_tabs { BrowserTab, css, open_tab, role, wait }
 import ../helpers/links { open_comparison }
-import ../helpers/map { ceded_by, point, stroke }
+import ../helpers/on_the_map { ceded_by, point, stroke }
 
 with test_tabs
 

@@ -9,8 +9,8 @@ import ../../rules/pieces { Pieces }
 import ../../rules/territory { Territory }
 import ../helpers/devices { Device, laptop, middle_of, place_of, scroll_to_end, small_phone }
 import ../helpers/links { link_to, open_comparison, open_proposal }
-import ../helpers/map { ceded_by, cells_in, changes_from, point, sorel, stroke }
 import ../helpers/offer_tab { listed_tracts, ticked_tracts }
+import ../helpers/on_the_map { ceded_by, cells_in, changes_from, point, sorel, stroke }
 
 with test_tabs
 

@@ -2,7 +2,7 @@
 import test_tabs { css, open_tab }
 import ../../atlas/merrow
 import ../helpers/devices { phone, place_of }
-import ../helpers/map { ceded_by, changes_from, point, sorel, stroke }
+import ../helpers/on_the_map { ceded_by, changes_from, point, sorel, stroke }
 
 with test_tabs
 

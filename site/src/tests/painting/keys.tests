@@ -1,6 +1,6 @@
 // The keys can move a cursor over the map, and paint with it.
 import test_tabs { css, open_tab }
-import ../helpers/map { ceded_by }
+import ../helpers/on_the_map { ceded_by }
 
 with test_tabs
 

@@ -5,7 +5,7 @@ import ../../atlas/merrow
 import ../../atlas/settlements { sealed }
 import ../helpers/devices { phone, place_of }
 import ../helpers/links { link_to }
-import ../helpers/map { ceded_by, changes_from, sorel, start_over }
+import ../helpers/on_the_map { ceded_by, changes_from, sorel, start_over }
 
 with test_tabs
 

@@ -2,7 +2,7 @@
 import test_tabs { css }
 import ../../atlas/settlements { sealed }
 import ../helpers/links { open_proposal }
-import ../helpers/map { ceded_by, start_over, stroke }
+import ../helpers/on_the_map { ceded_by, start_over, stroke }
 
 with test_tabs
 

@@ -3,7 +3,7 @@ import random
 import test_tabs { css, open_tab }
 import ../../rules/helpers { sketch }
 import ../helpers/links { open_proposal }
-import ../helpers/map { ceded_by, cells_in, point, start_over, stroke }
+import ../helpers/on_the_map { ceded_by, cells_in, point, start_over, stroke }
 
 with test_tabs
 

@@ -5,7 +5,7 @@ import ../../atlas/atlas { Frontier }
 import ../../rules/helpers { dots, rings }
 import ../../words/gazetteer
 import ../helpers/links { open_proposal }
-import ../helpers/map { cells_in, hand_over_enclaves, stroke }
+import ../helpers/on_the_map { cells_in, hand_over_enclaves, stroke }
 
 with test_tabs
 

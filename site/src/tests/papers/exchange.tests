@@ -1,7 +1,7 @@
 // The Exchange tab totals what passes each way.
 // The figures here were counted from the drawings in atlas/merrow.stet.
 import test_tabs { css, in_row, open_tab }
-import ../helpers/map { hand_over, point }
+import ../helpers/on_the_map { hand_over, point }
 
 with test_tabs
 

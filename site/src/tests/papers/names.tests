@@ -2,7 +2,7 @@
 import test_tabs { BrowserTab, css, open_tab, role }
 import ../../atlas/settlements { theirs }
 import ../helpers/links { open_proposal }
-import ../helpers/map { cells_in, stroke }
+import ../helpers/on_the_map { cells_in, stroke }
 
 with test_tabs
 

@@ -1,7 +1,7 @@
 // The Roads tab counts each road's crossings.
 // The figures here were counted from the drawings in atlas/merrow.stet.
 import test_tabs { css, open_tab, role }
-import ../helpers/map { hand_over_enclaves }
+import ../helpers/on_the_map { hand_over_enclaves }
 
 with test_tabs
 

@@ -4,7 +4,7 @@ import ../../atlas/settlements { cut_off, flip }
 import ../../rules/helpers { chessboard }
 import ../../rules/territory { Territory }
 import ../helpers/links { open_proposal }
-import ../helpers/map { cells_in, stroke }
+import ../helpers/on_the_map { cells_in, stroke }
 
 with test_tabs
 

@@ -2,7 +2,7 @@
 import test_tabs { css, open_tab }
 import ../../atlas/settlements { flip, sealed }
 import ../helpers/links { open_proposal }
-import ../helpers/map { hand_over, settle_merrow, stroke }
+import ../helpers/on_the_map { hand_over, settle_merrow, stroke }
 
 with test_tabs
 

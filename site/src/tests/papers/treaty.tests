@@ -6,7 +6,7 @@ import ../../rules/helpers { dots }
 import ../../words/gazetteer
 import ../../words/walker
 import ../helpers/links { link_to, open_proposal }
-import ../helpers/map { cells_in, hand_over, settle_merrow }
+import ../helpers/on_the_map { cells_in, hand_over, settle_merrow }
 
 with test_tabs
 

@@ -4,7 +4,7 @@ import ../../atlas/merrow
 import ../../rules/helpers { at }
 import ../../rules/territory { Territory }
 import ../../words/walker
-import ../helpers/map { hand_over, hand_over_enclaves, stroke }
+import ../helpers/on_the_map { hand_over, hand_over_enclaves, stroke }
 
 with test_tabs
 

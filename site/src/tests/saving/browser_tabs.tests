@@ -1,7 +1,7 @@
 // Two of the browser's tabs share the saved proposals, and each has its own Undo.
 import random
 import test_tabs { BrowserTab, open_tab }
-import ../helpers/map { ceded_by, point, start_over, stroke }
+import ../helpers/on_the_map { ceded_by, point, start_over, stroke }
 
 with test_tabs
 

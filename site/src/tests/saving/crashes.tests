@@ -3,8 +3,8 @@ import test_tabs { BrowserTab, css, open_tab, wait }
 import ../../atlas/merrow
 import ../../atlas/settlements { cut_off, sealed, theirs }
 import ../helpers/links { compare, link_to, open_comparison, open_proposal }
-import ../helpers/map { ceded_by, changes_from, painting, start_over, stroke }
 import ../helpers/offer_tab { offer_summary }
+import ../helpers/on_the_map { ceded_by, changes_from, painting, start_over, stroke }
 import ../helpers/saves { save_of }
 
 with test_tabs

@@ -3,8 +3,8 @@ import test_tabs { TabStorageArea, open_blank_tab, open_tab, role }
 import ../../atlas/settlements { flip, theirs }
 import ../../rules/helpers { sketch }
 import ../helpers/links { compare, open_comparison }
-import ../helpers/map { ceded_by, start_over, stroke }
 import ../helpers/offer_tab { no_offer, offer_summary }
+import ../helpers/on_the_map { ceded_by, start_over, stroke }
 import ../helpers/saves { save_of }
 
 with test_tabs

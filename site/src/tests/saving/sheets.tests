@@ -1,7 +1,7 @@
 // Each sheet has its own work, and nothing that's done on one is carried over to the next.
 import test_tabs { BrowserTab, css, open_tab, role }
 import ../../rules/helpers { sketch }
-import ../helpers/map { ceded_by, point, stroke }
+import ../helpers/on_the_map { ceded_by, point, stroke }
 import ../helpers/saves { save_of }
 
 with test_tabs
