@@ -4,7 +4,7 @@ import ../../atlas/merrow
 import ../../atlas/settlements { cut_off, sealed, theirs }
 import ../helpers/links { compare, link_to, open_comparison, open_proposal }
 import ../helpers/offer_tab { offer_summary }
-import ../helpers/on_the_map { ceded_by, changes_from, painting, start_over, stroke }
+import ../helpers/on_the_map { ceded_by, changes_from, painting, point, start_over, stroke }
 import ../helpers/saves { save_of }
 
 with test_tabs
@@ -142,4 +142,14 @@ test "if Open it is the first to find the recovered work, the link opens, and le
   tab.store(:unsent, "proposals", save_of(cut_off, [:merrow]), is_heard: false)
   tab.click("Open it")
   expect tab.address() == "/?sheet=merrow" and painting(tab) == theirs
+}
+
+test "a press that's held on another sheet isn't taken for work on the link's" {
+  tab = open_proposal(theirs)
+  tab.click("Oxbow Meadows")
+  point(tab, 0, 21)
+  tab.pointer_down()
+  tab.store(:unsent, "proposals", save_of(sealed, [:wager]))
+  expect tab.count(css("dialog")) == 0 and tab.address() == "/?sheet=merrow"
+  expect painting(tab) == theirs
 }
